@@ -1,0 +1,157 @@
+// Finding a chain of clerks that brings spare time to a queue, and shifting them along it.
+import ./duties { Demand, Duties, KindSet, is_skilled, is_saturated, served, served_in_all }
+import ./office { Clerk, Kind, Office, clerk_count, kind_count }
+
+// One clerk turns to another kind of caller.
+pub data Shift { clerk: Clerk, kind: Kind }
+
+// The first clerk turns to the queue that needs help. Each of the others covers for the one before,
+// and the last was idle.
+pub type Chain = List<Shift>
+
+// A clerk who could take one more caller of some kind, if `distance` other clerks shift to cover.
+pub data Helper { clerk: Clerk, distance: Size }
+
+// The nearest helper for each kind, or none for a kind that no chain reaches.
+pub type Helpers = [Helper?; kind_count]
+
+// The clerk is idle, or their callers have a helper who's nearer than `distance`.
+fn can_be_spared(duty: Kind?, helpers: Helpers, distance: Size) -> Bool {
+  kind = duty else return true
+  helpers[kind] is some(helper) and helper.distance < distance
+}
+
+pub spec fn leads_to_idle(helpers: Helpers, kind: Kind, duties: Duties, office: Office) -> Bool {
+  if helpers[kind] is some(helper) {
+    office.can_serve(helper.clerk, kind)
+      and can_be_spared(duties[helper.clerk], helpers, helper.distance)
+  }
+}
+
+pub fn without_help(helpers: Helpers) -> KindSet {
+  claim every kind in 0..kind_count { result[kind] == (helpers[kind] is none) }
+
+  var kinds = [false; kind_count]
+  for kind in 0..kind_count { kinds[kind] = helpers[kind] is none }
+  kinds
+}
+
+// Searches outward from the idle clerks, one shift at a time, so that every chain is a shortest
+// one.
+pub fn find_helpers(duties: Duties, office: Office) -> Helpers {
+  claim every kind in 0..kind_count { leads_to_idle(result, kind, duties, office) }
+  claim is_saturated(without_help(result), duties, office)
+  claim terminates
+
+  var helpers: Helpers = [none; kind_count], distance: Size = 0
+  while reach_further(edit helpers, distance, duties, office) {
+    invariant is_sound(helpers, distance, duties, office)
+    decreases missing(helpers)
+
+    distance += 1
+  }
+
+  helpers
+}
+
+// Gives a helper to each kind that has one at this distance, and returns whether there were any.
+fn reach_further(edit helpers: Helpers, distance: Size, duties: Duties, office: Office) -> Bool {
+  proved require is_sound(helpers, distance, duties, office)
+  claim is_sound(helpers, distance + 1, duties, office)
+  claim if result {
+    missing(helpers) < missing(old helpers)
+  } else {
+    is_saturated(without_help(helpers), duties, office)
+  }
+
+  var has_grown = false
+  for kind in 0..kind_count {
+    invariant is_sound(helpers, distance + 1, duties, office)
+    invariant if has_grown {
+      missing(helpers) < missing(old helpers)
+    } else {
+      helpers == old helpers
+    }
+
+    invariant has_grown or every earlier in 0..kind {
+      helpers[earlier] is not none
+        or spare_clerk(earlier, helpers, distance, duties, office) is none
+    }
+
+    if helpers[kind] is none
+        and spare_clerk(kind, helpers, distance, duties, office) is some(clerk) {
+      helpers[kind] = Helper { clerk, distance }
+      has_grown = true
+    }
+  }
+
+  has_grown
+}
+
+fn spare_clerk(
+  kind: Kind,
+  helpers: Helpers,
+  distance: Size,
+  duties: Duties,
+  office: Office,
+) -> Clerk? {
+  for clerk in 0..clerk_count {
+    if can_be_spared(duties[clerk], helpers, distance) and office.can_serve(clerk, kind) {
+      return clerk
+    }
+  }
+
+  none
+}
+
+// Every helper leads to an idle clerk, in fewer than `distance` shifts.
+spec fn is_sound(helpers: Helpers, distance: Int, duties: Duties, office: Office) -> Bool {
+  every kind in 0..kind_count {
+    leads_to_idle(helpers, kind, duties, office)
+      and (helpers[kind] is none or distance_of(helpers[kind]) < distance)
+  }
+}
+
+spec fn missing(helpers: Helpers) -> Int { helpers.count(helper => helper is none) }
+
+// Serves one more caller of the needy kind, and as many of every other kind as before.
+pub fn shift_toward(
+  needy: Kind,
+  helpers: Helpers,
+  edit duties: Duties,
+  office: ProofOnly<Office>,
+) -> Chain {
+  proved require helpers[needy] is not none and is_skilled(duties, office)
+  proved require every kind in 0..kind_count { leads_to_idle(helpers, kind, duties, office) }
+  claim is_skilled(duties, office)
+  claim every kind in 0..kind_count {
+    served(duties, kind) == served(old duties, kind) + Int(kind == needy)
+  }
+
+  claim served_in_all(duties) == served_in_all(old duties) + 1
+  claim terminates
+
+  var chain: Chain = [], kind = needy
+  loop {
+    invariant helpers[kind] is not none and is_skilled(duties, office)
+    invariant served_in_all(duties) == served_in_all(old duties)
+    invariant every other in 0..kind_count {
+      served(duties, other) + Int(other == kind) == served(old duties, other) + Int(other == needy)
+    }
+
+    // The rest of the chain hasn't been disturbed.
+    invariant every other in 0..kind_count {
+      if distance_of(helpers[other]) <= distance_of(helpers[kind]) {
+        leads_to_idle(helpers, other, duties, office)
+      }
+    }
+
+    decreases distance_of(helpers[kind])
+
+    helper = helpers[kind] else never
+    chain.push(Shift { clerk: helper.clerk, kind })
+    kind = replace(edit duties[helper.clerk], kind) else return chain
+  }
+}
+
+spec fn distance_of(helper: Helper?) -> Int { helper?.distance else 0 }

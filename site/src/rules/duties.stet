@@ -1,0 +1,104 @@
+// What each clerk does in one round, and what it means for that to be allowed, or to be the best.
+import ./office { Kind, Office, clerk_count, kind_count }
+
+// The kind of caller that each clerk serves, or none for a clerk who's idle.
+pub type Duties = [Kind?; clerk_count]
+
+// How many callers there are of each kind.
+pub type Demand = [Size; kind_count]
+
+// Whether each kind belongs.
+pub type KindSet = [Bool; kind_count]
+
+pub fn served(duties: Duties, kind: Kind) -> Size { duties.count(duty => duty == kind) }
+
+pub fn served_in_all(duties: Duties) -> Size { duties.count(duty => duty is not none) }
+
+// Every clerk is at an open desk that has the skill for their duty.
+pub spec fn is_skilled(duties: Duties, office: Office) -> Bool {
+  every clerk in 0..clerk_count {
+    if duties[clerk] is some(kind) { office.can_serve(clerk, kind) }
+  }
+}
+
+// The clerks have the skills, and nobody is served who isn't there.
+pub spec fn is_allowed(duties: Duties, office: Office, demand: Demand) -> Bool {
+  is_skilled(duties, office)
+    and every kind in 0..kind_count { served(duties, kind) <= demand[kind] }
+}
+
+// No other way of sharing out the clerks would serve more callers.
+pub spec fn is_best(duties: Duties, office: Office, demand: Demand) -> Bool {
+  every other: Duties {
+    if is_allowed(other, office, demand) { served_in_all(other) <= served_in_all(duties) }
+  }
+}
+
+// Every clerk who could serve one of these kinds is already serving one of them.
+pub spec fn is_saturated(kinds: KindSet, duties: Duties, office: Office) -> Bool {
+  every clerk in 0..clerk_count {
+    every kind in 0..kind_count {
+      if kinds[kind] and office.can_serve(clerk, kind) { serves_one_of(duties[clerk], kinds) }
+    }
+  }
+}
+
+pub spec fn serves_one_of(duty: Kind?, kinds: KindSet) -> Bool {
+  duty is some(kind) and kinds[kind]
+}
+
+// If every kind that's left waiting belongs to a saturated set, then nobody could do better. Others
+// can't put more clerks on that set, and can't find more callers outside it.
+pub proof fn saturated_is_best(duties: Duties, office: Office, demand: Demand, stuck: KindSet) {
+  require is_saturated(stuck, duties, office)
+  require every kind in 0..kind_count { stuck[kind] or served(duties, kind) == demand[kind] }
+  claim is_best(duties, office, demand)
+
+  prove every other: Duties {
+    if is_allowed(other, office, demand) { served_in_all(other) <= served_in_all(duties) }
+  } by {
+    if is_allowed(other, office, demand) {
+      splits_in_two(duties, stuck)
+      splits_in_two(other, stuck)
+      covers_count(other, duties, stuck)
+      sum_le(
+        range_list(0, kind_count),
+        kind => served_outside(other, stuck, kind),
+        kind => served_outside(duties, stuck, kind),
+      )
+    }
+  }
+}
+
+spec fn served_outside(duties: [Kind?], kinds: KindSet, kind: Int) -> Int {
+  if kinds.get(kind) == false { duties.count(duty => duty is some(k) and k == kind) } else { 0 }
+}
+
+// The busy clerks are those who serve a set, and those who serve each kind outside it.
+proof fn splits_in_two(duties: [Kind?], kinds: KindSet) {
+  claim duties.count(duty => duty is not none)
+    == duties.count(duty => serves_one_of(duty, kinds))
+      + range_list(0, kind_count).sum(kind => served_outside(duties, kinds, kind))
+
+  if duties.last() is some(last) {
+    rest = duties[..duties.size - 1]
+    splits_in_two(rest, kinds)
+    prove duties == rest + [last]
+    sum_differs_at(
+      range_list(0, kind_count),
+      last else 0,
+      kind => served_outside(duties, kinds, kind),
+      kind => served_outside(rest, kinds, kind),
+    )
+  }
+}
+
+proof fn covers_count(fewer: [Kind?], more: [Kind?], kinds: KindSet) {
+  require fewer.size == more.size
+  require every i in 0..fewer.size {
+    if serves_one_of(fewer[i], kinds) { serves_one_of(more[i], kinds) }
+  }
+
+  claim fewer.count(duty => serves_one_of(duty, kinds))
+    <= more.count(duty => serves_one_of(duty, kinds))
+}
