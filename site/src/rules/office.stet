@@ -9,6 +9,7 @@ pub type Kind = Int where 0 <= it < kind_count
 
 // A desk has the number of the kind that it was set up for.
 pub type Desk = Int where 0 <= it < kind_count
+pub type Seat = Int where 0 <= it < clerks_per_desk
 pub type Clerk = Int where 0 <= it < clerk_count
 
 pub data Link { kind: Kind, desk: Desk }
@@ -28,11 +29,14 @@ pub fn Office.new(budget: Size) -> Office {
   Office { budget }
 }
 
+// Clerks are numbered round the desks in turn, so calling them in order keeps every desk fed.
 pub fn desk_of(clerk: Clerk) -> Desk {
-  claim result * clerks_per_desk <= clerk < (result + 1) * clerks_per_desk
+  claim clerk == seat_of(clerk) * kind_count + result
 
-  clerk / clerks_per_desk
+  clerk % kind_count
 }
+
+pub fn seat_of(clerk: Clerk) -> Seat { clerk / kind_count }
 
 pub fn Office.has_skill(self, link: Link) -> Bool { link.kind == link.desk or @links.has(link) }
 

@@ -1,8 +1,8 @@
 test "a link teaches one desk one kind, and only in that direction" {
   var office = Office(budget: 2)
   office.train(Link { kind: 0, desk: 1 })
-  expect office.can_serve(5, 0) and office.can_serve(9, 0) and office.can_serve(5, 1)
-  expect not office.can_serve(4, 1) and not office.can_serve(10, 0)
+  expect office.can_serve(1, 0) and office.can_serve(33, 0) and office.can_serve(1, 1)
+  expect not office.can_serve(0, 1) and not office.can_serve(2, 0)
 }
 
 test "training is refused twice over and beyond the budget, and a cut pays back" {
@@ -19,5 +19,5 @@ test "training is refused twice over and beyond the budget, and a cut pays back"
 test "a closed desk serves nobody" {
   var office = Office(budget: 0)
   office.set_open(2, false)
-  expect not office.can_serve(10, 2) and office.can_serve(15, 3)
+  expect not office.can_serve(10, 2) and office.can_serve(11, 3)
 }

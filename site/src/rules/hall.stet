@@ -1,0 +1,112 @@
+// The whole hall: its queues, its desks, and the rounds in which one meets the other.
+import ./chains { Chain }
+import ./duties { Demand, Duties, is_allowed, served, served_in_all }
+import ./line { Caller, Line }
+import ./office { Clerk, Kind, Office, clerk_count, kind_count }
+import ./roster
+import ./shortages { Shortage }
+
+// The office may be changed freely between rounds, since it keeps its own rules.
+pub type Hall {
+  pub office: Office,
+  pub readonly lines: [Line; kind_count],
+  pub readonly rounds: Int = 0,
+}
+
+// One caller is sent to one clerk.
+pub data Call { caller: Caller, kind: Kind, clerk: Clerk }
+
+pub data Round { calls: List<Call> = [], chains: List<Chain> = [], shortages: List<Shortage> = [] }
+
+pub fn Hall.new(take office: Office) -> Hall { Hall { office, lines: [Line(); kind_count] } }
+
+pub fn Hall.demand(self) -> Demand {
+  claim every kind in 0..kind_count { result[kind] == @lines[kind].waiting.size }
+
+  var demand: Demand = [0; kind_count]
+  for kind in 0..kind_count { demand[kind] = @lines[kind].waiting.size }
+  demand
+}
+
+// Returns none for a caller who is turned away.
+pub fn Hall.arrive(edit self, kind: Kind) -> Caller? {
+  spec before = (old @lines)[kind]
+  claim @lines[kind].arrived == before.arrived + 1 and @lines[kind].served == before.served
+  claim (result is none) == (before.waiting.size == line.room)
+  claim @lines[kind].waiting
+    == if result is some(caller) { before.waiting + [caller] } else { before.waiting }
+  claim every other in 0..kind_count { other == kind or @lines[other] == (old @lines)[other] }
+
+  @lines[kind].join(@rounds)
+}
+
+pub spec fn called(calls: [Call], kind: Kind) -> [Caller] {
+  calls.filter(call => call.kind == kind).map(call => call.caller)
+}
+
+pub fn Hall.run_round(edit self) -> Round {
+  // Nobody is sent to a clerk without the right skill, and no clerk is sent two callers.
+  claim every call in result.calls { @office.can_serve(call.clerk, call.kind) }
+  claim every at in 1..result.calls.size { result.calls[at - 1].clerk < result.calls[at].clerk }
+
+  // The links allow no way to serve more.
+  claim every other: Duties {
+    if is_allowed(other, @office, old @demand()) { served_in_all(other) <= result.calls.size }
+  }
+
+  // Each queue is called from its front and in order, and the rest keep their places.
+  claim every kind in 0..kind_count {
+    called(result.calls, kind) + @lines[kind].waiting == (old @lines)[kind].waiting
+      and @lines[kind].arrived == (old @lines)[kind].arrived
+      and @lines[kind].turned_away == (old @lines)[kind].turned_away
+  }
+
+  // Each shortage is real, and whoever is left waiting is in one.
+  claim every shortage in result.shortages { shortages.is_real(shortage, @office, old @demand()) }
+  claim every kind in 0..kind_count {
+    @lines[kind].waiting.is_empty() or any shortage in result.shortages { shortage.kinds[kind] }
+  }
+
+  claim @office == old @office
+
+  demand = @demand()
+  plan = roster.plan(@office, demand)
+  found = shortages.find(plan, @office, demand)
+  @rounds += 1
+  Round { calls: call_forward(edit @lines, plan.duties), chains: plan.chains, shortages: found }
+}
+
+// Gives each busy clerk the caller who's next in the queue for their duty.
+fn call_forward(edit lines: [Line; kind_count], assigned: Duties) -> List<Call> {
+  proved require every kind in 0..kind_count { served(assigned, kind) <= lines[kind].waiting.size }
+  claim result.size == served_in_all(assigned)
+  claim every call in result { assigned[call.clerk] == call.kind }
+  claim every at in 1..result.size { result[at - 1].clerk < result[at].clerk }
+  claim every kind in 0..kind_count {
+    has_moved_up(lines[kind], (old lines)[kind], called(result, kind))
+      and called(result, kind).size == served(assigned, kind)
+  }
+
+  var calls = List<Call>()
+  for clerk, duty in assigned {
+    invariant calls.size == assigned[..clerk].count(earlier => earlier is not none)
+    invariant every call in calls { call.clerk < clerk and assigned[call.clerk] == call.kind }
+    invariant every at in 1..calls.size { calls[at - 1].clerk < calls[at].clerk }
+    invariant every kind in 0..kind_count {
+      has_moved_up(lines[kind], (old lines)[kind], called(calls, kind))
+        and called(calls, kind).size == assigned[..clerk].count(earlier => earlier == kind)
+    }
+
+    if duty is some(kind) {
+      calls.push(Call { caller: lines[kind].call_next(), kind, clerk })
+    }
+  }
+
+  calls
+}
+
+spec fn has_moved_up(now: Line, before: Line, gone: [Caller]) -> Bool {
+  gone + now.waiting == before.waiting
+    and now.arrived == before.arrived
+    and now.turned_away == before.turned_away
+}

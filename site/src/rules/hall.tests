@@ -1,0 +1,60 @@
+import ./helpers { link, office_with }
+import ./office { Desk, Link, desk_of }
+
+fn arrive_many(edit hall: Hall, kind: Kind, count: Int) {
+  for _ in 0..count { _ = hall.arrive(kind) }
+}
+
+test "callers go in the order they came, whichever desk they're sent to" {
+  var hall = Hall(office_with([link(0, 1)]))
+  arrive_many(edit hall, 0, 12)
+  round = hall.run_round()
+  expect round.calls.map(call => call.caller.ticket) == [0, 1, 2, 3, 4, 5, 6, 7, 8, 9]
+  expect round.calls.map(call => Int(desk_of(call.clerk))) == [0, 1, 0, 1, 0, 1, 0, 1, 0, 1]
+  expect hall.run_round().calls.map(call => call.caller.ticket) == [10, 11]
+}
+
+test "a full queue turns callers away, and counts them" {
+  var hall = Hall(office_with([]))
+  arrive_many(edit hall, 4, 53)
+  _ = hall.run_round()
+  counted = hall.lines[4]
+  expect (counted.arrived, counted.served, counted.waiting.size, counted.turned_away)
+    == (53, 5, 45, 3)
+}
+
+test "a round in an empty hall does nothing" {
+  var hall = Hall(office_with([link(0, 1)]))
+  expect hall.run_round() == Round {}
+}
+
+type Event = crowd(Kind, u8) | toggle(Link) | open(Desk, Bool) | round
+
+test "whatever happens, each ticket is called once, in order, to a desk with the skill" (
+  events: List<Event>,
+) {
+  var hall = Hall(Office(budget: 100)), given = [0; 8], next = [0; 8]
+  for event in events {
+    match event {
+      :crowd(kind, count) => for _ in 0..count % 70 {
+        if hall.arrive(kind) is not none { given[kind] += 1 }
+      }
+      :toggle(trained) => if hall.office.has_skill(trained) {
+        hall.office.cut(trained)
+      } else {
+        hall.office.train(trained)
+      }
+      :open(desk, is_open) => hall.office.set_open(desk, is_open)
+      :round => for call in hall.run_round().calls {
+        desk = call.clerk % 8
+        expect desk == call.kind or hall.office.links.has(link(call.kind, desk))
+        expect hall.office.is_open[desk] and call.caller.ticket == next[call.kind]
+        next[call.kind] += 1
+      }
+    }
+  }
+
+  for kind in 0..8 {
+    expect given[kind] == next[kind] + hall.lines[kind].waiting.size
+  }
+}

@@ -1,0 +1,50 @@
+// The queue for one kind of caller, who each take a numbered ticket at the door.
+
+pub const room = 50
+
+// `since` is how many rounds had gone by when they came in.
+pub data Caller { ticket: Int, since: Int }
+
+pub type Line {
+  pub readonly waiting: List<Caller> = [],
+  pub readonly arrived: Int = 0,
+  pub readonly served: Int = 0,
+  pub readonly turned_away: Int = 0,
+}
+  // Everyone who came to the door is counted exactly once.
+  claim @arrived == @served + @waiting.size + @turned_away
+  // The tickets below `served` have been called, and the rest wait in order with none skipped.
+  claim every place, caller in @waiting { caller.ticket == @served + place }
+  claim @waiting.size <= room
+
+pub fn Line.new() -> Line {
+  claim result.arrived == 0 and result.served == 0 and result.turned_away == 0
+
+  Line {}
+}
+
+// Returns none for a caller who finds the queue full, and is turned away.
+pub fn Line.join(edit self, round: Int) -> Caller? {
+  claim (result is none) == (old @waiting.size == room)
+  claim @waiting == if result is some(caller) { old @waiting + [caller] } else { old @waiting }
+  claim @arrived == old @arrived + 1 and @served == old @served
+
+  @arrived += 1
+  if @waiting.size == room {
+    @turned_away += 1
+    return none
+  }
+
+  caller = Caller { ticket: @served + @waiting.size, since: round }
+  @waiting.push(caller)
+  caller
+}
+
+pub fn Line.call_next(edit self) -> Caller {
+  proved require not @waiting.is_empty()
+  claim [result] + @waiting == old @waiting
+  claim @arrived == old @arrived and @turned_away == old @turned_away
+
+  @served += 1
+  @waiting.remove(0)
+}
