@@ -1,0 +1,54 @@
+// Helpers for the tests that open the page and look at its picture.
+import shading { Vec2 }
+import test_tabs { BrowserTab, TestColor, css, open_blank_tab, wait }
+import ./departments
+import ./layout { Layout }
+import ./rules/office { Kind }
+
+// The size of the canvas in a test's window.
+pub const plan = Layout(760, 640)
+
+pub fn open_hall() -> BrowserTab {
+  tab = open_blank_tab()
+  tab.add_gpu()
+  tab.resize(1080, 640)
+  tab.set_frame_rate(10)
+  tab.set_gpu_drawing(false)
+  tab.visit("/")
+  wait(200ms)
+  tab
+}
+
+// Drawing is slow in a test, so it's only turned on for the frames that are looked at.
+pub fn look(tab: BrowserTab) {
+  tab.set_gpu_drawing(true)
+  wait(200ms)
+}
+
+pub fn pixel_of(point: Vec2) -> (F64, F64) {
+  uv = plan.to_uv(point)
+  (F64(uv.x) * 760, F64(uv.y) * 640)
+}
+
+pub fn color_at(tab: BrowserTab, point: Vec2) -> TestColor {
+  (x, y) = pixel_of(point)
+  tab.color_at(css("canvas"), x, y)
+}
+
+pub fn brightness(color: TestColor) -> Int { max(color.r, max(color.g, color.b)) }
+
+// Whether a pixel is bright, and nearer in hue to this department's color than to any other's.
+pub fn wears(color: TestColor, kind: Kind) -> Bool {
+  brightness(color) > 110
+    and departments.Department.all.min_by(other => hue_gap(color, other.hex))
+      == departments.of(kind)
+}
+
+fn hue_gap(color: TestColor, hex: u32) -> Int {
+  wanted = TestColor { r: (hex >> 16) % 256, g: (hex >> 8) % 256, b: hex % 256 }
+  [(color.r, wanted.r), (color.g, wanted.g), (color.b, wanted.b)].sum(
+    ((seen, expected)) => (
+      seen * 255 / brightness(color) - expected * 255 / brightness(wanted)
+    ).abs()
+  )
+}
