@@ -4,6 +4,7 @@ import gpu
 import graphics
 import ./draw/scene
 import ./layout { Layout }
+import ./state
 
 var screen: HTMLCanvasElement? = none
 var has_gpu: Bool? = none
@@ -24,10 +25,16 @@ task find_gpu {
 task play {
   run while @has_gpu == true and @screen is some(canvas)
 
+  var last_frame = await Window.next_frame()
   loop {
-    _ = await Window.next_frame()
+    now = await Window.next_frame()
+
+    // A hidden tab gets no frames, so the gap is limited.
+    seconds = F32(min(now - last_frame, 125.0) / 1000.0)
+    last_frame = now
     graphics.resize_to_display(canvas)
-    scene.draw(canvas, Layout(F32(max(canvas.width, 1)), F32(max(canvas.height, 1))))
+    state.advance(seconds, Layout(F32(max(canvas.width, 1)), F32(max(canvas.height, 1))))
+    scene.draw(canvas, state.world)
   }
 }
 

@@ -52,3 +52,15 @@ fn hue_gap(color: TestColor, hex: u32) -> Int {
     ).abs()
   )
 }
+
+// How many of these points have a department's color.
+pub fn count_wearing(tab: BrowserTab, points: [Vec2], kind: Kind) -> Int {
+  var found = 0
+  for point in points { found += Int(wears(color_at(tab, point), kind)) }
+  found
+}
+
+// Points along an arc of one of the hall's rings, on both sides of a department.
+pub fn arc(kind: Kind, ring: F32, half_angle: F32) -> List<Vec2> {
+  List.filled_by(21, at => plan.at(layout.angle_of(kind) + (F32(at) / 10 - 1) * half_angle, ring))
+}

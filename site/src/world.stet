@@ -1,0 +1,72 @@
+// The hall in motion: callers come off the street, and a round is called every so often.
+import ./crowd { Crowd }
+import ./layout { Layout }
+import ./rules/hall { Hall, Round }
+import ./rules/office { Kind, Link, Office }
+import ./street { Street }
+
+pub const round_seconds: F32 = 1.7
+pub const link_budget = 10
+
+// A longer step would show as a jerk in someone's walk.
+const longest_step: F32 = 0.03
+
+// The first screen has one chain that works, and a queue that's crying out for another.
+const opening_links = [
+  Link { kind: 0, desk: 1 },
+  Link { kind: 1, desk: 2 },
+  Link { kind: 2, desk: 3 },
+  Link { kind: 5, desk: 6 },
+]
+
+// Time is measured in rounds, and `phase` is how much of this one has gone.
+pub type World {
+  pub hall: Hall,
+  pub street: Street,
+  pub layout: Layout = Layout(1120, 900),
+  pub readonly crowd: Crowd = Crowd(),
+  pub readonly round: Round = Round {},
+  pub readonly phase: F32 = 0,
+}
+
+// The doors have been open a little while, so that there's something to see at once.
+pub fn World.new(seed: Int) -> World {
+  var office = Office(link_budget)
+  for link in opening_links {
+    office.train(link) catch _ { panic("the opening links don't fit") }
+  }
+
+  var world = World { hall: Hall(office), street: Street(seed) }
+  world.advance(10.5)
+  world
+}
+
+pub fn World.advance(edit self, rounds: F32) {
+  steps = (rounds / longest_step).ceil().to_int_clamped(0, 1_000_000)
+  for _ in 0..steps { @step(rounds / F32(steps)) }
+}
+
+fn World.step(edit self, rounds: F32) {
+  for kind in @street.step(rounds) { @welcome(kind) }
+  @crowd.step(rounds, @layout)
+  @phase += rounds
+  if @phase >= 1 {
+    @phase -= 1
+    @call_round()
+  }
+}
+
+fn World.welcome(edit self, kind: Kind) {
+  match @hall.arrive(kind) {
+    some(caller) => @crowd.admit(kind, caller.ticket, @layout)
+    none => @crowd.turn_away(kind, @hall.lines[kind].turned_away, @layout)
+  }
+}
+
+fn World.call_round(edit self) {
+  @round = @hall.run_round()
+  for call in @round.calls { @crowd.summon(call) }
+}
+
+// A clock for things that only flicker or sway. It starts again now and then, to stay precise.
+pub fn World.clock(self) -> F32 { F32(@hall.rounds % 4096) + @phase }
