@@ -2,7 +2,7 @@
 import browser
 import gpu
 import graphics
-import ./draw/scene
+import ./draw/scene { Scenery }
 import ./layout { Layout }
 import ./state
 
@@ -25,6 +25,7 @@ task find_gpu {
 task play {
   run while @has_gpu == true and @screen is some(canvas)
 
+  scenery = Scenery()
   var last_frame = await Window.next_frame()
   loop {
     now = await Window.next_frame()
@@ -34,7 +35,7 @@ task play {
     last_frame = now
     graphics.resize_to_display(canvas)
     state.advance(seconds, Layout(F32(max(canvas.width, 1)), F32(max(canvas.height, 1))))
-    scene.draw(canvas, state.world)
+    scenery.draw(canvas, state.world)
   }
 }
 

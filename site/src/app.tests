@@ -1,8 +1,17 @@
+import shading { Vec2 }
 import test_tabs { open_tab, wait }
-import ./layout { angle_of, counter_ring, gate_ring, sector, visitor_ring, wall_ring }
-import ./looking { arc, brightness, color_at, count_wearing, look, open_hall, plan, wears }
+import ./layout {
+  angle_of, angle_of_clerk, clerk_ring, counter_ring, gate_ring, sector, visitor_ring, wall_ring,
+}
+import ./looking {
+  arc, brightness, color_at, count_pale, count_wearing, look, shows_link, open_hall, plan, wears,
+}
 
 with test_tabs
+
+fn lamps_of(desk: Int) -> List<Vec2> {
+  List.filled_by(5, seat => plan.at(angle_of_clerk(seat * 8 + desk), counter_ring - 0.45))
+}
 
 test "without a GPU, the page says what it needs" {
   tab = open_tab("/")
@@ -17,7 +26,7 @@ test "each department has a door, a gate and a counter in its own color" {
   for kind in 0..8 {
     expect wears(color_at(tab, plan.at(angle_of(kind) + 0.05, wall_ring)), kind)
     expect wears(color_at(tab, plan.gate(kind) + plan.outward(kind).perpendicular() * 2.6), kind)
-    expect wears(color_at(tab, plan.at(angle_of(kind) + 0.07, counter_ring + 1.1)), kind)
+    expect wears(color_at(tab, plan.at(angle_of(kind) + 0.07, counter_ring + 1.35)), kind)
     expect brightness(color_at(tab, plan.at(angle_of(kind) + sector / 2, wall_ring - 6))) < 70
   }
 }
@@ -32,4 +41,21 @@ test "callers pile up in the swamped queue, and cross to the desks that can serv
   // Parking's desk is trained in Passports, and the desk on the other side isn't.
   expect count_wearing(tab, arc(1, visitor_ring, 0.3), 0) >= 2
   expect count_wearing(tab, arc(7, visitor_ring, 0.3), 0) == 0
+}
+
+test "the links that exist are drawn, in their callers' color, and no others" {
+  set_time_limit(120s)
+  tab = open_hall()
+  look(tab)
+  expect shows_link(tab, 0, 1) and shows_link(tab, 2, 3) and shows_link(tab, 5, 6)
+  expect not shows_link(tab, 1, 0) and not shows_link(tab, 4, 5)
+}
+
+test "a busy clerk has a white shirt and a lamp in the visitor's color, and a free one a white lamp" {
+  set_time_limit(120s)
+  tab = open_hall()
+  look(tab)
+  expect count_pale(tab, arc(5, clerk_ring, 0.3)) >= 4
+  expect count_wearing(tab, lamps_of(5), 5) == 5 and count_wearing(tab, lamps_of(1), 0) >= 2
+  expect count_pale(tab, lamps_of(3)) >= 1
 }

@@ -3,7 +3,8 @@ import shading { Vec2 }
 import test_tabs { BrowserTab, TestColor, css, open_blank_tab, wait }
 import ./departments
 import ./layout { Layout }
-import ./rules/office { Kind }
+import ./paths
+import ./rules/office { Kind, Link }
 
 // The size of the canvas in a test's window.
 pub const plan = Layout(760, 640)
@@ -63,4 +64,28 @@ pub fn count_wearing(tab: BrowserTab, points: [Vec2], kind: Kind) -> Int {
 // Points along an arc of one of the hall's rings, on both sides of a department.
 pub fn arc(kind: Kind, ring: F32, half_angle: F32) -> List<Vec2> {
   List.filled_by(21, at => plan.at(layout.angle_of(kind) + (F32(at) / 10 - 1) * half_angle, ring))
+}
+
+// Points across a link's ribbon, part of the way along it.
+pub fn across(kind: Kind, desk: Kind, along: F32) -> List<Vec2> {
+  sweep = paths.Sweep.of(Link { kind, desk })
+  middle = sweep.at(along, plan)
+  aside = (sweep.at(along + 0.01, plan) - middle).normalize_or_zero().perpendicular()
+  List.filled_by(21, at => middle + aside * (F32(at - 10) * 0.23))
+}
+
+pub fn shows_link(tab: BrowserTab, kind: Kind, desk: Kind) -> Bool {
+  for along in [F32(0.3), 0.42, 0.62] {
+    if count_wearing(tab, across(kind, desk, along), kind) == 0 { return false }
+  }
+
+  true
+}
+
+pub fn is_pale(color: TestColor) -> Bool { min(color.r, min(color.g, color.b)) > 170 }
+
+pub fn count_pale(tab: BrowserTab, points: [Vec2]) -> Int {
+  var found = 0
+  for point in points { found += Int(is_pale(color_at(tab, point))) }
+  found
 }

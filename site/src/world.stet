@@ -1,4 +1,5 @@
 // The hall in motion: callers come off the street, and a round is called every so often.
+import ./activity { Activity }
 import ./crowd { Crowd }
 import ./layout { Layout }
 import ./rules/hall { Hall, Round }
@@ -25,6 +26,7 @@ pub type World {
   pub street: Street,
   pub layout: Layout = Layout(1120, 900),
   pub readonly crowd: Crowd = Crowd(),
+  pub readonly activity: Activity = Activity(),
   pub readonly round: Round = Round {},
   pub readonly phase: F32 = 0,
 }
@@ -49,6 +51,7 @@ pub fn World.advance(edit self, rounds: F32) {
 fn World.step(edit self, rounds: F32) {
   for kind in @street.step(rounds) { @welcome(kind) }
   @crowd.step(rounds, @layout)
+  @activity.step(rounds, @hall.office, @crowd)
   @phase += rounds
   if @phase >= 1 {
     @phase -= 1

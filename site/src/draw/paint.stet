@@ -1,5 +1,8 @@
 // Shapes and blends that the shaders share. A shape is a distance, which is negative inside it.
-import shading { Rgb, Rgba, Vec2, exp, saturate }
+import shading { Rgb, Rgba, Vec2, exp, rgb, saturate }
+
+// Spare time has this color, whether it's sitting at a desk or running along a chain.
+pub const spare_time = rgb(1, 0.92, 0.72)
 
 // How much of a pixel a shape covers.
 pub fn cover(distance: F32, pixel: F32) -> F32 { saturate(0.5 - distance / pixel) }
