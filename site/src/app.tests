@@ -4,7 +4,8 @@ import ./layout {
   angle_of, angle_of_clerk, clerk_ring, counter_ring, gate_ring, sector, visitor_ring, wall_ring,
 }
 import ./looking {
-  arc, brightness, color_at, count_pale, count_wearing, look, shows_link, open_hall, plan, wears,
+  arc, brightness, color_at, count_pale, count_wearing, is_in_halo, look, shows_link, open_hall,
+  plan, wears,
 }
 
 with test_tabs
@@ -58,4 +59,12 @@ test "a busy clerk has a white shirt and a lamp in the visitor's color, and a fr
   expect count_pale(tab, arc(5, clerk_ring, 0.3)) >= 4
   expect count_wearing(tab, lamps_of(5), 5) == 5 and count_wearing(tab, lamps_of(1), 0) >= 2
   expect count_pale(tab, lamps_of(3)) >= 1
+}
+
+test "a halo reddens the floor between the two queues that are short, and nowhere that isn't" {
+  set_time_limit(120s)
+  tab = open_hall()
+  look(tab)
+  expect is_in_halo(tab, 5)
+  for kind in [1, 2, 3, 7] { expect not is_in_halo(tab, kind) }
 }

@@ -89,3 +89,9 @@ pub fn count_pale(tab: BrowserTab, points: [Vec2]) -> Int {
   for point in points { found += Int(is_pale(color_at(tab, point))) }
   found
 }
+
+// Whether the floor between this queue and the next is red, where it's usually blue.
+pub fn is_in_halo(tab: BrowserTab, kind: Kind) -> Bool {
+  color = color_at(tab, plan.at(layout.angle_of(kind) + layout.sector / 2, layout.gate_ring + 4))
+  color.r > color.g + 8
+}

@@ -1,6 +1,7 @@
 // The hall in motion: callers come off the street, and a round is called every so often.
 import ./activity { Activity }
 import ./crowd { Crowd }
+import ./halos { Halos }
 import ./layout { Layout }
 import ./rules/hall { Hall, Round }
 import ./rules/office { Kind, Link, Office }
@@ -27,6 +28,7 @@ pub type World {
   pub layout: Layout = Layout(1120, 900),
   pub readonly crowd: Crowd = Crowd(),
   pub readonly activity: Activity = Activity(),
+  pub readonly halos: Halos = Halos(),
   pub readonly round: Round = Round {},
   pub readonly phase: F32 = 0,
 }
@@ -52,6 +54,7 @@ fn World.step(edit self, rounds: F32) {
   for kind in @street.step(rounds) { @welcome(kind) }
   @crowd.step(rounds, @layout)
   @activity.step(rounds, @hall.office, @crowd)
+  @halos.step(rounds)
   @phase += rounds
   if @phase >= 1 {
     @phase -= 1
@@ -69,6 +72,7 @@ fn World.welcome(edit self, kind: Kind) {
 fn World.call_round(edit self) {
   @round = @hall.run_round()
   for call in @round.calls { @crowd.summon(call) }
+  @halos.enclose(@round.shortages, @hall)
 }
 
 // A clock for things that only flicker or sway. It starts again now and then, to stay precise.

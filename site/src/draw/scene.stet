@@ -1,13 +1,14 @@
 // Draws the hall, from the floor up.
 import browser
 import gpu { Buffer }
-import graphics { Frame, Mesh, PipelineOptions, RenderPass }
-import shading { Quad, Vec2, black }
+import graphics { Frame, Mesh, PipelineOptions, RenderPass, Texture }
+import shading { Quad, Vec2, black, transparent }
 import ../world { World }
 import ./desks
 import ./floor
 import ./links
 import ./lobbies
+import ./outlines
 import ./people
 
 const flat = PipelineOptions {
@@ -23,13 +24,40 @@ pub type Scenery { strip: Mesh<Vec2> }
 pub fn Scenery.new() -> Scenery { Scenery { strip: links.strip() } }
 
 pub fn Scenery.draw(self, canvas: HTMLCanvasElement, world: World) {
-  layout = world.layout
-  Frame.new(canvas).render_to_screen(black, (edit pass) => {
+  (layout, clock) = (world.layout, world.clock())
+  var frame = Frame.new(canvas)
+  field = halo_field(edit frame, world)
+  frame.render_to_screen(black, (edit pass) => {
     pass.camera = layout.view
     pass.fill(pixel => floor.color_at(pixel.position_2d(), layout))
+    pass.fill_with_alpha(
+      :premultiplied,
+      pixel => outlines.color_at(
+        pixel.sample(field, pixel.uv),
+        pixel.position_2d(),
+        clock,
+        layout.pixel,
+      ),
+    )
     @draw_links(edit pass, world)
     draw_furniture(edit pass, world)
     draw_people(edit pass, world)
+  })
+}
+
+// The field is smooth, so two pixels for each of the hall's units are plenty.
+fn halo_field(edit frame: Frame, world: World) -> Texture {
+  (view, stretch) = (world.layout.view, world.layout.stretch)
+  (width, height) =
+    ((view.size.x * 2).to_int_clamped(1, 2048), (view.size.y * 2).to_int_clamped(1, 2048))
+  frame.render_to_texture(width, height, transparent, (edit pass) => {
+    pass.camera = view
+    pass.draw_quads(
+      Buffer.of(outlines.blobs(world)),
+      :sum,
+      blob => blob.quad(stretch),
+      (pixel, blob) => blob.field_at(pixel.position_2d(), stretch),
+    )
   })
 }
 
