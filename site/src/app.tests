@@ -4,8 +4,8 @@ import ./layout {
   angle_of, angle_of_clerk, clerk_ring, counter_ring, gate_ring, sector, visitor_ring, wall_ring,
 }
 import ./looking {
-  arc, brightness, color_at, count_pale, count_wearing, is_in_halo, look, shows_link, open_hall,
-  plan, wears,
+  along, arc, brightness, color_at, count_pale, count_wearing, count_white, is_in_halo, look,
+  shows_link, open_hall, plan, wears,
 }
 
 with test_tabs
@@ -67,4 +67,19 @@ test "a halo reddens the floor between the two queues that are short, and nowher
   look(tab)
   expect is_in_halo(tab, 5)
   for kind in [1, 2, 3, 7] { expect not is_in_halo(tab, kind) }
+}
+
+test "sparks run along a chain's links, and served callers drift to the middle" {
+  set_time_limit(120s)
+  tab = open_hall()
+  look(tab)
+  var on_chain = 0, off_chain = 0, motes = 0
+  for _ in 0..4 {
+    on_chain += count_white(tab, along(0, 1))
+    off_chain += count_white(tab, along(4, 5))
+    motes += count_wearing(tab, arc(5, 21, 1), 5) + count_wearing(tab, arc(5, 18, 1), 5)
+    wait(100ms)
+  }
+
+  expect on_chain > 0 and off_chain == 0 and motes > 0
 }

@@ -95,3 +95,18 @@ pub fn is_in_halo(tab: BrowserTab, kind: Kind) -> Bool {
   color = color_at(tab, plan.at(layout.angle_of(kind) + layout.sector / 2, layout.gate_ring + 4))
   color.r > color.g + 8
 }
+
+pub fn along(kind: Kind, desk: Kind) -> List<Vec2> {
+  List.filled_by(30, at => paths.Sweep.of(Link { kind, desk }).at(0.15 + F32(at) * 0.022, plan))
+}
+
+// Only a spark is whiter than the palest face.
+pub fn count_white(tab: BrowserTab, points: [Vec2]) -> Int {
+  var found = 0
+  for point in points {
+    color = color_at(tab, point)
+    found += Int(min(color.r, min(color.g, color.b)) > 240)
+  }
+
+  found
+}

@@ -5,6 +5,7 @@ import ./halos { Halos }
 import ./layout { Layout }
 import ./rules/hall { Hall, Round }
 import ./rules/office { Kind, Link, Office }
+import ./sparks { Spark }
 import ./street { Street }
 
 pub const round_seconds: F32 = 1.7
@@ -29,6 +30,7 @@ pub type World {
   pub readonly crowd: Crowd = Crowd(),
   pub readonly activity: Activity = Activity(),
   pub readonly halos: Halos = Halos(),
+  pub readonly sparks: List<Spark> = [],
   pub readonly round: Round = Round {},
   pub readonly phase: F32 = 0,
 }
@@ -55,6 +57,7 @@ fn World.step(edit self, rounds: F32) {
   @crowd.step(rounds, @layout)
   @activity.step(rounds, @hall.office, @crowd)
   @halos.step(rounds)
+  sparks.step(edit @sparks, rounds)
   @phase += rounds
   if @phase >= 1 {
     @phase -= 1
@@ -72,6 +75,7 @@ fn World.welcome(edit self, kind: Kind) {
 fn World.call_round(edit self) {
   @round = @hall.run_round()
   for call in @round.calls { @crowd.summon(call) }
+  sparks.launch(edit @sparks, @round.chains)
   @halos.enclose(@round.shortages, @hall)
 }
 

@@ -3,13 +3,16 @@ import browser
 import gpu { Buffer }
 import graphics { Frame, Mesh, PipelineOptions, RenderPass, Texture }
 import shading { Quad, Vec2, black, transparent }
+import ../layout { tally_ring }
 import ../world { World }
 import ./desks
 import ./floor
+import ./glows { Glow }
 import ./links
 import ./lobbies
 import ./outlines
 import ./people
+import ./tally
 
 const flat = PipelineOptions {
   blend: :premultiplied,
@@ -42,6 +45,7 @@ pub fn Scenery.draw(self, canvas: HTMLCanvasElement, world: World) {
     @draw_links(edit pass, world)
     draw_furniture(edit pass, world)
     draw_people(edit pass, world)
+    draw_lights(edit pass, world)
   })
 }
 
@@ -75,6 +79,12 @@ fn Scenery.draw_links(self, edit pass: RenderPass, world: World) {
 fn draw_furniture(edit pass: RenderPass, world: World) {
   layout = world.layout
   pass.draw_quads(
+    Buffer.of([world.phase]),
+    :premultiplied,
+    _ => Quad.square(Vec2.zero(), tally_ring + 6),
+    (pixel, phase) => tally.color_at(pixel.position_2d(), phase, layout.pixel),
+  )
+  pass.draw_quads(
     Buffer.of(lobbies.all(layout)),
     :premultiplied,
     lobby => lobby.quad(),
@@ -103,5 +113,17 @@ fn draw_people(edit pass: RenderPass, world: World) {
     :premultiplied,
     person => person.quad(),
     (pixel, person) => person.color_at(pixel.position_2d(), layout.pixel),
+  )
+}
+
+fn draw_lights(edit pass: RenderPass, world: World) {
+  var lights = List<Glow>()
+  for spark in world.sparks { glows.add_spark(edit lights, spark, world.layout) }
+  glows.add_motes(edit lights, world.crowd, world.layout)
+  pass.draw_quads(
+    Buffer.of(lights),
+    :premultiplied,
+    glow => glow.quad(),
+    (pixel, glow) => glow.color_at(pixel.position_2d()),
   )
 }
