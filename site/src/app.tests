@@ -1,7 +1,8 @@
-import shading { Vec2 }
+import shading { Vec2, vec2 }
 import test_tabs { open_tab, wait }
 import ./layout {
-  angle_of, angle_of_clerk, clerk_ring, counter_ring, gate_ring, sector, visitor_ring, wall_ring,
+  angle_of, angle_of_clerk, clerk_ring, counter_ring, gate_ring, sector, street_ring, visitor_ring,
+  wall_ring,
 }
 import ./looking {
   along, arc, brightness, color_at, count_pale, count_wearing, count_white, is_in_halo, look,
@@ -82,4 +83,16 @@ test "sparks run along a chain's links, and served callers drift to the middle" 
   }
 
   expect on_chain > 0 and off_chain == 0 and motes > 0
+}
+
+test "the two surges are suns in the street, and the lull is a moon" {
+  set_time_limit(120s)
+  tab = open_hall()
+  look(tab)
+  for kind in 0..8 {
+    middle = plan.at(angle_of(kind), street_ring)
+    expect (color_at(tab, middle).r > 240) == (kind == 0 or kind == 5)
+    crescent = color_at(tab, middle + vec2(-2.2, 1.3))
+    expect (crescent.b > 240 and crescent.r < 225) == (kind == 3)
+  }
 }

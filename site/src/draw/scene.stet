@@ -12,6 +12,7 @@ import ./links
 import ./lobbies
 import ./outlines
 import ./people
+import ./surges { Orb }
 import ./tally
 
 const flat = PipelineOptions {
@@ -45,6 +46,7 @@ pub fn Scenery.draw(self, canvas: HTMLCanvasElement, world: World) {
     @draw_links(edit pass, world)
     draw_furniture(edit pass, world)
     draw_people(edit pass, world)
+    draw_surges(edit pass, world)
     draw_lights(edit pass, world)
   })
 }
@@ -116,9 +118,23 @@ fn draw_people(edit pass: RenderPass, world: World) {
   )
 }
 
+fn draw_surges(edit pass: RenderPass, world: World) {
+  (layout, clock) = (world.layout, world.clock())
+  pass.draw_quads(
+    Buffer.of(world.street.surges.map(surge => Orb.of(surge, layout))),
+    :premultiplied,
+    orb => Quad.square(orb.at, 30),
+    (pixel, orb) => orb.color_at(pixel.position_2d(), clock, layout.pixel),
+  )
+}
+
 fn draw_lights(edit pass: RenderPass, world: World) {
   var lights = List<Glow>()
   for spark in world.sparks { glows.add_spark(edit lights, spark, world.layout) }
+  for surge in world.street.surges {
+    surges.add_swarm(edit lights, surge, world.layout, world.clock())
+  }
+
   glows.add_motes(edit lights, world.crowd, world.layout)
   pass.draw_quads(
     Buffer.of(lights),
