@@ -2,6 +2,7 @@
 import browser
 import gpu
 import graphics
+import widgets/toasts
 import ./draw/scene { Scenery }
 import ./layout { Layout }
 import ./state
@@ -35,7 +36,7 @@ task play {
     last_frame = now
     graphics.resize_to_display(canvas)
     state.advance(seconds, Layout(F32(max(canvas.width, 1)), F32(max(canvas.height, 1))))
-    scenery.draw(canvas, state.world)
+    scenery.draw(canvas, state.world, [state.hand])
   }
 }
 
@@ -46,11 +47,17 @@ view Page() {
         role="img"
         aria-label="A round hall, with eight queues of callers around a ring of eight desks."
         on.mount={@screen = element}
+        on.pointerdown={state.press(event)}
+        on.pointermove={state.move(event)}
+        on.pointerup={state.release(event)}
+        on.pointercancel={state.let_go()}
+        on.pointerleave={state.leave()}
       ></canvas>
       if @has_gpu == false {
         <p class="alert">"This page needs a browser that has WebGPU."</p>
       }
     </div>
     <aside><h1>"Who Can Get the Door"</h1></aside>
+    <toasts.ToastList/>
   </main>
 }

@@ -5,8 +5,8 @@ import ./layout {
   wall_ring,
 }
 import ./looking {
-  along, arc, brightness, color_at, count_pale, count_wearing, count_white, is_in_halo, look,
-  shows_link, open_hall, plan, wears,
+  along, arc, brightness, color_at, count_pale, count_wearing, count_white, desk_at, drag,
+  is_in_halo, point_at, look, shows_link, open_hall, plan, wears,
 }
 
 with test_tabs
@@ -95,4 +95,53 @@ test "the two surges are suns in the street, and the lull is a moon" {
     crescent = color_at(tab, middle + vec2(-2.2, 1.3))
     expect (crescent.b > 240 and crescent.r < 225) == (kind == 3)
   }
+}
+
+test "links that reach the idle desks are drawn, and melt the halo" {
+  set_time_limit(120s)
+  tab = open_hall()
+  drag(tab, plan.gate(5), desk_at(4))
+  drag(tab, desk_at(3), plan.gate(5))
+  drag(tab, plan.gate(6), desk_at(7))
+  wait(30s)
+  look(tab)
+  expect shows_link(tab, 5, 4) and shows_link(tab, 5, 3) and not is_in_halo(tab, 5)
+}
+
+test "a link is previewed while it's dragged, and a click cuts one" {
+  set_time_limit(120s)
+  tab = open_hall()
+  drag(tab, along(5, 6)[15], along(5, 6)[15])
+  wait(6s)
+  point_at(tab, plan.gate(4))
+  tab.pointer_down()
+  point_at(tab, desk_at(3))
+  look(tab)
+  expect count_wearing(tab, along(4, 3), 4) >= 3
+  expect not shows_link(tab, 5, 6) and shows_link(tab, 0, 1)
+}
+
+test "a dragged surge swamps another queue, and a desk at lunch goes gray and empty" {
+  set_time_limit(120s)
+  tab = open_hall()
+  drag(tab, plan.at(angle_of(0), street_ring), plan.at(angle_of(4), street_ring))
+  drag(tab, desk_at(2), desk_at(2))
+  wait(12s)
+  look(tab)
+  expect color_at(tab, plan.at(angle_of(4), street_ring)).r > 240
+  expect count_wearing(tab, arc(4, gate_ring + 7, 0.1), 4) >= 8
+  expect brightness(color_at(tab, plan.at(angle_of(2) + 0.07, counter_ring + 1.35))) < 90
+  expect count_pale(tab, arc(2, clerk_ring, 0.3)) == 0
+}
+
+test "a link that's there already, or one too many, is refused with a reason" {
+  set_time_limit(120s)
+  tab = open_hall()
+  drag(tab, plan.gate(0), desk_at(1))
+  expect tab.is_visible("That desk already has that skill.")
+  for desk in 0..6 { drag(tab, plan.gate(7), desk_at(desk)) }
+  refusal = "The budget pays for 10 links. Click one to cut it first."
+  expect not tab.is_visible(refusal)
+  drag(tab, plan.gate(7), desk_at(6))
+  expect tab.is_visible(refusal)
 }

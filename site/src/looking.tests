@@ -36,6 +36,20 @@ pub fn color_at(tab: BrowserTab, point: Vec2) -> TestColor {
   tab.color_at(css("canvas"), x, y)
 }
 
+pub fn point_at(tab: BrowserTab, point: Vec2) {
+  (x, y) = pixel_of(point)
+  tab.point_at(css("canvas"), x, y)
+}
+
+pub fn drag(tab: BrowserTab, from: Vec2, to: Vec2) {
+  point_at(tab, from)
+  tab.pointer_down()
+  point_at(tab, to)
+  tab.pointer_up()
+}
+
+pub fn desk_at(desk: Kind) -> Vec2 { plan.at(layout.angle_of(desk), layout.counter_ring) }
+
 pub fn brightness(color: TestColor) -> Int { max(color.r, max(color.g, color.b)) }
 
 // Whether a pixel is bright, and nearer in hue to this department's color than to any other's.

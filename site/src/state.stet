@@ -1,10 +1,53 @@
 // What the page knows. None of it is on the GPU, so the hall carries on if that's lost.
+import shading { Vec2, vec2 }
+import widgets/toasts
+import ./hand { Hand }
 import ./layout { Layout }
-import ./world { World, round_seconds }
+import ./rules/office { Refusal }
+import ./world { Order, World, link_budget, round_seconds }
 
 pub var world = World(1)
+pub var hand = Hand()
 
 pub fn advance(seconds: F32, layout: Layout) {
   @world.layout = layout
+
+  // A surge that's being held doesn't wander off.
+  if @hand.at is some(point) { @hand.move_to(point, edit @world) }
   @world.advance(seconds / round_seconds)
+}
+
+fn point_of(event: PointerEvent) -> Vec2 {
+  uv = vec2(F32(event.x / max(event.width, 1.0)), F32(event.y / max(event.height, 1.0)))
+  @world.layout.from_uv(uv)
+}
+
+pub fn press(event: PointerEvent) {
+  if event.button == 0 { @hand.press(point_of(event), edit @world) }
+}
+
+pub fn move(event: PointerEvent) { @hand.move_to(point_of(event), edit @world) }
+
+pub fn release(event: PointerEvent) {
+  if @hand.release(@world) is some(order) { give(order) }
+
+  // A finger that has lifted isn't over anything.
+  if event.touch { let_go() }
+}
+
+pub fn let_go() { @hand = Hand() }
+
+pub fn leave() {
+  if @hand.grip is none { let_go() }
+}
+
+pub fn give(order: Order) {
+  @world.obey(order) catch refusal { toasts.show(explain(refusal), kind: :warning) }
+}
+
+fn explain(refusal: Refusal) -> Text {
+  match refusal {
+    :already_skilled => "That desk already has that skill."
+    :over_budget => "The budget pays for {link_budget} links. Click one to cut it first."
+  }
 }

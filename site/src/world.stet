@@ -4,7 +4,7 @@ import ./crowd { Crowd }
 import ./halos { Halos }
 import ./layout { Layout }
 import ./rules/hall { Hall, Round }
-import ./rules/office { Kind, Link, Office }
+import ./rules/office { Desk, Kind, Link, Office }
 import ./sparks { Spark }
 import ./street { Street }
 
@@ -21,6 +21,8 @@ const opening_links = [
   Link { kind: 2, desk: 3 },
   Link { kind: 5, desk: 6 },
 ]
+
+pub type Order = train(Link) | cut(Link) | toggle_lunch(Desk)
 
 // Time is measured in rounds, and `phase` is how much of this one has gone.
 pub type World {
@@ -45,6 +47,15 @@ pub fn World.new(seed: Int) -> World {
   var world = World { hall: Hall(office), street: Street(seed) }
   world.advance(10.5)
   world
+}
+
+pub fn World.obey(edit self, order: Order) {
+  edit office = @hall.office
+  match order {
+    :train(link) => office.train(link)
+    :cut(link) => office.cut(link)
+    :toggle_lunch(desk) => office.set_open(desk, not office.is_open[desk])
+  }
 }
 
 pub fn World.advance(edit self, rounds: F32) {

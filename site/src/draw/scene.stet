@@ -3,6 +3,7 @@ import browser
 import gpu { Buffer }
 import graphics { Frame, Mesh, PipelineOptions, RenderPass, Texture }
 import shading { Quad, Vec2, black, transparent }
+import ../hand { Hand }
 import ../layout { tally_ring }
 import ../world { World }
 import ./desks
@@ -12,6 +13,7 @@ import ./links
 import ./lobbies
 import ./outlines
 import ./people
+import ./pointing
 import ./surges { Orb }
 import ./tally
 
@@ -27,7 +29,7 @@ pub type Scenery { strip: Mesh<Vec2> }
 
 pub fn Scenery.new() -> Scenery { Scenery { strip: links.strip() } }
 
-pub fn Scenery.draw(self, canvas: HTMLCanvasElement, world: World) {
+pub fn Scenery.draw(self, canvas: HTMLCanvasElement, world: World, hands: [Hand]) {
   (layout, clock) = (world.layout, world.clock())
   var frame = Frame.new(canvas)
   field = halo_field(edit frame, world)
@@ -47,7 +49,7 @@ pub fn Scenery.draw(self, canvas: HTMLCanvasElement, world: World) {
     draw_furniture(edit pass, world)
     draw_people(edit pass, world)
     draw_surges(edit pass, world)
-    draw_lights(edit pass, world)
+    draw_lights(edit pass, world, hands)
   })
 }
 
@@ -128,13 +130,14 @@ fn draw_surges(edit pass: RenderPass, world: World) {
   )
 }
 
-fn draw_lights(edit pass: RenderPass, world: World) {
+fn draw_lights(edit pass: RenderPass, world: World, hands: [Hand]) {
   var lights = List<Glow>()
   for spark in world.sparks { glows.add_spark(edit lights, spark, world.layout) }
   for surge in world.street.surges {
     surges.add_swarm(edit lights, surge, world.layout, world.clock())
   }
 
+  for hand in hands { pointing.add(edit lights, hand, world) }
   glows.add_motes(edit lights, world.crowd, world.layout)
   pass.draw_quads(
     Buffer.of(lights),

@@ -1,0 +1,111 @@
+// What a pointer can do in the hall: draw a link, cut one, close a desk, or carry a surge.
+import shading { Vec2 }
+import ./layout { Polar, angle_of, link_end_ring, sector, street_ring, tally_ring, wall_ring }
+import ./paths { Sweep }
+import ./rules/office { Desk, Kind, Link, kind_count }
+import ./world { Order, World }
+
+// How near the pointer has to be to each thing.
+const surge_reach: F32 = 12
+const gate_reach: F32 = 6
+const link_reach: F32 = 3.5
+
+// A press that moves further than this is a drag, and not a click.
+const click_reach: F32 = 5
+
+pub type Target = nothing | surge(Int) | queue(Kind) | desk(Desk) | link(Link)
+
+pub data Grip { target: Target, from: Vec2 }
+
+// `at` is none while the pointer is out of the hall.
+pub type Hand { pub readonly at: Vec2? = none, pub readonly grip: Grip? = none }
+
+pub fn Hand.new() -> Hand { Hand {} }
+
+pub fn target_at(point: Vec2, world: World) -> Target {
+  place = world.layout.polar(point)
+  (nearest, gap) = nearest_surge(point, world)
+  if gap < surge_reach or wall_ring < place.ring < street_ring + surge_reach {
+    return :surge(nearest)
+  }
+
+  kind = department_at(place) else return :nothing
+  if place.ring < link_end_ring + 2 { return :desk(kind) }
+  if (point - world.layout.gate(kind)).length() > gate_reach
+      and link_near(point, world) is some(link) {
+    return :link(link)
+  }
+
+  :queue(kind)
+}
+
+fn nearest_surge(point: Vec2, world: World) -> (Int, F32) {
+  gaps =
+    world.street.surges.map(surge => (world.layout.at(surge.angle, street_ring) - point).length())
+  var nearest = 0
+  for at, gap in gaps {
+    if gap < gaps[nearest] { nearest = at }
+  }
+
+  (nearest, gaps[nearest])
+}
+
+// Each department has a slice of the hall, from its desk to its door.
+fn department_at(place: Polar) -> Kind? {
+  if not (tally_ring + 7 < place.ring < street_ring) { return none }
+  ((place.angle - angle_of(0)) / sector).round().to_int_clamped().floor_mod(kind_count)
+}
+
+fn link_near(point: Vec2, world: World) -> Link? {
+  var nearest: Link? = none, least = link_reach
+  for link in world.hall.office.links {
+    for step in 0..=100 {
+      gap = (Sweep.of(link).at(F32(step) / 100, world.layout) - point).length()
+      if gap < least { (nearest, least) = (link, gap) }
+    }
+  }
+
+  nearest
+}
+
+// What the hand holds, or else what it's over.
+pub fn Hand.target(self, world: World) -> Target {
+  if @grip is some(grip) { return grip.target }
+  target_at(@at else return :nothing, world)
+}
+
+// The link that letting go now would draw. It can be dragged from either end.
+pub fn Hand.prospect(self, world: World) -> Link? {
+  (grip, at) = (try @grip, try @at)
+  if (at - grip.from).length() < click_reach { return none }
+  other = try department_at(world.layout.polar(at))
+  match grip.target {
+    :queue(kind) if kind != other => Link { kind, desk: other }
+    :desk(desk) if desk != other => Link { kind: other, desk }
+    else => none
+  }
+}
+
+pub fn Hand.move_to(edit self, point: Vec2, edit world: World) {
+  @at = point
+  if @grip?.target is some(:surge(index)) {
+    world.street.move_surge(index, world.layout.polar(point).angle)
+  }
+}
+
+pub fn Hand.press(edit self, point: Vec2, edit world: World) {
+  @grip = Grip { target: target_at(point, world), from: point }
+  @move_to(point, edit world)
+}
+
+pub fn Hand.release(edit self, world: World) -> Order? {
+  drawn = @prospect(world)
+  (grip, at) = (try @grip.take(), try @at)
+  if drawn is some(link) { return :train(link) }
+  if (at - grip.from).length() >= click_reach { return none }
+  match grip.target {
+    :link(link) => :cut(link)
+    :desk(desk) => :toggle_lunch(desk)
+    else => none
+  }
+}

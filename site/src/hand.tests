@@ -1,0 +1,38 @@
+import ./layout { counter_ring }
+import ./rules/helpers { link }
+
+fn drag(edit world: World, from: Vec2, to: Vec2) -> Order? {
+  var hand = Hand()
+  hand.press(from, edit world)
+  hand.move_to(to, edit world)
+  hand.release(world)
+}
+
+test "a link can be dragged from its queue or from its desk" {
+  var world = World(1)
+  (gate, desk) = (world.layout.gate(7), world.layout.at(angle_of(0), counter_ring))
+  expect drag(edit world, gate, desk) == :train(link(7, 0))
+  expect drag(edit world, desk, gate) == :train(link(7, 0))
+}
+
+test "a drag that ends at home, in the middle or far outside does nothing" {
+  var world = World(1)
+  gate = world.layout.gate(7)
+  for to in [gate * 0.5, Vec2.zero(), gate * -3] { expect drag(edit world, gate, to) is none }
+}
+
+test "a click cuts a link or sends a desk to lunch, but a gate that links leave is safe" {
+  var world = World(1)
+  on_link = Sweep.of(link(1, 2)).at(0.5, world.layout)
+  (gate, desk) = (world.layout.gate(1), world.layout.at(angle_of(4), counter_ring))
+  expect drag(edit world, on_link, on_link) == :cut(link(1, 2))
+  expect drag(edit world, desk, desk) == :toggle_lunch(4)
+  expect drag(edit world, gate, gate) is none
+}
+
+test "a surge follows the pointer round the street, even from inside the hall" {
+  var world = World(1)
+  (from, to) = (world.layout.at(angle_of(5), street_ring), world.layout.gate(2))
+  expect drag(edit world, from, to) is none
+  expect world.street.rate(2) > 8.2 and world.street.rate(5) < 4 and world.street.rate(0) > 8.2
+}
