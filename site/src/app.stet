@@ -6,6 +6,7 @@ import widgets/toasts
 import ./draw/scene { Scenery }
 import ./layout { Layout }
 import ./state
+import ./ui/signs { Signs }
 
 var screen: HTMLCanvasElement? = none
 var has_gpu: Bool? = none
@@ -53,6 +54,7 @@ view Page() {
         on.pointercancel={state.let_go()}
         on.pointerleave={state.leave()}
       ></canvas>
+      if @has_gpu == true { <Signs/> }
       if @has_gpu == false {
         <p class="alert">"This page needs a browser that has WebGPU."</p>
       }

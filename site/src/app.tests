@@ -1,5 +1,5 @@
 import shading { Vec2, vec2 }
-import test_tabs { open_tab, wait }
+import test_tabs { css, open_tab, wait }
 import ./layout {
   angle_of, angle_of_clerk, clerk_ring, counter_ring, gate_ring, sector, street_ring, visitor_ring,
   wall_ring,
@@ -8,6 +8,7 @@ import ./looking {
   along, arc, brightness, color_at, count_pale, count_wearing, count_white, desk_at, drag,
   is_in_halo, point_at, look, shows_link, open_hall, plan, wears,
 }
+import ./world { World }
 
 with test_tabs
 
@@ -144,4 +145,34 @@ test "a link that's there already, or one too many, is refused with a reason" {
   expect not tab.is_visible(refusal)
   drag(tab, plan.gate(7), desk_at(6))
   expect tab.is_visible(refusal)
+}
+
+test "the signs count each queue, the halo's callers and clerks, and those served" {
+  set_time_limit(120s)
+  tab = open_hall()
+  var model = World(1)
+  model.advance(0.2 / world.round_seconds)
+  expect tab.texts(css(".door-sign .name"))
+    == ["Passports", "Parking", "Weddings", "Gardens", "Taxes", "Pets", "Housing", "Complaints"]
+  expect tab.texts(css(".door-sign b")) == model.hall.demand().map(count => "{count}")
+
+  // The last round found 26 for Pets and 3 for Housing, who share two desks.
+  expect tab.texts(css(".halo-sign")) == ["29 callers, 10 clerks"]
+  expect tab.texts(css(".tally b")) == ["346"]
+}
+
+test "a hint says what the pointer would do, and what a link would be worth" {
+  set_time_limit(120s)
+  tab = open_hall()
+  point_at(tab, desk_at(2))
+  expect tab.texts(css(".hint")) == ["Click to send Weddings to lunch"]
+  point_at(tab, plan.gate(5))
+  expect tab.texts(css(".hint")) == ["Drag to a desk to train it in Pets"]
+  tab.pointer_down()
+  point_at(tab, desk_at(6))
+  expect tab.texts(css(".hint")) == ["Pets callers to the Housing desk: already linked"]
+  point_at(tab, desk_at(3))
+
+  // The other chain had 18 callers for its 20 clerks, so it can spare two.
+  expect tab.texts(css(".hint")) == ["Pets callers to the Gardens desk: 2 more served this round"]
 }

@@ -30,7 +30,7 @@ pub fn members(shortage: Shortage) -> List<Kind> {
   kinds
 }
 
-pub fn longest_queue(shortage: Shortage, hall: Hall) -> Kind {
+fn longest_queue(shortage: Shortage, hall: Hall) -> Kind {
   members(shortage).max_by(kind => hall.lines[kind].waiting.size) else panic("an empty shortage")
 }
 

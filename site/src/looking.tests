@@ -55,7 +55,7 @@ pub fn brightness(color: TestColor) -> Int { max(color.r, max(color.g, color.b))
 // Whether a pixel is bright, and nearer in hue to this department's color than to any other's.
 pub fn wears(color: TestColor, kind: Kind) -> Bool {
   brightness(color) > 110
-    and departments.Department.all.min_by(other => hue_gap(color, other.hex))
+    and departments.Department.all.min_by(other => hue_gap(color, other.hex()))
       == departments.of(kind)
 }
 

@@ -8,9 +8,10 @@ import ./world { Order, World, link_budget, round_seconds }
 
 pub var world = World(1)
 pub var hand = Hand()
+pub live layout = @world.layout
 
-pub fn advance(seconds: F32, layout: Layout) {
-  @world.layout = layout
+pub fn advance(seconds: F32, fitted: Layout) {
+  @world.layout = fitted
 
   // A surge that's being held doesn't wander off.
   if @hand.at is some(point) { @hand.move_to(point, edit @world) }

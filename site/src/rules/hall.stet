@@ -16,7 +16,13 @@ pub type Hall {
 // One caller is sent to one clerk.
 pub data Call { caller: Caller, kind: Kind, clerk: Clerk }
 
-pub data Round { calls: List<Call> = [], chains: List<Chain> = [], shortages: List<Shortage> = [] }
+// `demand` is how many were waiting when the round was called.
+pub data Round {
+  demand: Demand = [0; kind_count],
+  calls: List<Call> = [],
+  chains: List<Chain> = [],
+  shortages: List<Shortage> = [],
+}
 
 pub fn Hall.new(take office: Office) -> Hall { Hall { office, lines: [Line(); kind_count] } }
 
@@ -73,7 +79,12 @@ pub fn Hall.run_round(edit self) -> Round {
   plan = roster.plan(@office, demand)
   found = shortages.find(plan, @office, demand)
   @rounds += 1
-  Round { calls: call_forward(edit @lines, plan.duties), chains: plan.chains, shortages: found }
+  Round {
+    demand,
+    calls: call_forward(edit @lines, plan.duties),
+    chains: plan.chains,
+    shortages: found,
+  }
 }
 
 // Gives each busy clerk the caller who's next in the queue for their duty.

@@ -57,6 +57,13 @@ pub fn Office.train(edit self, link: Link) {
   @links.push(link)
 }
 
+// A copy with one more link and the budget for it, for asking "what if?".
+pub fn Office.supposing(self, link: Link) -> Office {
+  claim result.links == @links + [link] and result.is_open == @is_open
+
+  Office { ..self, budget: @links.size + 1, links: @links + [link] }
+}
+
 pub fn Office.cut(edit self, link: Link) {
   claim every other: Link {
     @links.has(other) == (other != link and (old @links).has(other))

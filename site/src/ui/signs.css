@@ -1,0 +1,19 @@
+/* Sizes follow the picture's, down to the smallest that can be read. */
+.signs { position: absolute; inset: 0; pointer-events: none; user-select: none; font-size: clamp(10px, 1.5cqmin, 20px); }
+.pinned { position: absolute; width: 0; height: 0; display: flex; align-items: center; justify-content: center; }
+.pinned > span { flex: none; white-space: nowrap; font-variant-numeric: tabular-nums; line-height: 1.2; }
+
+.door-sign, .halo-sign, .lunch, .hint { display: flex; align-items: center; gap: 0.35em; padding: 0.25em 0.65em; border-radius: 1em; background: #0d1124; }
+.door-sign { border: 1px solid color-mix(in srgb, currentColor 55%, transparent); }
+.door-sign b { min-width: 1.2em; text-align: right; color: white; }
+.halo-sign { font-size: 0.92em; color: #ffd9c9; background: #4a1620d8; border: 1px solid #ff9c8077; }
+.lunch { color: #c5cbe3; }
+.hint { font-size: 13px; color: #14172b; background: #f6efdc; box-shadow: 0 2px 12px #000a; }
+
+.tally { text-align: center; color: #a9b0cf; font-size: 0.9em; }
+.tally b { display: block; font: 600 3cqmin/1.05 var(--font-heading); color: #fff3d6; }
+
+@container (max-width: 600px) or (max-height: 520px) {
+  .door-sign .name { display: none; }
+  .halo-sign { font-size: 9px; padding: 0.1em 0.4em; }
+}

@@ -1,0 +1,73 @@
+// The words that stand over the picture, each pinned to a place in the hall.
+import icons { Icon }
+import shading { Vec2 }
+import ../departments
+import ../halos
+import ../layout { angle_of, counter_ring, gate_ring, sector, wall_ring }
+import ../rules/office { Kind, kind_count }
+import ../rules/shortages { Shortage }
+import ../state
+import ../words
+
+pub view Signs() {
+  live hall = state.world.hall
+
+  <div class="signs">
+    for kind in 0..kind_count {
+      <DoorSign kind={kind} waiting={@hall.lines[kind].waiting.size}/>
+      if not @hall.office.is_open[kind] {
+        <Pinned at={state.layout.at(angle_of(kind), counter_ring - 3)}>
+          <span class="lunch"><Icon name={icons.coffee}/>"At lunch"</span>
+        </Pinned>
+      }
+    }
+    for i, shortage in state.world.round.shortages key i { <HaloSign shortage={shortage}/> }
+    <Pinned at={Vec2.zero()}>
+      <span class="tally">
+        <b>{@hall.lines.sum(line => line.served).with_commas()}</b>" served"
+      </span>
+    </Pinned>
+    if state.hand.at is some(at) and words.for_hand(state.hand, state.world) is some(hint) {
+      <Pinned at={at}>
+        <span class="hint" style.translate="{50 - state.layout.to_uv(at).x * 100}% -2.2rem">
+          {hint}
+        </span>
+      </Pinned>
+    }
+  </div>
+}
+
+pub view Pinned(at: Vec2, children: view()) {
+  live percent = state.layout.to_uv(at) * 100
+
+  <div class="pinned" style.left="{@percent.x}%" style.top="{@percent.y}%">children()</div>
+}
+
+// It lies along the wall beside its door, and is never upside down.
+view DoorSign(kind: Kind, waiting: Int) {
+  angle = angle_of(kind) + 0.235
+  along = state.layout.at(angle + 0.01, wall_ring) - state.layout.at(angle - 0.01, wall_ring)
+  department = departments.of(kind)
+
+  <Pinned at={state.layout.at(angle, wall_ring)}>
+    <span
+      class="door-sign"
+      style.color={department.css}
+      style.rotate="{(along.y / along.x).atan()}rad"
+    >
+      <Icon name={department.icon}/>
+      <span class="name">"{department.title} "</span>
+      <b>"{waiting}"</b>
+    </span>
+  </Pinned>
+}
+
+// It stands just clockwise of the first queue in its halo, so it only moves when the halo does.
+view HaloSign(shortage: Shortage) {
+  kinds = halos.members(shortage)
+  first = kinds.first_where(kind => not shortage.kinds[(kind + kind_count - 1) % kind_count]) else 0
+
+  <Pinned at={state.layout.at(angle_of(first) + sector / 2, gate_ring + 4)}>
+    <span class="halo-sign">{words.for_shortage(shortage)}</span>
+  </Pinned>
+}

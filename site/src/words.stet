@@ -1,0 +1,45 @@
+// The sentences that explain what's going on.
+import ./departments { title }
+import ./hand { Hand }
+import ./rules/advice
+import ./rules/chains { Chain }
+import ./rules/office { Link, desk_of }
+import ./rules/shortages { Shortage }
+import ./world { World }
+
+pub fn for_link(link: Link) -> Text { "{title(link.kind)} callers to the {title(link.desk)} desk" }
+
+pub fn for_shortage(shortage: Shortage) -> Text {
+  "{shortage.callers.with_noun("caller", "callers")}, {shortage.clerks.with_noun("clerk", "clerks")}"
+}
+
+// Tells a chain from its idle end, which is the way that its spark runs.
+pub fn for_chain(chain: Chain) -> Text {
+  shifts = chain.reversed()
+  first = shifts.first() else return "No desk had to cover for another."
+  covered = shifts.map(shift => title(shift.kind))
+  "An idle clerk at {title(desk_of(first.clerk))} covered for {covered.join(", who covered for ")}."
+}
+
+// What pressing or letting go would do.
+pub fn for_hand(hand: Hand, world: World) -> Text? {
+  if hand.prospect(world) is some(link) { return "{for_link(link)}: {worth(link, world)}" }
+  if hand.grip is not none { return none }
+  match hand.target(world) {
+    :nothing => none
+    :surge(index) if world.street.surges[index].strength < 0 => "Drag the lull to quiet a door"
+    :surge(_) => "Drag the surge to swamp a door"
+    :queue(kind) => "Drag to a desk to train it in {title(kind)}"
+    :desk(desk) if world.hall.office.is_open[desk] => "Click to send {title(desk)} to lunch"
+    :desk(desk) => "Click to call {title(desk)} back"
+    :link(_) => "Click to cut this link"
+  }
+}
+
+fn worth(link: Link, world: World) -> Text {
+  office = world.hall.office
+  if office.has_skill(link) { return "already linked" }
+  if office.links.size == office.budget { return "over budget" }
+  gain = advice.gain(link, office, world.round.demand)
+  if gain == 0 { "no gain just now" } else { "{gain} more served this round" }
+}
