@@ -3,6 +3,8 @@ import ./activity { Activity }
 import ./crowd { Crowd }
 import ./halos { Halos }
 import ./layout { Layout }
+import ./patterns { Pattern }
+import ./rivals { Rivals }
 import ./rules/hall { Hall, Round }
 import ./rules/office { Desk, Kind, Link, Office }
 import ./sparks { Spark }
@@ -22,13 +24,14 @@ const opening_links = [
   Link { kind: 5, desk: 6 },
 ]
 
-pub type Order = train(Link) | cut(Link) | toggle_lunch(Desk)
+pub type Order = train(Link) | cut(Link) | toggle_lunch(Desk) | adopt(Pattern)
 
 // Time is measured in rounds, and `phase` is how much of this one has gone.
 pub type World {
   pub hall: Hall,
   pub street: Street,
   pub layout: Layout = Layout(1120, 900),
+  pub readonly rivals: Rivals = Rivals(),
   pub readonly crowd: Crowd = Crowd(),
   pub readonly activity: Activity = Activity(),
   pub readonly halos: Halos = Halos(),
@@ -40,10 +43,7 @@ pub type World {
 // The doors have been open a little while, so that there's something to see at once.
 pub fn World.new(seed: Int) -> World {
   var office = Office(link_budget)
-  for link in opening_links {
-    office.train(link) catch _ { panic("the opening links don't fit") }
-  }
-
+  patterns.relink(edit office, opening_links)
   var world = World { hall: Hall(office), street: Street(seed) }
   world.advance(10.5)
   world
@@ -55,6 +55,7 @@ pub fn World.obey(edit self, order: Order) {
     :train(link) => office.train(link)
     :cut(link) => office.cut(link)
     :toggle_lunch(desk) => office.set_open(desk, not office.is_open[desk])
+    :adopt(pattern) => patterns.relink(edit office, pattern.links())
   }
 }
 
@@ -77,6 +78,7 @@ fn World.step(edit self, rounds: F32) {
 }
 
 fn World.welcome(edit self, kind: Kind) {
+  @rivals.arrive(kind)
   match @hall.arrive(kind) {
     some(caller) => @crowd.admit(kind, caller.ticket, @layout)
     none => @crowd.turn_away(kind, @hall.lines[kind].turned_away, @layout)
@@ -85,6 +87,7 @@ fn World.welcome(edit self, kind: Kind) {
 
 fn World.call_round(edit self) {
   @round = @hall.run_round()
+  @rivals.run_round(@hall)
   for call in @round.calls { @crowd.summon(call) }
   sparks.launch(edit @sparks, @round.chains)
   @halos.enclose(@round.shortages, @hall)

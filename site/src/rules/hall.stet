@@ -34,6 +34,26 @@ pub fn Hall.demand(self) -> Demand {
   demand
 }
 
+pub data Ledger { arrived: Int = 0, served: Int = 0, waiting: Int = 0, turned_away: Int = 0 }
+
+// The totals of all the queues.
+pub fn Hall.ledger(self) -> Ledger {
+  claim result.arrived == result.served + result.waiting + result.turned_away
+  claim result.arrived == @lines.sum(queue => queue.arrived)
+  claim result.served == @lines.sum(queue => queue.served)
+  claim result.turned_away == @lines.sum(queue => queue.turned_away)
+
+  var total = Ledger {}
+  for queue in @lines {
+    total.arrived += queue.arrived
+    total.served += queue.served
+    total.waiting += queue.waiting.size
+    total.turned_away += queue.turned_away
+  }
+
+  total
+}
+
 // Returns none for a caller who is turned away.
 pub fn Hall.arrive(edit self, kind: Kind) -> Caller? {
   spec before = (old @lines)[kind]

@@ -24,7 +24,7 @@ pub view Signs() {
     for i, shortage in state.world.round.shortages key i { <HaloSign shortage={shortage}/> }
     <Pinned at={Vec2.zero()}>
       <span class="tally">
-        <b>{@hall.lines.sum(line => line.served).with_commas()}</b>" served"
+        <b>{@hall.ledger().served.with_commas()}</b>" served"
       </span>
     </Pinned>
     if state.hand.at is some(at) and words.for_hand(state.hand, state.world) is some(hint) {

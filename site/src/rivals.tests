@@ -1,0 +1,30 @@
+import ./world { World }
+
+fn world_after(pattern: Pattern, rounds: F32) -> World {
+  var world = World(1)
+  world.obey(:adopt(pattern))
+  world.advance(rounds)
+  world
+}
+
+test "one chain of eight links nearly matches all 56, where eight links in pairs don't" {
+  set_time_limit(120s)
+  (chained, paired) = (world_after(:chain, 200), world_after(:pairs, 200))
+  best = chained.rivals.fully_trained.ledger()
+  expect chained.rivals.fully_trained.office.links.size == 56
+    and chained.hall.office.links.size == 8
+  expect chained.hall.ledger().arrived == best.arrived
+    and chained.rivals.untrained.ledger().arrived == best.arrived
+  expect best.served - chained.hall.ledger().served < 50
+  expect best.served - paired.hall.ledger().served > 300
+  expect paired.hall.ledger().served > paired.rivals.untrained.ledger().served
+  expect chained.rivals.history.size == remembered_rounds
+}
+
+test "the rivals go to lunch too" {
+  var world = World(1)
+  for desk in 0..8 { world.obey(:toggle_lunch(desk)) }
+  before = world.rivals.fully_trained.ledger().served
+  world.advance(3)
+  expect world.rivals.fully_trained.ledger().served == before
+}
