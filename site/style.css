@@ -8,9 +8,7 @@ main { display: grid; grid-template: "panel stage" 100dvh / 320px minmax(0, 1fr)
 .stage { grid-area: stage; position: relative; overflow: hidden; container-type: size; }
 .stage > .alert { position: absolute; inset: 40% 2rem auto; }
 canvas { position: absolute; inset: 0; width: 100%; height: 100%; touch-action: none; }
-aside { grid-area: panel; padding: 20px; overflow-y: auto; background: #10142a; border-right: 1px solid #232a4a; }
 
 @media (max-width: 760px) {
   main { grid-template: "stage" min(125vw, 88dvh) "panel" auto / minmax(0, 1fr); }
-  aside { border-right: none; }
 }

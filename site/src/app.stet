@@ -3,9 +3,11 @@ import browser
 import gpu
 import graphics
 import widgets/toasts
+import widgets/tooltips
 import ./draw/scene { Scenery }
 import ./layout { Layout }
 import ./state
+import ./ui/panel { PaceButtons, Panel }
 import ./ui/signs { Signs }
 
 var screen: HTMLCanvasElement? = none
@@ -37,7 +39,7 @@ task play {
     last_frame = now
     graphics.resize_to_display(canvas)
     state.advance(seconds, Layout(F32(max(canvas.width, 1)), F32(max(canvas.height, 1))))
-    scenery.draw(canvas, state.world, [state.hand])
+    scenery.draw(canvas, state.world, state.hands())
   }
 }
 
@@ -54,12 +56,16 @@ view Page() {
         on.pointercancel={state.let_go()}
         on.pointerleave={state.leave()}
       ></canvas>
-      if @has_gpu == true { <Signs/> }
+      if @has_gpu == true {
+        <Signs/>
+        <PaceButtons/>
+      }
       if @has_gpu == false {
         <p class="alert">"This page needs a browser that has WebGPU."</p>
       }
     </div>
-    <aside><h1>"Who Can Get the Door"</h1></aside>
+    <Panel/>
+    <tooltips.Tooltips/>
     <toasts.ToastList/>
   </main>
 }

@@ -1,5 +1,5 @@
 import shading { Vec2, vec2 }
-import test_tabs { css, open_tab, wait }
+import test_tabs { BrowserTab, css, open_tab, wait }
 import ./layout {
   angle_of, angle_of_clerk, clerk_ring, counter_ring, gate_ring, sector, street_ring, visitor_ring,
   wall_ring,
@@ -11,6 +11,8 @@ import ./looking {
 import ./world { World }
 
 with test_tabs
+
+const deputy_switch = "Let the deputy draw links"
 
 fn lamps_of(desk: Int) -> List<Vec2> {
   List.filled_by(5, seat => plan.at(angle_of_clerk(seat * 8 + desk), counter_ring - 0.45))
@@ -125,6 +127,7 @@ test "a link is previewed while it's dragged, and a click cuts one" {
 test "a dragged surge swamps another queue, and a desk at lunch goes gray and empty" {
   set_time_limit(120s)
   tab = open_hall()
+  tab.click(deputy_switch)
   drag(tab, plan.at(angle_of(0), street_ring), plan.at(angle_of(4), street_ring))
   drag(tab, desk_at(2), desk_at(2))
   wait(12s)
@@ -175,4 +178,79 @@ test "a hint says what the pointer would do, and what a link would be worth" {
 
   // The other chain had 18 callers for its 20 clerks, so it can spare two.
   expect tab.texts(css(".hint")) == ["Pets callers to the Gardens desk: 2 more served this round"]
+}
+
+test "the panel counts every caller once, and tells the round's longest chain" {
+  set_time_limit(120s)
+  tab = open_hall()
+  expect tab.texts(css(".ledger dt")) == ["arrived", "served", "waiting", "turned away"]
+  expect tab.texts(css(".ledger dd")) == ["387", "346", "41", "0"]
+  expect tab.texts(css(".busy")) == ["35 of 40 clerks busy"]
+  expect tab.texts(css(".story"))
+    == ["Spare time at Gardens passed to Weddings → Parking → Passports."]
+}
+
+test "with no links the hall falls behind the fully trained one, and one chain catches up" {
+  set_time_limit(240s)
+  tab = open_hall()
+  tab.click("None")
+  tab.click("Fast")
+  expect tab.texts(css(".spent")) == ["0 of 10"]
+  wait(8s)
+  [untrained, real, trained] = tab.texts(css(".legend b")).filter_map(text => text.to_int())[..]
+    else panic("the legend is missing")
+  expect untrained >= real > 80 and trained < 5
+  expect tab.texts(css(".ledger dd"))[3] != "0"
+  tab.click("One chain")
+  expect tab.texts(css(".spent")) == ["8 of 10"]
+  wait(16s)
+  expect (tab.texts(css(".legend .real b"))[0].to_int() else 99) < 5
+
+  // The newest point of each line is at the right, and the untrained hall's is the higher.
+  expect newest_point(tab, "real").1 > 68 and newest_point(tab, "untrained").1 < 20
+  expect newest_point(tab, "real").0 == 280
+}
+
+fn newest_point(tab: BrowserTab, line: Str) -> (F64, F64) {
+  points = tab.attribute(css("polyline.{line}"), "points") else ""
+  (x, y) = (points.cut_last(' ').1 else "").cut(',')
+  (x.to_float() else -1, (y else "").to_float() else -1)
+}
+
+test "a token cuts its link, a pause stops the hall, and thinner crowds clear it" {
+  set_time_limit(120s)
+  tab = open_hall()
+  tab.click("Cut Passports callers to the Parking desk")
+  expect tab.texts(css(".spent")) == ["3 of 10"]
+  tab.click("Pause")
+  before = tab.texts(css(".ledger dd"))
+  wait(3s)
+  expect tab.texts(css(".ledger dd")) == before
+  tab.type("Crowds", "2")
+  tab.click("Fast")
+  wait(7s)
+  expect tab.texts(css(".door-sign b"))[5].size == 1
+}
+
+test "the hall carries on where it was when its GPU is lost" {
+  set_time_limit(120s)
+  tab = open_hall()
+  tab.click("Pairs")
+  tab.lose_gpu(missing_for: 1s)
+  wait(5s)
+  look(tab)
+  expect shows_link(tab, 1, 0) and tab.texts(css(".spent")) == ["8 of 10"]
+}
+
+test "the deputy draws a link in plain sight, and steps aside when the viewer draws one" {
+  set_time_limit(120s)
+  tab = open_hall()
+  expect tab.is_checked(deputy_switch) and not tab.is_visible("Deputy")
+  wait(7s)
+  expect tab.is_visible("Deputy") and tab.texts(css(".spent")) == ["4 of 10"]
+  wait(2s)
+  expect not tab.is_visible("Deputy") and tab.texts(css(".spent")) == ["5 of 10"]
+  drag(tab, plan.gate(3), desk_at(4))
+  wait(10s)
+  expect not tab.is_checked(deputy_switch) and tab.texts(css(".spent")) == ["6 of 10"]
 }

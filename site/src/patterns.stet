@@ -1,11 +1,11 @@
 // Ready-made ways to spend the budget.
 import ./rules/office { Link, Office, kind_count }
 
-pub table Pattern | title: Str | description: Str {
-  alone | "None" | "Every desk serves only its own queue."
-  pairs | "Pairs" | "Eight links, with which neighbors cover for each other."
-  chain | "One chain" | "Eight links, with which each desk covers for the last."
-  everything | "Everything" | "Every desk is trained in every kind."
+pub table Pattern | title: Str   | description: Str {
+  alone           | "None"       | "Every desk serves only its own queue."
+  pairs           | "Pairs"      | "Eight links, with which neighbors cover for each other."
+  chain           | "One chain"  | "Eight links, with which each desk covers for the last."
+  everything      | "Everything" | "Every desk is trained in every kind."
 }
 
 pub fn Pattern.links(self) -> List<Link> {
@@ -31,7 +31,9 @@ fn Pattern.joins(self, kind: Int, desk: Int) -> Bool {
 // Replaces all of an office's links. They have to be distinct, and to fit its budget.
 pub fn relink(edit office: Office, links: [Link]) {
   for link in copy office.links { office.cut(link) }
-  for link in links { office.train(link) catch _ { panic("a pattern of links doesn't fit") } }
+  for link in links {
+    office.train(link) catch _ { panic("a pattern of links doesn't fit") }
+  }
 }
 
 // An office with just enough budget for the pattern.

@@ -1,13 +1,27 @@
 // What the page knows. None of it is on the GPU, so the hall carries on if that's lost.
+import icons
 import shading { Vec2, vec2 }
 import widgets/toasts
+import ./deputy { Deputy }
 import ./hand { Hand }
 import ./layout { Layout }
 import ./rules/office { Refusal }
 import ./world { Order, World, link_budget, round_seconds }
 
+pub table Pace | title: Str | rate: F32 | icon: icons.Drawing {
+  paused       | "Pause"    | 0         | icons.pause
+  slow         | "Slow"     | 0.35      | icons.snail
+  usual        | "Play"     | 1         | icons.play
+  fast         | "Fast"     | 4         | icons.fast_forward
+}
+
+pub var pace = Pace.usual
 pub var world = World(1)
 pub var hand = Hand()
+
+// The deputy is in charge until the viewer changes a link.
+pub var deputy: Deputy? = Deputy()
+
 pub live layout = @world.layout
 
 pub fn advance(seconds: F32, fitted: Layout) {
@@ -15,8 +29,20 @@ pub fn advance(seconds: F32, fitted: Layout) {
 
   // A surge that's being held doesn't wander off.
   if @hand.at is some(point) { @hand.move_to(point, edit @world) }
-  @world.advance(seconds / round_seconds)
+  rounds = seconds * @pace.rate / round_seconds
+  @world.advance(rounds)
+  if edit @deputy is some(in_charge) { in_charge.step(rounds, edit @world) }
 }
+
+pub fn set_deputy(is_in_charge: Bool) {
+  @deputy = if is_in_charge { Deputy() } else { none }
+}
+
+pub fn hands() -> List<Hand> { [@hand, @deputy?.hand else Hand()] }
+
+pub fn set_pace(chosen: Pace) { @pace = chosen }
+
+pub fn set_trickle(rate: F32) { @world.street.trickle = rate }
 
 fn point_of(event: PointerEvent) -> Vec2 {
   uv = vec2(F32(event.x / max(event.width, 1.0)), F32(event.y / max(event.height, 1.0)))
@@ -43,6 +69,7 @@ pub fn leave() {
 }
 
 pub fn give(order: Order) {
+  if order is not :toggle_lunch(_) { @deputy = none }
   @world.obey(order) catch refusal { toasts.show(explain(refusal), kind: :warning) }
 }
 

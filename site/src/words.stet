@@ -18,7 +18,7 @@ pub fn for_chain(chain: Chain) -> Text {
   shifts = chain.reversed()
   first = shifts.first() else return "No desk had to cover for another."
   covered = shifts.map(shift => title(shift.kind))
-  "An idle clerk at {title(desk_of(first.clerk))} covered for {covered.join(", who covered for ")}."
+  "Spare time at {title(desk_of(first.clerk))} passed to {covered.join(" → ")}."
 }
 
 // What pressing or letting go would do.

@@ -9,6 +9,9 @@
 .halo-sign { font-size: 0.92em; color: #ffd9c9; background: #4a1620d8; border: 1px solid #ff9c8077; }
 .lunch { color: #c5cbe3; }
 .hint { font-size: 13px; color: #14172b; background: #f6efdc; box-shadow: 0 2px 12px #000a; }
+.deputy { display: flex; align-items: end; translate: calc(50% - 3px) calc(50% - 3px); color: #14172b; }
+.deputy :global(svg) { width: 22px; height: 22px; margin-bottom: 12px; fill: #f6efdc; }
+.deputy span { padding: 0.15em 0.55em; border-radius: 1em; font-weight: 600; background: #f0c060; }
 
 .tally { text-align: center; color: #a9b0cf; font-size: 0.9em; }
 .tally b { display: block; font: 600 3cqmin/1.05 var(--font-heading); color: #fff3d6; }

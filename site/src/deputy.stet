@@ -1,0 +1,78 @@
+// A deputy who manages the hall while nobody else does. They use a hand just as a person would, so
+// watching them shows how to play.
+import shading { Vec2, smoothstep }
+import ./hand { Hand }
+import ./layout { angle_of, counter_ring }
+import ./paths { Sweep }
+import ./rules/advice
+import ./world { World }
+
+// These are in rounds.
+const reach_time: F32 = 0.6
+const drag_time: F32 = 1
+const click_time: F32 = 0.4
+const rest_time: F32 = 3
+
+// A backlog that's smaller than this isn't worth a link.
+const worrying_backlog = 8
+
+// The hand comes over to `from`, presses, and lets go at `to` after `hold`.
+data Gesture { from: Vec2, to: Vec2, hold: F32 }
+
+// `time` counts from the start of the first gesture, or of the rest if there are none.
+pub type Deputy {
+  pub readonly hand: Hand = Hand(),
+  gestures: List<Gesture> = [],
+  start: Vec2 = Vec2.zero(),
+  time: F32 = 0,
+}
+
+pub fn Deputy.new() -> Deputy { Deputy {} }
+
+pub fn Deputy.step(edit self, rounds: F32, edit world: World) {
+  @time += rounds
+  if @gestures.first() is some(gesture) {
+    @perform(gesture, edit world)
+  } else if @time > rest_time {
+    self = Deputy { gestures: think(world) }
+  }
+}
+
+fn think(world: World) -> List<Gesture> {
+  (layout, round) = (world.layout, world.round)
+  if round.demand.sum() - round.calls.size < worrying_backlog { return [] }
+  suggestion = advice.suggest(world.hall.office, round.demand) else return []
+  var gestures = List<Gesture>()
+  if suggestion.cut is some(link) {
+    // Links that go opposite ways cross in the middle, so this is a little before it.
+    spot = Sweep.of(link).at(0.38, layout)
+    gestures.push(Gesture { from: spot, to: spot, hold: click_time })
+  }
+
+  desk = layout.at(angle_of(suggestion.draw.desk), counter_ring + 5)
+  gestures.push(Gesture { from: layout.gate(suggestion.draw.kind), to: desk, hold: drag_time })
+  gestures
+}
+
+fn Deputy.perform(edit self, gesture: Gesture, edit world: World) {
+  if @time < reach_time {
+    @hand.move_to(@start.mix(gesture.from, smoothstep(0, reach_time, @time)), edit world)
+    return
+  }
+
+  if @hand.grip is none { @hand.press(gesture.from, edit world) }
+  @hand.move_to(
+    gesture.from.mix(gesture.to, smoothstep(0, gesture.hold * 0.7, @time - reach_time)),
+    edit world,
+  )
+  if @time < reach_time + gesture.hold { return }
+
+  // If the hall has changed meanwhile and refuses, the deputy just thinks again later.
+  if @hand.release(world) is some(order) {
+    world.obey(order) catch _ {}
+  }
+
+  (@start, @time) = (gesture.to, 0)
+  _ = @gestures.remove(0)
+  if @gestures.is_empty() { @hand = Hand() }
+}

@@ -1,0 +1,28 @@
+import ./patterns
+import ./rules/office { Link }
+
+fn leave_in_charge(edit world: World, rounds: Int) {
+  var deputy = Deputy()
+  for _ in 0..rounds * 10 {
+    world.advance(0.1)
+    deputy.step(0.1, edit world)
+  }
+}
+
+test "left in charge, the deputy does far better than the opening links, and sends nobody to lunch" {
+  set_time_limit(120s)
+  var managed = World(1), left_alone = World(1)
+  leave_in_charge(edit managed, 250)
+  left_alone.advance(250)
+  expect managed.hall.ledger().turned_away * 5 < left_alone.hall.ledger().turned_away
+  expect managed.hall.office.is_open.all(is_open => is_open)
+}
+
+test "with the budget spent on the wrong links, the deputy trades them" {
+  var world = World(1)
+  wrong = List.filled_by(10, at => Link { kind: 1 + at % 2, desk: 3 + at / 2 })
+  patterns.relink(edit world.hall.office, wrong)
+  leave_in_charge(edit world, 20)
+  expect world.hall.office.links.any(link => link.kind == 0)
+    and world.hall.office.links.any(link => link.kind == 5)
+}

@@ -1,0 +1,67 @@
+// The real hall's backlog, between those of its two rivals.
+import ../rivals { Backlog, remembered_rounds }
+import ../rules/hall { Hall }
+import ../state
+
+const width = 280.0
+const height = 72.0
+
+// One line of the chart, as an SVG's points. The newest round is at the right.
+fn line_through(counts: [Int], top: Int) -> Text {
+  var points = List<Text>()
+  for at, count in counts {
+    x = width * F64(at + 1 + remembered_rounds - counts.size) / F64(remembered_rounds)
+    points.push("{x.to_fixed(1)},{(height * (1 - F64(count) / F64(top))).to_fixed(1)}")
+  }
+
+  points.join(" ")
+}
+
+fn largest(backlog: Backlog) -> Int {
+  max(backlog.real, max(backlog.untrained, backlog.fully_trained))
+}
+
+pub view Chart() {
+  live history = state.world.rivals.history
+  live top = max(@history.map(largest).max() else 0, 20)
+  live latest = @history.last() else Backlog { untrained: 0, real: 0, fully_trained: 0 }
+
+  <svg
+    viewBox="0 -2 {width + 2} {height + 4}"
+    role="img"
+    aria-label="The last {remembered_rounds} rounds, on a scale up to {@top} callers"
+  >
+    <polyline
+      class="untrained"
+      points={line_through(@history.map(backlog => backlog.untrained), @top)}
+    />
+    <polyline
+      class="fully-trained"
+      points={line_through(@history.map(backlog => backlog.fully_trained), @top)}
+    />
+    <polyline class="real" points={line_through(@history.map(backlog => backlog.real), @top)}/>
+  </svg>
+  <ul class="legend">
+    <Entry
+      class="untrained"
+      title="No links"
+      left={@latest.untrained}
+      hall={state.world.rivals.untrained}
+    />
+    <Entry class="real" title="Your links" left={@latest.real} hall={state.world.hall}/>
+    <Entry
+      class="fully-trained"
+      title="All 56 links"
+      left={@latest.fully_trained}
+      hall={state.world.rivals.fully_trained}
+    />
+  </ul>
+}
+
+view Entry(title: Str, left: Int, hall: Hall, ...li) {
+  <li ...>
+    <span>"{title} "</span>
+    <b>"{left} "</b>
+    <small>"{hall.ledger().turned_away.with_commas()} turned away"</small>
+  </li>
+}
