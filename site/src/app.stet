@@ -35,7 +35,7 @@ task play {
     now = await Window.next_frame()
 
     // A hidden tab gets no frames, so the gap is limited.
-    seconds = F32(min(now - last_frame, 125.0) / 1000.0)
+    seconds = F32(min(now - last_frame, 250.0) / 1000.0)
     last_frame = now
     graphics.resize_to_display(canvas)
     state.advance(seconds, Layout(F32(max(canvas.width, 1)), F32(max(canvas.height, 1))))

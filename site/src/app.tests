@@ -6,7 +6,7 @@ import ./layout {
 }
 import ./looking {
   along, arc, brightness, color_at, count_pale, count_wearing, count_white, desk_at, drag,
-  is_in_halo, point_at, look, shows_link, open_hall, plan, wears,
+  is_in_halo, point_at, look, shows_link, skip, open_hall, plan, wears,
 }
 import ./world { World }
 
@@ -25,7 +25,7 @@ test "without a GPU, the page says what it needs" {
 }
 
 test "each department has a door, a gate and a counter in its own color" {
-  set_time_limit(120s)
+  set_time_limit(15m)
   tab = open_hall()
   look(tab)
   for kind in 0..8 {
@@ -37,7 +37,7 @@ test "each department has a door, a gate and a counter in its own color" {
 }
 
 test "callers pile up in the swamped queue, and cross to the desks that can serve them" {
-  set_time_limit(120s)
+  set_time_limit(15m)
   tab = open_hall()
   look(tab)
   expect count_wearing(tab, arc(5, gate_ring + 7, 0.1), 5) >= 8
@@ -49,7 +49,7 @@ test "callers pile up in the swamped queue, and cross to the desks that can serv
 }
 
 test "the links that exist are drawn, in their callers' color, and no others" {
-  set_time_limit(120s)
+  set_time_limit(15m)
   tab = open_hall()
   look(tab)
   expect shows_link(tab, 0, 1) and shows_link(tab, 2, 3) and shows_link(tab, 5, 6)
@@ -57,7 +57,7 @@ test "the links that exist are drawn, in their callers' color, and no others" {
 }
 
 test "a busy clerk has a white shirt and a lamp in the visitor's color, and a free one a white lamp" {
-  set_time_limit(120s)
+  set_time_limit(15m)
   tab = open_hall()
   look(tab)
   expect count_pale(tab, arc(5, clerk_ring, 0.3)) >= 4
@@ -66,7 +66,7 @@ test "a busy clerk has a white shirt and a lamp in the visitor's color, and a fr
 }
 
 test "a halo reddens the floor between the two queues that are short, and nowhere that isn't" {
-  set_time_limit(120s)
+  set_time_limit(15m)
   tab = open_hall()
   look(tab)
   expect is_in_halo(tab, 5)
@@ -74,7 +74,7 @@ test "a halo reddens the floor between the two queues that are short, and nowher
 }
 
 test "sparks run along a chain's links, and served callers drift to the middle" {
-  set_time_limit(120s)
+  set_time_limit(15m)
   tab = open_hall()
   look(tab)
   var on_chain = 0, off_chain = 0, motes = 0
@@ -89,7 +89,7 @@ test "sparks run along a chain's links, and served callers drift to the middle" 
 }
 
 test "the two surges are suns in the street, and the lull is a moon" {
-  set_time_limit(120s)
+  set_time_limit(15m)
   tab = open_hall()
   look(tab)
   for kind in 0..8 {
@@ -101,21 +101,21 @@ test "the two surges are suns in the street, and the lull is a moon" {
 }
 
 test "links that reach the idle desks are drawn, and melt the halo" {
-  set_time_limit(120s)
+  set_time_limit(15m)
   tab = open_hall()
   drag(tab, plan.gate(5), desk_at(4))
   drag(tab, desk_at(3), plan.gate(5))
   drag(tab, plan.gate(6), desk_at(7))
-  wait(30s)
+  skip(tab, 30s)
   look(tab)
   expect shows_link(tab, 5, 4) and shows_link(tab, 5, 3) and not is_in_halo(tab, 5)
 }
 
 test "a link is previewed while it's dragged, and a click cuts one" {
-  set_time_limit(120s)
+  set_time_limit(15m)
   tab = open_hall()
   drag(tab, along(5, 6)[15], along(5, 6)[15])
-  wait(6s)
+  skip(tab, 7s)
   point_at(tab, plan.gate(4))
   tab.pointer_down()
   point_at(tab, desk_at(3))
@@ -125,12 +125,12 @@ test "a link is previewed while it's dragged, and a click cuts one" {
 }
 
 test "a dragged surge swamps another queue, and a desk at lunch goes gray and empty" {
-  set_time_limit(120s)
+  set_time_limit(15m)
   tab = open_hall()
   tab.click(deputy_switch)
   drag(tab, plan.at(angle_of(0), street_ring), plan.at(angle_of(4), street_ring))
   drag(tab, desk_at(2), desk_at(2))
-  wait(12s)
+  skip(tab, 12s)
   look(tab)
   expect color_at(tab, plan.at(angle_of(4), street_ring)).r > 240
   expect count_wearing(tab, arc(4, gate_ring + 7, 0.1), 4) >= 8
@@ -139,7 +139,7 @@ test "a dragged surge swamps another queue, and a desk at lunch goes gray and em
 }
 
 test "a link that's there already, or one too many, is refused with a reason" {
-  set_time_limit(120s)
+  set_time_limit(15m)
   tab = open_hall()
   drag(tab, plan.gate(0), desk_at(1))
   expect tab.is_visible("That desk already has that skill.")
@@ -151,7 +151,7 @@ test "a link that's there already, or one too many, is refused with a reason" {
 }
 
 test "the signs count each queue, the halo's callers and clerks, and those served" {
-  set_time_limit(120s)
+  set_time_limit(15m)
   tab = open_hall()
   var model = World(1)
   model.advance(0.2 / world.round_seconds)
@@ -165,7 +165,7 @@ test "the signs count each queue, the halo's callers and clerks, and those serve
 }
 
 test "a hint says what the pointer would do, and what a link would be worth" {
-  set_time_limit(120s)
+  set_time_limit(15m)
   tab = open_hall()
   point_at(tab, desk_at(2))
   expect tab.texts(css(".hint")) == ["Click to send Weddings to lunch"]
@@ -181,7 +181,7 @@ test "a hint says what the pointer would do, and what a link would be worth" {
 }
 
 test "the panel counts every caller once, and tells the round's longest chain" {
-  set_time_limit(120s)
+  set_time_limit(15m)
   tab = open_hall()
   expect tab.texts(css(".ledger dt")) == ["arrived", "served", "waiting", "turned away"]
   expect tab.texts(css(".ledger dd")) == ["387", "346", "41", "0"]
@@ -191,19 +191,18 @@ test "the panel counts every caller once, and tells the round's longest chain" {
 }
 
 test "with no links the hall falls behind the fully trained one, and one chain catches up" {
-  set_time_limit(240s)
+  set_time_limit(15m)
   tab = open_hall()
   tab.click("None")
-  tab.click("Fast")
   expect tab.texts(css(".spent")) == ["0 of 10"]
-  wait(8s)
+  skip(tab, 32s)
   [untrained, real, trained] = tab.texts(css(".legend b")).filter_map(text => text.to_int())[..]
     else panic("the legend is missing")
   expect untrained >= real > 80 and trained < 5
   expect tab.texts(css(".ledger dd"))[3] != "0"
   tab.click("One chain")
   expect tab.texts(css(".spent")) == ["8 of 10"]
-  wait(16s)
+  skip(tab, 64s)
   expect (tab.texts(css(".legend .real b"))[0].to_int() else 99) < 5
 
   // The newest point of each line is at the right, and the untrained hall's is the higher.
@@ -218,7 +217,7 @@ fn newest_point(tab: BrowserTab, line: Str) -> (F64, F64) {
 }
 
 test "a token cuts its link, a pause stops the hall, and thinner crowds clear it" {
-  set_time_limit(120s)
+  set_time_limit(15m)
   tab = open_hall()
   tab.click("Cut Passports callers to the Parking desk")
   expect tab.texts(css(".spent")) == ["3 of 10"]
@@ -227,13 +226,12 @@ test "a token cuts its link, a pause stops the hall, and thinner crowds clear it
   wait(3s)
   expect tab.texts(css(".ledger dd")) == before
   tab.type("Crowds", "2")
-  tab.click("Fast")
-  wait(7s)
+  skip(tab, 28s)
   expect tab.texts(css(".door-sign b"))[5].size == 1
 }
 
 test "the hall carries on where it was when its GPU is lost" {
-  set_time_limit(120s)
+  set_time_limit(15m)
   tab = open_hall()
   tab.click("Pairs")
   tab.lose_gpu(missing_for: 1s)
@@ -243,14 +241,25 @@ test "the hall carries on where it was when its GPU is lost" {
 }
 
 test "the deputy draws a link in plain sight, and steps aside when the viewer draws one" {
-  set_time_limit(120s)
+  set_time_limit(15m)
   tab = open_hall()
   expect tab.is_checked(deputy_switch) and not tab.is_visible("Deputy")
+  tab.set_frame_rate(4)
   wait(7s)
   expect tab.is_visible("Deputy") and tab.texts(css(".spent")) == ["4 of 10"]
   wait(2s)
   expect not tab.is_visible("Deputy") and tab.texts(css(".spent")) == ["5 of 10"]
   drag(tab, plan.gate(3), desk_at(4))
-  wait(10s)
+  skip(tab, 10s)
   expect not tab.is_checked(deputy_switch) and tab.texts(css(".spent")) == ["6 of 10"]
+}
+
+test "rush hour is announced, and reddens the street" {
+  set_time_limit(15m)
+  tab = open_hall()
+  expect not tab.is_visible("Rush hour")
+  skip(tab, 128s)
+  look(tab)
+  outside = color_at(tab, plan.at(angle_of(7) + sector / 2, wall_ring + 7))
+  expect tab.is_visible("Rush hour") and outside.r > outside.b + 15
 }

@@ -12,6 +12,7 @@ pub const plan = Layout(760, 640)
 pub fn open_hall() -> BrowserTab {
   tab = open_blank_tab()
   tab.add_gpu()
+  tab.set_reduced_motion(true)
   tab.resize(1080, 640)
   tab.set_frame_rate(10)
   tab.set_gpu_drawing(false)
@@ -24,6 +25,18 @@ pub fn open_hall() -> BrowserTab {
 pub fn look(tab: BrowserTab) {
   tab.set_gpu_drawing(true)
   wait(200ms)
+}
+
+// Lets this much of the hall's time go by in a few small frames, since painting is slow in a test.
+pub fn skip(tab: BrowserTab, time: Duration) {
+  tab.click("Fast")
+  tab.set_frame_rate(4)
+  tab.resize(100, 100)
+  wait(time / 4)
+  tab.resize(1080, 640)
+  tab.set_frame_rate(10)
+  tab.click("Play")
+  wait(300ms)
 }
 
 pub fn pixel_of(point: Vec2) -> (F64, F64) {
@@ -88,12 +101,14 @@ pub fn across(kind: Kind, desk: Kind, along: F32) -> List<Vec2> {
   List.filled_by(21, at => middle + aside * (F32(at - 10) * 0.23))
 }
 
+// A passing spark or caller may hide a link in places, so it has to show at three of five.
 pub fn shows_link(tab: BrowserTab, kind: Kind, desk: Kind) -> Bool {
-  for along in [F32(0.3), 0.42, 0.62] {
-    if count_wearing(tab, across(kind, desk, along), kind) == 0 { return false }
+  var seen = 0
+  for along in [F32(0.3), 0.38, 0.46, 0.56, 0.64] {
+    seen += Int(across(kind, desk, along).any(point => wears(color_at(tab, point), kind)))
   }
 
-  true
+  seen >= 3
 }
 
 pub fn is_pale(color: TestColor) -> Bool { min(color.r, min(color.g, color.b)) > 170 }

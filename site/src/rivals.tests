@@ -15,9 +15,11 @@ test "one chain of eight links nearly matches all 56, where eight links in pairs
     and chained.hall.office.links.size == 8
   expect chained.hall.ledger().arrived == best.arrived
     and chained.rivals.untrained.ledger().arrived == best.arrived
-  expect best.served - chained.hall.ledger().served < 50
-  expect best.served - paired.hall.ledger().served > 300
-  expect paired.hall.ledger().served > paired.rivals.untrained.ledger().served
+
+  // These are the shares of what full training gains over none.
+  worst = chained.rivals.untrained.ledger().served
+  expect (chained.hall.ledger().served - worst) * 100 / (best.served - worst) >= 90
+  expect 10 < (paired.hall.ledger().served - worst) * 100 / (best.served - worst) < 40
   expect chained.rivals.history.size == remembered_rounds
 }
 

@@ -2,11 +2,17 @@
 // the street add to it or take from it.
 import math { pi }
 import random { Rng }
+import shading { modulo }
 import ./layout { angle_of, sector, turn_between }
 import ./rules/office { Kind, kind_count }
 
 // Callers at each door in a round, when no surge is near. A desk can serve five.
 pub const usual_rate: F32 = 3.9
+
+// Rush hour ends each day, and at its height brings more callers than all the clerks can serve.
+const day_rounds: F32 = 100
+const rush_rounds: F32 = 28
+const rush_rate: F32 = 1.15
 
 // How many rounds a surge stays where it's been put.
 const rest_rounds: F32 = 25
@@ -19,6 +25,7 @@ pub type Street {
   pub readonly surges: List<Surge>,
   pub trickle: F32 = usual_rate,
   owed: [F32; kind_count] = [0; kind_count],
+  time_of_day: F32 = 0,
   dice: Rng,
 }
 
@@ -38,9 +45,14 @@ pub fn Surge.share(self, kind: Kind) -> F32 {
   (gap * F32(pi) / 2).cos().powi(2)
 }
 
+// This swells from 0.0 to 1.0 and back again during rush hour.
+pub fn Street.rush(self) -> F32 {
+  (max(@time_of_day - (day_rounds - rush_rounds), 0) / rush_rounds * F32(pi)).sin().powi(2)
+}
+
 // How many callers come to this door in a round, on average.
 pub fn Street.rate(self, kind: Kind) -> F32 {
-  var rate = @trickle
+  var rate = @trickle + @rush() * rush_rate
   for surge in @surges { rate += surge.strength * surge.share(kind) }
   max(rate, 0)
 }
@@ -52,6 +64,7 @@ pub fn Street.move_surge(edit self, index: Int, angle: F32) {
 
 // Lets part of a round go by, and returns the kind of each caller who came.
 pub fn Street.step(edit self, rounds: F32) -> List<Kind> {
+  @time_of_day = modulo(@time_of_day + rounds, day_rounds)
   for edit surge in @surges {
     surge.rest = max(surge.rest - rounds, 0)
     if surge.rest == 0 {

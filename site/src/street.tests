@@ -27,3 +27,11 @@ test "a surge stays where it's put for a while, and then wanders on" {
   _ = arrivals_in(edit street, 20)
   expect street.surges[0].angle > 1.5
 }
+
+test "rush hour brings more callers than there are clerks, and then passes" {
+  var street = Street(1)
+  _ = arrivals_in(edit street, 81)
+  expect arrivals_in(edit street, 10).size > 420
+  _ = arrivals_in(edit street, 10)
+  expect street.rush() == 0 and arrivals_in(edit street, 10).size < 385
+}

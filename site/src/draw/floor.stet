@@ -8,15 +8,16 @@ import ./paint { cover, falloff, stroke }
 
 const slate = rgb(0.013, 0.018, 0.04)
 const asphalt = rgb(0.0035, 0.0045, 0.011)
+const sunset = rgb(0.085, 0.026, 0.016)
 const stone = rgb(0.06, 0.075, 0.14)
 pub const brass = rgb(0.62, 0.42, 0.16)
 
 // Half the width of a doorway, along the wall.
 pub const doorway: F32 = 6.5
 
-pub fn color_at(point: Vec2, layout: Layout) -> Rgb {
+pub fn color_at(point: Vec2, layout: Layout, rush: F32) -> Rgb {
   place = layout.polar(point)
-  ground = street(place, layout.pixel)
+  ground = street(place, rush, layout.pixel)
     .mix(hall(point, place, layout.pixel), cover(place.ring - wall_ring, layout.pixel))
   past_doorway = (modulo(place.angle, sector) - sector / 2).abs() * wall_ring - doorway
   wall = max((place.ring - wall_ring).abs() - 1.1, -past_doorway)
@@ -41,9 +42,12 @@ fn tiles(place: Polar) -> F32 {
   0.9 + 0.2 * smoothstep(-0.03, 0.03, weave)
 }
 
-// A dotted line marks the track that the surges move along.
-fn street(place: Polar, pixel: F32) -> Rgb {
+// A dotted line marks the track that the surges move along. The sun sets on it at rush hour.
+fn street(place: Polar, rush: F32, pixel: F32) -> Rgb {
   to_dot =
     vec2((fract(place.angle / F32(tau) * 160) - 0.5) * 4.1, place.ring - street_ring).length()
-  (asphalt * (1 + falloff(place.ring - wall_ring, 22))).mix(stone, cover(to_dot - 0.3, pixel) * 0.6)
+  (asphalt + (asphalt + sunset * rush) * falloff(place.ring - wall_ring, 24)).mix(
+    stone,
+    cover(to_dot - 0.3, pixel) * 0.6,
+  )
 }

@@ -5,17 +5,20 @@ import ../layout {
   Layout, angle_of, fan_angle, first_row, row_count, row_gap, turn_between, wall_ring,
 }
 import ../rules/office { kind_count }
+import ../street { Street, usual_rate }
 import ./floor { doorway }
 import ./paint { cover, falloff, light, over, stroke }
 
-pub data Lobby { angle: F32, gate: Vec2, door: Vec2, color: Rgb }
+pub data Lobby { angle: F32, gate: Vec2, door: Vec2, color: Rgb, bustle: F32 }
 
-pub fn all(layout: Layout) -> List<Lobby> {
+// `bustle` is how busy the door is, where 1.0 is as usual. A busy door shines more brightly.
+pub fn all(layout: Layout, street: Street) -> List<Lobby> {
   List.filled_by(kind_count, kind => Lobby {
     angle: angle_of(kind),
     gate: layout.gate(kind),
     door: layout.door(kind),
     color: departments.color(kind),
+    bustle: street.rate(kind) / usual_rate,
   })
 }
 
@@ -40,7 +43,7 @@ fn Lobby.doorlight(self, point: Vec2, layout: Layout) -> F32 {
   spread = doorway + inside.abs() * 0.55
   beam = smoothstep(spread + 0.3 + inside.abs() * 0.2, spread * 0.7, aside)
     * smoothstep(20, 0, inside.abs() * if inside < 0 { 3 } else { 1 }).powi(2)
-  threshold + beam * 0.11
+  threshold + beam * (0.02 + @bustle * 0.09)
 }
 
 fn Lobby.ropes(self, point: Vec2, pixel: F32) -> F32 {

@@ -30,12 +30,12 @@ pub type Scenery { strip: Mesh<Vec2> }
 pub fn Scenery.new() -> Scenery { Scenery { strip: links.strip() } }
 
 pub fn Scenery.draw(self, canvas: HTMLCanvasElement, world: World, hands: [Hand]) {
-  (layout, clock) = (world.layout, world.clock())
+  (layout, clock, rush) = (world.layout, world.clock(), world.street.rush())
   var frame = Frame.new(canvas)
   field = halo_field(edit frame, world)
   frame.render_to_screen(black, (edit pass) => {
     pass.camera = layout.view
-    pass.fill(pixel => floor.color_at(pixel.position_2d(), layout))
+    pass.fill(pixel => floor.color_at(pixel.position_2d(), layout, rush))
     pass.fill_with_alpha(
       :premultiplied,
       pixel => outlines.color_at(
@@ -89,7 +89,7 @@ fn draw_furniture(edit pass: RenderPass, world: World) {
     (pixel, phase) => tally.color_at(pixel.position_2d(), phase, layout.pixel),
   )
   pass.draw_quads(
-    Buffer.of(lobbies.all(layout)),
+    Buffer.of(lobbies.all(layout, world.street)),
     :premultiplied,
     lobby => lobby.quad(),
     (pixel, lobby) => lobby.color_at(pixel.position_2d(), layout),

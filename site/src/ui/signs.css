@@ -7,6 +7,7 @@
 .door-sign { border: 1px solid color-mix(in srgb, currentColor 55%, transparent); }
 .door-sign b { min-width: 1.2em; text-align: right; color: white; }
 .halo-sign { font-size: 0.92em; color: #ffd9c9; background: #4a1620d8; border: 1px solid #ff9c8077; }
+.rush { position: absolute; top: 14px; left: 18px; display: flex; align-items: center; gap: 0.4em; margin: 0; font: 600 1.5em var(--font-heading); color: #ffb37a; }
 .lunch { color: #c5cbe3; }
 .hint { font-size: 13px; color: #14172b; background: #f6efdc; box-shadow: 0 2px 12px #000a; }
 .deputy { display: flex; align-items: end; translate: calc(50% - 3px) calc(50% - 3px); color: #14172b; }

@@ -13,6 +13,9 @@ pub view Signs() {
   live hall = state.world.hall
 
   <div class="signs">
+    if state.world.street.rush() > 0.1 {
+      <p class="rush"><Icon name={icons.sunset}/>"Rush hour"</p>
+    }
     for kind in 0..kind_count {
       <DoorSign kind={kind} waiting={@hall.lines[kind].waiting.size}/>
       if not @hall.office.is_open[kind] {
