@@ -1,10 +1,10 @@
 // How busy each link and clerk looks. These ease toward the truth, so that nothing blinks.
 import ./crowd { Crowd, Visitor, desk_time, walk_time }
-import ./rules/office { Kind, Link, Office, clerk_count, desk_of, kind_count }
+import ./rules/office { Clerk, Kind, Link, Office, clerk_count, desk_of, kind_count }
 
 // `drawn` runs from 0.0 to 1.0 as the link reaches its desk, and `traffic` is how many callers
 // take it in a round.
-pub data Lane { link: Link, drawn: F32 = 0, traffic: F32 = 0 }
+pub data Lane { link: Link, drawn: F32 = 0, traffic: F32 = 0, is_cut: Bool = false }
 
 // `serving` is the kind that the clerk has now, or had last.
 pub data Post { serving: Kind, presence: F32 = 1, busyness: F32 = 0 }
@@ -21,39 +21,59 @@ pub fn Activity.new() -> Activity {
 }
 
 // Moves a value part of the way to its goal. `rate` is about how many times a round it gets there.
-pub fn ease(edit value: F32, goal: F32, rate: F32, rounds: F32) {
+fn ease(edit value: F32, goal: F32, rate: F32, rounds: F32) {
   value += (goal - value) * min(rate * rounds, 1)
 }
 
 // Callers who were sent before a link was cut or a desk was closed are still served, so the link
 // and the clerk stay until they're done.
 pub fn Activity.step(edit self, rounds: F32, office: Office, crowd: Crowd) {
-  var walking = [0; kind_count * kind_count], is_expected = [false; clerk_count]
-  var at_desk: [Kind?; clerk_count] = [none; clerk_count]
-  for visitor in crowd.visitors {
-    if visitor.time < walk_time {
-      walking[visitor.figure.kind * kind_count + desk_of(visitor.clerk)] += 1
-    }
+  expected = crowd.expected()
+  @step_lanes(rounds, office, crowd, expected)
+  @step_posts(rounds, office, crowd, expected)
+}
 
-    if visitor.time < walk_time + desk_time { is_expected[visitor.clerk] = true }
-    if holds_attention(visitor) { at_desk[visitor.clerk] = visitor.figure.kind }
+fn lane_for(kind: Kind, clerk: Clerk) -> Int { kind * kind_count + desk_of(clerk) }
+
+fn Activity.step_lanes(
+  edit self,
+  rounds: F32,
+  office: Office,
+  crowd: Crowd,
+  expected: [(Kind, Clerk)],
+) {
+  var walking = [0; kind_count * kind_count], is_needed = [false; kind_count * kind_count]
+  for (kind, clerk) in expected { is_needed[lane_for(kind, clerk)] = true }
+  for visitor in crowd.visitors {
+    if visitor.time < walk_time { walking[lane_for(visitor.figure.kind, visitor.clerk)] += 1 }
   }
 
   for at, edit lane in @lanes {
-    is_shown = office.has_skill(lane.link) or walking[at] > 0
-    lane.drawn = (lane.drawn + rounds * if is_shown { 3.5 } else { -3.5 }).clamp(0, 1)
+    growth: F32 = if office.has_skill(lane.link) or is_needed[at] { 3.5 } else { -3.5 }
+    lane.drawn = (lane.drawn + rounds * growth).clamp(0, 1)
+    lane.is_cut = not office.has_skill(lane.link)
     ease(edit lane.traffic, F32(walking[at]) / walk_time, 2.5, rounds)
+  }
+}
+
+fn Activity.step_posts(
+  edit self,
+  rounds: F32,
+  office: Office,
+  crowd: Crowd,
+  expected: [(Kind, Clerk)],
+) {
+  var is_needed = [false; clerk_count], at_desk: [Kind?; clerk_count] = [none; clerk_count]
+  for (_, clerk) in expected { is_needed[clerk] = true }
+  for visitor in crowd.visitors {
+    if holds_attention(visitor) { at_desk[visitor.clerk] = visitor.figure.kind }
   }
 
   for clerk, edit post in @posts {
+    is_present = office.is_open[desk_of(clerk)] or is_needed[clerk]
     post.serving = at_desk[clerk] else post.serving
     ease(edit post.busyness, F32(Int(at_desk[clerk] is not none)), 9, rounds)
-    ease(
-      edit post.presence,
-      F32(Int(office.is_open[desk_of(clerk)] or is_expected[clerk])),
-      5,
-      rounds,
-    )
+    ease(edit post.presence, F32(Int(is_present)), 5, rounds)
   }
 }
 

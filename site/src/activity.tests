@@ -8,7 +8,7 @@ test "a cut link stays until its last caller is off it" {
   world.hall.office.cut(Link { kind: 0, desk: 1 })
   world.advance(1)
   expect lane_of(world, 0, 1).drawn == 1
-  world.advance(2)
+  world.advance(2.2)
   expect lane_of(world, 0, 1).drawn == 0 and lane_of(world, 0, 0).drawn == 1
 }
 

@@ -5,6 +5,7 @@ import graphics
 import widgets/toasts
 import widgets/tooltips
 import ./draw/scene { Scenery }
+import ./hand { Target }
 import ./layout { Layout }
 import ./state
 import ./ui/panel { PaceButtons, Panel }
@@ -43,10 +44,17 @@ task play {
   }
 }
 
+table cursor_for(target: Target) -> Literal {
+  :nothing               => "over-nothing"
+  :surge(_) or :queue(_) => "over-handle"
+  :desk(_) or :link(_)   => "over-switch"
+}
+
 view Page() {
   <main class="dark">
     <div class="stage">
       <canvas
+        class={cursor_for(state.hand.target(state.world))}
         role="img"
         aria-label="A round hall, with eight queues of callers around a ring of eight desks."
         on.mount={@screen = element}
@@ -56,14 +64,12 @@ view Page() {
         on.pointercancel={state.let_go()}
         on.pointerleave={state.leave()}
       ></canvas>
-      if @has_gpu == true {
-        <Signs/>
-        <PaceButtons/>
-      }
+      if @has_gpu == true { <Signs/> }
       if @has_gpu == false {
         <p class="alert">"This page needs a browser that has WebGPU."</p>
       }
     </div>
+    <PaceButtons/>
     <Panel/>
     <tooltips.Tooltips/>
     <toasts.ToastList/>

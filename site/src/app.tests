@@ -6,7 +6,7 @@ import ./layout {
 }
 import ./looking {
   along, arc, brightness, color_at, count_pale, count_wearing, count_white, desk_at, drag,
-  is_in_halo, point_at, look, shows_link, skip, open_hall, plan, wears,
+  is_in_halo, point_at, look, shows_link, skip, pixel_of, open_hall, plan, wears,
 }
 import ./world { World }
 
@@ -262,4 +262,21 @@ test "rush hour is announced, and reddens the street" {
   look(tab)
   outside = color_at(tab, plan.at(angle_of(7) + sector / 2, wall_ring + 7))
   expect tab.is_visible("Rush hour") and outside.r > outside.b + 15
+}
+
+test "a link that's drawn during a pause appears, and a second finger doesn't spoil it" {
+  set_time_limit(15m)
+  tab = open_hall()
+  tab.click("Pause")
+  (gate, desk, elsewhere) = (pixel_of(plan.gate(7)), pixel_of(desk_at(0)), pixel_of(desk_at(4)))
+  tab.finger_down(css("canvas"), gate.0, gate.1)
+  tab.finger_down(css("canvas"), elsewhere.0, elsewhere.1, finger: 2)
+  tab.finger_up(finger: 2)
+  tab.finger_move(css("canvas"), desk.0, desk.1)
+  tab.finger_up()
+  wait(600ms)
+  look(tab)
+  expect shows_link(tab, 7, 0) and not tab.is_visible("At lunch")
+  drag(tab, desk_at(4), desk_at(4))
+  expect tab.is_visible("At lunch")
 }

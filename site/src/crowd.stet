@@ -58,6 +58,30 @@ pub fn Crowd.summon(edit self, call: Call) {
   queue[at].summons = Summons { clerk: call.clerk, delay: F32(call.clerk) / F32(clerk_count) }
 }
 
+// Keeps everyone in their place on the floor when the hall changes shape.
+pub fn Crowd.restretch(edit self, ratio: Vec2) {
+  for edit queue in @queues {
+    for edit queuer in queue { queuer.figure.at *= ratio }
+  }
+
+  for edit visitor in @visitors { visitor.figure.at *= ratio }
+  for edit figure in @turned_away { figure.at *= ratio }
+}
+
+// Everyone who has been called and isn't yet finished with, even if they haven't left the queue.
+pub fn Crowd.expected(self) -> List<(Kind, Clerk)> {
+  var found = @visitors
+    .filter(visitor => visitor.time < walk_time + desk_time)
+    .map(visitor => (visitor.figure.kind, visitor.clerk))
+  for kind, queue in @queues {
+    for queuer in queue {
+      if queuer.summons is some(summons) { found.push((kind, summons.clerk)) }
+    }
+  }
+
+  found
+}
+
 pub fn Crowd.step(edit self, rounds: F32, layout: Layout) {
   for edit queue in @queues {
     for place, edit queuer in queue { queuer.step(place, rounds, layout) }

@@ -61,5 +61,5 @@ fn Halos.enclose_one(edit self, shortage: Shortage, layer: Int, hall: Hall) {
 }
 
 pub fn Halos.step(edit self, rounds: F32) {
-  for kind, edit hold in @shown { hold += (@goals[kind] - hold) * min(rounds * 3.5, 1) }
+  for kind, edit hold in @shown { hold += (@goals[kind] - hold) * min(rounds * 4.5, 1) }
 }

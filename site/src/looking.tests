@@ -12,6 +12,7 @@ pub const plan = Layout(760, 640)
 pub fn open_hall() -> BrowserTab {
   tab = open_blank_tab()
   tab.add_gpu()
+  tab.add_touch_screen()
   tab.set_reduced_motion(true)
   tab.resize(1080, 640)
   tab.set_frame_rate(10)

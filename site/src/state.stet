@@ -22,13 +22,17 @@ pub var hand = Hand()
 // The deputy is in charge until the viewer changes a link.
 pub var deputy: Deputy? = Deputy()
 
+// Only the first finger on the hall moves the hand.
+var pointer_id = 0
+
 pub live layout = @world.layout
 
 pub fn advance(seconds: F32, fitted: Layout) {
-  @world.layout = fitted
+  @world.resize(fitted)
 
   // A surge that's being held doesn't wander off.
   if @hand.at is some(point) { @hand.move_to(point, edit @world) }
+  if @pace == :paused { return @world.linger(seconds / round_seconds) }
   rounds = seconds * @pace.rate / round_seconds
   @world.advance(rounds)
   if edit @deputy is some(in_charge) { in_charge.step(rounds, edit @world) }
@@ -50,12 +54,21 @@ fn point_of(event: PointerEvent) -> Vec2 {
 }
 
 pub fn press(event: PointerEvent) {
-  if event.button == 0 { @hand.press(point_of(event), edit @world) }
+  if event.button != 0 or is_second_finger(event) { return }
+  @pointer_id = event.id
+  @hand.press(point_of(event), edit @world)
 }
 
-pub fn move(event: PointerEvent) { @hand.move_to(point_of(event), edit @world) }
+fn is_second_finger(event: PointerEvent) -> Bool {
+  @hand.grip is not none and event.id != @pointer_id
+}
+
+pub fn move(event: PointerEvent) {
+  if not is_second_finger(event) { @hand.move_to(point_of(event), edit @world) }
+}
 
 pub fn release(event: PointerEvent) {
+  if is_second_finger(event) { return }
   if @hand.release(@world) is some(order) { give(order) }
 
   // A finger that has lifted isn't over anything.

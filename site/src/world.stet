@@ -30,7 +30,7 @@ pub type Order = train(Link) | cut(Link) | toggle_lunch(Desk) | adopt(Pattern)
 pub type World {
   pub hall: Hall,
   pub street: Street,
-  pub layout: Layout = Layout(1120, 900),
+  pub readonly layout: Layout = Layout(1120, 900),
   pub readonly rivals: Rivals = Rivals(),
   pub readonly crowd: Crowd = Crowd(),
   pub readonly activity: Activity = Activity(),
@@ -58,6 +58,14 @@ pub fn World.obey(edit self, order: Order) {
     :adopt(pattern) => patterns.relink(edit office, pattern.links())
   }
 }
+
+pub fn World.resize(edit self, layout: Layout) {
+  if layout.stretch != @layout.stretch { @crowd.restretch(layout.stretch / @layout.stretch) }
+  @layout = layout
+}
+
+// While the hall is paused, links still have to appear and clerks to leave when they're told to.
+pub fn World.linger(edit self, rounds: F32) { @activity.step(rounds, @hall.office, @crowd) }
 
 pub fn World.advance(edit self, rounds: F32) {
   steps = (rounds / longest_step).ceil().to_int_clamped(0, 1_000_000)

@@ -37,3 +37,13 @@ test "a visitor ends up across the counter from their clerk, who has nobody else
     }
   }
 }
+
+test "visitors keep their places at the desks when a paused hall changes shape" {
+  var world = World(1)
+  world.resize(Layout(400, 900))
+  at_desks = world.crowd.visitors.filter(visitor => visitor.time > crowd.walk_time)
+  expect at_desks.size > 15
+  for visitor in at_desks {
+    expect (world.layout.polar(visitor.figure.at).ring - visitor_ring).abs() < 0.01
+  }
+}

@@ -3,10 +3,11 @@ import shading { Quad, Rgb, Rgba, Vec2, black, gray, rgb, smoothstep, transparen
 import ../activity { Activity }
 import ../departments
 import ../layout {
-  Layout, angle_of, angle_of_clerk, clerk_ring, counter_ring, seat_angle, turn_between,
+  Layout, angle_of, angle_of_clerk, clerk_ring, counter_ring, link_end_ring, seat_angle,
+  turn_between,
 }
 import ../rules/office { Desk, clerks_per_desk, desk_of, kind_count }
-import ./paint { cover, falloff, light, over, spare_time, to_rounded_box }
+import ./paint { cover, falloff, light, over, spare_time, stroke, to_rounded_box }
 import ./people { Person }
 
 const wood = rgb(0.03, 0.028, 0.05)
@@ -39,7 +40,17 @@ pub fn Counter.color_at(self, point: Vec2, layout: Layout) -> Rgba {
   outline = to_rounded_box(local, vec2(half_length, 1.8), 1.3)
   top = wood.mix(@color, 0.06).mix(@color, smoothstep(0.75, 0.95, local.y))
   shadow = over(transparent, black, falloff(max(outline, 0), 1.6) * 0.5)
-  over(shadow, top, cover(outline, layout.pixel))
+  over(shadow + @socket(point, layout), top, cover(outline, layout.pixel))
+}
+
+// Every link to a desk ends in one small ring in front of it.
+fn Counter.socket(self, point: Vec2, layout: Layout) -> Rgba {
+  outside = (point - layout.at(@angle, link_end_ring)).length() - 1.9
+  over(
+    over(transparent, wood, cover(outside, layout.pixel)),
+    @color,
+    stroke(outside, 0.4, layout.pixel),
+  )
 }
 
 // Clerks wear white shirts and caps in their desk's color. An idle one dozes.

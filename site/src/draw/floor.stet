@@ -8,7 +8,8 @@ import ./paint { cover, falloff, stroke }
 
 const slate = rgb(0.013, 0.018, 0.04)
 const asphalt = rgb(0.0035, 0.0045, 0.011)
-const sunset = rgb(0.085, 0.026, 0.016)
+const sunset = rgb(0.2, 0.035, 0.004)
+const afterglow = rgb(0.022, 0.003, 0.026)
 const stone = rgb(0.06, 0.075, 0.14)
 pub const brass = rgb(0.62, 0.42, 0.16)
 
@@ -44,10 +45,10 @@ fn tiles(place: Polar) -> F32 {
 
 // A dotted line marks the track that the surges move along. The sun sets on it at rush hour.
 fn street(place: Polar, rush: F32, pixel: F32) -> Rgb {
+  outside = place.ring - wall_ring
+  dusk = sunset * falloff(outside + 4, 12) + afterglow * falloff(outside, 36)
+  sky = asphalt * (1 + falloff(outside, 22)) + dusk * rush
   to_dot =
     vec2((fract(place.angle / F32(tau) * 160) - 0.5) * 4.1, place.ring - street_ring).length()
-  (asphalt + (asphalt + sunset * rush) * falloff(place.ring - wall_ring, 24)).mix(
-    stone,
-    cover(to_dot - 0.3, pixel) * 0.6,
-  )
+  sky.mix(stone, cover(to_dot - 0.3, pixel) * 0.6)
 }

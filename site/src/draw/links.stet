@@ -1,7 +1,7 @@
 // The links, as ribbons of light that swell with their traffic.
 import gpu
 import graphics { Mesh }
-import shading { Rgb, Rgba, Vec2, Vertex, fract, saturate, smoothstep, vec2 }
+import shading { Rgb, Rgba, Vec2, Vertex, fract, gray, saturate, smoothstep, vec2 }
 import ../activity { Activity }
 import ../departments
 import ../layout { Layout }
@@ -13,10 +13,11 @@ const half_width: F32 = 6
 
 pub data Ribbon { sweep: Sweep, color: Rgb, drawn: F32, traffic: F32, is_second_skill: Bool }
 
+// A link that's been cut turns gray at once, though it stays for the callers who are on it.
 pub fn ribbons(activity: Activity) -> List<Ribbon> {
   activity.lanes.filter(lane => lane.drawn > 0).map(lane => Ribbon {
     sweep: Sweep.of(lane.link),
-    color: departments.color(lane.link.kind),
+    color: if lane.is_cut { gray(0.2) } else { departments.color(lane.link.kind) },
     drawn: lane.drawn,
     traffic: lane.traffic,
     is_second_skill: lane.link.kind != lane.link.desk,

@@ -29,7 +29,9 @@ pub fn blobs(world: World) -> List<Blob> {
   for kind, hold in holds {
     all.push(around_queue(world, kind, hold.queue))
     all.push(around_desk(angle_of(kind), hold.desk))
-    all.push(across_gap(angle_of(kind) + sector / 2, hold.gap))
+
+    // The gap is the last to fill and the first to empty, so that it's never an island.
+    all.push(across_gap(angle_of(kind) + sector / 2, hold.gap.map(share => share.powi(4))))
   }
 
   for lane in world.activity.lanes {

@@ -56,7 +56,8 @@ fn best_new_link(office: Office, demand: Demand) -> Link? {
   (try helpful.max_by(((_, score)) => score)).0
 }
 
-fn served_without(link: Link, take office: Office, demand: Demand) -> Size {
-  office.cut(link)
-  most_served(office, demand)
+fn served_without(link: Link, office: Office, demand: Demand) -> Size {
+  var narrower = copy office
+  narrower.cut(link)
+  most_served(narrower, demand)
 }

@@ -1,5 +1,5 @@
 // The real hall's backlog, between those of its two rivals.
-import ../rivals { Backlog, remembered_rounds }
+import ../rivals { Backlog }
 import ../rules/hall { Hall }
 import ../state
 
@@ -10,7 +10,7 @@ const height = 72.0
 fn line_through(counts: [Int], top: Int) -> Text {
   var points = List<Text>()
   for at, count in counts {
-    x = width * F64(at + 1 + remembered_rounds - counts.size) / F64(remembered_rounds)
+    x = width * F64(at) / F64(max(counts.size - 1, 1))
     points.push("{x.to_fixed(1)},{(height * (1 - F64(count) / F64(top))).to_fixed(1)}")
   }
 
@@ -29,7 +29,7 @@ pub view Chart() {
   <svg
     viewBox="0 -2 {width + 2} {height + 4}"
     role="img"
-    aria-label="The last {remembered_rounds} rounds, on a scale up to {@top} callers"
+    aria-label="The last {@history.size} rounds, on a scale up to {@top} callers"
   >
     <polyline
       class="untrained"

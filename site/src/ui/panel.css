@@ -26,5 +26,11 @@ button.token:hover { opacity: 0.6; }
 .ledger dt { font-size: 12px; font-weight: 400; color: #98a0c2; }
 .ledger dd { margin: 0; font: 600 19px var(--font-heading); font-variant-numeric: tabular-nums; }
 .crowds { display: flex; align-items: center; gap: 12px; }
-.pace { position: absolute; top: 12px; right: 12px; background: #161b36; }
+.crowds input { flex: 1; }
+.pace { grid-area: stage; place-self: start end; z-index: 1; margin: 12px; background: #161b36; }
 .pace button[aria-pressed="true"] { color: #14172b; background: #f0c060; }
+
+@media (max-width: 760px) {
+  aside { border-right: none; }
+  .pace { grid-area: pace; place-self: center; margin: 0 0 10px; }
+}

@@ -74,8 +74,10 @@ view DoorSign(kind: Kind, waiting: Int) {
 view HaloSign(shortage: Shortage) {
   kinds = halos.members(shortage)
   first = kinds.first_where(kind => not shortage.kinds[(kind + kind_count - 1) % kind_count]) else 0
+  is_wide = shortage.kinds[(first + 1) % kind_count]
+  (aside, ring): (F32, F32) = if is_wide { (0.5, gate_ring + 2) } else { (0.27, gate_ring - 8) }
 
-  <Pinned at={state.layout.at(angle_of(first) + sector / 2, gate_ring + 4)}>
+  <Pinned at={state.layout.at(angle_of(first) + sector * aside, ring)}>
     <span class="halo-sign">{words.for_shortage(shortage)}</span>
   </Pinned>
 }
