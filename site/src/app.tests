@@ -280,3 +280,17 @@ test "a link that's drawn during a pause appears, and a second finger doesn't sp
   drag(tab, desk_at(4), desk_at(4))
   expect tab.is_visible("At lunch")
 }
+
+test "links, lunches and surges can all be managed without pointing at the hall" {
+  set_time_limit(15m)
+  tab = open_hall()
+  tab.click("Manage by keyboard")
+  tab.type("Queue", "Complaints")
+  tab.type("Desk", "Housing")
+  tab.press_in("Link them", "enter")
+  tab.press_in("Desk at lunch", "enter")
+  tab.press_in("Sun 2", "enter")
+  look(tab)
+  expect tab.is_visible("Cut Complaints callers to the Housing desk") and tab.is_visible("At lunch")
+  expect color_at(tab, plan.at(angle_of(7), street_ring)).r > 240
+}

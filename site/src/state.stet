@@ -4,8 +4,8 @@ import shading { Vec2, vec2 }
 import widgets/toasts
 import ./deputy { Deputy }
 import ./hand { Hand }
-import ./layout { Layout }
-import ./rules/office { Refusal }
+import ./layout { Layout, angle_of }
+import ./rules/office { Kind, Refusal }
 import ./world { Order, World, link_budget, round_seconds }
 
 pub table Pace | title: Str | rate: F32 | icon: icons.Drawing {
@@ -47,6 +47,8 @@ pub fn hands() -> List<Hand> { [@hand, @deputy?.hand else Hand()] }
 pub fn set_pace(chosen: Pace) { @pace = chosen }
 
 pub fn set_trickle(rate: F32) { @world.street.trickle = rate }
+
+pub fn move_surge(index: Int, door: Kind) { @world.street.move_surge(index, angle_of(door)) }
 
 fn point_of(event: PointerEvent) -> Vec2 {
   uv = vec2(F32(event.x / max(event.width, 1.0)), F32(event.y / max(event.height, 1.0)))

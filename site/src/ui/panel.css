@@ -16,8 +16,8 @@ p { margin: 0; color: #98a0c2; }
 button.token:hover { opacity: 0.6; }
 .unspent { border: 1px dashed #3a426a; }
 .patterns { display: grid; grid-template-columns: repeat(3, 1fr); gap: 4px; }
-.patterns button { background: #222948; }
-.patterns button:hover { background: #303964; }
+aside :global(:is(button.small, select)) { background-color: #222948; }
+aside :global(button.small:is(:hover, [aria-pressed="true"])) { background-color: #39437a; }
 
 /* The story changes with each round, so it has room kept for it. */
 .story { min-height: 4.5em; font-size: 13px; line-height: 1.5; }

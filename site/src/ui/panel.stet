@@ -7,6 +7,7 @@ import ../state
 import ../words
 import ../world { link_budget }
 import ./chart { Chart }
+import ./orders { Orders }
 
 pub view Panel() {
   <aside>
@@ -42,6 +43,7 @@ pub view Panel() {
         on.input={state.set_trickle(F32(value))}
       />
     </label>
+    <Orders/>
   </aside>
 }
 
