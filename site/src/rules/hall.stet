@@ -94,6 +94,7 @@ pub fn Hall.run_round(edit self) -> Round {
   }
 
   claim @office == old @office
+  claim terminates
 
   demand = @demand()
   plan = roster.plan(@office, demand)

@@ -3,6 +3,8 @@ import ./duties { Demand, Duties, KindSet, is_allowed, is_saturated, served, ser
 import ./office { Clerk, Kind, Office, clerk_count, kind_count }
 import ./roster { Roster }
 
+part lemmas/shortages
+
 // These kinds have `callers` waiting, and only `clerks` who could serve any of them.
 pub data Shortage { kinds: KindSet, callers: Int, clerks: Size }
 
@@ -79,6 +81,8 @@ fn strained_kinds(roster: Roster, office: Office, demand: Demand) -> KindSet {
       if kinds[kind] { roster.stuck[kind] } else { served(roster.duties, kind) == demand[kind] }
     }
 
+    decreases kinds.count(is_member => not is_member)
+
     kinds[rival(kinds, roster.duties, office) else return kinds] = true
   }
 }
@@ -110,6 +114,8 @@ fn group_around(
   kinds[first] = true
   loop {
     invariant kinds[first] and every kind in 0..kind_count { strained[kind] or not kinds[kind] }
+
+    decreases kinds.count(is_member => not is_member)
 
     kinds[neighbor(kinds, strained, office) else return kinds] = true
   }
@@ -157,44 +163,4 @@ fn measure(kinds: KindSet, office: Office, demand: Demand) -> Shortage {
   }
 
   Shortage { kinds, callers, clerks }
-}
-
-// A saturated group has no more clerks than it has callers being served, so if one of its kinds is
-// left waiting, it has more callers than clerks.
-proof fn saturated_is_full(
-  kinds: KindSet,
-  assigned: Duties,
-  office: Office,
-  demand: Demand,
-  short: Kind,
-) {
-  require is_saturated(kinds, assigned, office) and is_allowed(assigned, office, demand)
-  require kinds[short] and served(assigned, short) < demand[short]
-  claim range_list(0, clerk_count)
-      .count(clerk => 0 <= clerk < clerk_count and can_serve_any(office, clerk, kinds))
-    < range_list(0, kind_count).sum(kind => within(kinds, demand, kind))
-
-  usable_are_busy(kinds, assigned, office, clerk_count)
-  prove assigned[..clerk_count] == assigned
-  duties.adds_up_by_kind(assigned, kinds)
-  sum_le(
-    range_list(0, kind_count),
-    kind => duties.served_within(assigned, kinds, kind) + Int(kind == short),
-    kind => within(kinds, demand, kind),
-  )
-  sum_differs_at(
-    range_list(0, kind_count),
-    short,
-    kind => duties.served_within(assigned, kinds, kind) + Int(kind == short),
-    kind => duties.served_within(assigned, kinds, kind),
-  )
-}
-
-proof fn usable_are_busy(kinds: KindSet, assigned: Duties, office: Office, first: Int) {
-  require is_saturated(kinds, assigned, office) and 0 <= first <= clerk_count
-  claim range_list(0, first)
-      .count(clerk => 0 <= clerk < clerk_count and can_serve_any(office, clerk, kinds))
-    <= assigned[..first].count(duty => serves_one_of(duty, kinds))
-
-  if first > 0 { usable_are_busy(kinds, assigned, office, first - 1) }
 }

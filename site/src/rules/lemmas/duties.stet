@@ -1,0 +1,82 @@
+// The counting arguments which show that some duties are the best.
+part of duties
+
+// If every kind that's left waiting belongs to a saturated set, then nobody could do better. Others
+// can't put more clerks on that set, and can't find more callers outside it.
+pub proof fn saturated_is_best(duties: Duties, office: Office, demand: Demand, stuck: KindSet) {
+  require is_saturated(stuck, duties, office)
+  require every kind in 0..kind_count { stuck[kind] or served(duties, kind) == demand[kind] }
+  claim is_best(duties, office, demand)
+
+  prove every other: Duties {
+    if is_allowed(other, office, demand) { served_in_all(other) <= served_in_all(duties) }
+  } by {
+    if is_allowed(other, office, demand) {
+      rest = all_but(stuck)
+      splits_in_two(duties, stuck, rest)
+      splits_in_two(other, stuck, rest)
+      adds_up_by_kind(duties, rest)
+      adds_up_by_kind(other, rest)
+      covers_count(other, duties, stuck)
+      sum_le(
+        range_list(0, kind_count),
+        kind => served_within(other, rest, kind),
+        kind => served_within(duties, rest, kind),
+      )
+    }
+  }
+}
+
+pub spec fn served_within(duties: [Kind?], kinds: KindSet, kind: Int) -> Int {
+  if kinds.get(kind) == true { duties.count(duty => duty is some(k) and k == kind) } else { 0 }
+}
+
+// The clerks who serve a set can be counted one kind at a time.
+pub proof fn adds_up_by_kind(duties: [Kind?], kinds: KindSet) {
+  claim duties.count(duty => serves_one_of(duty, kinds))
+    == range_list(0, kind_count).sum(kind => served_within(duties, kinds, kind))
+
+  if duties.last() is some(last) {
+    rest = duties[..duties.size - 1]
+    adds_up_by_kind(rest, kinds)
+    prove duties == rest + [last]
+    sum_differs_at(
+      range_list(0, kind_count),
+      last else 0,
+      kind => served_within(duties, kinds, kind),
+      kind => served_within(rest, kinds, kind),
+    )
+  }
+}
+
+proof fn splits_in_two(duties: [Kind?], these: KindSet, those: KindSet) {
+  require every kind in 0..kind_count { these[kind] != those[kind] }
+  claim duties.count(duty => duty is not none)
+    == duties.count(duty => serves_one_of(duty, these))
+      + duties.count(duty => serves_one_of(duty, those))
+}
+
+spec fn all_but(kinds: KindSet) -> KindSet {
+  claim every kind in 0..kind_count { result[kind] != kinds[kind] }
+
+  [
+    not kinds[0],
+    not kinds[1],
+    not kinds[2],
+    not kinds[3],
+    not kinds[4],
+    not kinds[5],
+    not kinds[6],
+    not kinds[7],
+  ]
+}
+
+proof fn covers_count(fewer: [Kind?], more: [Kind?], kinds: KindSet) {
+  require fewer.size == more.size
+  require every i in 0..fewer.size {
+    if serves_one_of(fewer[i], kinds) { serves_one_of(more[i], kinds) }
+  }
+
+  claim fewer.count(duty => serves_one_of(duty, kinds))
+    <= more.count(duty => serves_one_of(duty, kinds))
+}
