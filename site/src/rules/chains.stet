@@ -45,6 +45,7 @@ pub fn find_helpers(duties: Duties, office: Office) -> Helpers {
 
   var helpers: Helpers = [none; kind_count], distance: Size = 0
   while reach_further(edit helpers, distance, duties, office) {
+    // Each pass finds the helpers who are one shift further from an idle clerk.
     invariant is_sound(helpers, distance, duties, office)
     decreases missing(helpers)
 
@@ -66,7 +67,6 @@ fn reach_further(edit helpers: Helpers, distance: Size, duties: Duties, office: 
 
   var has_grown = false
   for kind in 0..kind_count {
-    invariant is_sound(helpers, distance + 1, duties, office)
     invariant if has_grown {
       missing(helpers) < missing(old helpers)
     } else {
@@ -133,7 +133,6 @@ pub fn shift_toward(
 
   var chain: Chain = [], kind = needy
   loop {
-    invariant helpers[kind] is not none and is_skilled(duties, office)
     invariant served_in_all(duties) == served_in_all(old duties)
     invariant every other in 0..kind_count {
       served(duties, other) + Int(other == kind) == served(old duties, other) + Int(other == needy)

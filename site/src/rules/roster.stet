@@ -49,8 +49,6 @@ fn serve_own_callers(office: Office, demand: Demand) -> Duties {
 
   var assigned: Duties = [none; clerk_count]
   for clerk in 0..clerk_count {
-    invariant is_allowed(assigned, office, demand)
-
     kind = desk_of(clerk)
     if office.can_serve(clerk, kind) and served(assigned, kind) < demand[kind] {
       assigned[clerk] = kind

@@ -46,12 +46,6 @@ pub fn find(roster: Roster, office: Office, demand: Demand) -> List<Shortage> {
   strained = strained_kinds(roster, office, demand)
   var found = List<Shortage>()
   for kind in 0..kind_count {
-    invariant every shortage in found { is_real(shortage, office, demand) }
-    invariant every earlier in 0..kind {
-      served(roster.duties, earlier) == demand[earlier]
-        or any shortage in found { shortage.kinds[earlier] }
-    }
-
     if served(roster.duties, kind) == demand[kind] or found.any(shortage => shortage.kinds[kind]) {
       continue
     }

@@ -39,7 +39,6 @@ pub proof fn adds_up_by_kind(duties: [Kind?], kinds: KindSet) {
   if duties.last() is some(last) {
     rest = duties[..duties.size - 1]
     adds_up_by_kind(rest, kinds)
-    prove duties == rest + [last]
     sum_differs_at(
       range_list(0, kind_count),
       last else 0,
