@@ -1,5 +1,5 @@
-import shading { Vec2, vec2 }
-import test_tabs { BrowserTab, css, open_tab, wait }
+import shading { Vec2, direction, vec2 }
+import test_tabs { BoundingBox, BrowserTab, css, open_tab, wait }
 import ./layout {
   angle_of, angle_of_clerk, clerk_ring, counter_ring, gate_ring, sector, street_ring, visitor_ring,
   wall_ring,
@@ -293,4 +293,46 @@ test "links, lunches and surges can all be managed without pointing at the hall"
   look(tab)
   expect tab.is_visible("Cut Complaints callers to the Housing desk") and tab.is_visible("At lunch")
   expect color_at(tab, plan.at(angle_of(7), street_ring)).r > 240
+}
+
+test "callers who find the queue full go gray and walk off along the street" {
+  set_time_limit(15m)
+  tab = open_hall()
+  tab.click(deputy_switch)
+  drag(tab, desk_at(7), desk_at(7))
+  skip(tab, 26s)
+  look(tab)
+  expect tab.texts(css(".door-sign b"))[7] == "50"
+  expect count_gray_outside(tab, 7) >= 2 and count_gray_outside(tab, 2) == 0
+}
+
+fn count_gray_outside(tab: BrowserTab, kind: Int) -> Int {
+  var found = 0
+  for point in arc(kind, wall_ring + 4.5, 0.2) + arc(kind, wall_ring + 6.5, 0.21) {
+    color = color_at(tab, point)
+    found += Int(color.g > 60 and (color.r - color.b).abs() < 15 and (color.r - color.g).abs() < 15)
+  }
+
+  found
+}
+
+test "the signs stand by what they describe, and the dial and the surges' specks are drawn" {
+  set_time_limit(15m)
+  tab = open_hall()
+  look(tab)
+  for kind, box in tab.bounding_boxes(css(".door-sign")) {
+    expect distance_to(box, plan.door(kind)) < 90
+  }
+
+  expect distance_to(tab.bounding_box(css(".halo-sign")), plan.gate(5).mix(plan.gate(6), 0.5)) < 40
+  expect distance_to(tab.bounding_box(css(".tally")), Vec2.zero()) < 3
+  expect color_at(tab, vec2(0, -15)).r > 130 and brightness(color_at(tab, Vec2.zero())) < 45
+  sun = plan.at(angle_of(0), street_ring)
+  expect count_wearing(tab, List.filled_by(40, at => sun + direction(F32(at) * 0.16) * 8), 0) >= 2
+}
+
+// How many pixels the middle of a box is from a point in the hall, which starts beside the panel.
+fn distance_to(box: BoundingBox, point: Vec2) -> F64 {
+  (x, y) = pixel_of(point)
+  ((box.x + box.width / 2 - 320 - x).powi(2) + (box.y + box.height / 2 - y).powi(2)).sqrt()
 }

@@ -1,22 +1,25 @@
 // Ready-made ways to spend the budget.
 import ./rules/office { Link, Office, kind_count }
 
-pub table Pattern | title: Str   | description: Str {
-  alone           | "None"       | "Every desk serves only its own queue."
-  pairs           | "Pairs"      | "Eight links, with which neighbors cover for each other."
-  chain           | "One chain"  | "Eight links, with which each desk covers for the last."
-  everything      | "Everything" | "Every desk is trained in every kind."
+pub table Pattern | title: Str  | description: Str {
+  alone           | "None"      | "Every desk serves only its own queue."
+  pairs           | "Pairs"     | "Eight links, with which neighbors cover for each other."
+  chain           | "One chain" | "Eight links, with which each desk covers for the last."
 }
 
-pub fn Pattern.links(self) -> List<Link> {
+pub fn every_link() -> List<Link> {
   var links = List<Link>()
   for kind in 0..kind_count {
     for desk in 0..kind_count {
-      if kind != desk and @joins(kind, desk) { links.push(Link { kind, desk }) }
+      if kind != desk { links.push(Link { kind, desk }) }
     }
   }
 
   links
+}
+
+pub fn Pattern.links(self) -> List<Link> {
+  every_link().filter(link => @joins(link.kind, link.desk))
 }
 
 fn Pattern.joins(self, kind: Int, desk: Int) -> Bool {
@@ -24,7 +27,6 @@ fn Pattern.joins(self, kind: Int, desk: Int) -> Bool {
     :alone => false
     :pairs => kind / 2 == desk / 2
     :chain => (kind + 1) % kind_count == desk
-    :everything => true
   }
 }
 
@@ -36,9 +38,8 @@ pub fn relink(edit office: Office, links: [Link]) {
   }
 }
 
-// An office with just enough budget for the pattern.
-pub fn Pattern.office(self) -> Office {
-  var office = Office(@links().size)
-  relink(edit office, @links())
+pub fn fully_trained() -> Office {
+  var office = Office(every_link().size)
+  relink(edit office, every_link())
   office
 }

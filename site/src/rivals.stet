@@ -1,8 +1,8 @@
 // Two unseen halls get the same callers and take the same lunches as the real one. One has no
 // second skills and the other has them all, so they show how much the real one's links achieve.
-import ./patterns { Pattern }
+import ./patterns
 import ./rules/hall { Hall }
-import ./rules/office { Kind, kind_count }
+import ./rules/office { Kind, Office, kind_count }
 
 pub const remembered_rounds = 80
 
@@ -16,10 +16,7 @@ pub type Rivals {
 }
 
 pub fn Rivals.new() -> Rivals {
-  Rivals {
-    untrained: Hall(Pattern.alone.office()),
-    fully_trained: Hall(Pattern.everything.office()),
-  }
+  Rivals { untrained: Hall(Office(budget: 0)), fully_trained: Hall(patterns.fully_trained()) }
 }
 
 pub fn Rivals.arrive(edit self, kind: Kind) {

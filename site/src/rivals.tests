@@ -1,3 +1,4 @@
+import ./patterns { Pattern }
 import ./world { World }
 
 fn world_after(pattern: Pattern, rounds: F32) -> World {

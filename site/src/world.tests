@@ -47,3 +47,28 @@ test "visitors keep their places at the desks when a paused hall changes shape" 
     expect (world.layout.polar(visitor.figure.at).ring - visitor_ring).abs() < 0.01
   }
 }
+
+type Play = order(Order) | surge(Kind, Kind) | crowds(u8) | resize(u8, u8) | wait(u8)
+
+test "however it's played, everyone in the hall is shown once, at a real place" (
+  plays: List<Play>,
+) {
+  set_time_limit(120s)
+  var world = World { hall: Hall(Office(link_budget)), street: Street(1) }
+  for play in plays[..min(plays.size, 12)] {
+    match play {
+      :order(order) => world.obey(order) catch _ {}
+      :surge(index, door) => world.street.move_surge(index % 3, angle_of(door))
+      :crowds(tenths) => world.street.trickle = 2 + F32(tenths % 31) / 10
+      :resize(width, height) => world.resize(Layout(F32(width) + 1, F32(height) + 1))
+      :wait(time) => world.advance(F32(time) / 100)
+    }
+
+    figures = world.crowd.queues.flat_map(queue => queue.map(queuer => queuer.figure))
+      + world.crowd.visitors.map(visitor => visitor.figure)
+    expect Set.of(figures.map(figure => (figure.kind, figure.number))).size == figures.size
+    expect figures.all(figure => world.layout.polar(figure.at).ring < 103)
+    expect world.crowd.queues.sum(queue => queue.count(queuer => queuer.summons is none))
+      == world.hall.ledger().waiting
+  }
+}

@@ -67,7 +67,7 @@ view Links() {
       for _ in @links.size..link_budget { <span class="token unspent"></span> }
     </div>
     <div class="patterns">
-      for pattern in [Pattern.alone, Pattern.pairs, Pattern.chain] {
+      for pattern in Pattern.all {
         <button class="small" data-tip={pattern.description} on.click={state.give(:adopt(pattern))}>
           {pattern.title}
         </button>
