@@ -71,6 +71,16 @@ test "a halo reddens the floor between the two queues that are short, and nowher
   look(tab)
   expect is_in_halo(tab, 5)
   for kind in [1, 2, 3, 7] { expect not is_in_halo(tab, kind) }
+
+  // Its bright edge passes behind the last of the swamped queue.
+  expect has_edge_behind(tab, 5) and not has_edge_behind(tab, 3)
+}
+
+fn has_edge_behind(tab: BrowserTab, kind: Int) -> Bool {
+  List.filled_by(40, at => plan.at(angle_of(kind) - 0.1, 80 + F32(at) * 0.25)).any(point => {
+    color = color_at(tab, point)
+    color.r > 190 and color.b > 110
+  })
 }
 
 test "sparks run along a chain's links, and served callers drift to the middle" {
