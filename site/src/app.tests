@@ -77,10 +77,42 @@ test "a halo reddens the floor between the two queues that are short, and nowher
 }
 
 fn has_edge_behind(tab: BrowserTab, kind: Int) -> Bool {
-  List.filled_by(40, at => plan.at(angle_of(kind) - 0.1, 80 + F32(at) * 0.25)).any(point => {
+  crosses_edge(tab, List.filled_by(40, at => plan.at(angle_of(kind) - 0.1, 80 + F32(at) * 0.25)))
+}
+
+fn crosses_edge(tab: BrowserTab, points: [Vec2]) -> Bool {
+  points.any(point => {
     color = color_at(tab, point)
     color.r > 190 and color.b > 110
   })
+}
+
+test "eight groups that share no clerks have a halo's edge between every two of their desks" {
+  set_time_limit(15m)
+  tab = open_hall()
+  tab.click("One chain")
+  tab.type("Crowds", "5")
+  skip(tab, 119s)
+  look(tab)
+  expect tab.count(css(".halo-sign")) == 1 and desks_with_an_edge_after(tab).is_empty()
+  tab.set_gpu_drawing(false)
+  tab.click("None")
+  skip(tab, 6s)
+  look(tab)
+  expect tab.count(css(".halo-sign")) == 8
+  expect desks_with_an_edge_after(tab) == [0, 1, 2, 3, 4, 5, 6, 7]
+}
+
+// This looks just behind the counters, since their shadows dim the edge.
+fn desks_with_an_edge_after(tab: BrowserTab) -> List<Int> {
+  var found = List<Int>()
+  for desk in 0..8 {
+    between = angle_of(desk) + sector / 2
+    points = List.filled_by(13, at => plan.at(between + F32(at - 6) * 0.008, counter_ring - 3))
+    if crosses_edge(tab, points) { found.push(desk) }
+  }
+
+  found
 }
 
 test "sparks run along a chain's links, and served callers drift to the middle" {

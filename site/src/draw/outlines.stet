@@ -4,6 +4,7 @@ import shading {
   Quad, Rgba, Vec2, Vec4, direction, exp, ln, noise, rgb, rgba, saturate, smoothstep, transparent,
   vec2,
 }
+import ../halos { Sheet }
 import ../layout { Layout, angle_of, counter_ring, gate_ring, link_end_ring, seat_angle, sector }
 import ../paths { Sweep }
 import ../rules/line
@@ -23,8 +24,7 @@ pub data Blob { from: Vec2, to: Vec2, radius: F32, layers: Vec4 }
 
 const unstretched = Layout(1, 1)
 
-pub fn blobs(world: World) -> List<Blob> {
-  holds = world.halos.shown
+pub fn blobs(holds: Sheet, world: World) -> List<Blob> {
   var all = List<Blob>()
   for kind, hold in holds {
     all.push(around_queue(world, kind, hold.queue))

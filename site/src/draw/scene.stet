@@ -3,6 +3,7 @@ import browser
 import gpu { Buffer }
 import graphics { Frame, Mesh, PipelineOptions, RenderPass, Texture }
 import shading { Quad, Vec2, black, transparent }
+import ../halos { Sheet }
 import ../hand { Hand }
 import ../layout { tally_ring }
 import ../world { World }
@@ -32,19 +33,16 @@ pub fn Scenery.new() -> Scenery { Scenery { strip: links.strip() } }
 pub fn Scenery.draw(self, canvas: HTMLCanvasElement, world: World, hands: [Hand]) {
   (layout, clock, rush) = (world.layout, world.clock(), world.street.rush())
   var frame = Frame.new(canvas)
-  field = halo_field(edit frame, world)
+  first_field = halo_field(edit frame, world.halos.sheets[0], world)
+  second_field = halo_field(edit frame, world.halos.sheets[1], world)
   frame.render_to_screen(black, (edit pass) => {
     pass.camera = layout.view
     pass.fill(pixel => floor.color_at(pixel.position_2d(), layout, rush))
-    pass.fill_with_alpha(
-      :premultiplied,
-      pixel => outlines.color_at(
-        pixel.sample(field, pixel.uv),
-        pixel.position_2d(),
-        clock,
-        layout.pixel,
-      ),
-    )
+    pass.fill_with_alpha(:premultiplied, pixel => {
+      point = pixel.position_2d()
+      outlines.color_at(pixel.sample(first_field, pixel.uv), point, clock, layout.pixel)
+        + outlines.color_at(pixel.sample(second_field, pixel.uv), point, clock, layout.pixel)
+    })
     @draw_links(edit pass, world)
     draw_furniture(edit pass, world)
     draw_people(edit pass, world)
@@ -54,14 +52,14 @@ pub fn Scenery.draw(self, canvas: HTMLCanvasElement, world: World, hands: [Hand]
 }
 
 // The field is smooth, so two pixels for each of the hall's units are plenty.
-fn halo_field(edit frame: Frame, world: World) -> Texture {
+fn halo_field(edit frame: Frame, sheet: Sheet, world: World) -> Texture {
   (view, stretch) = (world.layout.view, world.layout.stretch)
   (width, height) =
     ((view.size.x * 2).to_int_clamped(1, 2048), (view.size.y * 2).to_int_clamped(1, 2048))
   frame.render_to_texture(width, height, transparent, (edit pass) => {
     pass.camera = view
     pass.draw_quads(
-      Buffer.of(outlines.blobs(world)),
+      Buffer.of(outlines.blobs(sheet, world)),
       :sum,
       blob => blob.quad(stretch),
       (pixel, blob) => blob.field_at(pixel.position_2d(), stretch),
