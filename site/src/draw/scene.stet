@@ -43,6 +43,7 @@ pub fn Scenery.draw(self, canvas: HTMLCanvasElement, world: World, hands: [Hand]
       outlines.color_at(pixel.sample(first_field, pixel.uv), point, clock, layout.pixel)
         + outlines.color_at(pixel.sample(second_field, pixel.uv), point, clock, layout.pixel)
     })
+
     @draw_links(edit pass, world)
     draw_furniture(edit pass, world)
     draw_people(edit pass, world)

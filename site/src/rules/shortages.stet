@@ -9,14 +9,73 @@ part lemmas/shortages
 pub data Shortage { kinds: KindSet, callers: Int, clerks: Size }
 
 pub spec fn is_real(shortage: Shortage, office: Office, demand: Demand) -> Bool {
-  shortage.callers == range_list(0, kind_count).sum(kind => within(shortage.kinds, demand, kind))
-    and shortage.clerks == range_list(0, clerk_count)
-      .count(clerk => 0 <= clerk < clerk_count and can_serve_any(office, clerk, shortage.kinds))
+  shortage.callers == callers_of(shortage.kinds, demand)
+    and shortage.clerks == clerks_for(shortage.kinds, office)
     and shortage.callers > shortage.clerks
+}
+
+pub spec fn callers_of(kinds: KindSet, demand: Demand) -> Int {
+  range_list(0, kind_count).sum(kind => within(kinds, demand, kind))
+}
+
+pub spec fn clerks_for(kinds: KindSet, office: Office) -> Int {
+  range_list(0, clerk_count)
+    .count(clerk => 0 <= clerk < clerk_count and can_serve_any(office, clerk, kinds))
 }
 
 pub spec fn within(kinds: KindSet, demand: Demand, kind: Int) -> Int {
   if kinds.get(kind) == true { demand[kind] } else { 0 }
+}
+
+// No two of these groups have a queue or a clerk in common.
+pub spec fn are_apart(found: [Shortage], office: Office) -> Bool {
+  every later in 0..found.size {
+    every earlier in 0..later {
+      share_nothing(found[earlier].kinds, found[later].kinds, office)
+    }
+  }
+}
+
+pub spec fn share_nothing(these: KindSet, those: KindSet, office: Office) -> Bool {
+  (every kind in 0..kind_count { not (these[kind] and those[kind]) })
+    and every clerk in 0..clerk_count {
+      not (can_serve_any(office, clerk, these) and can_serve_any(office, clerk, those))
+    }
+}
+
+// The group can't be divided into two that share no clerk.
+pub spec fn is_one_piece(kinds: KindSet, office: Office) -> Bool {
+  every side: KindSet {
+    if divides_no_clerk(side, kinds, office) { is_on_one_side(kinds, side) }
+  }
+}
+
+// No clerk could serve both one of these kinds that's in `side` and one that isn't.
+pub spec fn divides_no_clerk(side: KindSet, kinds: KindSet, office: Office) -> Bool {
+  every clerk in 0..clerk_count {
+    every kind in 0..kind_count {
+      every other in 0..kind_count {
+        if kinds[kind]
+            and kinds[other]
+            and office.can_serve(clerk, kind)
+            and office.can_serve(clerk, other) {
+          side[kind] == side[other]
+        }
+      }
+    }
+  }
+}
+
+pub spec fn is_on_one_side(kinds: KindSet, side: KindSet) -> Bool {
+  every kind in 0..kind_count {
+    every other in 0..kind_count {
+      if kinds[kind] and kinds[other] { side[kind] == side[other] }
+    }
+  }
+}
+
+pub spec fn is_part_of(some_kinds: KindSet, kinds: KindSet) -> Bool {
+  every kind in 0..kind_count { kinds[kind] or not some_kinds[kind] }
 }
 
 pub fn can_serve_any(office: Office, clerk: Clerk, kinds: KindSet) -> Bool {
@@ -37,6 +96,8 @@ pub fn find(roster: Roster, office: Office, demand: Demand) -> List<Shortage> {
   }
 
   claim every shortage in result { is_real(shortage, office, demand) }
+  claim every shortage in result { is_one_piece(shortage.kinds, office) }
+  claim are_apart(result, office)
 
   // Whoever is left waiting is in a shortage.
   claim every kind in 0..kind_count {
@@ -46,12 +107,23 @@ pub fn find(roster: Roster, office: Office, demand: Demand) -> List<Shortage> {
   strained = strained_kinds(roster, office, demand)
   var found = List<Shortage>()
   for kind in 0..kind_count {
+    invariant every shortage in found {
+      is_part_of(shortage.kinds, strained) and divides_no_clerk(shortage.kinds, strained, office)
+    }
+
+    invariant every shortage in found { is_one_piece(shortage.kinds, office) }
+    invariant are_apart(found, office)
+
     if served(roster.duties, kind) == demand[kind] or found.any(shortage => shortage.kinds[kind]) {
       continue
     }
 
     group = group_around(kind, strained, proof_only(roster.duties), office)
     proof saturated_is_full(group, roster.duties, office, demand, kind)
+    prove every shortage in found { share_nothing(shortage.kinds, group, office) } by {
+      pieces_are_apart(shortage.kinds, group, kind, strained, office)
+    }
+
     found.push(measure(group, office, demand))
   }
 
@@ -103,22 +175,27 @@ fn group_around(
     and is_saturated(strained, assigned, office)
     and duties.is_skilled(assigned, office)
   claim result[first] and is_saturated(result, assigned, office)
+  claim is_part_of(result, strained) and divides_no_clerk(result, strained, office)
+  claim is_one_piece(result, office)
 
   var kinds = [false; kind_count]
   kinds[first] = true
   loop {
-    invariant kinds[first] and every kind in 0..kind_count { strained[kind] or not kinds[kind] }
-
+    invariant kinds[first] and is_part_of(kinds, strained)
+    invariant is_one_piece(kinds, office)
     decreases kinds.count(is_member => not is_member)
 
-    kinds[neighbor(kinds, strained, office) else return kinds] = true
+    next = neighbor(kinds, strained, office) else return kinds
+    spec before = kinds
+    kinds[next] = true
+    proof grows_in_one_piece(before, kinds, next, office)
   }
 }
 
 // A strained kind outside the set that shares a clerk with it.
 fn neighbor(kinds: KindSet, strained: KindSet, office: Office) -> Kind? {
   claim if result is some(kind) {
-    strained[kind] and not kinds[kind]
+    strained[kind] and not kinds[kind] and shares_a_clerk(kind, kinds, office)
   } else {
     every clerk in 0..clerk_count {
       every kind in 0..kind_count {
@@ -141,11 +218,15 @@ fn neighbor(kinds: KindSet, strained: KindSet, office: Office) -> Kind? {
   none
 }
 
+spec fn shares_a_clerk(kind: Kind, kinds: KindSet, office: Office) -> Bool {
+  any clerk in 0..clerk_count {
+    office.can_serve(clerk, kind) and can_serve_any(office, clerk, kinds)
+  }
+}
+
 fn measure(kinds: KindSet, office: Office, demand: Demand) -> Shortage {
   claim result.kinds == kinds
-  claim result.callers == range_list(0, kind_count).sum(kind => within(kinds, demand, kind))
-  claim result.clerks == range_list(0, clerk_count)
-    .count(clerk => 0 <= clerk < clerk_count and can_serve_any(office, clerk, kinds))
+  claim result.callers == callers_of(kinds, demand) and result.clerks == clerks_for(kinds, office)
 
   var callers = 0, clerks: Size = 0
   for kind in 0..kind_count {

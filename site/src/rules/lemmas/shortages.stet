@@ -12,9 +12,7 @@ proof fn saturated_is_full(
 ) {
   require is_saturated(kinds, assigned, office) and is_allowed(assigned, office, demand)
   require kinds[short] and served(assigned, short) < demand[short]
-  claim range_list(0, clerk_count)
-      .count(clerk => 0 <= clerk < clerk_count and can_serve_any(office, clerk, kinds))
-    < range_list(0, kind_count).sum(kind => within(kinds, demand, kind))
+  claim clerks_for(kinds, office) < callers_of(kinds, demand)
 
   duties.adds_up_by_kind(assigned, kinds)
   sum_le(
@@ -28,4 +26,35 @@ proof fn saturated_is_full(
     kind => duties.served_within(assigned, kinds, kind) + Int(kind == short),
     kind => duties.served_within(assigned, kinds, kind),
   )
+}
+
+// A group stays in one piece when it takes in a kind that shares a clerk with it.
+proof fn grows_in_one_piece(kinds: KindSet, grown: KindSet, added: Kind, office: Office) {
+  require is_one_piece(kinds, office) and shares_a_clerk(added, kinds, office)
+  require every kind in 0..kind_count { grown[kind] == (kinds[kind] or kind == added) }
+  claim is_one_piece(grown, office)
+
+  prove every side: KindSet {
+    if divides_no_clerk(side, grown, office) { is_on_one_side(grown, side) }
+  } by {
+    prove divides_no_clerk(side, kinds, office)
+    prove is_on_one_side(kinds, side)
+  }
+}
+
+// A piece that starts outside a finished group can't reach into it.
+proof fn pieces_are_apart(
+  finished: KindSet,
+  piece: KindSet,
+  first: Kind,
+  strained: KindSet,
+  office: Office,
+) {
+  require is_part_of(finished, strained) and divides_no_clerk(finished, strained, office)
+  require is_part_of(piece, strained) and is_one_piece(piece, office)
+  require piece[first] and not finished[first]
+  claim share_nothing(finished, piece, office)
+
+  prove divides_no_clerk(finished, piece, office)
+  prove is_on_one_side(piece, finished)
 }
