@@ -93,6 +93,10 @@ pub fn Hall.run_round(edit self) -> Round {
     @lines[kind].waiting.is_empty() or any shortage in result.shortages { shortage.kinds[kind] }
   }
 
+  // The groups' shortfalls add up to the callers who are left.
+  claim result.shortages.sum(shortage => shortage.callers - shortage.clerks)
+    == (old @demand()).sum() - result.calls.size
+
   // Two queues are in one group only if they share clerks, directly or through others in it.
   claim shortages.are_apart(result.shortages, @office)
   claim every shortage in result.shortages { shortages.is_one_piece(shortage.kinds, @office) }

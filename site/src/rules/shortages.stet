@@ -98,6 +98,8 @@ pub fn find(roster: Roster, office: Office, demand: Demand) -> List<Shortage> {
   claim every shortage in result { is_real(shortage, office, demand) }
   claim every shortage in result { is_one_piece(shortage.kinds, office) }
   claim are_apart(result, office)
+  claim result.sum(shortage => shortage.callers - shortage.clerks)
+    == demand.sum() - duties.served_in_all(roster.duties)
 
   // Whoever is left waiting is in a shortage.
   claim every kind in 0..kind_count {
@@ -113,6 +115,9 @@ pub fn find(roster: Roster, office: Office, demand: Demand) -> List<Shortage> {
 
     invariant every shortage in found { is_one_piece(shortage.kinds, office) }
     invariant are_apart(found, office)
+    invariant every shortage in found {
+      shortage.callers - shortage.clerks == left_in(shortage.kinds, roster.duties, demand)
+    }
 
     if served(roster.duties, kind) == demand[kind] or found.any(shortage => shortage.kinds[kind]) {
       continue
@@ -120,6 +125,7 @@ pub fn find(roster: Roster, office: Office, demand: Demand) -> List<Shortage> {
 
     group = group_around(kind, strained, proof_only(roster.duties), office)
     proof saturated_is_full(group, roster.duties, office, demand, kind)
+    proof shortfall_is_at_most_left(group, roster.duties, office, demand)
     prove every shortage in found { share_nothing(shortage.kinds, group, office) } by {
       pieces_are_apart(shortage.kinds, group, kind, strained, office)
     }
@@ -127,6 +133,7 @@ pub fn find(roster: Roster, office: Office, demand: Demand) -> List<Shortage> {
     found.push(measure(group, office, demand))
   }
 
+  proof groups_hold_all_left(found, roster.duties, office, demand)
   found
 }
 

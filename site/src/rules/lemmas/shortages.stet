@@ -58,3 +58,102 @@ proof fn pieces_are_apart(
   prove divides_no_clerk(finished, piece, office)
   prove is_on_one_side(piece, finished)
 }
+
+// How many callers of these kinds are left waiting.
+spec fn left_in(kinds: KindSet, assigned: Duties, demand: Demand) -> Int {
+  range_list(0, kind_count).sum(kind => left_within(kinds, assigned, demand, kind))
+}
+
+spec fn left_within(kinds: KindSet, assigned: Duties, demand: Demand, kind: Int) -> Int {
+  within(kinds, demand, kind) - duties.served_within(assigned, kinds, kind)
+}
+
+// Whoever serves a group is one of its clerks, so it's short by no more than it has left waiting.
+// It's short by just that many when all of its clerks are serving it.
+proof fn shortfall_is_at_most_left(
+  kinds: KindSet,
+  assigned: Duties,
+  office: Office,
+  demand: Demand,
+) {
+  require duties.is_skilled(assigned, office)
+  claim if is_saturated(kinds, assigned, office) {
+    callers_of(kinds, demand) - clerks_for(kinds, office) == left_in(kinds, assigned, demand)
+  } else {
+    callers_of(kinds, demand) - clerks_for(kinds, office) < left_in(kinds, assigned, demand)
+  }
+
+  duties.adds_up_by_kind(assigned, kinds)
+  prove left_in(kinds, assigned, demand)
+    == callers_of(kinds, demand) - assigned.count(duty => serves_one_of(duty, kinds))
+  clerks_cover_duties(kinds, assigned, office, clerk_count)
+}
+
+proof fn clerks_cover_duties(kinds: KindSet, assigned: Duties, office: Office, end: Int) {
+  require duties.is_skilled(assigned, office) and 0 <= end <= clerk_count
+
+  spec able = range_list(0, end)
+    .count(clerk => 0 <= clerk < clerk_count and can_serve_any(office, clerk, kinds))
+  spec serving = assigned[..end].count(duty => serves_one_of(duty, kinds))
+  claim serving <= able
+  claim (serving == able) == every clerk in 0..end {
+    if can_serve_any(office, clerk, kinds) { serves_one_of(assigned[clerk], kinds) }
+  }
+
+  if end > 0 { clerks_cover_duties(kinds, assigned, office, end - 1) }
+}
+
+// Each caller who's left is in just one group, so they can be counted by group or by kind.
+proof fn groups_hold_all_left(found: [Shortage], assigned: Duties, office: Office, demand: Demand) {
+  require are_apart(found, office)
+  require every kind in 0..kind_count {
+    served(assigned, kind) == demand[kind] or any shortage in found { shortage.kinds[kind] }
+  }
+
+  require every shortage in found {
+    shortage.callers - shortage.clerks == left_in(shortage.kinds, assigned, demand)
+  }
+
+  claim found.sum(shortage => shortage.callers - shortage.clerks)
+    == demand.sum() - duties.served_in_all(assigned)
+
+  all = [true; kind_count]
+  prove every kind in 0..kind_count {
+    left_within(all, assigned, demand, kind)
+      == found.sum(shortage => left_within(shortage.kinds, assigned, demand, kind))
+  } by {
+    counted_once(found, kind, assigned, office, demand)
+  }
+
+  sum_by_rows_or_columns(
+    found,
+    range_list(0, kind_count),
+    (shortage, kind) => left_within(shortage.kinds, assigned, demand, kind),
+    shortage => shortage.callers - shortage.clerks,
+    kind => left_within(all, assigned, demand, kind),
+  )
+  duties.adds_up_by_kind(assigned, all)
+  prove callers_of(all, demand) == demand.sum()
+  prove assigned.count(duty => serves_one_of(duty, all)) == duties.served_in_all(assigned)
+  prove left_in(all, assigned, demand) == demand.sum() - duties.served_in_all(assigned)
+}
+
+proof fn counted_once(
+  found: [Shortage],
+  kind: Kind,
+  assigned: Duties,
+  office: Office,
+  demand: Demand,
+) {
+  require are_apart(found, office)
+  claim found.sum(shortage => left_within(shortage.kinds, assigned, demand, kind))
+    == if any shortage in found { shortage.kinds[kind] } {
+      demand[kind] - served(assigned, kind)
+    } else {
+      0
+    }
+
+  if found.size > 0 {
+    counted_once(found[..found.size - 1], kind, assigned, office, demand)
+  }
+}
