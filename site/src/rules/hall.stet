@@ -97,6 +97,11 @@ pub fn Hall.run_round(edit self) -> Round {
   claim result.shortages.sum(shortage => shortage.callers - shortage.clerks)
     == (old @demand()).sum() - result.calls.size
 
+  // No group takes in a queue that adds nothing to its shortfall.
+  claim every shortage in result.shortages {
+    shortages.is_tight(shortage.kinds, @office, old @demand())
+  }
+
   // Two queues are in one group only if they share clerks, directly or through others in it.
   claim shortages.are_apart(result.shortages, @office)
   claim every shortage in result.shortages { shortages.is_one_piece(shortage.kinds, @office) }

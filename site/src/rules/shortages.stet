@@ -27,6 +27,19 @@ pub spec fn within(kinds: KindSet, demand: Demand, kind: Int) -> Int {
   if kinds.get(kind) == true { demand[kind] } else { 0 }
 }
 
+// Every queue adds to the group's shortfall: leave out any of them, and the rest are less short.
+pub spec fn is_tight(kinds: KindSet, office: Office, demand: Demand) -> Bool {
+  every fewer: KindSet {
+    if is_part_of(fewer, kinds) and not is_part_of(kinds, fewer) {
+      shortfall(fewer, office, demand) < shortfall(kinds, office, demand)
+    }
+  }
+}
+
+pub spec fn shortfall(kinds: KindSet, office: Office, demand: Demand) -> Int {
+  callers_of(kinds, demand) - clerks_for(kinds, office)
+}
+
 // No two of these groups have a queue or a clerk in common.
 pub spec fn are_apart(found: [Shortage], office: Office) -> Bool {
   every later in 0..found.size {
@@ -97,6 +110,7 @@ pub fn find(roster: Roster, office: Office, demand: Demand) -> List<Shortage> {
 
   claim every shortage in result { is_real(shortage, office, demand) }
   claim every shortage in result { is_one_piece(shortage.kinds, office) }
+  claim every shortage in result { is_tight(shortage.kinds, office, demand) }
   claim are_apart(result, office)
   claim result.sum(shortage => shortage.callers - shortage.clerks)
     == demand.sum() - duties.served_in_all(roster.duties)
@@ -114,6 +128,7 @@ pub fn find(roster: Roster, office: Office, demand: Demand) -> List<Shortage> {
     }
 
     invariant every shortage in found { is_one_piece(shortage.kinds, office) }
+    invariant every shortage in found { is_tight(shortage.kinds, office, demand) }
     invariant are_apart(found, office)
     invariant every shortage in found {
       shortage.callers - shortage.clerks == left_in(shortage.kinds, roster.duties, demand)
@@ -126,6 +141,7 @@ pub fn find(roster: Roster, office: Office, demand: Demand) -> List<Shortage> {
     group = group_around(kind, strained, proof_only(roster.duties), office)
     proof saturated_is_full(group, roster.duties, office, demand, kind)
     proof shortfall_is_at_most_left(group, roster.duties, office, demand)
+    proof piece_is_tight(group, strained, roster.duties, office, demand)
     prove every shortage in found { share_nothing(shortage.kinds, group, office) } by {
       pieces_are_apart(shortage.kinds, group, kind, strained, office)
     }
@@ -144,8 +160,8 @@ fn strained_kinds(roster: Roster, office: Office, demand: Demand) -> KindSet {
     roster.stuck[kind] or served(roster.duties, kind) == demand[kind]
   }
 
-  claim is_saturated(result, roster.duties, office)
-  claim every kind in 0..kind_count { result[kind] or served(roster.duties, kind) == demand[kind] }
+  claim holds_the_strain(result, roster.duties, office, demand)
+  claim is_all_strained(result, roster.duties, office, demand)
 
   var kinds = [false; kind_count]
   for kind in 0..kind_count { kinds[kind] = served(roster.duties, kind) != demand[kind] }
@@ -154,9 +170,23 @@ fn strained_kinds(roster: Roster, office: Office, demand: Demand) -> KindSet {
       if kinds[kind] { roster.stuck[kind] } else { served(roster.duties, kind) == demand[kind] }
     }
 
+    invariant is_all_strained(kinds, roster.duties, office, demand)
     decreases kinds.count(is_member => not is_member)
 
     kinds[rival(kinds, roster.duties, office) else return kinds] = true
+  }
+}
+
+// The set has everyone who's left waiting, and every kind that takes up one of its clerks.
+spec fn holds_the_strain(kinds: KindSet, assigned: Duties, office: Office, demand: Demand) -> Bool {
+  is_saturated(kinds, assigned, office)
+    and every kind in 0..kind_count { kinds[kind] or served(assigned, kind) == demand[kind] }
+}
+
+// No set can hold the strain without all of these kinds.
+spec fn is_all_strained(kinds: KindSet, assigned: Duties, office: Office, demand: Demand) -> Bool {
+  every other: KindSet {
+    if holds_the_strain(other, assigned, office, demand) { is_part_of(kinds, other) }
   }
 }
 

@@ -1,4 +1,5 @@
-// Why each group that's found really does have more callers than clerks.
+// Why each group that's found really has more callers than clerks, and is no larger than it must
+// be.
 part of shortages
 
 // A saturated group has no more clerks than it has callers being served, so if one of its kinds is
@@ -78,9 +79,9 @@ proof fn shortfall_is_at_most_left(
 ) {
   require duties.is_skilled(assigned, office)
   claim if is_saturated(kinds, assigned, office) {
-    callers_of(kinds, demand) - clerks_for(kinds, office) == left_in(kinds, assigned, demand)
+    shortfall(kinds, office, demand) == left_in(kinds, assigned, demand)
   } else {
-    callers_of(kinds, demand) - clerks_for(kinds, office) < left_in(kinds, assigned, demand)
+    shortfall(kinds, office, demand) < left_in(kinds, assigned, demand)
   }
 
   duties.adds_up_by_kind(assigned, kinds)
@@ -156,4 +157,72 @@ proof fn counted_once(
   if found.size > 0 {
     counted_once(found[..found.size - 1], kind, assigned, office, demand)
   }
+}
+
+// If some of a group's kinds were as short as all of them, they'd have everyone who's left waiting
+// in it and would use all their own clerks. Then they could hold the strain in the group's place.
+proof fn piece_is_tight(
+  group: KindSet,
+  strained: KindSet,
+  assigned: Duties,
+  office: Office,
+  demand: Demand,
+) {
+  require is_allowed(assigned, office, demand) and is_saturated(group, assigned, office)
+  require holds_the_strain(strained, assigned, office, demand)
+    and is_all_strained(strained, assigned, office, demand)
+  require is_part_of(group, strained) and divides_no_clerk(group, strained, office)
+  claim is_tight(group, office, demand)
+
+  shortfall_is_at_most_left(group, assigned, office, demand)
+  prove every fewer: KindSet {
+    if is_part_of(fewer, group)
+        and shortfall(fewer, office, demand) >= shortfall(group, office, demand) {
+      is_part_of(group, fewer)
+    }
+  } by {
+    shortfall_is_at_most_left(fewer, assigned, office, demand)
+    fewer_have_fewer_left(fewer, group, assigned, demand)
+    prove is_saturated(fewer, assigned, office)
+    smaller = with_part_replaced(strained, group, fewer)
+    prove is_saturated(smaller, assigned, office)
+    prove holds_the_strain(smaller, assigned, office, demand)
+    prove is_part_of(strained, smaller)
+  }
+}
+
+proof fn fewer_have_fewer_left(fewer: KindSet, kinds: KindSet, assigned: Duties, demand: Demand) {
+  require is_part_of(fewer, kinds)
+  require every kind in 0..kind_count { served(assigned, kind) <= demand[kind] }
+  claim left_in(fewer, assigned, demand) <= left_in(kinds, assigned, demand)
+  claim every kind in 0..kind_count {
+    if kinds[kind] and not fewer[kind] and served(assigned, kind) < demand[kind] {
+      left_in(fewer, assigned, demand) < left_in(kinds, assigned, demand)
+    }
+  } by {
+    sum_le(
+      range_list(0, kind_count),
+      other => left_within(fewer, assigned, demand, other) + Int(other == kind),
+      other => left_within(kinds, assigned, demand, other),
+    )
+    sum_differs_at(
+      range_list(0, kind_count),
+      kind,
+      other => left_within(fewer, assigned, demand, other) + Int(other == kind),
+      other => left_within(fewer, assigned, demand, other),
+    )
+  }
+}
+
+spec fn with_part_replaced(kinds: KindSet, old_part: KindSet, new_part: KindSet) -> KindSet {
+  claim every kind in 0..kind_count {
+    result[kind] == if old_part[kind] { new_part[kind] } else { kinds[kind] }
+  }
+
+  var replaced = kinds
+  for kind in 0..kind_count {
+    if old_part[kind] { replaced[kind] = new_part[kind] }
+  }
+
+  replaced
 }
