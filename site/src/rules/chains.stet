@@ -1,6 +1,8 @@
 // Finding a chain of clerks that brings spare time to a queue, and shifting them along it.
-import ./duties { Demand, Duties, KindSet, is_skilled, is_saturated, served, served_in_all }
-import ./office { Clerk, Kind, Office, clerk_count, kind_count }
+import ./duties {
+  Demand, Duties, KindSet, fills_own_desk_first, is_skilled, is_saturated, served, served_in_all,
+}
+import ./office { Clerk, Kind, Office, clerk_count, desk_of, kind_count }
 
 // One clerk turns to another kind of caller.
 pub data Shift { clerk: Clerk, kind: Kind }
@@ -28,6 +30,22 @@ pub spec fn leads_to_idle(helpers: Helpers, kind: Kind, duties: Duties, office: 
   }
 }
 
+// A kind that an idle clerk could serve needs nobody to shift.
+pub spec fn prefers_idle(helpers: Helpers, duties: Duties, office: Office) -> Bool {
+  every kind in 0..kind_count {
+    every clerk in 0..clerk_count {
+      if duties[clerk] is none and office.can_serve(clerk, kind) and helpers[kind] is some(helper) {
+        helper.distance == 0
+      }
+    }
+  }
+}
+
+pub spec fn has_idle_desk(kind: Kind, duties: Duties, office: Office) -> Bool {
+  office.is_open[kind]
+    and any clerk in 0..clerk_count { desk_of(clerk) == kind and duties[clerk] is none }
+}
+
 pub fn without_help(helpers: Helpers) -> KindSet {
   claim every kind in 0..kind_count { result[kind] == (helpers[kind] is none) }
 
@@ -41,12 +59,15 @@ pub fn without_help(helpers: Helpers) -> KindSet {
 pub fn find_helpers(duties: Duties, office: Office) -> Helpers {
   claim every kind in 0..kind_count { leads_to_idle(result, kind, duties, office) }
   claim is_saturated(without_help(result), duties, office)
+  claim prefers_idle(result, duties, office)
   claim terminates
 
   var helpers: Helpers = [none; kind_count], distance: Size = 0
   while reach_further(edit helpers, distance, duties, office) {
     // Each pass finds the helpers who are one shift further from an idle clerk.
     invariant is_sound(helpers, distance, duties, office)
+    invariant prefers_idle(helpers, duties, office)
+    invariant distance == 0 or has_every_idle_helper(helpers, duties, office, kind_count)
     decreases missing(helpers)
 
     distance += 1
@@ -58,7 +79,11 @@ pub fn find_helpers(duties: Duties, office: Office) -> Helpers {
 // Gives a helper to each kind that has one at this distance, and returns whether there were any.
 fn reach_further(edit helpers: Helpers, distance: Size, duties: Duties, office: Office) -> Bool {
   proved require is_sound(helpers, distance, duties, office)
+  proved require prefers_idle(helpers, duties, office)
+  proved require distance == 0 or has_every_idle_helper(helpers, duties, office, kind_count)
   claim is_sound(helpers, distance + 1, duties, office)
+  claim prefers_idle(helpers, duties, office)
+    and has_every_idle_helper(helpers, duties, office, kind_count)
   claim if result {
     missing(helpers) < missing(old helpers)
   } else {
@@ -77,6 +102,14 @@ fn reach_further(edit helpers: Helpers, distance: Size, duties: Duties, office: 
       helpers[earlier] is not none
         or spare_clerk(earlier, helpers, distance, duties, office) is none
     }
+
+    invariant prefers_idle(helpers, duties, office)
+    invariant has_every_idle_helper(
+      helpers,
+      duties,
+      office,
+      if distance == 0 { kind } else { kind_count },
+    )
 
     if helpers[kind] is none
         and spare_clerk(kind, helpers, distance, duties, office) is some(clerk) {
@@ -112,6 +145,22 @@ spec fn is_sound(helpers: Helpers, distance: Int, duties: Duties, office: Office
   }
 }
 
+// Each of the first `count` kinds has a helper if an idle clerk could serve it.
+spec fn has_every_idle_helper(
+  helpers: Helpers,
+  duties: Duties,
+  office: Office,
+  count: Int,
+) -> Bool {
+  every kind in 0..kind_count {
+    every clerk in 0..clerk_count {
+      if kind < count and duties[clerk] is none and office.can_serve(clerk, kind) {
+        helpers[kind] is not none
+      }
+    }
+  }
+}
+
 spec fn missing(helpers: Helpers) -> Int { helpers.count(helper => helper is none) }
 
 // Serves one more caller of the needy kind, and as many of every other kind as before.
@@ -123,7 +172,10 @@ pub fn shift_toward(
 ) -> Chain {
   proved require helpers[needy] is not none and is_skilled(duties, office)
   proved require every kind in 0..kind_count { leads_to_idle(helpers, kind, duties, office) }
-  claim is_skilled(duties, office)
+  proved require prefers_idle(helpers, duties, office)
+  proved require fills_own_desk_first(duties, office) and not has_idle_desk(needy, duties, office)
+  claim is_skilled(duties, office) and fills_own_desk_first(duties, office)
+  claim every clerk in 0..clerk_count { duties[clerk] is not none or (old duties)[clerk] is none }
   claim every kind in 0..kind_count {
     served(duties, kind) == served(old duties, kind) + Int(kind == needy)
   }
@@ -136,6 +188,15 @@ pub fn shift_toward(
     invariant served_in_all(duties) == served_in_all(old duties)
     invariant every other in 0..kind_count {
       served(duties, other) + Int(other == kind) == served(old duties, other) + Int(other == needy)
+    }
+
+    // A chain never moves the callers of a desk that has an idle clerk, since it would end there.
+    invariant not has_idle_desk(kind, old duties, office)
+    invariant every clerk in 0..clerk_count {
+      duties[clerk] == (old duties)[clerk]
+        or ((old duties)[clerk] is not none
+          and duties[clerk] is some(now)
+          and not has_idle_desk(now, old duties, office))
     }
 
     // The rest of the chain hasn't been disturbed.

@@ -1,5 +1,5 @@
 // What each clerk does in one round, and what it means for that to be allowed, or to be the best.
-import ./office { Kind, Office, clerk_count, kind_count }
+import ./office { Kind, Office, clerk_count, clerks_per_desk, desk_of, kind_count }
 
 part lemmas/duties
 
@@ -33,6 +33,28 @@ pub spec fn is_allowed(duties: Duties, office: Office, demand: Demand) -> Bool {
 pub spec fn is_best(duties: Duties, office: Office, demand: Demand) -> Bool {
   every other: Duties {
     if is_allowed(other, office, demand) { served_in_all(other) <= served_in_all(duties) }
+  }
+}
+
+// How many of a kind's callers its own desk could serve, with no links at all.
+pub spec fn own_share(kind: Kind, office: Office, demand: Demand) -> Int {
+  if office.is_open[kind] { min(demand[kind], clerks_per_desk) } else { 0 }
+}
+
+// No queue is worse off for its desk's second skills. Its desk may still turn to another queue, if
+// a chain covers for it.
+pub spec fn serves_own_first(duties: Duties, office: Office, demand: Demand) -> Bool {
+  every kind in 0..kind_count { served(duties, kind) >= own_share(kind, office, demand) }
+}
+
+// Nobody is sent along a link while their own desk is open and has an idle clerk.
+pub spec fn fills_own_desk_first(duties: Duties, office: Office) -> Bool {
+  every clerk in 0..clerk_count {
+    every idle in 0..clerk_count {
+      if duties[idle] is none and office.is_open[desk_of(idle)] and duties[clerk] == desk_of(idle) {
+        desk_of(clerk) == desk_of(idle)
+      }
+    }
   }
 }
 

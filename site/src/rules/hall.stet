@@ -70,6 +70,12 @@ pub spec fn called(calls: [Call], kind: Kind) -> [Caller] {
   calls.filter(call => call.kind == kind).map(call => call.caller)
 }
 
+// There's a call for each busy clerk, of the kind that's their duty.
+pub spec fn carries_out(calls: [Call], assigned: Duties) -> Bool {
+  (every call in calls { assigned[call.clerk] == call.kind })
+    and every kind in 0..kind_count { called(calls, kind).size == served(assigned, kind) }
+}
+
 pub fn Hall.run_round(edit self) -> Round {
   // Nobody is sent to a clerk without the right skill, and no clerk is sent two callers.
   claim every call in result.calls { @office.can_serve(call.clerk, call.kind) }
@@ -78,6 +84,13 @@ pub fn Hall.run_round(edit self) -> Round {
   // The links allow no way to serve more.
   claim every other: Duties {
     if is_allowed(other, @office, old @demand()) { served_in_all(other) <= result.calls.size }
+  }
+
+  // Each desk serves its own queue first.
+  claim any assigned: Duties {
+    carries_out(result.calls, assigned)
+      and duties.serves_own_first(assigned, @office, old @demand())
+      and duties.fills_own_desk_first(assigned, @office)
   }
 
   // Each queue is called from its front and in order, and the rest keep their places.

@@ -11,6 +11,8 @@ pub data Roster { duties: Duties, chains: List<Chain>, stuck: KindSet }
 pub fn plan(office: Office, demand: Demand) -> Roster {
   claim is_allowed(result.duties, office, demand)
   claim is_best(result.duties, office, demand)
+  claim duties.serves_own_first(result.duties, office, demand)
+  claim duties.fills_own_desk_first(result.duties, office)
   claim is_saturated(result.stuck, result.duties, office)
   claim every kind in 0..kind_count {
     result.stuck[kind] or served(result.duties, kind) == demand[kind]
@@ -30,6 +32,8 @@ pub fn plan(office: Office, demand: Demand) -> Roster {
   var assigned = serve_own_callers(office, demand), found = List<Chain>()
   loop {
     invariant is_allowed(assigned, office, demand)
+    invariant duties.serves_own_first(assigned, office, demand)
+    invariant keeps_quiet_kinds_home(assigned, office, demand)
     decreases clerk_count - served_in_all(assigned)
 
     helpers = chains.find_helpers(assigned, office)
@@ -39,6 +43,7 @@ pub fn plan(office: Office, demand: Demand) -> Roster {
       return Roster { duties: assigned, chains: found, stuck }
     }
 
+    prove not chains.has_idle_desk(needy, assigned, office)
     found.push(chains.shift_toward(needy, helpers, edit assigned, proof_only(office)))
   }
 }
@@ -46,9 +51,33 @@ pub fn plan(office: Office, demand: Demand) -> Roster {
 // Each desk begins with its own kind, so that second skills are only used where they're needed.
 fn serve_own_callers(office: Office, demand: Demand) -> Duties {
   claim is_allowed(result, office, demand)
+  claim every kind in 0..kind_count {
+    served(result, kind) == duties.own_share(kind, office, demand)
+  }
+
+  claim keeps_quiet_kinds_home(result, office, demand)
 
   var assigned: Duties = [none; clerk_count]
   for clerk in 0..clerk_count {
+    invariant every other in 0..clerk_count {
+      assigned[other] is none or (other < clerk and assigned[other] == desk_of(other))
+    }
+
+    invariant every kind in 0..kind_count {
+      served(assigned, kind)
+        == if office.is_open[kind] {
+          min(demand[kind], (clerk + kind_count - 1 - kind) / kind_count)
+        } else {
+          0
+        }
+    }
+
+    invariant every other in 0..clerk {
+      if assigned[other] is none and office.is_open[desk_of(other)] {
+        served(assigned, desk_of(other)) == demand[desk_of(other)]
+      }
+    }
+
     kind = desk_of(clerk)
     if office.can_serve(clerk, kind) and served(assigned, kind) < demand[kind] {
       assigned[clerk] = kind
@@ -56,6 +85,15 @@ fn serve_own_callers(office: Office, demand: Demand) -> Duties {
   }
 
   assigned
+}
+
+// While an open desk has an idle clerk, all of its own callers are served there.
+spec fn keeps_quiet_kinds_home(assigned: Duties, office: Office, demand: Demand) -> Bool {
+  duties.fills_own_desk_first(assigned, office) and every idle in 0..clerk_count {
+    if assigned[idle] is none and office.is_open[desk_of(idle)] {
+      served(assigned, desk_of(idle)) == demand[desk_of(idle)]
+    }
+  }
 }
 
 // Of the kinds that help can reach, this is the one with the most callers left over.

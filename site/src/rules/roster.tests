@@ -23,6 +23,16 @@ test "a chain with a gap passes nothing along" {
   expect served_by_kind(roster) == [5, 5, 5, 0, 0, 0, 0, 0]
 }
 
+test "a desk serves its own queue first, however long the other is" {
+  expect served_by_kind(plan(office_with([link(0, 1)]), [50, 4, 0, 0, 0, 0, 0, 0]))
+    == [6, 4, 0, 0, 0, 0, 0, 0]
+}
+
+test "a desk turns from its own queue only as far as a chain covers for it" {
+  roster = plan(office_with([link(0, 1), link(1, 2)]), [20, 6, 2, 0, 0, 0, 0, 0])
+  expect served_by_kind(roster) == [8, 5, 2, 0, 0, 0, 0, 0]
+}
+
 test "spare clerks go to the longer of two queues" {
   roster = plan(office_with([link(0, 1), link(2, 1)]), [7, 2, 20, 0, 0, 0, 0, 0])
   expect served_by_kind(roster) == [5, 2, 8, 0, 0, 0, 0, 0]
