@@ -58,6 +58,36 @@ pub spec fn fills_own_desk_first(duties: Duties, office: Office) -> Bool {
   }
 }
 
+// No queue has been given a spare clerk who could have gone to a longer one. A difference of one
+// doesn't count, since moving the clerk would only swap their lengths.
+pub spec fn helps_longest_first(duties: Duties, office: Office, demand: Demand) -> Bool {
+  every helped in 0..kind_count {
+    every longer in 0..kind_count {
+      if served(duties, helped) > own_share(helped, office, demand)
+          and left_over(longer, duties, demand) > left_over(helped, duties, demand) + 1 {
+        cannot_pass_help(helped, longer, duties, office)
+      }
+    }
+  }
+}
+
+pub spec fn left_over(kind: Kind, duties: Duties, demand: Demand) -> Int {
+  demand[kind] - served(duties, kind)
+}
+
+// However the clerks shift, `to` can't be served more at the expense of `from` alone.
+pub spec fn cannot_pass_help(from: Kind, to: Kind, duties: Duties, office: Office) -> Bool {
+  every other: Duties {
+    if is_skilled(other, office) and serves_as_many_but(from, other, duties) {
+      served(other, to) <= served(duties, to)
+    }
+  }
+}
+
+pub spec fn serves_as_many_but(loser: Kind, other: Duties, duties: Duties) -> Bool {
+  every kind in 0..kind_count { kind == loser or served(other, kind) >= served(duties, kind) }
+}
+
 // Every clerk who could serve one of these kinds is already serving one of them.
 pub spec fn is_saturated(kinds: KindSet, duties: Duties, office: Office) -> Bool {
   every clerk in 0..clerk_count {

@@ -86,11 +86,12 @@ pub fn Hall.run_round(edit self) -> Round {
     if is_allowed(other, @office, old @demand()) { served_in_all(other) <= result.calls.size }
   }
 
-  // Each desk serves its own queue first.
+  // Each desk serves its own queue first, and spare clerks go to the longest that they can reach.
   claim any assigned: Duties {
     carries_out(result.calls, assigned)
       and duties.serves_own_first(assigned, @office, old @demand())
       and duties.fills_own_desk_first(assigned, @office)
+      and duties.helps_longest_first(assigned, @office, old @demand())
   }
 
   // Each queue is called from its front and in order, and the rest keep their places.

@@ -13,6 +13,7 @@ pub fn plan(office: Office, demand: Demand) -> Roster {
   claim is_best(result.duties, office, demand)
   claim duties.serves_own_first(result.duties, office, demand)
   claim duties.fills_own_desk_first(result.duties, office)
+  claim duties.helps_longest_first(result.duties, office, demand)
   claim is_saturated(result.stuck, result.duties, office)
   claim every kind in 0..kind_count {
     result.stuck[kind] or served(result.duties, kind) == demand[kind]
@@ -34,6 +35,7 @@ pub fn plan(office: Office, demand: Demand) -> Roster {
     invariant is_allowed(assigned, office, demand)
     invariant duties.serves_own_first(assigned, office, demand)
     invariant keeps_quiet_kinds_home(assigned, office, demand)
+    invariant duties.helps_longest_first(assigned, office, demand)
     decreases clerk_count - served_in_all(assigned)
 
     helpers = chains.find_helpers(assigned, office)
@@ -44,7 +46,16 @@ pub fn plan(office: Office, demand: Demand) -> Roster {
     }
 
     prove not chains.has_idle_desk(needy, assigned, office)
+    spec before = assigned
     found.push(chains.shift_toward(needy, helpers, edit assigned, proof_only(office)))
+    proof duties.longest_stays_first(
+      needy,
+      chains.without_help(helpers),
+      before,
+      assigned,
+      office,
+      demand,
+    )
   }
 }
 
@@ -103,6 +114,13 @@ fn neediest(assigned: Duties, demand: Demand, helpers: Helpers) -> Kind? {
   } else {
     every kind in 0..kind_count {
       helpers[kind] is none or served(assigned, kind) >= demand[kind]
+    }
+  }
+
+  claim if result is some(longest) {
+    every kind in 0..kind_count {
+      helpers[kind] is none
+        or duties.left_over(kind, assigned, demand) <= duties.left_over(longest, assigned, demand)
     }
   }
 

@@ -38,6 +38,16 @@ test "spare clerks go to the longer of two queues" {
   expect served_by_kind(roster) == [5, 2, 8, 0, 0, 0, 0, 0]
 }
 
+test "spare clerks even out two long queues, though one is at the far end of a chain" {
+  office = office_with([link(0, 1), link(1, 2), link(3, 2)])
+  expect served_by_kind(plan(office, [13, 5, 0, 10, 0, 0, 0, 0])) == [9, 5, 0, 6, 0, 0, 0, 0]
+}
+
+test "spare clerks pass over a longer queue that no chain reaches" {
+  expect served_by_kind(plan(office_with([link(2, 1)]), [50, 0, 7, 0, 0, 0, 0, 0]))
+    == [5, 0, 7, 0, 0, 0, 0, 0]
+}
+
 // By Hall's theorem, the most that can be served is the least, over every set of kinds, of the
 // clerks that the set can use and the callers outside it.
 fn most_by_trying_every_set(office: Office, demand: Demand) -> Int {

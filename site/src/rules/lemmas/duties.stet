@@ -79,3 +79,81 @@ proof fn covers_count(fewer: [Kind?], more: [Kind?], kinds: KindSet) {
   claim fewer.count(duty => serves_one_of(duty, kinds))
     <= more.count(duty => serves_one_of(duty, kinds))
 }
+
+// A saturated set has all the clerks that it can get, so it gains nothing from a kind outside it.
+proof fn saturated_gains_nothing(
+  stuck: KindSet,
+  from: Kind,
+  to: Kind,
+  duties: Duties,
+  office: Office,
+) {
+  require is_saturated(stuck, duties, office) and stuck[to] and not stuck[from]
+  claim cannot_pass_help(from, to, duties, office)
+
+  prove every other: Duties {
+    if is_skilled(other, office) and serves_as_many_but(from, other, duties) {
+      served(other, to) <= served(duties, to)
+    }
+  } by {
+    adds_up_by_kind(duties, stuck)
+    adds_up_by_kind(other, stuck)
+    covers_count(other, duties, stuck)
+    if served(other, to) > served(duties, to) {
+      sum_grows(
+        to,
+        kind => served_within(duties, stuck, kind),
+        kind => served_within(other, stuck, kind),
+      )
+    }
+  }
+}
+
+// A sum over the kinds grows if one of its terms does, and none shrinks.
+pub proof fn sum_grows(at: Kind, before: fn(Int) -> Int, after: fn(Int) -> Int) {
+  require before(at) < after(at) and every kind in 0..kind_count { before(kind) <= after(kind) }
+  claim range_list(0, kind_count).sum(before) < range_list(0, kind_count).sum(after)
+
+  sum_le(range_list(0, kind_count), kind => before(kind) + Int(kind == at), after)
+  sum_differs_at(range_list(0, kind_count), at, kind => before(kind) + Int(kind == at), before)
+}
+
+// Helping a queue keeps the longest first, if every longer one is stuck. Those that were helped
+// earlier can't pass more along than they could then.
+pub proof fn longest_stays_first(
+  needy: Kind,
+  stuck: KindSet,
+  before: Duties,
+  after: Duties,
+  office: Office,
+  demand: Demand,
+) {
+  require helps_longest_first(before, office, demand) and is_saturated(stuck, before, office)
+  require not stuck[needy] and every kind in 0..kind_count {
+    stuck[kind] or left_over(kind, before, demand) <= left_over(needy, before, demand)
+  }
+
+  require every kind in 0..kind_count {
+    served(after, kind) == served(before, kind) + Int(kind == needy)
+  }
+
+  claim helps_longest_first(after, office, demand)
+
+  prove every helped in 0..kind_count {
+    every longer in 0..kind_count {
+      if served(after, helped) > own_share(helped, office, demand)
+          and left_over(longer, after, demand) > left_over(helped, after, demand) + 1 {
+        cannot_pass_help(helped, longer, after, office)
+      }
+    }
+  } by {
+    if helped == needy {
+      saturated_gains_nothing(stuck, helped, longer, before, office)
+    }
+
+    prove cannot_pass_help(helped, longer, before, office)
+    prove every other: Duties {
+      if serves_as_many_but(helped, other, after) { serves_as_many_but(helped, other, before) }
+    }
+  }
+}

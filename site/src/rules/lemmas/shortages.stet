@@ -16,16 +16,10 @@ proof fn saturated_is_full(
   claim clerks_for(kinds, office) < callers_of(kinds, demand)
 
   duties.adds_up_by_kind(assigned, kinds)
-  sum_le(
-    range_list(0, kind_count),
-    kind => duties.served_within(assigned, kinds, kind) + Int(kind == short),
-    kind => within(kinds, demand, kind),
-  )
-  sum_differs_at(
-    range_list(0, kind_count),
+  duties.sum_grows(
     short,
-    kind => duties.served_within(assigned, kinds, kind) + Int(kind == short),
     kind => duties.served_within(assigned, kinds, kind),
+    kind => within(kinds, demand, kind),
   )
 }
 
@@ -200,16 +194,10 @@ proof fn fewer_have_fewer_left(fewer: KindSet, kinds: KindSet, assigned: Duties,
       left_in(fewer, assigned, demand) < left_in(kinds, assigned, demand)
     }
   } by {
-    sum_le(
-      range_list(0, kind_count),
-      other => left_within(fewer, assigned, demand, other) + Int(other == kind),
-      other => left_within(kinds, assigned, demand, other),
-    )
-    sum_differs_at(
-      range_list(0, kind_count),
+    duties.sum_grows(
       kind,
-      other => left_within(fewer, assigned, demand, other) + Int(other == kind),
       other => left_within(fewer, assigned, demand, other),
+      other => left_within(kinds, assigned, demand, other),
     )
   }
 }
