@@ -1,9 +1,12 @@
 // Which queues and desks each halo holds. Whatever is in one layer runs together into one outline,
 // so each group has a layer to itself, and there are enough for every queue to be short alone.
 import shading { Vec4, vec4 }
+import ./rules/duties { KindSet }
 import ./rules/hall { Hall }
-import ./rules/office { Kind, kind_count }
+import ./rules/office { Kind, Office, kind_count }
 import ./rules/shortages { Shortage }
+
+part lemmas/halos
 
 const layer_count = kind_count
 pub type Layer = Int where 0 <= it < layer_count
@@ -44,32 +47,87 @@ fn longest_queue(shortage: Shortage, hall: Hall) -> Kind {
   members(shortage).max_by(kind => hall.lines[kind].waiting.size) else panic("an empty shortage")
 }
 
+// Each group has a layer to itself, and every other layer is empty.
+pub spec fn has_a_halo_each(found: [Shortage], goals: [Goal; kind_count], office: Office) -> Bool {
+  (every shortage in found {
+    any layer in 0..layer_count { holds_just(layer, shortage.kinds, goals, office) }
+  })
+    and every layer in 0..layer_count {
+      is_empty(layer, goals)
+        or any shortage in found { holds_just(layer, shortage.kinds, goals, office) }
+    }
+}
+
+// The layer has these queues, the gaps between them and the desks that could serve them.
+pub spec fn holds_just(
+  layer: Layer,
+  kinds: KindSet,
+  goals: [Goal; kind_count],
+  office: Office,
+) -> Bool {
+  every kind in 0..kind_count {
+    (goals[kind].queue == layer) == kinds[kind]
+      and (goals[kind].gap == layer) == (kinds[kind] and kinds[(kind + 1) % kind_count])
+      and (goals[kind].desk == layer) == shortages.can_serve_any(office, kind, kinds)
+  }
+}
+
+pub spec fn is_empty(layer: Layer, goals: [Goal; kind_count]) -> Bool {
+  every goal in goals {
+    goal.queue != layer and goal.gap != layer and goal.desk != layer
+  }
+}
+
 pub fn Halos.enclose(edit self, found: [Shortage], hall: Hall) {
+  proved require shortages.are_apart(found, hall.office) and found.size <= layer_count
+  proved require every shortage in found { shortage.kinds.has(true) }
+  claim has_a_halo_each(found, @goals, hall.office)
+
   @goals = [Goal {}; kind_count]
   var is_taken = [false; layer_count]
-  for shortage in found.sorted_by(shortage => shortage.clerks - shortage.callers) {
+  worst_first = found.sorted_by(shortage => shortage.clerks - shortage.callers)
+  prove shortages.are_apart(worst_first, hall.office)
+  for at, shortage in worst_first {
+    invariant has_a_halo_each(worst_first[..at], @goals, hall.office)
+    invariant every layer in 0..layer_count { is_taken[layer] or is_empty(layer, @goals) }
+    invariant is_taken.count(taken => taken) == at
+
     usual = @layers[longest_queue(shortage, hall)]
     layer = if is_taken[usual] { free_layer(is_taken) } else { usual }
     is_taken[layer] = true
-    @enclose_one(shortage, layer, hall)
+    spec before = @goals
+    @enclose_one(shortage.kinds, layer, hall.office)
+    proof adds_a_halo(worst_first[..at], shortage, layer, before, @goals, hall.office)
+    prove worst_first[..at + 1] == worst_first[..at] + [shortage]
   }
 }
 
 fn free_layer(is_taken: [Bool; layer_count]) -> Layer {
-  is_taken.find(false) else panic("there are more groups than queues")
+  proved require is_taken.has(false)
+
+  is_taken.find(false) else never
 }
 
-fn Halos.enclose_one(edit self, shortage: Shortage, layer: Layer, hall: Hall) {
-  for kind in members(shortage) {
-    @layers[kind] = layer
-    @goals[kind].queue = layer
-    if shortage.kinds[(kind + 1) % kind_count] { @goals[kind].gap = layer }
+fn Halos.enclose_one(edit self, kinds: KindSet, layer: Layer, office: Office) {
+  claim every kind in 0..kind_count {
+    @goals[kind] == (old @goals)[kind].joining(layer, kind, kinds, office)
   }
 
-  // Clerks are numbered round the desks, so the first of each has its desk's number.
-  for desk in 0..kind_count {
-    if shortages.can_serve_any(hall.office, desk, shortage.kinds) { @goals[desk].desk = layer }
+  for kind in 0..kind_count {
+    if kinds[kind] { @layers[kind] = layer }
+    @goals[kind] = @goals[kind].joining(layer, kind, kinds, office)
   }
+}
+
+// Puts in the layer whatever parts of this kind's department the group holds.
+fn Goal.joining(self, layer: Layer, kind: Kind, kinds: KindSet, office: Office) -> Goal {
+  var goal = self
+  if kinds[kind] { goal.queue = layer }
+  if kinds[kind] and kinds[(kind + 1) % kind_count] { goal.gap = layer }
+
+  // Clerks are numbered round the desks, so the first of each has its desk's number.
+  if shortages.can_serve_any(office, kind, kinds) { goal.desk = layer }
+  goal
 }
 
 pub fn Halos.step(edit self, rounds: F32) {

@@ -111,7 +111,8 @@ pub fn find(roster: Roster, office: Office, demand: Demand) -> List<Shortage> {
   claim every shortage in result { is_real(shortage, office, demand) }
   claim every shortage in result { is_one_piece(shortage.kinds, office) }
   claim every shortage in result { is_tight(shortage.kinds, office, demand) }
-  claim are_apart(result, office)
+  claim are_apart(result, office) and result.size <= kind_count
+  claim every shortage in result { shortage.kinds.has(true) }
   claim result.sum(shortage => shortage.callers - shortage.clerks)
     == demand.sum() - duties.served_in_all(roster.duties)
 
