@@ -5,7 +5,7 @@ fn lane_of(world: World, kind: Kind, desk: Kind) -> Lane { world.activity.lanes[
 test "a cut link stays until its last caller is off it" {
   var world = World(1)
   expect lane_of(world, 0, 1).traffic > 2 and lane_of(world, 1, 0).drawn == 0
-  world.hall.office.cut(Link { kind: 0, desk: 1 })
+  world.obey(:cut(Link { kind: 0, desk: 1 }))
   world.advance(1)
   expect lane_of(world, 0, 1).drawn == 1
   world.advance(2.2)

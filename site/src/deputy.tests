@@ -1,4 +1,3 @@
-import ./patterns
 import ./rules/office { Link }
 
 fn leave_in_charge(edit world: World, rounds: Int) {
@@ -20,8 +19,11 @@ test "left in charge, the deputy does far better than the opening links, and sen
 
 test "with the budget spent on the wrong links, the deputy trades them" {
   var world = World(1)
-  wrong = List.filled_by(10, at => Link { kind: 1 + at % 2, desk: 3 + at / 2 })
-  patterns.relink(edit world.hall.office, wrong)
+  world.obey(:adopt(:alone))
+  for at in 0..10 {
+    world.obey(:train(Link { kind: 1 + at % 2, desk: 3 + at / 2 }))
+  }
+
   leave_in_charge(edit world, 20)
   expect world.hall.office.links.any(link => link.kind == 0)
     and world.hall.office.links.any(link => link.kind == 5)

@@ -32,8 +32,19 @@ fn Pattern.joins(self, kind: Int, desk: Int) -> Bool {
 
 // Replaces all of an office's links. They have to be distinct, and to fit its budget.
 pub fn relink(edit office: Office, links: [Link]) {
-  for link in copy office.links { office.cut(link) }
-  for link in links {
+  claim office.links == links
+  claim office.budget == old office.budget and office.is_open == old office.is_open
+
+  for at, link in copy office.links {
+    invariant every kept in office.links { (old office.links)[at..].has(kept) }
+
+    office.cut(link)
+  }
+
+  prove office.links.is_empty()
+  for at, link in links {
+    invariant office.links == links[..at]
+
     office.train(link) catch _ { panic("a pattern of links doesn't fit") }
   }
 }

@@ -6,7 +6,7 @@ import ./layout { Layout }
 import ./patterns { Pattern }
 import ./rivals { Rivals }
 import ./rules/hall { Hall, Round }
-import ./rules/office { Desk, Kind, Link, Office }
+import ./rules/office { Desk, Kind, Link, Office, kind_count }
 import ./sparks { Spark }
 import ./street { Street }
 
@@ -28,7 +28,7 @@ pub type Order = train(Link) | cut(Link) | toggle_lunch(Desk) | adopt(Pattern)
 
 // Time is measured in rounds, and `phase` is how much of this one has gone.
 pub type World {
-  pub hall: Hall,
+  pub readonly hall: Hall,
   pub street: Street,
   pub readonly layout: Layout = Layout(1120, 900),
   pub readonly rivals: Rivals = Rivals(),
@@ -39,6 +39,10 @@ pub type World {
   pub readonly round: Round = Round {},
   pub readonly phase: F32 = 0,
 }
+  // Whatever is done to it, the hall has a budget of ten links and keeps within it.
+  claim @hall.office.budget == 10 and @hall.office.links.size <= 10
+  // Only an order changes a link or a lunch.
+  claim every method except [obey] { identical(@hall.office, old @hall.office) }
 
 // The doors have been open a little while, so that there's something to see at once.
 pub fn World.new(seed: Int) -> World {
@@ -49,7 +53,29 @@ pub fn World.new(seed: Int) -> World {
   world
 }
 
+// The links and lunches are as they were, apart from what the order names.
+spec fn is_obeyed(order: Order, before: Office, after: Office) -> Bool {
+  links = match order {
+    :train(link) => before.links + [link]
+    :cut(link) => before.links.filter(other => other != link)
+    :toggle_lunch(_) => before.links
+    :adopt(pattern) => pattern.links()
+  }
+
+  after.links == links and every desk in 0..kind_count {
+    (after.is_open[desk] != before.is_open[desk]) == (order == :toggle_lunch(desk))
+  }
+}
+
 pub fn World.obey(edit self, order: Order) {
+  spec before = old @hall.office
+  claim identical(self, World { ..old self, hall: @hall })
+  claim @hall.lines == old @hall.lines and @hall.rounds == old @hall.rounds
+  claim if succeeds { is_obeyed(order, before, @hall.office) } else { identical(self, old self) }
+
+  // Only a link is refused, and only if the desk has that skill or ten links are drawn.
+  claim fails == (order is :train(link) and (before.has_skill(link) or before.links.size == 10))
+
   edit office = @hall.office
   match order {
     :train(link) => office.train(link)

@@ -1,4 +1,7 @@
 import ./layout { angle_of, angle_of_clerk, visitor_ring }
+import ./rules/advice
+import ./rules/helpers { link }
+import ./rules/office { Refusal }
 
 test "the figures in each queue are the hall's callers, in order, and they set out in order" {
   var world = World(1), last_out = [-1; 8]
@@ -45,6 +48,18 @@ test "visitors keep their places at the desks when a paused hall changes shape" 
   expect at_desks.size > 15
   for visitor in at_desks {
     expect (world.layout.polar(visitor.figure.at).ring - visitor_ring).abs() < 0.01
+  }
+}
+
+test "an eleventh link is refused even after a \"what if?\", and every pattern still fits" {
+  var full = World(1)
+  for desk in 0..6 { full.obey(:train(link(7, desk))) }
+  expect advice.gain(link(5, 3), full.hall.office, full.round.demand) > 0
+  expect full.obey(:train(link(5, 3))) fails Refusal.over_budget
+  for pattern in Pattern.all {
+    var world = copy full
+    world.obey(:adopt(pattern))
+    expect world.hall.office.links == pattern.links()
   }
 }
 

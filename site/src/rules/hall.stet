@@ -6,7 +6,8 @@ import ./office { Clerk, Kind, Office, clerk_count, kind_count }
 import ./roster
 import ./shortages { Shortage }
 
-// The office may be changed freely between rounds, since it keeps its own rules.
+// The office may be changed freely between rounds, since it keeps its own rules. World keeps the
+// page's hall from being given one that has another budget.
 pub type Hall {
   pub office: Office,
   pub readonly lines: [Line; kind_count],
