@@ -89,7 +89,7 @@ pub fn Hand.prospect(self, world: World) -> Link? {
 pub fn Hand.move_to(edit self, point: Vec2, edit world: World) {
   @at = point
   if @grip?.target is some(:surge(index)) {
-    world.street.move_surge(index, world.layout.polar(point).angle)
+    world.move_surge(index, world.layout.polar(point).angle)
   }
 }
 

@@ -19,6 +19,11 @@ pub fn Rivals.new() -> Rivals {
   Rivals { untrained: Hall(Office(budget: 0)), fully_trained: Hall(patterns.fully_trained()) }
 }
 
+// This many callers of one kind have come to each of them.
+pub spec fn Rivals.have_had(self, count: Int, kind: Kind) -> Bool {
+  @untrained.lines[kind].arrived == count and @fully_trained.lines[kind].arrived == count
+}
+
 pub fn Rivals.arrive(edit self, kind: Kind) {
   _ = @untrained.arrive(kind)
   _ = @fully_trained.arrive(kind)
@@ -26,6 +31,9 @@ pub fn Rivals.arrive(edit self, kind: Kind) {
 
 // Call this just after the real hall's round.
 pub fn Rivals.run_round(edit self, real: Hall) {
+  claim has_kept_pace(@untrained, old @untrained, real)
+  claim has_kept_pace(@fully_trained, old @fully_trained, real)
+
   @history.push(Backlog {
     untrained: left_after_round(edit @untrained, real),
     real: real.ledger().waiting,
@@ -35,7 +43,19 @@ pub fn Rivals.run_round(edit self, real: Hall) {
   if @history.size > remembered_rounds { _ = @history.remove(0) }
 }
 
+// The rival has had one more round, with its own links and callers and the real hall's lunches.
+spec fn has_kept_pace(rival: Hall, before: Hall, real: Hall) -> Bool {
+  rival.rounds == before.rounds + 1
+    and rival.office.links == before.office.links
+    and every kind in 0..kind_count {
+      rival.office.is_open[kind] == real.office.is_open[kind]
+        and rival.lines[kind].arrived == before.lines[kind].arrived
+    }
+}
+
 fn left_after_round(edit rival: Hall, real: Hall) -> Int {
+  claim has_kept_pace(rival, old rival, real)
+
   for desk in 0..kind_count { rival.office.set_open(desk, real.office.is_open[desk]) }
   _ = rival.run_round()
   rival.ledger().waiting

@@ -46,9 +46,9 @@ pub fn hands() -> List<Hand> { [@hand, @deputy?.hand else Hand()] }
 
 pub fn set_pace(chosen: Pace) { @pace = chosen }
 
-pub fn set_trickle(rate: F32) { @world.street.trickle = rate }
+pub fn set_trickle(rate: F32) { @world.set_trickle(rate) }
 
-pub fn move_surge(index: Int, door: Kind) { @world.street.move_surge(index, angle_of(door)) }
+pub fn move_surge(index: Int, door: Kind) { @world.move_surge(index, angle_of(door)) }
 
 fn point_of(event: PointerEvent) -> Vec2 {
   uv = vec2(F32(event.x / max(event.width, 1.0)), F32(event.y / max(event.height, 1.0)))

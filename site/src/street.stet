@@ -21,13 +21,16 @@ const rest_rounds: F32 = 25
 // `pace` departments in a round, once `rest` has run out.
 pub data Surge { angle: F32, strength: F32, pace: F32, rest: F32 = 0 }
 
+// `sent` counts the callers who have come to each door.
 pub type Street {
   pub readonly surges: List<Surge>,
   pub trickle: F32 = usual_rate,
+  pub readonly sent: [Int; kind_count] = [0; kind_count],
   owed: [F32; kind_count] = [0; kind_count],
   time_of_day: F32 = 0,
   dice: Rng,
 }
+  claim every method except [step] { @sent == old @sent }
 
 pub fn Street.new(seed: Int) -> Street {
   surges: List<Surge> = [
@@ -64,6 +67,10 @@ pub fn Street.move_surge(edit self, index: Int, angle: F32) {
 
 // Lets part of a round go by, and returns the kind of each caller who came.
 pub fn Street.step(edit self, rounds: F32) -> List<Kind> {
+  claim every kind in 0..kind_count {
+    @sent[kind] == (old @sent)[kind] + result.count(arrival => arrival == kind)
+  }
+
   @time_of_day = modulo(@time_of_day + rounds, day_rounds)
   for edit surge in @surges {
     surge.rest = max(surge.rest - rounds, 0)
@@ -82,5 +89,6 @@ pub fn Street.step(edit self, rounds: F32) -> List<Kind> {
     }
   }
 
+  for kind in arrivals { @sent[kind] += 1 }
   arrivals
 }

@@ -6,7 +6,7 @@ import ./layout { Layout }
 import ./patterns { Pattern }
 import ./rivals { Rivals }
 import ./rules/hall { Hall, Round }
-import ./rules/office { Desk, Kind, Link, Office, kind_count }
+import ./rules/office { Desk, Link, Office, kind_count }
 import ./sparks { Spark }
 import ./street { Street }
 
@@ -29,7 +29,7 @@ pub type Order = train(Link) | cut(Link) | toggle_lunch(Desk) | adopt(Pattern)
 // Time is measured in rounds, and `phase` is how much of this one has gone.
 pub type World {
   pub readonly hall: Hall,
-  pub street: Street,
+  pub readonly street: Street,
   pub readonly layout: Layout = Layout(1120, 900),
   pub readonly rivals: Rivals = Rivals(),
   pub readonly crowd: Crowd = Crowd(),
@@ -41,6 +41,11 @@ pub type World {
 }
   // Whatever is done to it, the hall has a budget of ten links and keeps within it.
   claim @hall.office.budget == 10 and @hall.office.links.size <= 10
+  // Each caller from the street has come to the hall and to both its rivals, exactly once.
+  claim every kind in 0..kind_count {
+    @hall.lines[kind].arrived == @street.sent[kind] and @rivals.have_had(@street.sent[kind], kind)
+  }
+  claim @rivals.untrained.rounds == @hall.rounds and @rivals.fully_trained.rounds == @hall.rounds
   // Only an order changes a link or a lunch.
   claim every method except [obey] { identical(@hall.office, old @hall.office) }
 
@@ -85,6 +90,10 @@ pub fn World.obey(edit self, order: Order) {
   }
 }
 
+pub fn World.set_trickle(edit self, rate: F32) { @street.trickle = rate }
+
+pub fn World.move_surge(edit self, index: Int, angle: F32) { @street.move_surge(index, angle) }
+
 pub fn World.resize(edit self, layout: Layout) {
   if layout.stretch != @layout.stretch { @crowd.restretch(layout.stretch / @layout.stretch) }
   @layout = layout
@@ -99,7 +108,7 @@ pub fn World.advance(edit self, rounds: F32) {
 }
 
 fn World.step(edit self, rounds: F32) {
-  for kind in @street.step(rounds) { @welcome(kind) }
+  @welcome_callers(rounds)
   @crowd.step(rounds, @layout)
   @activity.step(rounds, @hall.office, @crowd)
   @halos.step(rounds)
@@ -111,11 +120,20 @@ fn World.step(edit self, rounds: F32) {
   }
 }
 
-fn World.welcome(edit self, kind: Kind) {
-  @rivals.arrive(kind)
-  match @hall.arrive(kind) {
-    some(caller) => @crowd.admit(kind, caller.ticket, @layout)
-    none => @crowd.turn_away(kind, @hall.lines[kind].turned_away, @layout)
+fn World.welcome_callers(edit self, rounds: F32) {
+  arrivals = @street.step(rounds)
+  for at, kind in arrivals {
+    invariant every other in 0..kind_count {
+      @hall.lines[other].arrived + arrivals[at..].count(arrival => arrival == other)
+          == @street.sent[other]
+        and @rivals.have_had(@hall.lines[other].arrived, other)
+    }
+
+    @rivals.arrive(kind)
+    match @hall.arrive(kind) {
+      some(caller) => @crowd.admit(kind, caller.ticket, @layout)
+      none => @crowd.turn_away(kind, @hall.lines[kind].turned_away, @layout)
+    }
   }
 }
 

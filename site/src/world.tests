@@ -1,11 +1,11 @@
 import ./layout { angle_of, angle_of_clerk, visitor_ring }
 import ./rules/advice
 import ./rules/helpers { link }
-import ./rules/office { Refusal }
+import ./rules/office { Kind, Refusal }
 
 test "the figures in each queue are the hall's callers, in order, and they set out in order" {
   var world = World(1), last_out = [-1; 8]
-  world.street.move_surge(1, angle_of(0))
+  world.move_surge(1, angle_of(0))
   for _ in 0..1500 {
     world.advance(0.03)
     for kind, queue in world.crowd.queues {
@@ -63,6 +63,20 @@ test "an eleventh link is refused even after a \"what if?\", and every pattern s
   }
 }
 
+test "the hall and its rivals get just the callers that the same street sends by itself" {
+  var world = World { hall: Hall(Office(link_budget)), street: Street(7) }, alone = Street(7)
+  var sent = [0; 8]
+  for _ in 0..2000 {
+    world.advance(0.02)
+    for kind in alone.step(0.02) { sent[kind] += 1 }
+  }
+
+  expect world.hall.ledger().turned_away > 0
+  for hall in [world.hall, world.rivals.untrained, world.rivals.fully_trained] {
+    expect hall.lines.map(line => line.arrived) == sent[..] and hall.rounds == world.hall.rounds
+  }
+}
+
 type Play = order(Order) | surge(Kind, Kind) | crowds(u8) | resize(u8, u8) | wait(u8)
 
 test "however it's played, everyone in the hall is shown once, at a real place" (
@@ -73,8 +87,8 @@ test "however it's played, everyone in the hall is shown once, at a real place" 
   for play in plays[..min(plays.size, 12)] {
     match play {
       :order(order) => world.obey(order) catch _ {}
-      :surge(index, door) => world.street.move_surge(index % 3, angle_of(door))
-      :crowds(tenths) => world.street.trickle = 2 + F32(tenths % 31) / 10
+      :surge(index, door) => world.move_surge(index % 3, angle_of(door))
+      :crowds(tenths) => world.set_trickle(2 + F32(tenths % 31) / 10)
       :resize(width, height) => world.resize(Layout(F32(width) + 1, F32(height) + 1))
       :wait(time) => world.advance(F32(time) / 100)
     }

@@ -34,7 +34,7 @@ fn expect_an_outline_each(world: World) {
 test "eight groups have eight outlines, after a crowded chain is cut" {
   var world = World(1)
   world.obey(:adopt(:chain))
-  world.street.trickle = 5
+  world.set_trickle(5)
   world.advance(70)
   world.obey(:adopt(:alone))
   world.advance(4.3)

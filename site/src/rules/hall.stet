@@ -121,7 +121,7 @@ pub fn Hall.run_round(edit self) -> Round {
   claim shortages.are_apart(result.shortages, @office)
   claim every shortage in result.shortages { shortages.is_one_piece(shortage.kinds, @office) }
 
-  claim @office == old @office
+  claim @office == old @office and @rounds == old @rounds + 1
   claim terminates
 
   demand = @demand()
