@@ -8,6 +8,8 @@ pub table Pattern | title: Str  | description: Str {
 }
 
 pub fn every_link() -> List<Link> {
+  claim every link: Link { result.has(link) == (link.kind != link.desk) }
+
   var links = List<Link>()
   for kind in 0..kind_count {
     for desk in 0..kind_count {

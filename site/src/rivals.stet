@@ -2,7 +2,7 @@
 // second skills and the other has them all, so they show how much the real one's links achieve.
 import ./patterns
 import ./rules/hall { Hall }
-import ./rules/office { Kind, Office, kind_count }
+import ./rules/office { Kind, Link, Office, kind_count }
 
 pub const remembered_rounds = 80
 
@@ -14,6 +14,8 @@ pub type Rivals {
   pub readonly fully_trained: Hall,
   pub readonly history: List<Backlog> = [],
 }
+  claim @untrained.office.links.is_empty()
+  claim every link: Link { @fully_trained.office.has_skill(link) }
 
 pub fn Rivals.new() -> Rivals {
   Rivals { untrained: Hall(Office(budget: 0)), fully_trained: Hall(patterns.fully_trained()) }
@@ -33,6 +35,10 @@ pub fn Rivals.arrive(edit self, kind: Kind) {
 pub fn Rivals.run_round(edit self, real: Hall) {
   claim has_kept_pace(@untrained, old @untrained, real)
   claim has_kept_pace(@fully_trained, old @fully_trained, real)
+  claim @history.last() is some(latest)
+    and latest.untrained == waiting_in(@untrained)
+    and latest.real == waiting_in(real)
+    and latest.fully_trained == waiting_in(@fully_trained)
 
   @history.push(Backlog {
     untrained: left_after_round(edit @untrained, real),
@@ -53,8 +59,10 @@ spec fn has_kept_pace(rival: Hall, before: Hall, real: Hall) -> Bool {
     }
 }
 
+spec fn waiting_in(hall: Hall) -> Int { hall.lines.sum(line => line.waiting.size) }
+
 fn left_after_round(edit rival: Hall, real: Hall) -> Int {
-  claim has_kept_pace(rival, old rival, real)
+  claim has_kept_pace(rival, old rival, real) and result == waiting_in(rival)
 
   for desk in 0..kind_count { rival.office.set_open(desk, real.office.is_open[desk]) }
   _ = rival.run_round()

@@ -46,6 +46,10 @@ pub type World {
     @hall.lines[kind].arrived == @street.sent[kind] and @rivals.have_had(@street.sent[kind], kind)
   }
   claim @rivals.untrained.rounds == @hall.rounds and @rivals.fully_trained.rounds == @hall.rounds
+  // The halos are those of the latest round, whose links may have changed since.
+  claim any office: Office {
+    halos.has_a_halo_each(@round.shortages, @halos.goals, office)
+  }
   // Only an order changes a link or a lunch.
   claim every method except [obey] { identical(@hall.office, old @hall.office) }
 
@@ -138,6 +142,8 @@ fn World.welcome_callers(edit self, rounds: F32) {
 }
 
 fn World.call_round(edit self) {
+  claim halos.has_a_halo_each(@round.shortages, @halos.goals, @hall.office)
+
   @round = @hall.run_round()
   @rivals.run_round(@hall)
   for call in @round.calls { @crowd.summon(call) }

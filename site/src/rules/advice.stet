@@ -1,14 +1,22 @@
 // What a link would be worth, judged by planning a round with it and without it.
-import ./duties { Demand, served_in_all }
+import ./duties { Demand, Duties, is_allowed, is_best, served_in_all }
 import ./office { Link, Office, kind_count }
 import ./roster
 
 pub fn most_served(office: Office, demand: Demand) -> Size {
+  claim any best: Duties {
+    is_allowed(best, office, demand)
+      and is_best(best, office, demand)
+      and result == served_in_all(best)
+  }
+
   served_in_all(roster.plan(office, demand).duties)
 }
 
 // How many more callers would be served with this link, whether or not the budget allows it.
 pub fn gain(link: Link, office: Office, demand: Demand) -> Int {
+  claim result == most_served(office.supposing(link), demand) - most_served(office, demand)
+
   // A link never hurts, since the old plan is still allowed and the new one is the best.
   claim result >= 0
 

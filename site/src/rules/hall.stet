@@ -13,6 +13,10 @@ pub type Hall {
   pub readonly lines: [Line; kind_count],
   pub readonly rounds: Int = 0,
 }
+  // Nobody is served except in a round.
+  claim every method except [run_round] {
+    every kind in 0..kind_count { @lines[kind].served == (old @lines)[kind].served }
+  }
 
 // One caller is sent to one clerk.
 pub data Call { caller: Caller, kind: Kind, clerk: Clerk }
@@ -42,6 +46,7 @@ pub fn Hall.ledger(self) -> Ledger {
   claim result.arrived == result.served + result.waiting + result.turned_away
   claim result.arrived == @lines.sum(queue => queue.arrived)
   claim result.served == @lines.sum(queue => queue.served)
+  claim result.waiting == @lines.sum(queue => queue.waiting.size)
   claim result.turned_away == @lines.sum(queue => queue.turned_away)
 
   var total = Ledger {}
