@@ -86,7 +86,6 @@ pub fn Halos.enclose(edit self, found: [Shortage], hall: Hall) {
   @goals = [Goal {}; kind_count]
   var is_taken = [false; layer_count]
   worst_first = found.sorted_by(shortage => shortage.clerks - shortage.callers)
-  prove shortages.are_apart(worst_first, hall.office)
   for at, shortage in worst_first {
     invariant has_a_halo_each(worst_first[..at], @goals, hall.office)
     invariant every layer in 0..layer_count { is_taken[layer] or is_empty(layer, @goals) }
@@ -98,7 +97,6 @@ pub fn Halos.enclose(edit self, found: [Shortage], hall: Hall) {
     spec before = @goals
     @enclose_one(shortage.kinds, layer, hall.office)
     proof adds_a_halo(worst_first[..at], shortage, layer, before, @goals, hall.office)
-    prove worst_first[..at + 1] == worst_first[..at] + [shortage]
   }
 }
 

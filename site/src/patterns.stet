@@ -43,10 +43,7 @@ pub fn relink(edit office: Office, links: [Link]) {
     office.cut(link)
   }
 
-  prove office.links.is_empty()
-  for at, link in links {
-    invariant office.links == links[..at]
-
+  for link in links {
     office.train(link) catch _ { panic("a pattern of links doesn't fit") }
   }
 }

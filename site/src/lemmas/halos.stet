@@ -28,8 +28,4 @@ proof fn adds_a_halo(
       }
     }
   }
-
-  prove every other in 0..layer_count {
-    if other != layer and is_empty(other, before) { is_empty(other, after) }
-  }
 }

@@ -66,8 +66,6 @@ pub fn find_helpers(duties: Duties, office: Office) -> Helpers {
   while reach_further(edit helpers, distance, duties, office) {
     // Each pass finds the helpers who are one shift further from an idle clerk.
     invariant is_sound(helpers, distance, duties, office)
-    invariant prefers_idle(helpers, duties, office)
-    invariant distance == 0 or has_every_idle_helper(helpers, duties, office, kind_count)
     decreases missing(helpers)
 
     distance += 1

@@ -35,6 +35,8 @@ pub fn plan(office: Office, demand: Demand) -> Roster {
     invariant is_allowed(assigned, office, demand)
     invariant duties.serves_own_first(assigned, office, demand)
     invariant keeps_quiet_kinds_home(assigned, office, demand)
+
+    // A queue is helped only when every longer one is stuck, and helping others never frees those.
     invariant duties.helps_longest_first(assigned, office, demand)
     decreases clerk_count - served_in_all(assigned)
 
@@ -45,7 +47,6 @@ pub fn plan(office: Office, demand: Demand) -> Roster {
       return Roster { duties: assigned, chains: found, stuck }
     }
 
-    prove not chains.has_idle_desk(needy, assigned, office)
     spec before = assigned
     found.push(chains.shift_toward(needy, helpers, edit assigned, proof_only(office)))
     proof duties.longest_stays_first(

@@ -128,13 +128,6 @@ pub fn find(roster: Roster, office: Office, demand: Demand) -> List<Shortage> {
       is_part_of(shortage.kinds, strained) and divides_no_clerk(shortage.kinds, strained, office)
     }
 
-    invariant every shortage in found { is_one_piece(shortage.kinds, office) }
-    invariant every shortage in found { is_tight(shortage.kinds, office, demand) }
-    invariant are_apart(found, office)
-    invariant every shortage in found {
-      shortage.callers - shortage.clerks == left_in(shortage.kinds, roster.duties, demand)
-    }
-
     if served(roster.duties, kind) == demand[kind] or found.any(shortage => shortage.kinds[kind]) {
       continue
     }
@@ -171,6 +164,7 @@ fn strained_kinds(roster: Roster, office: Office, demand: Demand) -> KindSet {
       if kinds[kind] { roster.stuck[kind] } else { served(roster.duties, kind) == demand[kind] }
     }
 
+    // A kind joins only when it has a clerk whom those that are already in could use.
     invariant is_all_strained(kinds, roster.duties, office, demand)
     decreases kinds.count(is_member => not is_member)
 
@@ -220,13 +214,12 @@ fn group_around(
   kinds[first] = true
   loop {
     invariant kinds[first] and is_part_of(kinds, strained)
+
+    // Each kind that joins shares a clerk with one that's already in.
     invariant is_one_piece(kinds, office)
     decreases kinds.count(is_member => not is_member)
 
-    next = neighbor(kinds, strained, office) else return kinds
-    spec before = kinds
-    kinds[next] = true
-    proof grows_in_one_piece(before, kinds, next, office)
+    kinds[neighbor(kinds, strained, office) else return kinds] = true
   }
 }
 

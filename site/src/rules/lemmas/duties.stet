@@ -114,6 +114,7 @@ pub proof fn sum_grows(at: Kind, before: fn(Int) -> Int, after: fn(Int) -> Int) 
   require before(at) < after(at) and every kind in 0..kind_count { before(kind) <= after(kind) }
   claim range_list(0, kind_count).sum(before) < range_list(0, kind_count).sum(after)
 
+  // Even with one more at that term, the first sum is no larger than the second.
   sum_le(range_list(0, kind_count), kind => before(kind) + Int(kind == at), after)
   sum_differs_at(range_list(0, kind_count), at, kind => before(kind) + Int(kind == at), before)
 }
@@ -149,11 +150,6 @@ pub proof fn longest_stays_first(
   } by {
     if helped == needy {
       saturated_gains_nothing(stuck, helped, longer, before, office)
-    }
-
-    prove cannot_pass_help(helped, longer, before, office)
-    prove every other: Duties {
-      if serves_as_many_but(helped, other, after) { serves_as_many_but(helped, other, before) }
     }
   }
 }

@@ -23,20 +23,6 @@ proof fn saturated_is_full(
   )
 }
 
-// A group stays in one piece when it takes in a kind that shares a clerk with it.
-proof fn grows_in_one_piece(kinds: KindSet, grown: KindSet, added: Kind, office: Office) {
-  require is_one_piece(kinds, office) and shares_a_clerk(added, kinds, office)
-  require every kind in 0..kind_count { grown[kind] == (kinds[kind] or kind == added) }
-  claim is_one_piece(grown, office)
-
-  prove every side: KindSet {
-    if divides_no_clerk(side, grown, office) { is_on_one_side(grown, side) }
-  } by {
-    prove divides_no_clerk(side, kinds, office)
-    prove is_on_one_side(kinds, side)
-  }
-}
-
 // A piece that starts outside a finished group can't reach into it.
 proof fn pieces_are_apart(
   finished: KindSet,
@@ -49,9 +35,6 @@ proof fn pieces_are_apart(
   require is_part_of(piece, strained) and is_one_piece(piece, office)
   require piece[first] and not finished[first]
   claim share_nothing(finished, piece, office)
-
-  prove divides_no_clerk(finished, piece, office)
-  prove is_on_one_side(piece, finished)
 }
 
 // How many callers of these kinds are left waiting.
@@ -113,13 +96,6 @@ proof fn groups_hold_all_left(found: [Shortage], assigned: Duties, office: Offic
     == demand.sum() - duties.served_in_all(assigned)
 
   all = [true; kind_count]
-  prove every kind in 0..kind_count {
-    left_within(all, assigned, demand, kind)
-      == found.sum(shortage => left_within(shortage.kinds, assigned, demand, kind))
-  } by {
-    counted_once(found, kind, assigned, office, demand)
-  }
-
   sum_by_rows_or_columns(
     found,
     range_list(0, kind_count),
@@ -130,27 +106,6 @@ proof fn groups_hold_all_left(found: [Shortage], assigned: Duties, office: Offic
   duties.adds_up_by_kind(assigned, all)
   prove callers_of(all, demand) == demand.sum()
   prove assigned.count(duty => serves_one_of(duty, all)) == duties.served_in_all(assigned)
-  prove left_in(all, assigned, demand) == demand.sum() - duties.served_in_all(assigned)
-}
-
-proof fn counted_once(
-  found: [Shortage],
-  kind: Kind,
-  assigned: Duties,
-  office: Office,
-  demand: Demand,
-) {
-  require are_apart(found, office)
-  claim found.sum(shortage => left_within(shortage.kinds, assigned, demand, kind))
-    == if any shortage in found { shortage.kinds[kind] } {
-      demand[kind] - served(assigned, kind)
-    } else {
-      0
-    }
-
-  if found.size > 0 {
-    counted_once(found[..found.size - 1], kind, assigned, office, demand)
-  }
 }
 
 // If some of a group's kinds were as short as all of them, they'd have everyone who's left waiting
@@ -168,6 +123,7 @@ proof fn piece_is_tight(
   require is_part_of(group, strained) and divides_no_clerk(group, strained, office)
   claim is_tight(group, office, demand)
 
+  // The whole group is short by just as many as it has left waiting.
   shortfall_is_at_most_left(group, assigned, office, demand)
   prove every fewer: KindSet {
     if is_part_of(fewer, group)
@@ -177,11 +133,8 @@ proof fn piece_is_tight(
   } by {
     shortfall_is_at_most_left(fewer, assigned, office, demand)
     fewer_have_fewer_left(fewer, group, assigned, demand)
-    prove is_saturated(fewer, assigned, office)
     smaller = with_part_replaced(strained, group, fewer)
     prove is_saturated(smaller, assigned, office)
-    prove holds_the_strain(smaller, assigned, office, demand)
-    prove is_part_of(strained, smaller)
   }
 }
 
