@@ -144,6 +144,11 @@ fn World.welcome_callers(edit self, rounds: F32) {
 fn World.call_round(edit self) {
   claim halos.has_a_halo_each(@round.shortages, @halos.goals, @hall.office)
 
+  // Nobody is left waiting outside a halo.
+  claim every kind in 0..kind_count {
+    @hall.lines[kind].waiting.is_empty() or @halos.goals[kind].queue is not none
+  }
+
   @round = @hall.run_round()
   @rivals.run_round(@hall)
   for call in @round.calls { @crowd.summon(call) }
