@@ -23,11 +23,25 @@ These are proved of the hall in site/src/rules, for any links, lunches and queue
 - **Each round serves as many callers as the links allow.** No other way of sharing out the clerks serves more, and working it out always ends.
 - **Callers of one kind go in arrival order.** They join at the back and are called from the front, and no ticket is skipped or called twice.
 - **Every caller is counted exactly once,** as waiting, served or turned away. A caller is turned away only when 50 of their kind are already waiting.
+- **A desk serves its own queue first.** While it's open, that queue is served at least as many as the desk could serve alone, and none of them is sent elsewhere while one of its clerks is idle.
+- **Spare clerks go to the longest queue that a chain can reach.** No queue gets more than its own desk could give it if that help could have gone to one that's left at least two callers longer.
 - **Each group that's reported as short really has more callers than clerks who could serve them,** and everyone who's left waiting is in such a group.
-- **The links never exceed the budget,** and adding one never lowers the number that a round can serve.
+- **No group is larger than it has to be.** Without any one or more of its queues it would be less short, and it can't be divided into two that share no clerk.
+- **No two groups share a queue or a clerk,** and their shortfalls add up to the callers who are left.
+- **Adding a link never lowers the number that a round can serve.** Its gain is the most that can be served with it, less the most without it.
+
+These are proved of the world that the page runs, whatever is done to it. Start with `World` in site/src/world.stet.
+- **The hall's budget is always ten links, and it never has more.** A "what if?" copy can't take its place.
+- **An order changes just the links or the lunch that it names,** and nothing but an order changes those. The only order that's refused is a link that the desk already has or that would be the eleventh, and then nothing changes. Which order a drag, a click or the deputy gives is only tested.
+- **Each caller from the street comes to the hall and to both unseen halls exactly once,** at the same door. How many the street sends is only tested.
+- **The unseen halls are fair rivals.** One has no links and the other has every skill. They call as many rounds as the real hall, with its lunches, and each round records how many all three left waiting. Drawing that as a chart is only tested.
+- **Each short group is given a halo of its own,** which holds just its queues, the gaps between them and the open desks that could serve them. There's no other halo, and no queue that a round leaves waiting is outside one. The proof stops at which layer each of those is put in. Fading them in and drawing one outline for each layer are only tested, with up to eight groups.
+
+These are checked as it runs, and tested:
+- A pattern's links fit the budget. Each of the three is tested, along with which links it has.
+- A caller who is called has a figure in their queue.
 
 These are only tested:
-- The short groups don't overlap, and their shortfalls add up to the callers who are left.
 - The chains that the sparks follow are the shifts that were really made.
 - The figures on the floor are the hall's callers, set out in order, and reach the right clerks.
 - The picture and the page: doors, queues, links, clerks, halos, sparks, surges, signs, counts, the chart and the controls.
@@ -36,14 +50,16 @@ These are only tested:
 
 ## Where the brief was silent
 - A desk always has its own skill, and serves its own queue first. Spare clerks then go to the longest queue that a chain can reach. So a queue whose desk is at lunch can starve while its neighbors are busy.
+- "Its own queue first" is about how many are served, and not by whom. A desk may turn to a longer queue while some of its own callers wait, as long as a chain still serves five of them.
 - A caller counts as served once they're called, and takes a couple of seconds more to get there. If their link is cut or their desk closes meanwhile, it stays until they're done.
-- Halos and their signs describe the latest round, as it was called.
+- Halos and their signs describe the latest round, as it was called. A halo takes about half a round to fade in or out, and two may run together meanwhile.
 - Nothing is saved, and every visit starts from the same morning.
 
 ## The code
 Everything is in site/src.
 - rules/ has the whole-number rules and their proofs, and knows nothing of time or pictures.
-- world.stet runs them in time. street.stet brings callers, crowd.stet walks them about, and hand.stet and deputy.stet give orders.
+- world.stet runs them in time. street.stet brings callers, crowd.stet walks them about, halos.stet gives each short group a layer, and hand.stet and deputy.stet give orders.
+- The lemmas/ folders have the longer proofs, out of the code's way.
 - draw/ has the shaders, starting from scene.stet. There are no images, since every shape is cut out by a formula.
 - app.stet, state.stet and ui/ are the page.
 
