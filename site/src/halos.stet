@@ -29,7 +29,7 @@ pub type Sheet = [Hold; kind_count]
 pub type Halos {
   pub readonly sheets: [Sheet; sheet_count] = [[Hold {}; kind_count]; sheet_count],
   pub readonly goals: [Goal; kind_count] = [Goal {}; kind_count],
-  layers: [Layer; kind_count] = [0, 1, 2, 3, 4, 5, 6, 7],
+  layers: [Layer; kind_count] = [0, 1, 2, 3, 0, 1, 2, 3],
 }
 
 pub fn Halos.new() -> Halos { Halos {} }
@@ -83,11 +83,22 @@ pub fn Halos.enclose(edit self, found: [Shortage], hall: Hall) {
   proved require every shortage in found { shortage.kinds.has(true) }
   claim has_a_halo_each(found, @goals, hall.office)
 
+  // A new halo tries the first sheet, so that the second seldom has to be drawn.
+  for kind, goal in @goals {
+    if goal.queue is none { @layers[kind] %= layers_per_sheet }
+  }
+
+  // The halos that are already showing choose first, and of those, the shortest of clerks.
+  in_turn = found.sorted_by(
+    shortage => (
+      @goals[longest_queue(shortage, hall)].queue is none,
+      shortage.clerks - shortage.callers,
+    )
+  )
   @goals = [Goal {}; kind_count]
   var is_taken = [false; layer_count]
-  worst_first = found.sorted_by(shortage => shortage.clerks - shortage.callers)
-  for at, shortage in worst_first {
-    invariant has_a_halo_each(worst_first[..at], @goals, hall.office)
+  for at, shortage in in_turn {
+    invariant has_a_halo_each(in_turn[..at], @goals, hall.office)
     invariant every layer in 0..layer_count { is_taken[layer] or is_empty(layer, @goals) }
     invariant is_taken.count(taken => taken) == at
 
@@ -96,7 +107,7 @@ pub fn Halos.enclose(edit self, found: [Shortage], hall: Hall) {
     is_taken[layer] = true
     spec before = @goals
     @enclose_one(shortage.kinds, layer, hall.office)
-    proof adds_a_halo(worst_first[..at], shortage, layer, before, @goals, hall.office)
+    proof adds_a_halo(in_turn[..at], shortage, layer, before, @goals, hall.office)
   }
 }
 

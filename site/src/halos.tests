@@ -60,6 +60,13 @@ test "a halo stays in its layer while others come and go" {
   expect made.goals[6].queue == before.queue and made.goals[7].queue == before.queue
 }
 
+test "once a crush has cleared, four new halos fit on the first sheet" {
+  var made = halos_for([], [9; 8])
+  _ = show_round(edit made, office_with([]), [0; 8])
+  _ = show_round(edit made, office_with([]), [0, 0, 0, 0, 9, 9, 9, 9])
+  expect made.sheets[1] == [Hold {}; 8]
+}
+
 test "whatever came before, two queues share a layer only if they're short together" (
   rounds: [Setup; 3],
 ) {

@@ -3,7 +3,6 @@ import browser
 import gpu { Buffer }
 import graphics { Frame, Mesh, PipelineOptions, RenderPass, Texture }
 import shading { Quad, Vec2, black, transparent }
-import ../halos { Sheet }
 import ../hand { Hand }
 import ../layout { tally_ring }
 import ../world { World }
@@ -12,7 +11,7 @@ import ./floor
 import ./glows { Glow }
 import ./links
 import ./lobbies
-import ./outlines
+import ./outlines { Blob }
 import ./people
 import ./pointing
 import ./surges { Orb }
@@ -33,16 +32,21 @@ pub fn Scenery.new() -> Scenery { Scenery { strip: links.strip() } }
 pub fn Scenery.draw(self, canvas: HTMLCanvasElement, world: World, hands: [Hand]) {
   (layout, clock, rush) = (world.layout, world.clock(), world.street.rush())
   var frame = Frame.new(canvas)
-  first_field = halo_field(edit frame, world.halos.sheets[0], world)
-  second_field = halo_field(edit frame, world.halos.sheets[1], world)
+  fields = halo_fields(edit frame, world)
   frame.render_to_screen(black, (edit pass) => {
     pass.camera = layout.view
     pass.fill(pixel => floor.color_at(pixel.position_2d(), layout, rush))
-    pass.fill_with_alpha(:premultiplied, pixel => {
-      point = pixel.position_2d()
-      outlines.color_at(pixel.sample(first_field, pixel.uv), point, clock, layout.pixel)
-        + outlines.color_at(pixel.sample(second_field, pixel.uv), point, clock, layout.pixel)
-    })
+    for field in fields {
+      pass.fill_with_alpha(
+        :premultiplied,
+        pixel => outlines.color_at(
+          pixel.sample(field, pixel.uv),
+          pixel.position_2d(),
+          clock,
+          layout.pixel,
+        ),
+      )
+    }
 
     @draw_links(edit pass, world)
     draw_furniture(edit pass, world)
@@ -52,15 +56,26 @@ pub fn Scenery.draw(self, canvas: HTMLCanvasElement, world: World, hands: [Hand]
   })
 }
 
+// Each field costs a pass over the whole picture, so an empty sheet gets none.
+fn halo_fields(edit frame: Frame, world: World) -> List<Texture> {
+  var fields = List<Texture>()
+  for sheet in world.halos.sheets {
+    blobs = outlines.blobs(sheet, world)
+    if not blobs.is_empty() { fields.push(halo_field(edit frame, blobs, world)) }
+  }
+
+  fields
+}
+
 // The field is smooth, so two pixels for each of the hall's units are plenty.
-fn halo_field(edit frame: Frame, sheet: Sheet, world: World) -> Texture {
+fn halo_field(edit frame: Frame, blobs: [Blob], world: World) -> Texture {
   (view, stretch) = (world.layout.view, world.layout.stretch)
   (width, height) =
     ((view.size.x * 2).to_int_clamped(1, 2048), (view.size.y * 2).to_int_clamped(1, 2048))
   frame.render_to_texture(width, height, transparent, (edit pass) => {
     pass.camera = view
     pass.draw_quads(
-      Buffer.of(outlines.blobs(sheet, world)),
+      Buffer.of(blobs),
       :sum,
       blob => blob.quad(stretch),
       (pixel, blob) => blob.field_at(pixel.position_2d(), stretch),
