@@ -1,3 +1,4 @@
+import ./layout { Layout }
 import ./rules/office { Link }
 
 fn leave_in_charge(edit world: World, rounds: Int) {
@@ -27,4 +28,27 @@ test "with the budget spent on the wrong links, the deputy trades them" {
   leave_in_charge(edit world, 20)
   expect world.hall.office.links.any(link => link.kind == 0)
     and world.hall.office.links.any(link => link.kind == 5)
+}
+
+// The budget is spent on links that don't help, so the deputy has to cut one before drawing one.
+fn wastefully_linked() -> World {
+  var world = World(1)
+  world.obey(:adopt(:alone))
+  for desk in [0, 1, 2, 3, 5, 6, 7] { world.obey(:train(Link { kind: 4, desk })) }
+  for desk in [1, 2, 4] { world.obey(:train(Link { kind: 3, desk })) }
+  world
+}
+
+test "a window that's widened while the deputy reaches for a link sends nobody to lunch" {
+  var world = wastefully_linked(), deputy = Deputy()
+  world.resize(Layout(900, 900))
+  for tenth in 0..60 {
+    if tenth == 33 { world.resize(Layout(1600, 900)) }
+    world.advance(0.1)
+    deputy.step(0.1, edit world)
+  }
+
+  expect world.hall.office.is_open.all(is_open => is_open)
+  expect not world.hall.office.has_skill(Link { kind: 4, desk: 0 })
+  expect world.hall.office.links.size == 10
 }
