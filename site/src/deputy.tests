@@ -52,3 +52,35 @@ test "a window that's widened while the deputy reaches for a link sends nobody t
   expect not world.hall.office.has_skill(Link { kind: 4, desk: 0 })
   expect world.hall.office.links.size == 10
 }
+
+type Side = narrow | middling | wide
+type Tenth = Int where 0 <= it < 30
+
+table pixels(side: Side) -> F32 {
+  :narrow   => 600
+  :middling => 750
+  :wide     => 900
+}
+
+test "the deputy gives the same orders at the same times, however the window changes shape" (
+  reshapes: [(Tenth, Side, Side); 3],
+) {
+  set_time_limit(120s)
+  var steady = wastefully_linked(), steady_deputy = Deputy()
+  before = copy steady.hall.office.links
+
+  // The deputy rests for three rounds, and then takes under three to trade a link.
+  steady_deputy.step(3.1, edit steady)
+  var reshaped = copy steady, deputy = copy steady_deputy
+  for tenth in 0..30 {
+    for (when, width, height) in reshapes {
+      if when == tenth { reshaped.resize(Layout(pixels(width), pixels(height))) }
+    }
+
+    steady_deputy.step(0.1, edit steady)
+    deputy.step(0.1, edit reshaped)
+    expect reshaped.hall.office == steady.hall.office
+  }
+
+  expect steady.hall.office.links.count(link => not before.has(link)) == 1
+}
