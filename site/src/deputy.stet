@@ -1,8 +1,8 @@
 // A deputy who manages the hall while nobody else does. They use a hand just as a person would, so
 // watching them shows how to play.
-import shading { Vec2, smoothstep }
+import shading { smoothstep }
 import ./hand { Hand }
-import ./layout { angle_of, counter_ring }
+import ./layout { Polar, angle_of, counter_ring, gate_ring }
 import ./paths { Sweep }
 import ./rules/advice
 import ./world { World }
@@ -17,13 +17,13 @@ const rest_time: F32 = 3
 const worrying_backlog = 8
 
 // The hand comes over to `from`, presses, and lets go at `to` after `hold`.
-data Gesture { from: Vec2, to: Vec2, hold: F32 }
+data Gesture { from: Polar, to: Polar, hold: F32 }
 
 // `time` counts from the start of the first gesture, or of the rest if there are none.
 pub type Deputy {
   pub readonly hand: Hand = Hand(),
   gestures: List<Gesture> = [],
-  start: Vec2 = Vec2.zero(),
+  start: Polar = Polar { angle: 0, ring: 0 },
   time: F32 = 0,
 }
 
@@ -45,26 +45,28 @@ fn think(world: World) -> List<Gesture> {
   var gestures = List<Gesture>()
   if suggestion.cut is some(link) {
     // Links that go opposite ways cross in the middle, so this is a little before it.
-    spot = Sweep.of(link).at(0.38, layout)
+    spot = layout.polar(Sweep.of(link).at(0.38, layout))
     gestures.push(Gesture { from: spot, to: spot, hold: click_time })
   }
 
-  desk = layout.at(angle_of(suggestion.draw.desk), counter_ring + 5)
-  gestures.push(Gesture { from: layout.gate(suggestion.draw.kind), to: desk, hold: drag_time })
+  gate = Polar { angle: angle_of(suggestion.draw.kind), ring: gate_ring }
+  desk = Polar { angle: angle_of(suggestion.draw.desk), ring: counter_ring + 5 }
+  gestures.push(Gesture { from: gate, to: desk, hold: drag_time })
   gestures
 }
 
 fn Deputy.perform(edit self, gesture: Gesture, edit world: World) {
+  (from, to) = (world.layout.point(gesture.from), world.layout.point(gesture.to))
   if @time < reach_time {
-    @hand.move_to(@start.mix(gesture.from, smoothstep(0, reach_time, @time)), edit world)
+    @hand.move_to(
+      world.layout.point(@start).mix(from, smoothstep(0, reach_time, @time)),
+      edit world,
+    )
     return
   }
 
-  if @hand.grip is none { @hand.press(gesture.from, edit world) }
-  @hand.move_to(
-    gesture.from.mix(gesture.to, smoothstep(0, gesture.hold * 0.7, @time - reach_time)),
-    edit world,
-  )
+  if @hand.grip is none { @hand.press(from, edit world) }
+  @hand.move_to(from.mix(to, smoothstep(0, gesture.hold * 0.7, @time - reach_time)), edit world)
   if @time < reach_time + gesture.hold { return }
 
   // If the hall has changed meanwhile and refuses, the deputy just thinks again later.

@@ -1,6 +1,8 @@
 // What a pointer can do in the hall: draw a link, cut one, close a desk, or carry a surge.
 import shading { Vec2 }
-import ./layout { Polar, angle_of, link_end_ring, sector, street_ring, tally_ring, wall_ring }
+import ./layout {
+  Layout, Polar, angle_of, link_end_ring, sector, street_ring, tally_ring, wall_ring,
+}
 import ./paths { Sweep }
 import ./rules/office { Desk, Kind, Link, kind_count }
 import ./world { Order, World }
@@ -15,12 +17,14 @@ const click_reach: F32 = 5
 
 pub type Target = nothing | surge(Int) | queue(Kind) | desk(Desk) | link(Link)
 
-pub data Grip { target: Target, from: Vec2 }
+pub data Grip { target: Target, from: Polar }
 
-// `at` is none while the pointer is out of the hall.
-pub type Hand { pub readonly at: Vec2? = none, pub readonly grip: Grip? = none }
+// `place` is none while the pointer is out of the hall.
+pub type Hand { place: Polar? = none, pub readonly grip: Grip? = none }
 
 pub fn Hand.new() -> Hand { Hand {} }
+
+pub fn Hand.at(self, layout: Layout) -> Vec2? { layout.point(try @place) }
 
 pub fn target_at(point: Vec2, world: World) -> Target {
   place = world.layout.polar(point)
@@ -68,17 +72,21 @@ fn link_near(point: Vec2, world: World) -> Link? {
   nearest
 }
 
+fn Grip.is_near(self, place: Polar, layout: Layout) -> Bool {
+  (layout.point(place) - layout.point(@from)).length() < click_reach
+}
+
 // What the hand holds, or else what it's over.
 pub fn Hand.target(self, world: World) -> Target {
   if @grip is some(grip) { return grip.target }
-  target_at(@at else return :nothing, world)
+  target_at(@at(world.layout) else return :nothing, world)
 }
 
 // The link that letting go now would draw. It can be dragged from either end.
 pub fn Hand.prospect(self, world: World) -> Link? {
-  (grip, at) = (try @grip, try @at)
-  if (at - grip.from).length() < click_reach { return none }
-  other = try department_at(world.layout.polar(at))
+  (grip, place) = (try @grip, try @place)
+  if grip.is_near(place, world.layout) { return none }
+  other = try department_at(place)
   match grip.target {
     :queue(kind) if kind != other => Link { kind, desk: other }
     :desk(desk) if desk != other => Link { kind: other, desk }
@@ -87,22 +95,27 @@ pub fn Hand.prospect(self, world: World) -> Link? {
 }
 
 pub fn Hand.move_to(edit self, point: Vec2, edit world: World) {
-  @at = point
-  if @grip?.target is some(:surge(index)) {
-    world.move_surge(index, world.layout.polar(point).angle)
+  @place = world.layout.polar(point)
+  @carry(edit world)
+}
+
+// Brings a surge that's being held to the hand.
+pub fn Hand.carry(self, edit world: World) {
+  if @grip?.target is some(:surge(index)) and @place is some(place) {
+    world.move_surge(index, place.angle)
   }
 }
 
 pub fn Hand.press(edit self, point: Vec2, edit world: World) {
-  @grip = Grip { target: target_at(point, world), from: point }
+  @grip = Grip { target: target_at(point, world), from: world.layout.polar(point) }
   @move_to(point, edit world)
 }
 
 pub fn Hand.release(edit self, world: World) -> Order? {
   drawn = @prospect(world)
-  (grip, at) = (try @grip.take(), try @at)
+  (grip, place) = (try @grip.take(), try @place)
   if drawn is some(link) { return :train(link) }
-  if (at - grip.from).length() >= click_reach { return none }
+  if not grip.is_near(place, world.layout) { return none }
   match grip.target {
     :link(link) => :cut(link)
     :desk(desk) => :toggle_lunch(desk)

@@ -30,7 +30,8 @@ const most_stretch: F32 = 1.35
 // `pixel` is the width of one of the picture's pixels, in the hall's units.
 pub data Layout { stretch: Vec2, view: Camera2d, pixel: F32 }
 
-// A place on the rings, before they're stretched.
+// A place on the rings, before they're stretched. Unlike a point, it names the same spot on the
+// floor after the window has changed shape.
 pub data Polar { angle: F32, ring: F32 }
 
 // Fits the hall to a picture that has this many pixels.
@@ -48,6 +49,8 @@ pub fn angle_of(kind: Kind) -> F32 { (F32(kind) - 1.5) * sector }
 pub fn turn_between(from: F32, to: F32) -> F32 { modulo(to - from + F32(pi), F32(tau)) - F32(pi) }
 
 pub fn Layout.at(self, angle: F32, ring: F32) -> Vec2 { direction(angle) * ring * @stretch }
+
+pub fn Layout.point(self, place: Polar) -> Vec2 { @at(place.angle, place.ring) }
 
 pub fn Layout.polar(self, point: Vec2) -> Polar {
   round = point / @stretch

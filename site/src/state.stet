@@ -31,7 +31,7 @@ pub fn advance(seconds: F32, fitted: Layout) {
   @world.resize(fitted)
 
   // A surge that's being held doesn't wander off.
-  if @hand.at is some(point) { @hand.move_to(point, edit @world) }
+  @hand.carry(edit @world)
   if @pace == :paused { return @world.linger(seconds / round_seconds) }
   rounds = seconds * @pace.rate / round_seconds
   @world.advance(rounds)

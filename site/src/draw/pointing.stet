@@ -9,14 +9,15 @@ import ../world { World }
 import ./glows { Glow, dot, ring }
 
 pub fn add(edit lights: List<Glow>, hand: Hand, world: World) {
-  (layout, at) = (world.layout, hand.at else return)
+  (layout, at) = (world.layout, hand.at(world.layout) else return)
+  held_at = hand.grip.map(_ => at)
   match hand.target(world) {
     :nothing => {}
     :surge(index) =>
       lights.push(marker(layout.at(world.street.surges[index].angle, street_ring), 7.5))
     :link(link) => add_beads(edit lights, link, white, world)
-    :queue(kind) => add_thread(edit lights, layout.gate(kind), hand, departments.color(kind))
-    :desk(desk) => add_thread(edit lights, socket(desk, layout), hand, departments.color(desk))
+    :queue(kind) => add_thread(edit lights, layout.gate(kind), held_at, departments.color(kind))
+    :desk(desk) => add_thread(edit lights, socket(desk, layout), held_at, departments.color(desk))
   }
 
   if hand.prospect(world) is some(link) {
@@ -33,9 +34,9 @@ fn socket(desk: Desk, layout: Layout) -> Vec2 { layout.at(angle_of(desk), link_e
 fn marker(at: Vec2, radius: F32) -> Glow { ring(at, radius, 0.3, white * 0.6) }
 
 // A thread runs from where a link would start to the hand that holds its other end.
-fn add_thread(edit lights: List<Glow>, from: Vec2, hand: Hand, color: Rgb) {
+fn add_thread(edit lights: List<Glow>, from: Vec2, held_at: Vec2?, color: Rgb) {
   lights.push(marker(from, 4.2))
-  if hand.grip is not none and hand.at is some(to) {
+  if held_at is some(to) {
     lights.push(Glow { from, to, width: 0.3, color: color * 0.45 })
   }
 }

@@ -30,12 +30,13 @@ pub view Signs() {
         <b>{@hall.ledger().served.with_commas()}</b>" served"
       </span>
     </Pinned>
-    if state.deputy?.hand.at is some(at) {
+    if state.deputy?.hand.at(state.layout) is some(at) {
       <Pinned at={at}>
         <span class="deputy"><Icon name={icons.mouse_pointer_2}/><span>"Deputy"</span></span>
       </Pinned>
     }
-    if state.hand.at is some(at) and words.for_hand(state.hand, state.world) is some(hint) {
+    if state.hand.at(state.layout) is some(at)
+        and words.for_hand(state.hand, state.world) is some(hint) {
       <Pinned at={at}>
         <span class="hint" style.translate="{50 - state.layout.to_uv(at).x * 100}% -2.2rem">
           {hint}
