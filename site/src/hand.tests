@@ -36,3 +36,13 @@ test "a surge follows the pointer round the street, even from inside the hall" {
   expect drag(edit world, from, to) is none
   expect world.street.rate(2) > 8.2 and world.street.rate(5) < 4 and world.street.rate(0) > 8.2
 }
+
+test "a drag that's brought back to its desk doesn't send the desk to lunch" {
+  var world = World(1), hand = Hand()
+  desk = world.layout.at(angle_of(4), counter_ring)
+  hand.press(desk, edit world)
+  hand.move_to(world.layout.gate(5), edit world)
+  expect hand.prospect(world) == link(5, 4)
+  hand.move_to(desk, edit world)
+  expect hand.release(world) is none
+}
