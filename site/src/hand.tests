@@ -1,3 +1,4 @@
+import shading { direction }
 import ./layout { counter_ring }
 import ./rules/helpers { link }
 
@@ -45,4 +46,32 @@ test "a drag that's brought back to its desk doesn't send the desk to lunch" {
   expect hand.prospect(world) == link(5, 4)
   hand.move_to(desk, edit world)
   expect hand.release(world) is none
+}
+
+// A move to somewhere near the press. A wobble is within four of the hall's units, and a reach is
+// at least six away.
+type Move = wobble(u8, u8) | reach(u8, u8)
+
+test "a press is a click just if the pointer never did more than wobble" (
+  is_on_desk: Bool,
+  moves: List<Move>,
+) {
+  var world = World(1), hand = Hand()
+  (from, click): (Vec2, Order) = if is_on_desk {
+    (world.layout.at(angle_of(4), counter_ring), :toggle_lunch(4))
+  } else {
+    (Sweep.of(link(1, 2)).at(0.5, world.layout), :cut(link(1, 2)))
+  }
+
+  hand.press(from, edit world)
+  for move in moves {
+    offset = match move {
+      :wobble(angle, far) => direction(F32(angle)) * (F32(far) / 64)
+      :reach(angle, far) => direction(F32(angle)) * (6 + F32(far) / 2)
+    }
+
+    hand.move_to(from + offset, edit world)
+  }
+
+  expect (hand.release(world) == click) == moves.all(move => move is :wobble(_, _))
 }
