@@ -17,7 +17,8 @@ const click_reach: F32 = 5
 
 pub type Target = nothing | surge(Int) | queue(Kind) | desk(Desk) | link(Link)
 
-pub data Grip { target: Target, from: Polar }
+// Once a press has become a drag it stays one, so bringing it back calls it off.
+pub data Grip { target: Target, from: Polar, is_drag: Bool = false }
 
 // `place` is none while the pointer is out of the hall.
 pub type Hand { place: Polar? = none, pub readonly grip: Grip? = none }
@@ -95,7 +96,9 @@ pub fn Hand.prospect(self, world: World) -> Link? {
 }
 
 pub fn Hand.move_to(edit self, point: Vec2, edit world: World) {
-  @place = world.layout.polar(point)
+  place = world.layout.polar(point)
+  @place = place
+  if edit @grip is some(grip) and not grip.is_near(place, world.layout) { grip.is_drag = true }
   @carry(edit world)
 }
 
@@ -113,9 +116,9 @@ pub fn Hand.press(edit self, point: Vec2, edit world: World) {
 
 pub fn Hand.release(edit self, world: World) -> Order? {
   drawn = @prospect(world)
-  (grip, place) = (try @grip.take(), try @place)
+  grip = try @grip.take()
   if drawn is some(link) { return :train(link) }
-  if not grip.is_near(place, world.layout) { return none }
+  if grip.is_drag { return none }
   match grip.target {
     :link(link) => :cut(link)
     :desk(desk) => :toggle_lunch(desk)
