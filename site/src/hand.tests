@@ -75,3 +75,10 @@ test "a press is a click just if the pointer never did more than wobble" (
 
   expect (hand.release(world) == click) == moves.all(move => move is :wobble(_, _))
 }
+
+test "the moon is what's picked up when it's been put over a sun" {
+  var world = World(1)
+  world.move_surge(2, angle_of(5))
+  _ = drag(edit world, world.layout.at(angle_of(5), street_ring), world.layout.door(2))
+  expect world.street.rate(5) > 8.2 and world.street.rate(2) < 1
+}
