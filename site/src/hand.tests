@@ -82,3 +82,12 @@ test "the moon is what's picked up when it's been put over a sun" {
   _ = drag(edit world, world.layout.at(angle_of(5), street_ring), world.layout.door(2))
   expect world.street.rate(5) > 8.2 and world.street.rate(2) < 1
 }
+
+test "wherever the surges stand, the hand finds the one that's drawn on top" (doors: [Kind; 3]) {
+  var world = World(1)
+  for index, door in doors { world.move_surge(index, angle_of(door)) }
+  for door in doors {
+    on_top = doors.find_last_where(other => other == door) else never
+    expect target_at(world.layout.at(angle_of(door), street_ring), world) == :surge(on_top)
+  }
+}
