@@ -44,12 +44,13 @@ pub fn target_at(point: Vec2, world: World) -> Target {
   :queue(kind)
 }
 
+// Of two surges in one place, the later is drawn on top.
 fn nearest_surge(point: Vec2, world: World) -> (Int, F32) {
   gaps =
     world.street.surges.map(surge => (world.layout.at(surge.angle, street_ring) - point).length())
   var nearest = 0
   for at, gap in gaps {
-    if gap < gaps[nearest] { nearest = at }
+    if gap <= gaps[nearest] { nearest = at }
   }
 
   (nearest, gaps[nearest])
