@@ -296,6 +296,13 @@ test "the deputy draws a link in plain sight, and steps aside when the viewer dr
   expect not tab.is_checked(deputy_switch) and tab.texts(css(".spent")) == ["6 of 10"]
 }
 
+test "the deputy stays in charge when the viewer's link is refused" {
+  set_time_limit(15m)
+  tab = open_hall()
+  drag(tab, plan.gate(0), desk_at(1))
+  expect tab.is_visible("That desk already has that skill.") and tab.is_checked(deputy_switch)
+}
+
 test "rush hour is announced, and reddens the street" {
   set_time_limit(15m)
   tab = open_hall()
