@@ -1,5 +1,6 @@
 import shading { Vec2, direction, vec2 }
 import test_tabs { BoundingBox, BrowserTab, css, open_tab, wait }
+import ./departments
 import ./layout {
   angle_of, angle_of_clerk, clerk_ring, counter_ring, gate_ring, sector, street_ring, visitor_ring,
   wall_ring,
@@ -301,6 +302,34 @@ test "the deputy stays in charge when the viewer's link is refused" {
   tab = open_hall()
   drag(tab, plan.gate(0), desk_at(1))
   expect tab.is_visible("That desk already has that skill.") and tab.is_checked(deputy_switch)
+}
+
+test "no refusal changes anything on the page but its message, by pointer or by keyboard" {
+  set_time_limit(15m)
+  tab = open_hall()
+  tab.click("Pause")
+  for desk in 0..6 { drag(tab, plan.gate(7), desk_at(desk)) }
+  tab.click(deputy_switch)
+  tab.click("Manage by keyboard")
+
+  // These are a link that's there already, an eleventh, and a desk's own skill.
+  for (kind, desk) in [(0, 1), (4, 3), (2, 2)] {
+    tab.type("Queue", departments.title(kind))
+    tab.type("Desk", departments.title(desk))
+    before = tab.screen()
+    tab.press_in("Link them", "enter")
+    dismiss_message(tab)
+    expect tab.screen() == before
+    if kind == desk { continue }
+    drag(tab, plan.gate(kind), desk_at(desk))
+    dismiss_message(tab)
+    expect tab.screen() == before
+  }
+}
+
+fn dismiss_message(tab: BrowserTab) {
+  tab.click("Dismiss")
+  wait(1s)
 }
 
 test "rush hour is announced, and reddens the street" {
