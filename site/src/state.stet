@@ -84,8 +84,8 @@ pub fn leave() {
 }
 
 pub fn give(order: Order) {
+  @world.obey(order) catch refusal { return toasts.show(explain(refusal), kind: :warning) }
   if order is not :toggle_lunch(_) { @deputy = none }
-  @world.obey(order) catch refusal { toasts.show(explain(refusal), kind: :warning) }
 }
 
 fn explain(refusal: Refusal) -> Text {
