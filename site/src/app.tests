@@ -359,6 +359,22 @@ test "a link that's drawn during a pause appears, and a second finger doesn't sp
   expect tab.is_visible("At lunch")
 }
 
+// Drags a finger from a queue to a desk, and has something happen before it lifts.
+fn touch_drag(tab: BrowserTab, kind: Int, desk: Int, meanwhile: fn()) {
+  (from, to) = (pixel_of(plan.gate(kind)), pixel_of(desk_at(desk)))
+  tab.finger_down(css("canvas"), from.0, from.1)
+  tab.finger_move(css("canvas"), to.0, to.1)
+  meanwhile()
+  tab.finger_up()
+}
+
+test "a drag goes on when the browser cancels another touch, as it does a palm's" {
+  set_time_limit(15m)
+  tab = open_hall()
+  touch_drag(tab, 7, 0, () => tab.fire_event(css("canvas"), "pointercancel"))
+  expect tab.is_visible("Cut Complaints callers to the Passports desk")
+}
+
 test "links, lunches and surges can all be managed without pointing at the hall" {
   set_time_limit(15m)
   tab = open_hall()
