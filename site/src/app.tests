@@ -375,6 +375,24 @@ test "a drag goes on when the browser cancels another touch, as it does a palm's
   expect tab.is_visible("Cut Complaints callers to the Passports desk")
 }
 
+test "nothing that another pointer does disturbs a drag, and canceling its own touch ends it" {
+  set_time_limit(15m)
+  tab = open_hall()
+  tab.click("None")
+  events = ["pointerdown", "pointermove", "pointerup", "pointerleave", "pointercancel"]
+  for desk, event in events {
+    touch_drag(tab, 7, desk, () => tab.fire_event(css("canvas"), event))
+    expect tab.is_visible("Cut Complaints callers to the {departments.title(desk)} desk")
+  }
+
+  gate = pixel_of(plan.gate(7))
+  tab.finger_down(css("canvas"), gate.0, gate.1)
+  tab.finger_move(css("canvas"), pixel_of(desk_at(6)).0, pixel_of(desk_at(6)).1)
+  expect tab.count(css(".hint")) == 1
+  tab.cancel_touch()
+  expect tab.count(css(".hint")) == 0 and tab.texts(css(".spent")) == ["5 of 10"]
+}
+
 test "links, lunches and surges can all be managed without pointing at the hall" {
   set_time_limit(15m)
   tab = open_hall()
