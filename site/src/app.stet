@@ -61,7 +61,7 @@ view Page() {
         on.pointerdown={state.press(event)}
         on.pointermove={state.move(event)}
         on.pointerup={state.release(event)}
-        on.pointercancel={state.let_go()}
+        on.pointercancel={state.cancel(event)}
         on.pointerleave={state.leave()}
       ></canvas>
       if @has_gpu == true { <Signs/> }

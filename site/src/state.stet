@@ -77,7 +77,11 @@ pub fn release(event: PointerEvent) {
   if event.touch { let_go() }
 }
 
-pub fn let_go() { @hand = Hand() }
+pub fn cancel(event: PointerEvent) {
+  if not is_second_finger(event) { let_go() }
+}
+
+fn let_go() { @hand = Hand() }
 
 pub fn leave() {
   if @hand.grip is none { let_go() }
