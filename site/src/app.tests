@@ -223,6 +223,32 @@ test "a hint says what the pointer would do, and what a link would be worth" {
   expect tab.texts(css(".hint")) == ["Pets callers to the Gardens desk: 2 more served this round"]
 }
 
+test "a hint can be read in full at the top of the street, and on a phone" {
+  set_time_limit(15m)
+  tab = open_hall()
+  point_at(tab, vec2(0, -street_ring))
+  expect hint_fits(tab, 1080, 640)
+
+  // Passports' desk has clerks to spare once the lull is at its door, and this is the longest hint.
+  drag(tab, plan.at(angle_of(0), street_ring), plan.at(angle_of(7), street_ring))
+  drag(tab, plan.at(angle_of(3), street_ring), plan.at(angle_of(0), street_ring))
+  tab.click(deputy_switch)
+  skip(tab, 12s)
+  tab.click("Pause")
+  point_at(tab, plan.gate(7))
+  tab.pointer_down()
+  point_at(tab, desk_at(0))
+  tab.resize(320, 640)
+  wait(200ms)
+  expect tab.has_text(css(".hint"), "Complaints callers to the Passports desk")
+  expect tab.has_text(css(".hint"), "more served this round") and hint_fits(tab, 320, 640)
+}
+
+fn hint_fits(tab: BrowserTab, width: F64, height: F64) -> Bool {
+  box = tab.bounding_box(css(".hint"))
+  0 <= box.x and box.x + box.width <= width and 0 <= box.y and box.y + box.height <= height
+}
+
 test "the panel counts every caller once, and tells the round's longest chain" {
   set_time_limit(15m)
   tab = open_hall()
