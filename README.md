@@ -63,4 +63,4 @@ Everything is in site/src.
 - draw/ has the shaders, starting from scene.stet. There are no images, since every shape is cut out by a formula.
 - app.stet, state.stet and ui/ are the page.
 
-The page uses Stet's look, icons, toasts and tooltips. It leaves out extra/data_table, because the chart's legend is three fixed lines with nothing to sort or filter, and widgets/shortcuts and dialog, because every command is already a control in the panel.
+The page uses Stet's look, icons, toasts and tooltips, and a floating panel for the hints. It leaves out extra/data_table, because the chart's legend is three fixed lines with nothing to sort or filter, and widgets/shortcuts and dialog, because every command is already a control in the panel.

@@ -223,11 +223,16 @@ test "a hint says what the pointer would do, and what a link would be worth" {
   expect tab.texts(css(".hint")) == ["Pets callers to the Gardens desk: 2 more served this round"]
 }
 
-test "a hint can be read in full at the top of the street, and on a phone" {
+test "a hint follows the pointer, and can be read in full at the top of the street and on a phone" {
   set_time_limit(15m)
   tab = open_hall()
   point_at(tab, vec2(0, -street_ring))
   expect hint_fits(tab, 1080, 640)
+  for point in [vec2(0, -street_ring), desk_at(2), plan.gate(4)] {
+    point_at(tab, point)
+    wait(100ms)
+    expect 20 < distance_to(tab.bounding_box(css(".hint")), point) < 45
+  }
 
   // Passports' desk has clerks to spare once the lull is at its door, and this is the longest hint.
   drag(tab, plan.at(angle_of(0), street_ring), plan.at(angle_of(7), street_ring))

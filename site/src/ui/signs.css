@@ -9,7 +9,10 @@
 .halo-sign { font-size: 0.92em; color: #ffd9c9; background: #4a1620d8; border: 1px solid #ff9c8077; }
 .rush { position: absolute; top: 14px; left: 18px; display: flex; align-items: center; gap: 0.4em; margin: 0; font: 600 1.5em var(--font-heading); color: #ffb37a; }
 .lunch { color: #c5cbe3; }
-.hint { font-size: 13px; color: #14172b; background: #f6efdc; box-shadow: 0 2px 12px #000a; }
+/* A floating panel isn't placed beside an element that has no size. */
+#hand { width: 1px; height: 1px; }
+.signs :global(#hint) { min-width: 0; padding: 0; overflow: visible; background: none; border: none; box-shadow: none; pointer-events: none; }
+.hint { font-size: 13px; line-height: 1.2; font-variant-numeric: tabular-nums; color: #14172b; background: #f6efdc; box-shadow: 0 2px 12px #000a; }
 .deputy { display: flex; align-items: end; translate: calc(50% - 3px) calc(50% - 3px); color: #14172b; }
 .deputy :global(svg) { width: 22px; height: 22px; margin-bottom: 12px; fill: #f6efdc; }
 .deputy span { padding: 0.15em 0.55em; border-radius: 1em; font-weight: 600; background: #f0c060; }

@@ -1,6 +1,7 @@
 // The words that stand over the picture, each pinned to a place in the hall.
 import icons { Icon }
 import shading { Vec2 }
+import widgets/floating { Placement }
 import ../departments
 import ../halos
 import ../layout { angle_of, counter_ring, gate_ring, sector, wall_ring }
@@ -38,10 +39,15 @@ pub view Signs() {
     if state.hand.at(state.layout) is some(at)
         and words.for_hand(state.hand, state.world) is some(hint) {
       <Pinned at={at}>
-        <span class="hint" style.translate="{50 - state.layout.to_uv(at).x * 100}% -2.2rem">
-          {hint}
-        </span>
+        <span id="hand"></span>
       </Pinned>
+      <floating.Panel
+        id="hint"
+        anchor={:element("#hand")}
+        placement={Placement { side: :top, align: :center, gap: 24 }}
+      >
+        <span class="hint">{hint}</span>
+      </floating.Panel>
     }
   </div>
 }
