@@ -438,6 +438,14 @@ test "links, lunches and surges can all be managed without pointing at the hall"
   expect color_at(tab, plan.at(angle_of(7), street_ring)).r > 240
 }
 
+test "the keyboard's controls say what a link would be worth" {
+  set_time_limit(15m)
+  tab = open_hall()
+  tab.click("Manage by keyboard")
+  tab.type("Desk", "Gardens")
+  expect tab.is_visible("Pets callers to the Gardens desk: 2 more served this round")
+}
+
 test "callers who find the queue full go gray and walk off along the street" {
   set_time_limit(15m)
   tab = open_hall()
