@@ -339,7 +339,7 @@ test "no refusal changes anything on the page but its message, by pointer or by 
   set_time_limit(15m)
   tab = open_hall()
   tab.click("Pause")
-  for desk in 0..6 { drag(tab, plan.gate(7), desk_at(desk)) }
+  spend_the_budget(tab)
   tab.click(deputy_switch)
   tab.click("Manage by keyboard")
 
@@ -356,6 +356,10 @@ test "no refusal changes anything on the page but its message, by pointer or by 
     dismiss_message(tab)
     expect tab.screen() == before
   }
+}
+
+fn spend_the_budget(tab: BrowserTab) {
+  for desk in 0..6 { drag(tab, plan.gate(7), desk_at(desk)) }
 }
 
 fn dismiss_message(tab: BrowserTab) {
@@ -444,6 +448,33 @@ test "the keyboard's controls say what a link would be worth" {
   tab.click("Manage by keyboard")
   tab.type("Desk", "Gardens")
   expect tab.is_visible("Pets callers to the Gardens desk: 2 more served this round")
+}
+
+test "whatever the hint says of a dragged link, the keyboard's controls say too" {
+  set_time_limit(15m)
+  tab = open_hall()
+  tab.click("Pause")
+  tab.click("Manage by keyboard")
+  var said = Set<Text>()
+  for is_spent in [false, true] {
+    if is_spent { spend_the_budget(tab) }
+    for (kind, desk) in [(5, 0), (5, 3), (5, 6), (6, 5), (4, 7)] {
+      tab.type("Queue", departments.title(kind))
+      tab.type("Desk", departments.title(desk))
+      point_at(tab, plan.gate(kind))
+      tab.pointer_down()
+      point_at(tab, desk_at(desk))
+      hint = tab.texts(css(".hint"))[0]
+      expect tab.has_text(css("details"), hint)
+      said.add(hint.cut(':').1 else "")
+      point_at(tab, Vec2.zero())
+      tab.pointer_up()
+    }
+  }
+
+  // A gain, no gain, a link that's there already and a spent budget all came up.
+  expect said.has(" 2 more served this round") and said.has(" no gain just now")
+  expect said.has(" already linked") and said.has(" over budget")
 }
 
 test "callers who find the queue full go gray and walk off along the street" {
