@@ -23,7 +23,7 @@ pub fn for_chain(chain: Chain) -> Text {
 
 // What pressing or letting go would do.
 pub fn for_hand(hand: Hand, world: World) -> Text? {
-  if hand.prospect(world) is some(link) { return "{for_link(link)}: {worth(link, world)}" }
+  if hand.prospect(world) is some(link) { return for_prospect(link, world) }
   if hand.grip is not none { return none }
   match hand.target(world) {
     :nothing => none
@@ -35,6 +35,8 @@ pub fn for_hand(hand: Hand, world: World) -> Text? {
     :link(_) => "Click to cut this link"
   }
 }
+
+pub fn for_prospect(link: Link, world: World) -> Text { "{for_link(link)}: {worth(link, world)}" }
 
 fn worth(link: Link, world: World) -> Text {
   office = world.hall.office

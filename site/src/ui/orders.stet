@@ -1,25 +1,23 @@
-// Everything that a pointer can do in the hall, for those who use a keyboard.
+// Everything that a pointer can do or find out in the hall, for those who use a keyboard.
 import ../departments { Department }
 import ../rules/office { Kind, Link }
 import ../state
+import ../words
 
 fn kind_of(department: Department) -> Kind { Int(department) }
 
 pub view Orders() {
   var queue = Department.pets
   var desk = Department.taxes
+  live link = Link { kind: kind_of(@queue), desk: kind_of(@desk) }
 
   <details>
     <summary>"Manage by keyboard"</summary>
     <div class="orders">
       <Choice label="Queue" chosen={edit @queue}/>
       <Choice label="Desk" chosen={edit @desk}/>
-      <button
-        class="small"
-        on.click={state.give(:train(Link { kind: kind_of(@queue), desk: kind_of(@desk) }))}
-      >
-        "Link them"
-      </button>
+      <p class="worth">{words.for_prospect(@link, state.world)}</p>
+      <button class="small" on.click={state.give(:train(@link))}>"Link them"</button>
       <button
         class="small"
         aria-pressed={not state.world.hall.office.is_open[kind_of(@desk)]}
