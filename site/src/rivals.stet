@@ -31,8 +31,9 @@ pub fn Rivals.arrive(edit self, kind: Kind) {
   _ = @fully_trained.arrive(kind)
 }
 
-// Call this just after the real hall's round.
 pub fn Rivals.run_round(edit self, real: Hall) {
+  // The real hall has had its round already, so its queues are those that the round left.
+  proved require real.rounds == @untrained.rounds + 1
   claim has_kept_pace(@untrained, old @untrained, real)
   claim has_kept_pace(@fully_trained, old @fully_trained, real)
   claim @history.last() is some(latest)
@@ -63,6 +64,9 @@ spec fn waiting_in(hall: Hall) -> Int { hall.lines.sum(line => line.waiting.size
 
 fn left_after_round(edit rival: Hall, real: Hall) -> Int {
   claim has_kept_pace(rival, old rival, real) and result == waiting_in(rival)
+
+  // Its desks close before the round is called, and not after.
+  claim before Hall.run_round(called) { called.office.is_open == real.office.is_open }
 
   for desk in 0..kind_count { rival.office.set_open(desk, real.office.is_open[desk]) }
   _ = rival.run_round()

@@ -50,6 +50,11 @@ pub type World {
   claim any office: Office {
     halos.has_a_halo_each(@round.shortages, @halos.goals, office)
   }
+  // Nobody who waited through the latest round is outside a halo.
+  claim every kind in 0..kind_count {
+    @halos.goals[kind].queue is not none
+      or every caller in @hall.lines[kind].waiting { caller.since == @hall.rounds }
+  }
   // Only an order changes a link or a lunch.
   claim every method except [obey] { identical(@hall.office, old @hall.office) }
 

@@ -64,7 +64,7 @@ pub fn Hall.ledger(self) -> Ledger {
 pub fn Hall.arrive(edit self, kind: Kind) -> Caller? {
   spec before = (old @lines)[kind]
   claim @lines[kind].arrived == before.arrived + 1 and @lines[kind].served == before.served
-  claim (result is none) == (before.waiting.size == line.room)
+  claim (result is none) == (before.waiting.size == 50)
   claim @lines[kind].waiting
     == if result is some(caller) { before.waiting + [caller] } else { before.waiting }
   claim every other in 0..kind_count { other == kind or @lines[other] == (old @lines)[other] }
@@ -126,6 +126,7 @@ pub fn Hall.run_round(edit self) -> Round {
   claim shortages.are_apart(result.shortages, @office)
   claim every shortage in result.shortages { shortages.is_one_piece(shortage.kinds, @office) }
 
+  claim result.demand == old @demand()
   claim @office == old @office and @rounds == old @rounds + 1
   claim terminates
 
