@@ -8,14 +8,22 @@ It's written in Stet, and needs a browser that has WebGPU.
     stet test     # runs the tests, some of them in Chromium
     stet prove    # proves the rules
 
+## Questions for the owner
+The brief doesn't settle these. Each says what the hall does today.
+1. **May a linked queue go unserved indefinitely?** A desk serves its own queue first, so one whose desk is at lunch gets only spare clerks. With One chain, Complaints at lunch and the crowds at their largest, nobody in Complaints is called for 54 rounds running. Calling whoever has waited longest would serve as many in each round, but a link could then leave a desk's own queue worse off.
+2. **Should a cut or a lunch stop callers who have already been called?** They count as served and still go, so a gray link or a desk that's marked "At lunch" can take callers for five more seconds. Sending them back would mean counting them only when they reach the clerk.
+3. **Should a desk's own callers have first claim on its own clerks?** "Its own queue first" is about how many are served, and not by whom. A desk may turn to a longer queue while some of its own callers wait, as long as a chain still serves five of them.
+4. **Should halos answer at once to a change?** They and their signs describe the latest round, as it was called, so in a paused hall they stay as they were whatever links are drawn. A halo also takes about half a round to fade in or out, and two may run together meanwhile.
+5. **Should a viewer's links be kept?** Nothing is saved, and every visit starts from the same morning. None, Pairs and One chain replace all the links, with no undo.
+
 ## What you can do
-- **Drag from a queue to a desk** to train that desk. A hint says how many more it would serve. **Click a link** to cut it.
+- **Drag from a queue to a desk** to train that desk. A hint says how many more the latest round would have served with it. To call a drag off, bring it back to where it began. **Click a link** to cut it.
 - **Drag the two suns and the moon** round the street. A sun is a surge and the moon is a lull. Left alone they wander, and a rush hour comes about every three minutes.
 - **Click a desk** to send it to lunch, and again to call it back.
 - **Try Pairs, and then One chain.** Both cost eight links. The chart compares your hall with two unseen ones that get the same callers, one with no links and one with all 56.
 - **Or just watch.** A deputy draws and trades links until you change one yourself.
 
-The panel also sets the size of the crowds and has keyboard controls, and the hall can be paused, slowed or hurried.
+The panel also sets the size of the crowds and has keyboard controls, which give the same hint and move a surge to any door. The hall can be paused, slowed or hurried.
 
 ## The rules
 These are proved of the hall in site/src/rules, for any links, lunches and queues. Start with `Hall.run_round`.
@@ -33,7 +41,7 @@ These are proved of the hall in site/src/rules, for any links, lunches and queue
 These are proved of the world that the page runs, whatever is done to it. Start with `World` in site/src/world.stet.
 - **The hall's budget is always ten links, and it never has more.** A "what if?" copy can't take its place.
 - **An order changes just the links or the lunch that it names,** and nothing but an order changes those. The only order that's refused is a link that the desk already has or that would be the eleventh, and then nothing changes. Which order a drag, a click or the deputy gives is only tested.
-- **Each caller from the street comes to the hall and to both unseen halls exactly once,** at the same door. How many the street sends is only tested.
+- **Each caller from the street comes to the hall and to both unseen halls exactly once,** at the same door. How many the street sends, and how often a round is called, are only tested.
 - **The unseen halls are fair rivals.** One has no links and the other has every skill. They call as many rounds as the real hall, with its lunches, and each round records how many all three left waiting. Drawing that as a chart is only tested.
 - **Each short group is given a halo of its own,** which holds just its queues, the gaps between them and the open desks that could serve them. There's no other halo, and no queue that a round leaves waiting is outside one. The proof stops at which layer each of those is put in. Fading them in and drawing one outline for each layer are only tested, with up to eight groups.
 
@@ -45,15 +53,12 @@ These are only tested:
 - The chains that the sparks follow are the shifts that were really made.
 - The figures on the floor are the hall's callers, set out in order, and reach the right clerks.
 - The picture and the page: doors, queues, links, clerks, halos, sparks, surges, signs, counts, the chart and the controls.
-- The street's demand, and that the deputy's links help.
+- The street's demand, and that the deputy's links help and don't depend on the window's shape.
 - Over one run of 200 rounds, one chain gains at least nine tenths of what all 56 links do, and pairs gain under two fifths.
 
 ## Where the brief was silent
-- A desk always has its own skill, and serves its own queue first. Spare clerks then go to the longest queue that a chain can reach. So a queue whose desk is at lunch can starve while its neighbors are busy.
-- "Its own queue first" is about how many are served, and not by whom. A desk may turn to a longer queue while some of its own callers wait, as long as a chain still serves five of them.
-- A caller counts as served once they're called, and takes a couple of seconds more to get there. If their link is cut or their desk closes meanwhile, it stays until they're done.
-- Halos and their signs describe the latest round, as it was called. A halo takes about half a round to fade in or out, and two may run together meanwhile.
-- Nothing is saved, and every visit starts from the same morning.
+- A desk always has its own skill, and serves its own queue first. Spare clerks then go to the longest queue that a chain can reach.
+- A caller counts as served once they're called, and takes two to four seconds more to get there. If their link is cut or their desk closes meanwhile, it stays until they're done.
 
 ## The code
 Everything is in site/src.

@@ -9,6 +9,7 @@
 .halo-sign { font-size: 0.92em; color: #ffd9c9; background: #4a1620d8; border: 1px solid #ff9c8077; }
 .rush { position: absolute; top: 14px; left: 18px; display: flex; align-items: center; gap: 0.4em; margin: 0; font: 600 1.5em var(--font-heading); color: #ffb37a; }
 .lunch { color: #c5cbe3; }
+
 /* A floating panel isn't placed beside an element that has no size. */
 #hand { width: 1px; height: 1px; }
 .signs :global(#hint) { min-width: 0; padding: 0; overflow: visible; background: none; border: none; box-shadow: none; pointer-events: none; }
