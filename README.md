@@ -8,14 +8,6 @@ It's written in Stet, and needs a browser that has WebGPU.
     stet test     # runs the tests, some of them in Chromium
     stet prove    # proves the rules
 
-## Questions for the owner
-The brief doesn't settle these. Each says what the hall does today.
-1. **May a linked queue go unserved indefinitely?** A desk serves its own queue first, so one whose desk is at lunch gets only spare clerks. With One chain, Complaints at lunch and the crowds at their largest, nobody in Complaints is called for 54 rounds running. Calling whoever has waited longest would serve as many in each round, but a link could then leave a desk's own queue worse off.
-2. **Should a cut or a lunch stop callers who have already been called?** They count as served and still go, so a gray link or a desk that's marked "At lunch" can take callers for five more seconds. Sending them back would mean counting them only when they reach the clerk.
-3. **Should a desk's own callers have first claim on its own clerks?** "Its own queue first" is about how many are served, and not by whom. A desk may turn to a longer queue while some of its own callers wait, as long as a chain still serves five of them.
-4. **Should halos answer at once to a change?** They and their signs describe the latest round, as it was called, so in a paused hall they stay as they were whatever links are drawn. A halo also takes about half a round to fade in or out, and two may run together meanwhile.
-5. **Should a viewer's links be kept?** Nothing is saved, and every visit starts from the same morning. None, Pairs and One chain replace all the links, with no undo.
-
 ## What you can do
 - **Drag from a queue to a desk** to train that desk. A hint says how many more the latest round would have served with it. To call a drag off, bring it back to where it began. **Click a link** to cut it.
 - **Drag the two suns and the moon** round the street. A sun is a surge and the moon is a lull. Left alone they wander, and a rush hour comes about every three minutes.
@@ -24,6 +16,16 @@ The brief doesn't settle these. Each says what the hall does today.
 - **Or just watch.** A deputy draws and trades links until you change one yourself.
 
 The panel also sets the size of the crowds and has keyboard controls, which give the same hint and move a surge to any door. The hall can be paused, slowed or hurried.
+
+## Who is served
+A caller's wait is the number of rounds that have been called and left them waiting, and one whose wait is ten or more is **overdue**. A desk that stays open clears a full queue before that, so it takes a lunch to bring it about.
+
+Each round serves as many as the links allow, shifting clerks along chains wherever that helps. It chooses them in this order, and so do the two unseen halls:
+1. **Overdue callers,** longest wait first, whatever their kind and whether or not their own desk is open. Equal waits may go either way. Those behind them don't go first.
+2. **Each open desk's own share.** Its queue is brought up to five served, counting any overdue ones. If the overdue leave too few clerks for all those shares, the longest queue goes first.
+3. **The longest queue that a chain can reach** gets the spare clerks.
+
+A queue that no open desk can serve just waits, and holds up nobody. A door's sign shows how many of its callers are overdue, and the panel's line about the round names each queue that got less than its own share. Neither that line nor a white spark credits spare time to a desk whose own callers were left waiting.
 
 ## The rules
 These are proved of the hall in site/src/rules, for any links, lunches and queues. Start with `Hall.run_round`.
@@ -57,8 +59,11 @@ These are only tested:
 - Over one run of 200 rounds, one chain gains at least nine tenths of what all 56 links do, and pairs gain under two fifths.
 
 ## Where the brief was silent
-- A desk always has its own skill, and serves its own queue first. Spare clerks then go to the longest queue that a chain can reach.
-- A caller counts as served once they're called, and takes two to four seconds more to get there. If their link is cut or their desk closes meanwhile, it stays until they're done.
+- A desk always has its own skill.
+- A desk's own share is about how many are served, and not by whom. It may turn to another queue while some of its own callers wait, as long as a chain covers for it.
+- A caller who has been called is served, despite a later cut or lunch. They count as served at once, and take two to four seconds more to get there. Their link and their clerk stay until they're done.
+- Halos and their signs describe the latest round, even when the hall is paused. They take about half a round to fade in or out, and may run together meanwhile.
+- Nothing is saved, so every visit starts from the same morning. A pattern replaces all the links.
 
 ## The code
 Everything is in site/src.
