@@ -9,6 +9,11 @@ pub type Duties = [Kind?; clerk_count]
 // How many callers there are of each kind.
 pub type Demand = [Size; kind_count]
 
+// For each kind, the waits of its overdue callers, who are at the front of their queue.
+pub type Overdue = [List<Int>; kind_count]
+
+pub const nobody_overdue: Overdue = [[]; kind_count]
+
 // Whether each kind belongs.
 pub type KindSet = [Bool; kind_count]
 

@@ -1,6 +1,6 @@
 // The whole hall: its queues, its desks, and the rounds in which one meets the other.
 import ./chains { Chain }
-import ./duties { Demand, Duties, is_allowed, served, served_in_all }
+import ./duties { Demand, Duties, Overdue, is_allowed, served, served_in_all }
 import ./line { Caller, Line }
 import ./office { Clerk, Kind, Office, clerk_count, kind_count }
 import ./roster
@@ -13,6 +13,10 @@ pub type Hall {
   pub readonly lines: [Line; kind_count],
   pub readonly rounds: Int = 0,
 }
+  // No wait is less than zero.
+  claim every queue in @lines {
+    every caller in queue.waiting { caller.since <= @rounds }
+  }
   // Nobody is served except in a round.
   claim every method except [run_round] {
     every kind in 0..kind_count { @lines[kind].served == (old @lines)[kind].served }
@@ -37,6 +41,14 @@ pub fn Hall.demand(self) -> Demand {
   var demand: Demand = [0; kind_count]
   for kind in 0..kind_count { demand[kind] = @lines[kind].waiting.size }
   demand
+}
+
+pub fn Hall.overdue(self) -> Overdue {
+  claim every kind in 0..kind_count { result[kind] == @lines[kind].overdue_waits(@rounds) }
+
+  var overdue = duties.nobody_overdue
+  for kind in 0..kind_count { overdue[kind] = @lines[kind].overdue_waits(@rounds) }
+  overdue
 }
 
 pub data Ledger { arrived: Int = 0, served: Int = 0, waiting: Int = 0, turned_away: Int = 0 }
@@ -68,6 +80,9 @@ pub fn Hall.arrive(edit self, kind: Kind) -> Caller? {
   claim @lines[kind].waiting
     == if result is some(caller) { before.waiting + [caller] } else { before.waiting }
   claim every other in 0..kind_count { other == kind or @lines[other] == (old @lines)[other] }
+
+  // Their wait starts at zero, and nobody else's changes.
+  claim @rounds == old @rounds and if result is some(caller) { caller.since == @rounds }
 
   @lines[kind].join(@rounds)
 }

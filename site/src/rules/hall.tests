@@ -28,6 +28,29 @@ test "a round in an empty hall does nothing" {
   expect hall.run_round() == Round {}
 }
 
+test "a caller is overdue once ten rounds have left them waiting, and those behind them aren't" {
+  var hall = Hall(office_with([]))
+  hall.office.set_open(7, false)
+  arrive_many(edit hall, 7, 2)
+  _ = hall.run_round()
+  arrive_many(edit hall, 7, 1)
+  for _ in 0..8 { _ = hall.run_round() }
+  expect hall.overdue()[7] == []
+  _ = hall.run_round()
+  expect hall.overdue()[7] == [10, 10]
+  _ = hall.run_round()
+  expect hall.overdue()[7] == [11, 11, 10] and hall.overdue()[0] == []
+}
+
+test "an open desk keeps a full queue from becoming overdue" {
+  var hall = Hall(office_with([link(1, 0)]))
+  for _ in 0..30 {
+    for kind in 0..2 { arrive_many(edit hall, kind, 50) }
+    expect hall.overdue() == duties.nobody_overdue
+    _ = hall.run_round()
+  }
+}
+
 type Event = crowd(Kind, u8) | toggle(Link) | open(Desk, Bool) | round
 
 test "whatever happens, each ticket is called once, in order, to a desk with the skill" (

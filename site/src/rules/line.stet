@@ -2,6 +2,9 @@
 
 pub const room = 50
 
+// A caller is overdue once this many rounds have been called and left them waiting.
+const overdue_wait = 10
+
 // `since` is how many rounds had gone by when they came in.
 pub data Caller { ticket: Int, since: Int }
 
@@ -16,6 +19,10 @@ pub type Line {
   // The tickets below `served` have been called, and the rest wait in order with none skipped.
   claim every place, caller in @waiting { caller.ticket == @served + place }
   claim @waiting.size <= room
+  // Nobody has waited longer than someone who's ahead of them.
+  claim every behind in 0..@waiting.size {
+    every ahead in 0..behind { @waiting[ahead].since <= @waiting[behind].since }
+  }
 
 pub fn Line.new() -> Line {
   claim result.arrived == 0 and result.served == 0 and result.turned_away == 0
@@ -25,6 +32,7 @@ pub fn Line.new() -> Line {
 
 // Returns none for a caller who finds the queue full, and is turned away.
 pub fn Line.join(edit self, round: Int) -> Caller? {
+  proved require every caller in @waiting { caller.since <= round }
   claim (result is none) == (old @waiting.size == room)
   claim @waiting == if result is some(caller) { old @waiting + [caller] } else { old @waiting }
   claim @arrived == old @arrived + 1 and @served == old @served
@@ -47,4 +55,20 @@ pub fn Line.call_next(edit self) -> Caller {
 
   @served += 1
   @waiting.remove(0)
+}
+
+// The wait of each overdue caller once `rounds` have been called, from the front of the queue.
+pub fn Line.overdue_waits(self, rounds: Int) -> List<Int> {
+  claim result.size <= @waiting.size
+  claim every place, caller in @waiting { (place < result.size) == (rounds - caller.since >= 10) }
+  claim every place, wait in result { wait == rounds - @waiting[place].since }
+
+  var waits = List<Int>()
+  for caller in @waiting {
+    wait = rounds - caller.since
+    if wait < overdue_wait { break }
+    waits.push(wait)
+  }
+
+  waits
 }
