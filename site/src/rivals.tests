@@ -31,3 +31,13 @@ test "the rivals go to lunch too" {
   world.advance(3)
   expect world.rivals.fully_trained.ledger().served == before
 }
+
+test "the fully trained rival's one open desk turns from its own queue to overdue callers" {
+  var world = World(1)
+  for desk in 1..8 { world.obey(:toggle_lunch(desk)) }
+  world.advance(8)
+  before = world.rivals.fully_trained.lines.map(line => line.served)
+  world.advance(8)
+  after = world.rivals.fully_trained.lines.map(line => line.served)
+  expect after[0] - before[0] < 20 and after.sum() - before.sum() == 40
+}

@@ -101,3 +101,23 @@ test "however it's played, everyone in the hall is shown once, at a real place" 
       == world.hall.ledger().waiting
   }
 }
+
+fn longest_wait(hall: Hall) -> Int {
+  hall.lines.flat_map(line => line.waiting.map(caller => hall.rounds - caller.since)).max() else 0
+}
+
+test "with one chain, the largest crowds and any desk at lunch, no wait passes 15" {
+  set_time_limit(120s)
+  desk = each(0..8)
+  var world = World(1), longest = 0
+  world.obey(:adopt(:chain))
+  world.set_trickle(5)
+  world.obey(:toggle_lunch(desk))
+  last_round = world.hall.rounds + 200
+  while world.hall.rounds < last_round {
+    world.advance(0.5)
+    longest = max(longest, longest_wait(world.hall))
+  }
+
+  expect 10 <= longest <= 15
+}

@@ -21,6 +21,14 @@ pub fn served(duties: Duties, kind: Kind) -> Size { duties.count(duty => duty ==
 
 pub fn served_in_all(duties: Duties) -> Size { duties.count(duty => duty is not none) }
 
+pub fn served_by_kind(duties: Duties) -> Demand {
+  claim every kind in 0..kind_count { result[kind] == served(duties, kind) }
+
+  var counts: Demand = [0; kind_count]
+  for kind in 0..kind_count { counts[kind] = served(duties, kind) }
+  counts
+}
+
 // Every clerk is at an open desk that has the skill for their duty.
 pub spec fn is_skilled(duties: Duties, office: Office) -> Bool {
   every clerk in 0..clerk_count {
@@ -63,12 +71,70 @@ pub spec fn fills_own_desk_first(duties: Duties, office: Office) -> Bool {
   }
 }
 
+// Nobody has waited longer than someone who's ahead of them.
+pub spec fn are_longest_first(overdue: Overdue) -> Bool {
+  every kind in 0..kind_count {
+    every place in 1..overdue[kind].size { overdue[kind][place] <= overdue[kind][place - 1] }
+  }
+}
+
+// Overdue callers go first, then each desk's own share, and then the longest queue.
+pub spec fn calls_in_order(
+  duties: Duties,
+  office: Office,
+  demand: Demand,
+  overdue: Overdue,
+) -> Bool {
+  calls_overdue_first(duties, office, overdue)
+    and fills_shares_next(duties, office, demand, overdue)
+    and helps_longest_first(duties, office, demand, overdue)
+}
+
+// No overdue caller is left waiting who could have been called in place of one who has waited less.
+pub spec fn calls_overdue_first(duties: Duties, office: Office, overdue: Overdue) -> Bool {
+  every helped in 0..kind_count {
+    every left in 0..kind_count {
+      if served(duties, helped) > 0
+          and served(duties, left) < overdue[left].size
+          and (served(duties, helped) > overdue[helped].size
+            or overdue[helped][served(duties, helped) - 1] < overdue[left][served(duties, left)]) {
+        cannot_pass_help(helped, left, duties, office)
+      }
+    }
+  }
+}
+
+// A queue that's short of its own share can't make it up from another's callers, unless those are
+// overdue, or are within the share of a queue that's about as long or longer.
+pub spec fn fills_shares_next(
+  duties: Duties,
+  office: Office,
+  demand: Demand,
+  overdue: Overdue,
+) -> Bool {
+  every helped in 0..kind_count {
+    every short in 0..kind_count {
+      if served(duties, short) < own_share(short, office, demand)
+          and served(duties, helped) > overdue[helped].size
+          and (served(duties, helped) > own_share(helped, office, demand)
+            or left_over(short, duties, demand) > left_over(helped, duties, demand) + 1) {
+        cannot_pass_help(helped, short, duties, office)
+      }
+    }
+  }
+}
+
 // No queue has been given a spare clerk who could have gone to a longer one. A difference of one
 // doesn't count, since moving the clerk would only swap their lengths.
-pub spec fn helps_longest_first(duties: Duties, office: Office, demand: Demand) -> Bool {
+pub spec fn helps_longest_first(
+  duties: Duties,
+  office: Office,
+  demand: Demand,
+  overdue: Overdue,
+) -> Bool {
   every helped in 0..kind_count {
     every longer in 0..kind_count {
-      if served(duties, helped) > own_share(helped, office, demand)
+      if served(duties, helped) > max(own_share(helped, office, demand), overdue[helped].size)
           and left_over(longer, duties, demand) > left_over(helped, duties, demand) + 1 {
         cannot_pass_help(helped, longer, duties, office)
       }

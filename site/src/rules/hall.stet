@@ -107,12 +107,12 @@ pub fn Hall.run_round(edit self) -> Round {
     if is_allowed(other, @office, old @demand()) { served_in_all(other) <= result.calls.size }
   }
 
-  // Each desk serves its own queue first, and spare clerks go to the longest that they can reach.
+  // Overdue callers go first, then each desk's own share, and spare clerks go to the longest queue
+  // that they can reach.
   claim any assigned: Duties {
     carries_out(result.calls, assigned)
-      and duties.serves_own_first(assigned, @office, old @demand())
+      and duties.calls_in_order(assigned, @office, old @demand(), old @overdue())
       and duties.fills_own_desk_first(assigned, @office)
-      and duties.helps_longest_first(assigned, @office, old @demand())
   }
 
   // Each queue is called from its front and in order, and the rest keep their places.
@@ -146,7 +146,7 @@ pub fn Hall.run_round(edit self) -> Round {
   claim terminates
 
   demand = @demand()
-  plan = roster.plan(@office, demand)
+  plan = roster.plan(@office, demand, @overdue())
   found = shortages.find(plan, @office, demand)
   @rounds += 1
   Round {

@@ -1,4 +1,4 @@
-import ./helpers { link, office_with }
+import ./helpers { Group, complaints, hall_with, housing, link, office_with, parking, passports }
 import ./office { Desk, Link, desk_of }
 
 fn arrive_many(edit hall: Hall, kind: Kind, count: Int) {
@@ -49,6 +49,86 @@ test "an open desk keeps a full queue from becoming overdue" {
     expect hall.overdue() == duties.nobody_overdue
     _ = hall.run_round()
   }
+}
+
+fn count_by_kind(round: Round) -> List<Int> {
+  List.filled_by(8, kind => round.calls.count(call => call.kind == kind))
+}
+
+// Complaints is at lunch and linked to Passports, which has five callers of its own.
+fn covered_by_passports(more_links: [Link], groups: [Group]) -> Hall {
+  hall_with(
+    [link(complaints, passports)] + more_links,
+    [complaints],
+    [Group { kind: passports, count: 5 }] + groups,
+  )
+}
+
+test "a desk turns from its own queue for callers who have waited ten rounds, and not nine" {
+  var early = covered_by_passports([], [Group { kind: complaints, count: 3, wait: 9 }])
+  expect count_by_kind(early.run_round()) == [5, 0, 0, 0, 0, 0, 0, 0]
+  var late = covered_by_passports([], [Group { kind: complaints, count: 3, wait: 10 }])
+  expect count_by_kind(late.run_round()) == [2, 0, 0, 0, 0, 0, 0, 3]
+}
+
+test "only the overdue callers go first, and not those behind them" {
+  var hall = covered_by_passports(
+    [],
+    [
+      Group { kind: complaints, count: 2, wait: 10 },
+      Group { kind: complaints, count: 20, wait: 3 },
+    ],
+  )
+  expect hall.demand()[complaints] == 22 and hall.overdue()[complaints].size == 2
+  expect count_by_kind(hall.run_round()) == [3, 0, 0, 0, 0, 0, 0, 2]
+}
+
+test "a chain covers for the desk that serves overdue callers" {
+  var hall = covered_by_passports(
+    [link(passports, parking)],
+    [Group { kind: complaints, count: 3, wait: 10 }, Group { kind: parking, count: 2 }],
+  )
+  round = hall.run_round()
+  expect count_by_kind(round) == [5, 2, 0, 0, 0, 0, 0, 3]
+  expect round.calls.count(call => call.kind == passports and desk_of(call.clerk) == parking) == 3
+}
+
+test "when the overdue leave too few clerks for the desks' own shares, the longest goes first" {
+  var hall = covered_by_passports(
+    [link(passports, parking)],
+    [Group { kind: complaints, count: 5, wait: 10 }, Group { kind: parking, count: 2 }],
+  )
+  expect count_by_kind(hall.run_round()) == [4, 1, 0, 0, 0, 0, 0, 5]
+}
+
+test "overdue callers go by their own waits, whatever their kind and however long their queue" {
+  var hall = hall_with(
+    [link(complaints, passports), link(housing, passports)],
+    [complaints, housing],
+    [
+      Group { kind: passports, count: 5 },
+      Group { kind: complaints, count: 2, wait: 14 },
+      Group { kind: complaints, count: 30, wait: 10 },
+      Group { kind: housing, count: 4, wait: 12 },
+    ],
+  )
+  expect count_by_kind(hall.run_round()) == [0, 0, 0, 0, 0, 0, 3, 2]
+}
+
+test "overdue callers still go first once their own desk is back, and count toward its share" {
+  var hall = covered_by_passports(
+    [],
+    [Group { kind: complaints, count: 8, wait: 11 }, Group { kind: complaints, count: 10 }],
+  )
+  hall.office.set_open(complaints, true)
+  expect count_by_kind(hall.run_round()) == [2, 0, 0, 0, 0, 0, 0, 8]
+}
+
+test "a queue that no open desk can serve stays overdue, and holds up nobody" {
+  var hall = covered_by_passports([], [Group { kind: complaints, count: 4, wait: 30 }])
+  hall.office.cut(link(complaints, passports))
+  expect count_by_kind(hall.run_round()) == [5, 0, 0, 0, 0, 0, 0, 0]
+  expect hall.overdue()[complaints].size == 4
 }
 
 type Event = crowd(Kind, u8) | toggle(Link) | open(Desk, Bool) | round

@@ -1,19 +1,24 @@
 // Sharing out the clerks for one round, so that as many callers as possible are served.
 import ./chains { Chain, Helpers }
 import ./duties {
-  Demand, Duties, KindSet, is_allowed, is_best, is_saturated, served, served_in_all,
+  Demand, Duties, KindSet, Overdue, is_allowed, is_best, is_saturated, nobody_overdue, served,
+  served_in_all,
 }
-import ./office { Kind, Office, clerk_count, desk_of, kind_count }
+import ./office { Kind, Office, clerk_count, clerks_per_desk, desk_of, kind_count }
 
 // `chains` says how the duties came about, and `stuck` has the kinds that no more help can reach.
 pub data Roster { duties: Duties, chains: List<Chain>, stuck: KindSet }
 
-pub fn plan(office: Office, demand: Demand) -> Roster {
+pub fn plan(office: Office, demand: Demand, overdue: Overdue = nobody_overdue) -> Roster {
+  proved require duties.are_longest_first(overdue)
   claim is_allowed(result.duties, office, demand)
   claim is_best(result.duties, office, demand)
-  claim duties.serves_own_first(result.duties, office, demand)
+  claim duties.calls_in_order(result.duties, office, demand, overdue)
+  claim if overdue.all(waits => waits.is_empty()) {
+    duties.serves_own_first(result.duties, office, demand)
+  }
+
   claim duties.fills_own_desk_first(result.duties, office)
-  claim duties.helps_longest_first(result.duties, office, demand)
   claim is_saturated(result.stuck, result.duties, office)
   claim every kind in 0..kind_count {
     result.stuck[kind] or served(result.duties, kind) == demand[kind]
@@ -30,33 +35,30 @@ pub fn plan(office: Office, demand: Demand) -> Roster {
 
   claim terminates
 
-  var assigned = serve_own_callers(office, demand), found = List<Chain>()
-  loop {
-    invariant is_allowed(assigned, office, demand)
-    invariant duties.serves_own_first(assigned, office, demand)
-    invariant keeps_quiet_kinds_home(assigned, office, demand)
+  if overdue.all(waits => waits.is_empty()) { return from_own_desks(office, demand) }
 
-    // A queue is helped only when every longer one is stuck, and helping others never frees those.
-    invariant duties.helps_longest_first(assigned, office, demand)
+  // Overdue callers take whichever clerks are nearest, so a trial only settles how many of each
+  // kind are called. Sharing those out afresh keeps callers at their own desks where it can, and
+  // has each chain start where the time to spare really is.
+  trial = share_out([none; clerk_count], office, demand, overdue)
+  Roster { ..from_own_desks(office, duties.served_by_kind(trial.duties)), stuck: trial.stuck }
+}
+
+fn from_own_desks(office: Office, demand: Demand) -> Roster {
+  share_out(serve_own_callers(office, demand), office, demand, nobody_overdue)
+}
+
+// Calls one more caller at a time, always the most urgent whom a chain can reach.
+fn share_out(start: Duties, office: Office, demand: Demand, overdue: Overdue) -> Roster {
+  var assigned = start, found = List<Chain>()
+  loop {
     decreases clerk_count - served_in_all(assigned)
 
     helpers = chains.find_helpers(assigned, office)
-    needy = neediest(assigned, demand, helpers) else {
-      stuck = chains.without_help(helpers)
-      proof duties.saturated_is_best(assigned, office, demand, stuck)
-      return Roster { duties: assigned, chains: found, stuck }
-    }
+    needy = neediest(assigned, office, demand, overdue, helpers)
+      else return Roster { duties: assigned, chains: found, stuck: chains.without_help(helpers) }
 
-    spec before = assigned
     found.push(chains.shift_toward(needy, helpers, edit assigned, proof_only(office)))
-    proof duties.longest_stays_first(
-      needy,
-      chains.without_help(helpers),
-      before,
-      assigned,
-      office,
-      demand,
-    )
   }
 }
 
@@ -108,27 +110,32 @@ spec fn keeps_quiet_kinds_home(assigned: Duties, office: Office, demand: Demand)
   }
 }
 
-// Of the kinds that help can reach, this is the one with the most callers left over.
-fn neediest(assigned: Duties, demand: Demand, helpers: Helpers) -> Kind? {
-  claim if result is some(kind) {
-    helpers[kind] is not none and served(assigned, kind) < demand[kind]
-  } else {
-    every kind in 0..kind_count {
-      helpers[kind] is none or served(assigned, kind) >= demand[kind]
-    }
-  }
+// `rank` is 2 for an overdue caller, 1 for another within their desk's own share, and 0 for the
+// rest. `weight` decides within a rank.
+data Urgency { rank: Int, weight: Int }
+Urgency is Ordered
 
-  claim if result is some(longest) {
-    every kind in 0..kind_count {
-      helpers[kind] is none
-        or duties.left_over(kind, assigned, demand) <= duties.left_over(longest, assigned, demand)
-    }
-  }
+// How urgent a caller is who has `ahead` others before them in the queue.
+fn urgency(kind: Kind, ahead: Size, office: Office, demand: Demand, overdue: Overdue) -> Urgency {
+  if overdue[kind].get(ahead) is some(wait) { return Urgency { rank: 2, weight: wait } }
+  is_in_share = office.is_open[kind] and ahead < clerks_per_desk
+  Urgency { rank: Int(is_in_share), weight: demand[kind] - ahead }
+}
 
-  var needy: Kind? = none, most = 0
+// Of the kinds that help can reach, this is the one whose next caller is the most urgent.
+fn neediest(
+  assigned: Duties,
+  office: Office,
+  demand: Demand,
+  overdue: Overdue,
+  helpers: Helpers,
+) -> Kind? {
+  var needy: Kind? = none, most = Urgency { rank: 0, weight: 0 }
   for kind in 0..kind_count {
-    left_over = demand[kind] - served(assigned, kind)
-    if helpers[kind] is not none and left_over > most { (needy, most) = (kind, left_over) }
+    ahead = served(assigned, kind)
+    if helpers[kind] is none or ahead >= demand[kind] { continue }
+    next = urgency(kind, ahead, office, demand, overdue)
+    if next > most { (needy, most) = (kind, next) }
   }
 
   needy

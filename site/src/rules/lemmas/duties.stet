@@ -118,38 +118,3 @@ pub proof fn sum_grows(at: Kind, before: fn(Int) -> Int, after: fn(Int) -> Int) 
   sum_le(range_list(0, kind_count), kind => before(kind) + Int(kind == at), after)
   sum_differs_at(range_list(0, kind_count), at, kind => before(kind) + Int(kind == at), before)
 }
-
-// Helping a queue keeps the longest first, if every longer one is stuck. Those that were helped
-// earlier can't pass more along than they could then.
-pub proof fn longest_stays_first(
-  needy: Kind,
-  stuck: KindSet,
-  before: Duties,
-  after: Duties,
-  office: Office,
-  demand: Demand,
-) {
-  require helps_longest_first(before, office, demand) and is_saturated(stuck, before, office)
-  require not stuck[needy] and every kind in 0..kind_count {
-    stuck[kind] or left_over(kind, before, demand) <= left_over(needy, before, demand)
-  }
-
-  require every kind in 0..kind_count {
-    served(after, kind) == served(before, kind) + Int(kind == needy)
-  }
-
-  claim helps_longest_first(after, office, demand)
-
-  prove every helped in 0..kind_count {
-    every longer in 0..kind_count {
-      if served(after, helped) > own_share(helped, office, demand)
-          and left_over(longer, after, demand) > left_over(helped, after, demand) + 1 {
-        cannot_pass_help(helped, longer, after, office)
-      }
-    }
-  } by {
-    if helped == needy {
-      saturated_gains_nothing(stuck, helped, longer, before, office)
-    }
-  }
-}
