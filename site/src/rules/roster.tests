@@ -1,4 +1,5 @@
 import ./helpers { Setup, link, office_with }
+import ./shortages
 
 fn served_by_kind(roster: Roster) -> List<Int> {
   List.filled_by(8, kind => served(roster.duties, kind))
@@ -79,14 +80,110 @@ test "it serves as many as a search of every set says it can" (setup: Setup) {
 
 test "replaying the chains gives the duties, and each clerk covers for the one before" (
   setup: Setup,
+  drawn: DrawnWaits,
 ) {
-  roster = plan(setup.office(), setup.demand())
-  var replayed = serve_own_callers(setup.office(), setup.demand())
-  for chain in roster.chains {
-    for at, shift in chain {
-      expect replace(edit replayed[shift.clerk], shift.kind) == chain.get(at + 1)?.kind
+  for overdue in [nobody_overdue, as_overdue(drawn, setup.demand())] {
+    roster = plan(setup.office(), setup.demand(), overdue)
+    var replayed = serve_own_callers(setup.office(), duties.served_by_kind(roster.duties))
+    for chain in roster.chains {
+      for at, shift in chain {
+        expect replace(edit replayed[shift.clerk], shift.kind) == chain.get(at + 1)?.kind
+      }
     }
+
+    expect replayed == roster.duties
+  }
+}
+
+// A few waits are enough, and make ties likely.
+type OverdueWait = Int where 10 <= it <= 13
+
+type DrawnWaits = [List<OverdueWait>; 8]
+
+fn as_overdue(drawn: DrawnWaits, demand: Demand) -> Overdue {
+  var overdue = nobody_overdue
+  for kind, waits in drawn {
+    overdue[kind] =
+      waits[..min(waits.size, demand[kind])].map(wait => Int(wait)).sorted().reversed()
   }
 
-  expect replayed == roster.duties
+  overdue
+}
+
+// The ticket's three steps, one after another. It shares out no clerks, and instead asks a search
+// of every set whether one more caller could be served. Ties go to the first kind, as they do in
+// the hall.
+fn served_step_by_step(office: Office, demand: Demand, overdue: Overdue) -> Demand {
+  var counts: Demand = [0; 8], callers = List<(Int, Kind)>(), shares: Demand = [0; 8]
+  for kind in 0..8 {
+    for wait in overdue[kind] { callers.push((-wait, kind)) }
+    if office.is_open[kind] { shares[kind] = min(demand[kind], 5) }
+  }
+
+  for (_, kind) in callers.sorted() { _ = add_if_possible(edit counts, kind, office) }
+  add_from_longest(edit counts, shares, office, demand)
+  add_from_longest(edit counts, demand, office, demand)
+  counts
+}
+
+fn add_from_longest(edit counts: Demand, limits: Demand, office: Office, demand: Demand) {
+  var open = List.filled_by(8, kind => kind)
+  while open.min_by(kind => (counts[kind] - demand[kind], kind)) is some(longest) {
+    if counts[longest] >= limits[longest] or not add_if_possible(edit counts, longest, office) {
+      open.retain(kind => kind != longest)
+    }
+  }
+}
+
+fn add_if_possible(edit counts: Demand, kind: Kind, office: Office) -> Bool {
+  counts[kind] += 1
+  if most_by_trying_every_set(office, counts) == counts.sum() { return true }
+  counts[kind] -= 1
+  false
+}
+
+test "it calls just those whom the three steps would, taken one at a time" (
+  setup: Setup,
+  drawn: DrawnWaits,
+) {
+  set_time_limit(120s)
+  (office, demand) = (setup.office(), setup.demand())
+  overdue = as_overdue(drawn, demand)
+  roster = plan(office, demand, overdue)
+  expect served_by_kind(roster) == served_step_by_step(office, demand, overdue)[..]
+}
+
+test "overdue callers change neither how many are served nor the halos" (
+  setup: Setup,
+  drawn: DrawnWaits,
+) {
+  (office, demand) = (setup.office(), setup.demand())
+  (usual, urgent) = (plan(office, demand), plan(office, demand, as_overdue(drawn, demand)))
+  expect served_in_all(urgent.duties) == served_in_all(usual.duties)
+  (expected, found) =
+    (shortages.find(usual, office, demand), shortages.find(urgent, office, demand))
+  expect found.size == expected.size and found.all(shortage => expected.has(shortage))
+}
+
+// This is how every round was planned before callers could be overdue.
+fn plan_without_waits(office: Office, demand: Demand) -> (Duties, List<Chain>) {
+  var assigned: Duties = [none; 40], found = List<Chain>()
+  for clerk in 0..40 {
+    if office.is_open[clerk % 8] and clerk / 8 < demand[clerk % 8] { assigned[clerk] = clerk % 8 }
+  }
+
+  loop {
+    helpers = chains.find_helpers(assigned, office)
+    needy = List
+        .filled_by(8, kind => kind)
+        .filter(kind => helpers[kind] is not none and served(assigned, kind) < demand[kind])
+        .min_by(kind => (served(assigned, kind) - demand[kind], kind))
+      else return (assigned, found)
+    found.push(chains.shift_toward(needy, helpers, edit assigned, proof_only(office)))
+  }
+}
+
+test "while nobody is overdue, the same clerks serve the same queues as ever" (setup: Setup) {
+  roster = plan(setup.office(), setup.demand())
+  expect (roster.duties, roster.chains) == plan_without_waits(setup.office(), setup.demand())
 }
