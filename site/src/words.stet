@@ -3,6 +3,7 @@ import ./departments { title }
 import ./hand { Hand }
 import ./rules/advice
 import ./rules/chains { Chain }
+import ./rules/hall { Round }
 import ./rules/office { Link, desk_of }
 import ./rules/shortages { Shortage }
 import ./world { World }
@@ -13,8 +14,21 @@ pub fn for_shortage(shortage: Shortage) -> Text {
   "{shortage.callers.with_noun("caller", "callers")}, {shortage.clerks.with_noun("clerk", "clerks")}"
 }
 
+// Tells who gave way in a round, and its longest chain of spare time.
+pub fn for_round(round: Round) -> Text {
+  longest = round.chains.max_by(chain => chain.size) else []
+  if round.gave_way.is_empty() { return for_chain(longest) }
+  reason = "{as_list(round.gave_way.map(kind => title(kind)))} gave way to overdue callers."
+  if longest.is_empty() { reason } else { "{reason} {for_chain(longest)}" }
+}
+
+fn as_list(names: [Str]) -> Text {
+  if names.size < 2 { return names.join("") }
+  "{names[..names.size - 1].join(", ")} and {names[names.size - 1]}"
+}
+
 // Tells a chain from its idle end, which is the way that its spark runs.
-pub fn for_chain(chain: Chain) -> Text {
+fn for_chain(chain: Chain) -> Text {
   shifts = chain.reversed()
   first = shifts.first() else return "No desk had to cover for another."
   covered = shifts.map(shift => title(shift.kind))

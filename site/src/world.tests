@@ -121,3 +121,22 @@ test "with one chain, the largest crowds and any desk at lunch, no wait passes 1
 
   expect 10 <= longest <= 15
 }
+
+test "no spark sets out from a desk whose own callers were left waiting" {
+  var world = World(1), rounds_given_way = 0, sparks_seen = 0
+  world.obey(:adopt(:chain))
+  world.obey(:toggle_lunch(5))
+  for _ in 0..100 {
+    world = World { ..world, sparks: [] }
+    world.welcome_callers(1)
+    world.call_round()
+    for spark in world.sparks {
+      expect world.hall.lines[office.desk_of(spark.source)].waiting.is_empty()
+    }
+
+    rounds_given_way += Int(not world.round.gave_way.is_empty())
+    sparks_seen += world.sparks.size
+  }
+
+  expect rounds_given_way > 10 and sparks_seen > 10
+}

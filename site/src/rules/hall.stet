@@ -2,7 +2,7 @@
 import ./chains { Chain }
 import ./duties { Demand, Duties, Overdue, is_allowed, served, served_in_all }
 import ./line { Caller, Line }
-import ./office { Clerk, Kind, Office, clerk_count, kind_count }
+import ./office { Clerk, Kind, Office, clerk_count, desk_of, kind_count }
 import ./roster
 import ./shortages { Shortage }
 
@@ -25,11 +25,13 @@ pub type Hall {
 // One caller is sent to one clerk.
 pub data Call { caller: Caller, kind: Kind, clerk: Clerk }
 
-// `demand` is how many were waiting when the round was called.
+// `demand` is how many were waiting when the round was called. `chains` has those that carried
+// spare time, and `gave_way` has the queues that got less than their own share.
 pub data Round {
   demand: Demand = [0; kind_count],
   calls: List<Call> = [],
   chains: List<Chain> = [],
+  gave_way: List<Kind> = [],
   shortages: List<Shortage> = [],
 }
 
@@ -115,6 +117,17 @@ pub fn Hall.run_round(edit self) -> Round {
       and duties.fills_own_desk_first(assigned, @office)
   }
 
+  // The round names each queue that got less than its own share.
+  claim every kind in 0..kind_count {
+    result.gave_way.has(kind)
+      == (called(result.calls, kind).size < duties.own_share(kind, @office, old @demand()))
+  }
+
+  // No spare time is credited to a desk whose own callers were left waiting.
+  claim every chain in result.chains {
+    chain.last() is some(source) and @lines[desk_of(source.clerk)].waiting.is_empty()
+  }
+
   // Each queue is called from its front and in order, and the rest keep their places.
   claim every kind in 0..kind_count {
     called(result.calls, kind) + @lines[kind].waiting == (old @lines)[kind].waiting
@@ -152,7 +165,8 @@ pub fn Hall.run_round(edit self) -> Round {
   Round {
     demand,
     calls: call_forward(edit @lines, plan.duties),
-    chains: plan.chains,
+    chains: plan.spare_time(demand),
+    gave_way: plan.gave_way(@office, demand),
     shortages: found,
   }
 }

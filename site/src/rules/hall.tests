@@ -1,5 +1,5 @@
 import ./helpers { Group, complaints, hall_with, housing, link, office_with, parking, passports }
-import ./office { Desk, Link, desk_of }
+import ./office { Desk, Link }
 
 fn arrive_many(edit hall: Hall, kind: Kind, count: Int) {
   for _ in 0..count { _ = hall.arrive(kind) }

@@ -9,6 +9,30 @@ import ./office { Kind, Office, clerk_count, clerks_per_desk, desk_of, kind_coun
 // `chains` says how the duties came about, and `stuck` has the kinds that no more help can reach.
 pub data Roster { duties: Duties, chains: List<Chain>, stuck: KindSet }
 
+// The queues that get less than their own share, which only overdue callers can bring about.
+pub fn Roster.gave_way(self, office: Office, demand: Demand) -> List<Kind> {
+  claim every kind in 0..kind_count {
+    result.has(kind) == (served(@duties, kind) < duties.own_share(kind, office, demand))
+  }
+
+  var kinds = List<Kind>()
+  for kind in 0..kind_count {
+    if office.is_open[kind] and served(@duties, kind) < min(demand[kind], clerks_per_desk) {
+      kinds.push(kind)
+    }
+  }
+
+  kinds
+}
+
+// A desk that leaves its own callers waiting has no time to spare, so its chains are left out.
+pub fn Roster.spare_time(self, demand: Demand) -> List<Chain> {
+  @chains.filter(
+    chain => chain.last() is some(source)
+      and served(@duties, desk_of(source.clerk)) == demand[desk_of(source.clerk)]
+  )
+}
+
 pub fn plan(office: Office, demand: Demand, overdue: Overdue = nobody_overdue) -> Roster {
   proved require duties.are_longest_first(overdue)
   claim is_allowed(result.duties, office, demand)

@@ -185,5 +185,6 @@ fn plan_without_waits(office: Office, demand: Demand) -> (Duties, List<Chain>) {
 
 test "while nobody is overdue, the same clerks serve the same queues as ever" (setup: Setup) {
   roster = plan(setup.office(), setup.demand())
-  expect (roster.duties, roster.chains) == plan_without_waits(setup.office(), setup.demand())
+  expect (roster.duties, roster.spare_time(setup.demand()))
+    == plan_without_waits(setup.office(), setup.demand())
 }

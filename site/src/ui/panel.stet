@@ -88,14 +88,13 @@ view Links() {
 view Counts() {
   live ledger = state.world.hall.ledger()
   live round = state.world.round
-  live longest = @round.chains.max_by(chain => chain.size) else []
 
   <section>
     <h2>
       "Round {state.world.hall.rounds.with_commas()} "
       <span class="busy">"{@round.calls.size} of {clerk_count} clerks busy"</span>
     </h2>
-    <p class="story">{words.for_chain(@longest)}</p>
+    <p class="story">{words.for_round(@round)}</p>
     <dl class="ledger">
       <Count name="arrived" count={@ledger.arrived}/>
       <Count name="served" count={@ledger.served}/>
