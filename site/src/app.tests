@@ -1,5 +1,5 @@
 import shading { Vec2, direction, vec2 }
-import test_tabs { BoundingBox, BrowserTab, css, open_tab, wait }
+import test_tabs { BoundingBox, BrowserTab, becomes_true, css, open_tab, wait }
 import ./departments
 import ./layout {
   angle_of, angle_of_clerk, clerk_ring, counter_ring, gate_ring, sector, street_ring, visitor_ring,
@@ -205,6 +205,69 @@ test "the signs count each queue, the halo's callers and clerks, and those serve
   // The last round found 26 for Pets and 3 for Housing, who share two desks.
   expect tab.texts(css(".halo-sign")) == ["29 callers, 10 clerks"]
   expect tab.texts(css(".tally b")) == ["346"]
+}
+
+// Runs the hall quickly in a small window, and pauses it just after this round is called.
+fn pause_after_round(tab: BrowserTab, round: Int) {
+  tab.click("Fast")
+  tab.resize(100, 100)
+  expect becomes_true(
+    20s,
+    () => tab.texts(css("h2")).any(text => text.starts_with("Round {round} ")),
+  )
+  tab.click("Pause")
+  tab.resize(1080, 640)
+  wait(200ms)
+}
+
+test "a sign counts its overdue callers, and the panel says who gives way to them" {
+  set_time_limit(15m)
+  tab = open_hall()
+  tab.click("None")
+  drag(tab, desk_at(7), desk_at(7))
+
+  // Round 11 is the first to leave any of them waiting, so round 20 is the tenth.
+  pause_after_round(tab, 11)
+  expect tab.texts(css(".halo-sign")).has("3 callers, 0 clerks")
+  pause_after_round(tab, 19)
+  expect tab.count(css(".overdue")) == 0
+  pause_after_round(tab, 20)
+  expect tab.texts(css(".overdue")) == ["3 overdue"]
+  expect tab.texts(css(".door-sign"))[7] == "Complaints 38 3 overdue"
+  expect tab.texts(css(".story")) == ["No desk had to cover for another."]
+
+  // The sun keeps the Passports desk busy, so it has no time to spare.
+  drag(tab, plan.gate(7), desk_at(0))
+  pause_after_round(tab, 21)
+  expect tab.texts(css(".story")) == ["Passports gave way to overdue callers."]
+}
+
+test "all eight overdue counts can be read on a phone, whichever way up it is" {
+  set_time_limit(15m)
+  tab = open_hall()
+  for desk in 0..8 { drag(tab, desk_at(desk), desk_at(desk)) }
+  pause_after_round(tab, 35)
+  for (width, height) in [(320, 640), (390, 800), (640, 320), (800, 360)] {
+    tab.resize(width, height)
+    wait(200ms)
+    (stage, buttons) = (tab.bounding_box(css(".stage")), tab.bounding_box(css(".pace")))
+    counts = tab.bounding_boxes(css(".overdue"))
+    expect counts.size == 8
+    for count in counts {
+      expect max(count.width, count.height) > 50 and is_inside(count, stage)
+      expect not overlaps(count, buttons) and counts.count(other => overlaps(count, other)) == 1
+    }
+  }
+}
+
+fn is_inside(inner: BoundingBox, outer: BoundingBox) -> Bool {
+  outer.x <= inner.x <= outer.x + outer.width - inner.width
+    and outer.y <= inner.y <= outer.y + outer.height - inner.height
+}
+
+fn overlaps(box: BoundingBox, other: BoundingBox) -> Bool {
+  box.x - other.width < other.x < box.x + box.width
+    and box.y - other.height < other.y < box.y + box.height
 }
 
 test "a hint says what the pointer would do, and what a link would be worth" {

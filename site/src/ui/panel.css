@@ -30,6 +30,11 @@ aside :global(button.small:is(:hover, [aria-pressed="true"])) { background-color
 .pace { grid-area: stage; place-self: start end; z-index: 1; margin: 12px; background: #161b36; }
 .pace button[aria-pressed="true"] { color: #14172b; background: #f0c060; }
 
+/* On a phone that's turned sideways, the top corner is where Passports' overdue count stands. */
+@media (max-height: 520px) {
+  .pace { place-self: end; }
+}
+
 @media (max-width: 760px) {
   aside { border-right: none; }
   .pace { grid-area: pace; place-self: center; margin: 0 0 10px; }

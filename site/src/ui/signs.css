@@ -4,8 +4,10 @@
 .pinned > span { flex: none; white-space: nowrap; font-variant-numeric: tabular-nums; line-height: 1.2; }
 
 .door-sign, .halo-sign, .lunch, .hint { display: flex; align-items: center; gap: 0.35em; padding: 0.25em 0.65em; border-radius: 1em; background: #0d1124; }
-.door-sign { border: 1px solid color-mix(in srgb, currentColor 55%, transparent); }
+.door-sign { position: relative; border: 1px solid color-mix(in srgb, currentColor 55%, transparent); }
 .door-sign b { min-width: 1.2em; text-align: right; color: white; }
+.overdue { position: absolute; left: 50%; bottom: 100%; translate: -50%; margin: -1px 0; padding: 0 0.5em; border-radius: 1em; font-size: max(1em, 11px); font-weight: 700; color: #14172b; background: #ffb37a; }
+.overdue.below { top: 100%; bottom: auto; }
 .halo-sign { font-size: 0.92em; color: #ffd9c9; background: #4a1620d8; border: 1px solid #ff9c8077; }
 .rush { position: absolute; top: 14px; left: 18px; display: flex; align-items: center; gap: 0.4em; margin: 0; font: 600 1.5em var(--font-heading); color: #ffb37a; }
 .lunch { color: #c5cbe3; }

@@ -12,13 +12,14 @@ import ../words
 
 pub view Signs() {
   live hall = state.world.hall
+  live overdue = @hall.overdue()
 
   <div class="signs">
     if state.world.street.rush() > 0.1 {
       <p class="rush"><Icon name={icons.sunset}/>"Rush hour"</p>
     }
     for kind in 0..kind_count {
-      <DoorSign kind={kind} waiting={@hall.lines[kind].waiting.size}/>
+      <DoorSign kind={kind} waiting={@hall.lines[kind].waiting.size} overdue={@overdue[kind].size}/>
       if not @hall.office.is_open[kind] {
         <Pinned at={state.layout.at(angle_of(kind), counter_ring - 3)}>
           <span class="lunch"><Icon name={icons.coffee}/>"At lunch"</span>
@@ -58,8 +59,9 @@ pub view Pinned(at: Vec2, children: view()) {
   <div class="pinned" style.left="{@percent.x}%" style.top="{@percent.y}%">children()</div>
 }
 
-// It lies along the wall beside its door, and is never upside down.
-view DoorSign(kind: Kind, waiting: Int) {
+// It lies along the wall beside its door, and is never upside down. The overdue count hangs on its
+// street side, where it hides nobody in the queue.
+view DoorSign(kind: Kind, waiting: Int, overdue: Int) {
   angle = angle_of(kind) + 0.235
   along = state.layout.at(angle + 0.01, wall_ring) - state.layout.at(angle - 0.01, wall_ring)
   department = departments.of(kind)
@@ -73,6 +75,9 @@ view DoorSign(kind: Kind, waiting: Int) {
       <Icon name={department.icon}/>
       <span class="name">"{department.title} "</span>
       <b>"{waiting}"</b>
+      if overdue > 0 {
+        <span class="overdue" class.below={angle.sin() > 0}>" {overdue} overdue"</span>
+      }
     </span>
   </Pinned>
 }
