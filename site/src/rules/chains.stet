@@ -171,8 +171,12 @@ pub fn shift_toward(
   proved require helpers[needy] is not none and is_skilled(duties, office)
   proved require every kind in 0..kind_count { leads_to_idle(helpers, kind, duties, office) }
   proved require prefers_idle(helpers, duties, office)
-  proved require fills_own_desk_first(duties, office) and not has_idle_desk(needy, duties, office)
-  claim is_skilled(duties, office) and fills_own_desk_first(duties, office)
+  claim is_skilled(duties, office)
+  claim if fills_own_desk_first(old duties, office)
+      and not has_idle_desk(needy, old duties, office) {
+    fills_own_desk_first(duties, office)
+  }
+
   claim every clerk in 0..clerk_count { duties[clerk] is not none or (old duties)[clerk] is none }
   claim every kind in 0..kind_count {
     served(duties, kind) == served(old duties, kind) + Int(kind == needy)
@@ -181,6 +185,8 @@ pub fn shift_toward(
   claim served_in_all(duties) == served_in_all(old duties) + 1
   claim terminates
 
+  spec is_settled =
+    fills_own_desk_first(duties, office) and not has_idle_desk(needy, duties, office)
   var chain: Chain = [], kind = needy
   loop {
     invariant served_in_all(duties) == served_in_all(old duties)
@@ -189,12 +195,12 @@ pub fn shift_toward(
     }
 
     // A chain never moves the callers of a desk that has an idle clerk, since it would end there.
-    invariant not has_idle_desk(kind, old duties, office)
+    invariant if is_settled { not has_idle_desk(kind, old duties, office) }
     invariant every clerk in 0..clerk_count {
       duties[clerk] == (old duties)[clerk]
         or ((old duties)[clerk] is not none
           and duties[clerk] is some(now)
-          and not has_idle_desk(now, old duties, office))
+          and if is_settled { not has_idle_desk(now, old duties, office) })
     }
 
     // The rest of the chain hasn't been disturbed.

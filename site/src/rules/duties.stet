@@ -71,10 +71,11 @@ pub spec fn fills_own_desk_first(duties: Duties, office: Office) -> Bool {
   }
 }
 
-// Nobody has waited longer than someone who's ahead of them.
-pub spec fn are_longest_first(overdue: Overdue) -> Bool {
+// The overdue are among those who are waiting, and none has waited longer than the one before.
+pub spec fn are_at_the_front(overdue: Overdue, demand: Demand) -> Bool {
   every kind in 0..kind_count {
-    every place in 1..overdue[kind].size { overdue[kind][place] <= overdue[kind][place - 1] }
+    overdue[kind].size <= demand[kind]
+      and every place in 1..overdue[kind].size { overdue[kind][place] <= overdue[kind][place - 1] }
   }
 }
 

@@ -34,7 +34,7 @@ pub fn Roster.spare_time(self, demand: Demand) -> List<Chain> {
 }
 
 pub fn plan(office: Office, demand: Demand, overdue: Overdue = nobody_overdue) -> Roster {
-  proved require duties.are_longest_first(overdue)
+  proved require duties.are_at_the_front(overdue, demand)
   claim is_allowed(result.duties, office, demand)
   claim is_best(result.duties, office, demand)
   claim duties.calls_in_order(result.duties, office, demand, overdue)
@@ -65,7 +65,12 @@ pub fn plan(office: Office, demand: Demand, overdue: Overdue = nobody_overdue) -
   // kind are called. Sharing those out afresh keeps callers at their own desks where it can, and
   // has each chain start where the time to spare really is.
   trial = share_out([none; clerk_count], office, demand, overdue)
-  Roster { ..from_own_desks(office, duties.served_by_kind(trial.duties)), stuck: trial.stuck }
+  counts = duties.served_by_kind(trial.duties)
+  settled = from_own_desks(office, counts)
+  proof duties.best_serves_all(settled.duties, trial.duties, office, counts)
+  proof duties.same_counts_stay_saturated(trial.stuck, trial.duties, settled.duties, office)
+  proof duties.same_counts_stay_in_order(trial.duties, settled.duties, office, demand, overdue)
+  Roster { ..settled, stuck: trial.stuck }
 }
 
 fn from_own_desks(office: Office, demand: Demand) -> Roster {
@@ -74,15 +79,53 @@ fn from_own_desks(office: Office, demand: Demand) -> Roster {
 
 // Calls one more caller at a time, always the most urgent whom a chain can reach.
 fn share_out(start: Duties, office: Office, demand: Demand, overdue: Overdue) -> Roster {
+  proved require duties.are_at_the_front(overdue, demand) and is_allowed(start, office, demand)
+  proved require duties.calls_in_order(start, office, demand, overdue)
+  claim is_allowed(result.duties, office, demand) and is_best(result.duties, office, demand)
+  claim duties.calls_in_order(result.duties, office, demand, overdue)
+  claim every kind in 0..kind_count { served(result.duties, kind) >= served(start, kind) }
+  claim if keeps_quiet_kinds_home(start, office, demand) {
+    duties.fills_own_desk_first(result.duties, office)
+  }
+
+  claim is_saturated(result.stuck, result.duties, office)
+  claim every kind in 0..kind_count {
+    result.stuck[kind] or served(result.duties, kind) == demand[kind]
+  }
+
+  claim terminates
+
   var assigned = start, found = List<Chain>()
   loop {
+    invariant is_allowed(assigned, office, demand)
+    invariant every kind in 0..kind_count { served(assigned, kind) >= served(start, kind) }
+    invariant if keeps_quiet_kinds_home(start, office, demand) {
+      keeps_quiet_kinds_home(assigned, office, demand)
+    }
+
+    // A caller is called only when all who go before them are stuck, and helping others never frees
+    // those.
+    invariant duties.calls_in_order(assigned, office, demand, overdue)
     decreases clerk_count - served_in_all(assigned)
 
     helpers = chains.find_helpers(assigned, office)
-    needy = neediest(assigned, office, demand, overdue, helpers)
-      else return Roster { duties: assigned, chains: found, stuck: chains.without_help(helpers) }
+    needy = neediest(assigned, office, demand, overdue, helpers) else {
+      stuck = chains.without_help(helpers)
+      proof duties.saturated_is_best(assigned, office, demand, stuck)
+      return Roster { duties: assigned, chains: found, stuck }
+    }
 
+    spec before = assigned
     found.push(chains.shift_toward(needy, helpers, edit assigned, proof_only(office)))
+    proof duties.order_is_kept(
+      needy,
+      chains.without_help(helpers),
+      before,
+      assigned,
+      office,
+      demand,
+      overdue,
+    )
   }
 }
 
@@ -154,6 +197,21 @@ fn neediest(
   overdue: Overdue,
   helpers: Helpers,
 ) -> Kind? {
+  claim if result is some(kind) {
+    helpers[kind] is not none and served(assigned, kind) < demand[kind]
+  } else {
+    every kind in 0..kind_count {
+      helpers[kind] is none or served(assigned, kind) >= demand[kind]
+    }
+  }
+
+  claim if result is some(first) {
+    every kind in 0..kind_count {
+      helpers[kind] is none
+        or not duties.goes_before(kind, first, assigned, office, demand, overdue)
+    }
+  }
+
   var needy: Kind? = none, most = Urgency { rank: 0, weight: 0 }
   for kind in 0..kind_count {
     ahead = served(assigned, kind)

@@ -78,6 +78,12 @@ proof fn covers_count(fewer: [Kind?], more: [Kind?], kinds: KindSet) {
 
   claim fewer.count(duty => serves_one_of(duty, kinds))
     <= more.count(duty => serves_one_of(duty, kinds))
+  claim if fewer.count(duty => serves_one_of(duty, kinds))
+      == more.count(duty => serves_one_of(duty, kinds)) {
+    every i in 0..fewer.size {
+      serves_one_of(fewer[i], kinds) == serves_one_of(more[i], kinds)
+    }
+  }
 }
 
 // A saturated set has all the clerks that it can get, so it gains nothing from a kind outside it.
@@ -117,4 +123,127 @@ pub proof fn sum_grows(at: Kind, before: fn(Int) -> Int, after: fn(Int) -> Int) 
   // Even with one more at that term, the first sum is no larger than the second.
   sum_le(range_list(0, kind_count), kind => before(kind) + Int(kind == at), after)
   sum_differs_at(range_list(0, kind_count), at, kind => before(kind) + Int(kind == at), before)
+}
+
+// The next caller of `kind` has a better right to a clerk than the next of `other`.
+pub spec fn goes_before(
+  kind: Kind,
+  other: Kind,
+  duties: Duties,
+  office: Office,
+  demand: Demand,
+  overdue: Overdue,
+) -> Bool {
+  (ahead, other_ahead) = (served(duties, kind), served(duties, other))
+  is_in_share = ahead < own_share(kind, office, demand)
+  if ahead >= demand[kind] {
+    false
+  } else if other_ahead < overdue[other].size {
+    ahead < overdue[kind].size and overdue[kind][ahead] > overdue[other][other_ahead]
+  } else if ahead < overdue[kind].size {
+    true
+  } else if is_in_share != (other_ahead < own_share(other, office, demand)) {
+    is_in_share
+  } else {
+    left_over(kind, duties, demand) > left_over(other, duties, demand)
+  }
+}
+
+// Calling one more keeps the order, if everyone who goes before them is stuck. Those who were
+// called earlier can't pass more along than they could then.
+pub proof fn order_is_kept(
+  needy: Kind,
+  stuck: KindSet,
+  before: Duties,
+  after: Duties,
+  office: Office,
+  demand: Demand,
+  overdue: Overdue,
+) {
+  require calls_in_order(before, office, demand, overdue) and are_at_the_front(overdue, demand)
+  require is_saturated(stuck, before, office) and not stuck[needy]
+  require served(before, needy) < demand[needy] and every kind in 0..kind_count {
+    stuck[kind] or not goes_before(kind, needy, before, office, demand, overdue)
+  }
+
+  require every kind in 0..kind_count {
+    served(after, kind) == served(before, kind) + Int(kind == needy)
+  }
+
+  claim calls_in_order(after, office, demand, overdue)
+
+  prove every kind in 0..kind_count {
+    if stuck[kind] { cannot_pass_help(needy, kind, before, office) }
+  } by {
+    saturated_gains_nothing(stuck, needy, kind, before, office)
+  }
+
+  prove every from in 0..kind_count {
+    every to in 0..kind_count {
+      if cannot_pass_help(from, to, before, office) { cannot_pass_help(from, to, after, office) }
+    }
+  }
+
+  prove calls_overdue_first(after, office, overdue)
+  prove fills_shares_next(after, office, demand, overdue)
+  prove helps_longest_first(after, office, demand, overdue)
+}
+
+// If some duties serve all of a demand, then so do the best.
+pub proof fn best_serves_all(best: Duties, witness: Duties, office: Office, demand: Demand) {
+  require is_allowed(best, office, demand) and is_best(best, office, demand)
+  require is_skilled(witness, office)
+  require every kind in 0..kind_count { served(witness, kind) == demand[kind] }
+  claim every kind in 0..kind_count { served(best, kind) == demand[kind] }
+  claim served_in_all(best) == served_in_all(witness)
+
+  all = [true; kind_count]
+  prove is_allowed(witness, office, demand)
+  adds_up_by_kind(best, all)
+  adds_up_by_kind(witness, all)
+  prove best.count(duty => serves_one_of(duty, all)) == served_in_all(best)
+  prove witness.count(duty => serves_one_of(duty, all)) == served_in_all(witness)
+  prove every short in 0..kind_count { served(best, short) == demand[short] } by {
+    if served(best, short) < demand[short] {
+      sum_grows(
+        short,
+        kind => served_within(best, all, kind),
+        kind => served_within(witness, all, kind),
+      )
+    }
+  }
+}
+
+// A saturated set needs every one of its clerks to serve as many again.
+pub proof fn same_counts_stay_saturated(
+  kinds: KindSet,
+  before: Duties,
+  after: Duties,
+  office: Office,
+) {
+  require is_saturated(kinds, before, office) and is_skilled(after, office)
+  require every kind in 0..kind_count { served(after, kind) == served(before, kind) }
+  claim is_saturated(kinds, after, office)
+
+  adds_up_by_kind(before, kinds)
+  adds_up_by_kind(after, kinds)
+  sum_same(
+    range_list(0, kind_count),
+    kind => served_within(before, kinds, kind),
+    kind => served_within(after, kinds, kind),
+  )
+  covers_count(after, before, kinds)
+}
+
+// The order is about how many are served, and not by whom.
+pub proof fn same_counts_stay_in_order(
+  before: Duties,
+  after: Duties,
+  office: Office,
+  demand: Demand,
+  overdue: Overdue,
+) {
+  require calls_in_order(before, office, demand, overdue)
+  require every kind in 0..kind_count { served(after, kind) == served(before, kind) }
+  claim calls_in_order(after, office, demand, overdue)
 }
