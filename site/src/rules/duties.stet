@@ -60,6 +60,10 @@ pub spec fn serves_own_first(duties: Duties, office: Office, demand: Demand) -> 
   every kind in 0..kind_count { served(duties, kind) >= own_share(kind, office, demand) }
 }
 
+pub spec fn serves_any_overdue(duties: Duties, overdue: Overdue) -> Bool {
+  any kind in 0..kind_count { served(duties, kind) > 0 and overdue[kind].size > 0 }
+}
+
 // Nobody is sent along a link while their own desk is open and has an idle clerk.
 pub spec fn fills_own_desk_first(duties: Duties, office: Office) -> Bool {
   every clerk in 0..clerk_count {

@@ -6,6 +6,8 @@ import ./office { Clerk, Kind, Office, clerk_count, desk_of, kind_count }
 import ./roster
 import ./shortages { Shortage }
 
+part lemmas/hall
+
 // The office may be changed freely between rounds, since it keeps its own rules. World keeps the
 // page's hall from being given one that has another budget.
 pub type Hall {
@@ -46,7 +48,7 @@ pub fn Hall.demand(self) -> Demand {
 }
 
 pub fn Hall.overdue(self) -> Overdue {
-  claim every kind in 0..kind_count { result[kind] == @lines[kind].overdue_waits(@rounds) }
+  claim every kind in 0..kind_count { @lines[kind].has_overdue(result[kind], @rounds) }
 
   var overdue = duties.nobody_overdue
   for kind in 0..kind_count { overdue[kind] = @lines[kind].overdue_waits(@rounds) }
@@ -99,6 +101,33 @@ pub spec fn carries_out(calls: [Call], assigned: Duties) -> Bool {
     and every kind in 0..kind_count { called(calls, kind).size == served(assigned, kind) }
 }
 
+// No shifting of clerks could have called an overdue caller who's still waiting in place of someone
+// who has waited less. `rounds` is how many had been called before this one.
+spec fn passes_over_nobody_overdue(
+  calls: [Call],
+  assigned: Duties,
+  after: Hall,
+  rounds: Int,
+) -> Bool {
+  every helped in 0..kind_count {
+    every left in 0..kind_count {
+      every gone in called(calls, helped) {
+        every caller in after.lines[left].waiting {
+          if rounds - caller.since >= 10 and gone.since > caller.since {
+            duties.cannot_pass_help(helped, left, assigned, after.office)
+          }
+        }
+      }
+    }
+  }
+}
+
+spec fn calls_anyone_overdue(calls: [Call], rounds: Int) -> Bool {
+  any kind in 0..kind_count {
+    called(calls, kind).first() is some(caller) and rounds - caller.since >= 10
+  }
+}
+
 pub fn Hall.run_round(edit self) -> Round {
   // Nobody is sent to a clerk without the right skill, and no clerk is sent two callers.
   claim every call in result.calls { @office.can_serve(call.clerk, call.kind) }
@@ -115,7 +144,11 @@ pub fn Hall.run_round(edit self) -> Round {
     carries_out(result.calls, assigned)
       and duties.calls_in_order(assigned, @office, old @demand(), old @overdue())
       and duties.fills_own_desk_first(assigned, @office)
+      and passes_over_nobody_overdue(result.calls, assigned, self, old @rounds)
   }
+
+  // No queue gets less than its own share unless an overdue caller is called.
+  claim result.gave_way.is_empty() or calls_anyone_overdue(result.calls, old @rounds)
 
   // The round names each queue that got less than its own share.
   claim every kind in 0..kind_count {
@@ -159,12 +192,16 @@ pub fn Hall.run_round(edit self) -> Round {
   claim terminates
 
   demand = @demand()
-  plan = roster.plan(@office, demand, @overdue())
+  overdue = @overdue()
+  plan = roster.plan(@office, demand, overdue)
   found = shortages.find(plan, @office, demand)
+  spec before = self
   @rounds += 1
+  calls = call_forward(edit @lines, plan.duties)
+  proof waits_are_the_callers(overdue, calls, plan.duties, before, self)
   Round {
     demand,
-    calls: call_forward(edit @lines, plan.duties),
+    calls,
     chains: plan.spare_time(demand),
     gave_way: plan.gave_way(@office, demand),
     shortages: found,

@@ -57,11 +57,16 @@ pub fn Line.call_next(edit self) -> Caller {
   @waiting.remove(0)
 }
 
+// These are the waits of just those callers who have waited ten rounds or more.
+pub spec fn Line.has_overdue(self, waits: [Int], rounds: Int) -> Bool {
+  waits.size <= @waiting.size
+    and (every place, caller in @waiting { (place < waits.size) == (rounds - caller.since >= 10) })
+    and every place, wait in waits { wait == rounds - @waiting[place].since }
+}
+
 // The wait of each overdue caller once `rounds` have been called, from the front of the queue.
 pub fn Line.overdue_waits(self, rounds: Int) -> List<Int> {
-  claim result.size <= @waiting.size
-  claim every place, caller in @waiting { (place < result.size) == (rounds - caller.since >= 10) }
-  claim every place, wait in result { wait == rounds - @waiting[place].since }
+  claim @has_overdue(result, rounds)
 
   var waits = List<Int>()
   for caller in @waiting {

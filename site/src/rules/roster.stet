@@ -15,6 +15,8 @@ pub fn Roster.gave_way(self, office: Office, demand: Demand) -> List<Kind> {
     result.has(kind) == (served(@duties, kind) < duties.own_share(kind, office, demand))
   }
 
+  claim result.is_empty() == duties.serves_own_first(@duties, office, demand)
+
   var kinds = List<Kind>()
   for kind in 0..kind_count {
     if office.is_open[kind] and served(@duties, kind) < min(demand[kind], clerks_per_desk) {
@@ -38,10 +40,8 @@ pub fn plan(office: Office, demand: Demand, overdue: Overdue = nobody_overdue) -
   claim is_allowed(result.duties, office, demand)
   claim is_best(result.duties, office, demand)
   claim duties.calls_in_order(result.duties, office, demand, overdue)
-  claim if overdue.all(waits => waits.is_empty()) {
-    duties.serves_own_first(result.duties, office, demand)
-  }
-
+  claim duties.serves_own_first(result.duties, office, demand)
+    or duties.serves_any_overdue(result.duties, overdue)
   claim duties.fills_own_desk_first(result.duties, office)
   claim is_saturated(result.stuck, result.duties, office)
   claim every kind in 0..kind_count {
@@ -81,9 +81,11 @@ fn from_own_desks(office: Office, demand: Demand) -> Roster {
 fn share_out(start: Duties, office: Office, demand: Demand, overdue: Overdue) -> Roster {
   proved require duties.are_at_the_front(overdue, demand) and is_allowed(start, office, demand)
   proved require duties.calls_in_order(start, office, demand, overdue)
+  proved require duties.spares_nobody_early(start, office, demand, overdue)
   claim is_allowed(result.duties, office, demand) and is_best(result.duties, office, demand)
   claim duties.calls_in_order(result.duties, office, demand, overdue)
-  claim every kind in 0..kind_count { served(result.duties, kind) >= served(start, kind) }
+  claim duties.serves_own_first(result.duties, office, demand)
+    or duties.serves_any_overdue(result.duties, overdue)
   claim if keeps_quiet_kinds_home(start, office, demand) {
     duties.fills_own_desk_first(result.duties, office)
   }
@@ -98,7 +100,7 @@ fn share_out(start: Duties, office: Office, demand: Demand, overdue: Overdue) ->
   var assigned = start, found = List<Chain>()
   loop {
     invariant is_allowed(assigned, office, demand)
-    invariant every kind in 0..kind_count { served(assigned, kind) >= served(start, kind) }
+    invariant duties.spares_nobody_early(assigned, office, demand, overdue)
     invariant if keeps_quiet_kinds_home(start, office, demand) {
       keeps_quiet_kinds_home(assigned, office, demand)
     }
@@ -109,6 +111,13 @@ fn share_out(start: Duties, office: Office, demand: Demand, overdue: Overdue) ->
     decreases clerk_count - served_in_all(assigned)
 
     helpers = chains.find_helpers(assigned, office)
+    proof duties.shares_are_in_reach(
+      chains.without_help(helpers),
+      assigned,
+      serve_own_callers(office, demand),
+      office,
+      demand,
+    )
     needy = neediest(assigned, office, demand, overdue, helpers) else {
       stuck = chains.without_help(helpers)
       proof duties.saturated_is_best(assigned, office, demand, stuck)

@@ -247,3 +247,48 @@ pub proof fn same_counts_stay_in_order(
   require every kind in 0..kind_count { served(after, kind) == served(before, kind) }
   claim calls_in_order(after, office, demand, overdue)
 }
+
+// Until an overdue caller is called, no queue goes past its own share while another is short of it.
+pub spec fn spares_nobody_early(
+  duties: Duties,
+  office: Office,
+  demand: Demand,
+  overdue: Overdue,
+) -> Bool {
+  serves_any_overdue(duties, overdue)
+    or serves_own_first(duties, office, demand)
+    or is_within_shares(duties, office, demand)
+}
+
+pub spec fn is_within_shares(duties: Duties, office: Office, demand: Demand) -> Bool {
+  every kind in 0..kind_count { served(duties, kind) <= own_share(kind, office, demand) }
+}
+
+// The shares can all be served at once, so no queue is stuck short of its own unless another has
+// gone past.
+pub proof fn shares_are_in_reach(
+  stuck: KindSet,
+  duties: Duties,
+  shares: Duties,
+  office: Office,
+  demand: Demand,
+) {
+  require is_saturated(stuck, duties, office) and is_skilled(shares, office)
+  require serves_own_first(shares, office, demand)
+  claim every short in 0..kind_count {
+    if is_within_shares(duties, office, demand) and stuck[short] {
+      served(duties, short) == own_share(short, office, demand)
+    }
+  } by {
+    adds_up_by_kind(duties, stuck)
+    adds_up_by_kind(shares, stuck)
+    covers_count(shares, duties, stuck)
+    if served(duties, short) < own_share(short, office, demand) {
+      sum_grows(
+        short,
+        kind => served_within(duties, stuck, kind),
+        kind => served_within(shares, stuck, kind),
+      )
+    }
+  }
+}
