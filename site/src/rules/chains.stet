@@ -189,7 +189,6 @@ pub fn shift_toward(
     fills_own_desk_first(duties, office) and not has_idle_desk(needy, duties, office)
   var chain: Chain = [], kind = needy
   loop {
-    invariant served_in_all(duties) == served_in_all(old duties)
     invariant every other in 0..kind_count {
       served(duties, other) + Int(other == kind) == served(old duties, other) + Int(other == needy)
     }

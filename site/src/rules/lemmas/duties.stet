@@ -184,6 +184,7 @@ pub proof fn order_is_kept(
     }
   }
 
+  // Each of the three steps follows from those two facts.
   prove calls_overdue_first(after, office, overdue)
   prove fills_shares_next(after, office, demand, overdue)
   prove helps_longest_first(after, office, demand, overdue)
@@ -227,11 +228,6 @@ pub proof fn same_counts_stay_saturated(
 
   adds_up_by_kind(before, kinds)
   adds_up_by_kind(after, kinds)
-  sum_same(
-    range_list(0, kind_count),
-    kind => served_within(before, kinds, kind),
-    kind => served_within(after, kinds, kind),
-  )
   covers_count(after, before, kinds)
 }
 
@@ -282,7 +278,6 @@ pub proof fn shares_are_in_reach(
   } by {
     adds_up_by_kind(duties, stuck)
     adds_up_by_kind(shares, stuck)
-    covers_count(shares, duties, stuck)
     if served(duties, short) < own_share(short, office, demand) {
       sum_grows(
         short,

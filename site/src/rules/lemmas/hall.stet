@@ -21,16 +21,4 @@ proof fn waits_are_the_callers(
   claim if duties.serves_any_overdue(assigned, overdue) {
     calls_anyone_overdue(calls, before.rounds)
   }
-
-  prove every kind in 0..kind_count {
-    every gone in called(calls, kind) {
-      gone.since <= before.lines[kind].waiting[served(assigned, kind) - 1].since
-    }
-  }
-
-  prove every kind in 0..kind_count {
-    every caller in after.lines[kind].waiting {
-      caller.since >= before.lines[kind].waiting[served(assigned, kind)].since
-    }
-  }
 }
