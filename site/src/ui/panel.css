@@ -20,7 +20,7 @@ aside :global(:is(button.small, select)) { background-color: #222948; }
 aside :global(button.small:is(:hover, [aria-pressed="true"])) { background-color: #39437a; }
 
 /* The story changes with each round, so it has room kept for it. */
-.story { min-height: 4.5em; font-size: 13px; line-height: 1.5; }
+.story { min-height: 6em; font-size: 13px; line-height: 1.5; }
 .ledger { display: flex; justify-content: space-between; margin: 0; }
 .ledger div { display: flex; flex-direction: column-reverse; }
 .ledger dt { font-size: 12px; font-weight: 400; color: #98a0c2; }
