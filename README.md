@@ -21,7 +21,7 @@ The panel also sets the size of the crowds and has keyboard controls, which give
 A caller's wait is the number of rounds that have been called and left them waiting, and one whose wait is ten or more is **overdue**. A desk that stays open clears a full queue before that, so it takes a lunch to bring it about.
 
 Each round serves as many as the links allow, shifting clerks along chains wherever that helps. It chooses them in this order, and so do the two unseen halls:
-1. **Overdue callers,** longest wait first, whatever their kind and whether or not their own desk is open. Equal waits may go either way. Those behind them don't go first.
+1. **Overdue callers,** longest wait first, whatever their kind and whether or not their own desk is open. Equal waits may go either way, and today go clockwise from Passports. Those behind them don't go first.
 2. **Each open desk's own share.** Its queue is brought up to five served, counting any overdue ones. If the overdue leave too few clerks for all those shares, the longest queue goes first.
 3. **The longest queue that a chain can reach** gets the spare clerks.
 
@@ -33,8 +33,11 @@ These are proved of the hall in site/src/rules, for any links, lunches and queue
 - **Each round serves as many callers as the links allow.** No other way of sharing out the clerks serves more, and working it out always ends.
 - **Callers of one kind go in arrival order.** They join at the back and are called from the front, and no ticket is skipped or called twice.
 - **Every caller is counted exactly once,** as waiting, served or turned away. A caller is turned away only when 50 of their kind are already waiting.
-- **A desk serves its own queue first.** While it's open, that queue is served at least as many as the desk could serve alone, and none of them is sent elsewhere while one of its clerks is idle.
-- **Spare clerks go to the longest queue that a chain can reach.** No queue gets more than its own desk could give it if that help could have gone to one that's left at least two callers longer.
+- **Overdue callers go first.** None is left waiting if some shifting of clerks could have called them in place of someone who has waited less.
+- **Each desk's own share comes next.** No queue gets less than its share unless an overdue caller is called, and the round names just those that do. Such a queue couldn't have had a clerk who went to a caller who isn't overdue, unless that caller was within the share of a queue that's left no more than one shorter.
+- **Spare clerks go to the longest queue that a chain can reach.** No queue gets more than both its share and its overdue callers if that help could have gone to one that's left at least two callers longer.
+- **Nobody is sent along a link while their own desk has an idle clerk.**
+- **No chain that a round reports starts at a desk whose own callers were left waiting.** That the others are all reported, and that the sparks and the panel show just those, is only tested.
 - **Each group that's reported as short really has more callers than clerks who could serve them,** and everyone who's left waiting is in such a group.
 - **No group is larger than it has to be.** Without any one or more of its queues it would be less short, and it can't be divided into two that share no clerk.
 - **No two groups share a queue or a clerk,** and their shortfalls add up to the callers who are left.
@@ -52,9 +55,11 @@ These are checked as it runs, and tested:
 - A caller who is called has a figure in their queue.
 
 These are only tested:
+- While nobody is overdue, a round uses the same clerks and chains as it did before there were overdue callers. The tests keep a copy of that plan.
+- Without a lunch, a full queue never becomes overdue. With One chain, the largest crowds and any one desk at lunch, no wait passes 15 in the first 200 rounds.
 - The chains that the sparks follow are the shifts that were really made.
 - The figures on the floor are the hall's callers, set out in order, and reach the right clerks.
-- The picture and the page: doors, queues, links, clerks, halos, sparks, surges, signs, counts, the chart and the controls.
+- The picture and the page: doors, queues, links, clerks, halos, sparks, surges, signs, counts, the line about the round, the chart and the controls. The overdue counts are checked to fit four sizes of phone screen.
 - The street's demand, and that the deputy's links help and don't depend on the window's shape.
 - Over one run of 200 rounds, one chain gains at least nine tenths of what all 56 links do, and pairs gain under two fifths.
 
