@@ -27,6 +27,20 @@ Each round serves as many as the links allow, shifting clerks along chains where
 
 A queue that no open desk can serve just waits, and holds up nobody. A door's sign shows how many of its callers are overdue, and the panel's line about the round names each queue that got less than its own share. Neither that line nor a white spark credits spare time to a desk whose own callers were left waiting.
 
+## Plans, and comparing them
+A **plan** is a named set of links, and there's room for four.
+- **Keep** saves the present links under a name of 1 to 20 characters, after trimming spaces. A fifth plan, a bad name, a name in use (ignoring case) or links already kept (in any order) is refused, with the first of those reasons that applies.
+- **Use** replaces the hall's links with a plan's, as a pattern does, and **Forget** removes a plan. Changing the links never changes a kept plan.
+- Plans survive a reload. If the saved ones can't be read, or any of them breaks these rules or the budget, the page says so and opens without them. It also says so if saving fails.
+
+**Compare** replays the latest 100 rounds, or all of them if there are fewer. A replay starts from the queues that the real hall had left just before them, waits included. It gets every caller who came before each of those rounds, even those who were turned away, and has each round's real lunches. It holds one set of links throughout, and follows all the hall's rules.
+- The rows are As it happened, Present links, each kept plan, No links and All 56 links. The last two also start from the real queues, so they may differ from the chart.
+- Each gives served, turned away, still waiting, average wait and longest wait. Both waits take in everyone who was served in the stretch or is still waiting, and are a dash if there's nobody. The average has one decimal, with halves rounded up.
+- The best of Present links and the kept plans is marked: most served, then fewest turned away, then the lowest longest wait. Ties are all marked.
+- The table holds still until the next Compare, while the hall carries on.
+- **Choose a row** to see its figures for each queue. A kept plan's row also previews it on the floor, marking the links that would be new and those that would be cut, until the choice is cleared. Nobody walks along a previewed link.
+- Keeping, forgetting, comparing and previewing change no caller, link, lunch or later arrival.
+
 ## The rules
 These are proved of the hall in site/src/rules, for any links, lunches and queues. Start with `Hall.run_round`.
 - **Nobody is sent to a clerk without the right skill,** or to a desk that's at lunch. No clerk is sent two callers in a round.
@@ -68,7 +82,7 @@ These are only tested:
 - A desk's own share is about how many are served, and not by whom. It may turn to another queue while some of its own callers wait, as long as a chain covers for it.
 - A caller who has been called is served, despite a later cut or lunch. They count as served at once, and take two to four seconds more to get there. Their link and their clerk stay until they're done.
 - Halos and their signs describe the latest round, even when the hall is paused. They take about half a round to fade in or out, and may run together meanwhile.
-- Nothing is saved, so every visit starts from the same morning. A pattern replaces all the links.
+- Nothing but the plans is saved, so every visit starts from the same morning. A pattern replaces all the links.
 
 ## The code
 Everything is in site/src.
