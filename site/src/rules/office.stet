@@ -1,5 +1,6 @@
 // Who can serve whom. There's one desk for each kind of caller, and it always serves that kind.
 // A link trains a desk in a second kind, and there's a budget for those.
+import json { Json }
 
 pub const kind_count = 8
 pub const clerks_per_desk = 5
@@ -13,6 +14,7 @@ pub type Seat = Int where 0 <= it < clerks_per_desk
 pub type Clerk = Int where 0 <= it < clerk_count
 
 pub data Link { kind: Kind, desk: Desk }
+pub Link is Json
 
 pub type Refusal = already_skilled | over_budget
 
