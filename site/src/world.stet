@@ -4,6 +4,7 @@ import ./crowd { Crowd }
 import ./halos { Halos }
 import ./layout { Layout }
 import ./patterns { Pattern }
+import ./plans { Plan }
 import ./rivals { Rivals }
 import ./rules/hall { Hall, Round }
 import ./rules/office { Desk, Link, Office, kind_count }
@@ -24,7 +25,7 @@ const opening_links = [
   Link { kind: 5, desk: 6 },
 ]
 
-pub type Order = train(Link) | cut(Link) | toggle_lunch(Desk) | adopt(Pattern)
+pub type Order = train(Link) | cut(Link) | toggle_lunch(Desk) | adopt(Pattern) | use(Plan)
 
 // Time is measured in rounds, and `phase` is how much of this one has gone.
 pub type World {
@@ -74,6 +75,7 @@ spec fn is_obeyed(order: Order, before: Office, after: Office) -> Bool {
     :cut(link) => before.links.filter(other => other != link)
     :toggle_lunch(_) => before.links
     :adopt(pattern) => pattern.links()
+    :use(plan) => plan.links
   }
 
   after.links == links and every desk in 0..kind_count {
@@ -96,6 +98,7 @@ pub fn World.obey(edit self, order: Order) {
     :cut(link) => office.cut(link)
     :toggle_lunch(desk) => office.set_open(desk, not office.is_open[desk])
     :adopt(pattern) => patterns.relink(edit office, pattern.links())
+    :use(plan) => patterns.relink(edit office, plan.links)
   }
 }
 

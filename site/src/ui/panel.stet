@@ -2,11 +2,14 @@
 import icons { Icon }
 import ../departments
 import ../patterns { Pattern }
+import ../planning
+import ../plans
 import ../rules/office { clerk_count }
 import ../state
 import ../words
 import ../world { link_budget }
 import ./chart { Chart }
+import ./kept_plans { KeptPlans }
 import ./orders { Orders }
 
 pub view Panel() {
@@ -30,6 +33,10 @@ pub view Panel() {
       </li>
     </ul>
     <Links/>
+    <section>
+      <h2>"Plans "<span class="kept">"{planning.kept.size} of {plans.room}"</span></h2>
+      <KeptPlans/>
+    </section>
     <section><h2>"Left waiting after each round"</h2><Chart/></section>
     <Counts/>
     <label class="crowds">

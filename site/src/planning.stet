@@ -1,0 +1,33 @@
+// The manager's plans. This reads the hall, and has no way to change it.
+import storage
+import widgets/toasts
+import ./plans { Links, Plans, Refusal }
+import ./state
+
+live saved = storage.slot("plans", Plans(), shows_notice: false)
+
+pub live kept = @saved.value.kept
+pub live are_unreadable = @saved.is_unreadable
+pub live are_unsaved = @saved.has_failed
+
+// Returns false if it's refused.
+pub fn keep(name: Str) -> Bool {
+  links: Links = copy state.world.hall.office.links
+  @saved.change(it => it.keep(name, links)) catch refusal {
+    toasts.show(explain(refusal), kind: :warning)
+    return false
+  }
+
+  true
+}
+
+pub fn forget(name: Str) { @saved.change(it => it.forget(name)) }
+
+fn explain(refusal: Refusal) -> Text {
+  match refusal {
+    :no_room => "There's room for {plans.room} plans. Forget one first."
+    :bad_name => "A plan needs a name of 1 to {plans.longest_name} characters."
+    :name_in_use(name) => "There's already a plan called {name}."
+    :links_kept(name) => "{name} already has these links."
+  }
+}
