@@ -8,6 +8,7 @@ import ./plans { Plan }
 import ./rivals { Rivals }
 import ./rules/hall { Hall, Round }
 import ./rules/office { Desk, Link, Office, kind_count }
+import ./rules/stretch { Played, Stretch }
 import ./sparks { Spark }
 import ./street { Street }
 
@@ -33,6 +34,7 @@ pub type World {
   pub readonly street: Street,
   pub readonly layout: Layout = Layout(1120, 900),
   pub readonly rivals: Rivals = Rivals(),
+  pub readonly stretch: Stretch = Stretch(Hall(Office(link_budget))),
   pub readonly crowd: Crowd = Crowd(),
   pub readonly activity: Activity = Activity(),
   pub readonly halos: Halos = Halos(),
@@ -158,6 +160,7 @@ fn World.call_round(edit self) {
   }
 
   @round = @hall.run_round()
+  @stretch.record(Played { hall: @hall, calls: @round.calls })
   @rivals.run_round(@hall)
   for call in @round.calls { @crowd.summon(call) }
   sparks.launch(edit @sparks, @round.chains)

@@ -140,3 +140,22 @@ test "no spark sets out from a desk whose own callers were left waiting" {
 
   expect rounds_given_way > 10 and sparks_seen > 10
 }
+
+test "the stretch has everyone who came before the latest round, and nobody who came after it" {
+  world = World(1)
+  expect world.stretch.start.rounds == 0 and world.stretch.rounds.size == 10
+  expect world.stretch.end().ledger().arrived == 365 and world.hall.ledger().arrived > 365
+}
+
+test "a lunch that ends before a round is called isn't in the stretch" {
+  var world = World(1)
+  world.obey(:toggle_lunch(2))
+  world.advance(1)
+  world.obey(:toggle_lunch(2))
+  world.obey(:toggle_lunch(3))
+  world.advance(0.2)
+  world.obey(:toggle_lunch(3))
+  world.advance(0.8)
+  expect world.stretch.rounds[9..].map(played => played.hall.office.is_open.find(false))
+    == [none, some(2), none]
+}

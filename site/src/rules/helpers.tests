@@ -1,6 +1,7 @@
 import ./duties { Demand }
 import ./hall { Hall }
 import ./office { Link, Office, kind_count }
+import ./stretch { Played, Stretch }
 
 pub type Small = Int where 0 <= it <= 12
 
@@ -52,4 +53,46 @@ pub fn hall_with(links: [Link], at_lunch: [office.Desk], groups: [Group]) -> Hal
 
   for desk in 0..kind_count { made.office.set_open(desk, not at_lunch.has(desk)) }
   made
+}
+
+// What happens before one round.
+pub data Turn { links: List<Link>, at_lunch: List<office.Desk>, callers: [Small; kind_count] }
+
+// Some rounds for a generated test. Each queue starts with four times `waiting`, to be nearly full.
+pub data Day { waiting: [Small; kind_count], waits: [Small; kind_count], turns: List<Turn> }
+
+pub fn Day.start(self) -> Hall {
+  groups = List.filled_by(kind_count, kind => Group {
+    kind,
+    count: @waiting[kind] * 4,
+    wait: @waits[kind],
+  })
+
+  hall_with([], [], groups)
+}
+
+pub fn Turn.prepare(self, edit hall: Hall) {
+  hall.office = office_with(@links)
+  for desk in @at_lunch[..min(@at_lunch.size, 4)] { hall.office.set_open(desk, false) }
+  for kind, count in @callers {
+    for _ in 0..count { _ = hall.arrive(kind) }
+  }
+}
+
+pub fn Day.stretch(self) -> Stretch {
+  var hall = @start(), stretch = Stretch(hall)
+  for turn in @turns {
+    turn.prepare(edit hall)
+    calls = hall.run_round().calls
+    stretch.record(Played { hall, calls })
+  }
+
+  stretch
+}
+
+// The day as it would have gone if the hall had had these links for its last 100 rounds.
+pub fn Day.stretch_with(self, links: List<Link>) -> Stretch {
+  var turns = copy @turns
+  for edit turn in turns[max(turns.size - 100, 0)..] { turn.links = links }
+  Day { ..self, turns }.stretch()
 }
