@@ -1,8 +1,10 @@
 // The sentences that explain what's going on.
+import ./comparison { Comparison, Subject }
 import ./departments { title }
 import ./hand { Hand }
 import ./rules/advice
 import ./rules/chains { Chain }
+import ./rules/figures { Figures }
 import ./rules/hall { Round }
 import ./rules/office { Link, desk_of }
 import ./rules/shortages { Shortage }
@@ -58,4 +60,30 @@ fn worth(link: Link, world: World) -> Text {
   if office.links.size == office.budget { return "over budget" }
   gain = advice.gain(link, office, world.round.demand)
   if gain == 0 { "no gain just now" } else { "{gain} more served this round" }
+}
+
+pub fn for_stretch(compared: Comparison) -> Text {
+  rounds = "Rounds {compared.first_round.with_commas()} to {compared.last_round.with_commas()}"
+  "{rounds}: {compared.waiting} waiting at the start, and {compared.came.with_commas()} came."
+}
+
+pub fn for_subject(subject: Subject) -> Text {
+  match subject {
+    :as_it_happened => "As it happened"
+    :present => "Present links"
+    :kept(plan) => plan.name
+    :untrained => "No links"
+    :fully_trained => "All 56 links"
+  }
+}
+
+// The five figures, in the table's order.
+pub fn for_figures(figures: Figures) -> [Text; 5] {
+  [
+    figures.served.with_commas(),
+    figures.turned_away.with_commas(),
+    figures.waiting.with_commas(),
+    figures.average_tenths().map(tenths => "{(tenths / 10).with_commas()}.{tenths % 10}") else "–",
+    figures.longest_wait.map(wait => wait.with_commas()) else "–",
+  ]
 }
