@@ -1,6 +1,7 @@
-// The manager's plans. This reads the hall, and has no way to change it.
+// The manager's plans, and the latest comparison of them. This only reads the hall.
 import storage
 import widgets/toasts
+import ./comparison { Comparison, Row }
 import ./plans { Links, Plans, Refusal }
 import ./state
 
@@ -9,6 +10,14 @@ live saved = storage.slot("plans", Plans(), shows_notice: false)
 pub live kept = @saved.value.kept
 pub live are_unreadable = @saved.is_unreadable
 pub live are_unsaved = @saved.has_failed
+
+pub var compared: Comparison? = none
+
+// Where the chosen row is in the table.
+pub var choice: Size? = none
+pub live chosen: Row? = row_at(@choice, @compared)
+
+fn row_at(at: Size?, compared: Comparison?) -> Row? { (try compared).rows[try at] }
 
 // Returns false if it's refused.
 pub fn keep(name: Str) -> Bool {
@@ -31,3 +40,17 @@ fn explain(refusal: Refusal) -> Text {
     :links_kept(name) => "{name} already has these links."
   }
 }
+
+pub fn compare() {
+  @choice = none
+  @compared = Comparison(state.world.stretch, state.world.hall.office, @kept)
+}
+
+pub fn close() { (@choice, @compared) = (none, none) }
+
+// Choosing the chosen row again clears the choice.
+pub fn choose(at: Size) {
+  @choice = if @choice == at { none } else { at }
+}
+
+pub fn clear_choice() { @choice = none }

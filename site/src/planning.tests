@@ -115,3 +115,99 @@ test "two tabs share their plans, and neither loses the other's" {
   first.click("Forget Morning")
   expect kept_names(first) == ["Twos"] and kept_names(second) == ["Twos"]
 }
+
+// Each row of a table, with its cells parted by commas.
+fn rows_of(tab: BrowserTab, cells: Str) -> List<Text> {
+  tab.texts(css(cells)).chunks(6).map(row => row.join(", "))
+}
+
+fn totals(tab: BrowserTab) -> List<Text> { rows_of(tab, ".totals tbody td") }
+
+fn queues(tab: BrowserTab) -> List<Text> { rows_of(tab, ".queues tbody td") }
+
+const first_ten_rounds: List<Text> = [
+  "As it happened, 346, 0, 19, 0.3, 3",
+  "Present links Best, 364, 0, 1, 0.0, 1",
+  "Morning, 346, 0, 19, 0.3, 3",
+  "Twos, 320, 0, 45, 0.6, 3",
+  "No links, 300, 0, 65, 0.9, 4",
+  "All 56 links, 365, 0, 0, 0.0, 0",
+]
+
+test "case 5: the table covers the first ten rounds, and marks the chain" {
+  tab = open_tab("/")
+  keep_morning_and_twos(tab)
+  tab.click("Compare")
+  expect tab.texts(css(".stretch")) == ["Rounds 1 to 10: 0 waiting at the start, and 365 came."]
+  expect rows_of(tab, ".totals th")
+    == ["Links, Served, Turned away, Still waiting, Average wait, Longest wait"]
+  expect totals(tab) == first_ten_rounds and queues(tab).is_empty()
+  tab.click("Morning")
+  expect queues(tab) == [
+    "Passports, 84, 0, 0, 0.0, 0",
+    "Parking, 39, 0, 0, 0.0, 0",
+    "Weddings, 37, 0, 0, 0.0, 0",
+    "Gardens, 4, 0, 0, 0.0, 0",
+    "Taxes, 41, 0, 0, 0.0, 0",
+    "Pets, 62, 0, 19, 1.3, 3",
+    "Housing, 38, 0, 0, 0.0, 0",
+    "Complaints, 41, 0, 0, 0.0, 0",
+  ]
+
+  // Alone, the desk serves five in each of the ten rounds.
+  tab.click("No links")
+  expect queues(tab)[0].starts_with("Passports, 50, 0, 34, ")
+    and tab.is_visible("No links, by queue")
+}
+
+test "the table holds still until the next Compare, which clears the choice" {
+  tab = open_tab("/")
+  keep_morning_and_twos(tab)
+  tab.click("Compare")
+  tab.click("Twos")
+  tab.click("Forget Twos")
+  tab.click("Use Morning")
+  expect totals(tab) == first_ten_rounds and tab.is_visible("Twos, by queue")
+  tab.click("Compare")
+  expect totals(tab)[1..4] == [
+    "Present links Best, 346, 0, 19, 0.3, 3",
+    "Morning Best, 346, 0, 19, 0.3, 3",
+    "No links, 300, 0, 65, 0.9, 4",
+  ]
+
+  expect queues(tab).is_empty()
+  tab.click("Close the comparison")
+  expect totals(tab).is_empty() and tab.is_focused("Compare")
+}
+
+test "a plan can have the name of another row" {
+  tab = open_tab("/")
+  keep_as(tab, "No links")
+  tab.click("Compare")
+  tab.click(css(".row-link.kept"))
+  expect totals(tab).size == 5 and queues(tab)[0] == "Passports, 84, 0, 0, 0.0, 0"
+}
+
+test "the keyboard reaches each row, and Escape clears the choice and then closes the table" {
+  tab = open_tab("/")
+  keep_as(tab, "Morning")
+  tab.press("tab")
+  tab.press("tab")
+  tab.press("enter")
+  for _ in 0..8 {
+    if not tab.is_focused("Morning") { tab.press("tab") }
+  }
+
+  for _ in 0..2 {
+    tab.press("enter")
+    expect tab.is_visible("Morning, by queue") and tab.is_focused("Morning")
+    tab.press("space")
+    expect queues(tab).is_empty()
+  }
+
+  tab.press("enter")
+  tab.press("escape")
+  expect queues(tab).is_empty() and totals(tab).size == 5
+  tab.press("escape")
+  expect totals(tab).is_empty() and tab.is_focused("Compare")
+}

@@ -1,4 +1,4 @@
-.plans { display: grid; gap: 4px; outline: none; }
+.plans { display: grid; grid-template-columns: minmax(0, 1fr); gap: 4px; outline: none; }
 .plan, form { display: flex; flex-direction: row; align-items: center; gap: 4px; margin: 0; }
 .plan > span, input { flex: 1; min-width: 0; }
 .plan > span { font-size: 13px; line-height: 1.2; overflow-wrap: anywhere; }

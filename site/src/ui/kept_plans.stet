@@ -16,7 +16,9 @@ pub view KeptPlans() {
   <div class="plans" tabindex="-1">
     for plan in planning.kept key plan.name {
       <div class="plan">
-        <span><b>"{plan.name} "</b><small>{plan.links.size.with_noun("link", "links")}</small></span>
+        <span>
+          <b>"{plan.name} "</b><small>{plan.links.size.with_noun("link", "links")}</small>
+        </span>
         <button class="small" aria-label="Use {plan.name}" on.click={state.give(:use(plan))}>
           "Use"
         </button>
@@ -26,7 +28,12 @@ pub view KeptPlans() {
       </div>
     }
     <form on.submit={if planning.keep(@name) { @name = "" }}>
-      <input aria-label="Plan's name" placeholder="Name these links" autocomplete="off" value={edit @name}/>
+      <input
+        aria-label="Plan's name"
+        placeholder="Name these links"
+        autocomplete="off"
+        value={edit @name}
+      />
       <button class="small">"Keep"</button>
     </form>
     if planning.are_unsaved {

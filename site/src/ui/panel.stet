@@ -11,6 +11,7 @@ import ../world { link_budget }
 import ./chart { Chart }
 import ./kept_plans { KeptPlans }
 import ./orders { Orders }
+import ./results { CompareButton, Results }
 
 pub view Panel() {
   <aside>
@@ -36,7 +37,9 @@ pub view Panel() {
     <section>
       <h2>"Plans "<span class="kept">"{planning.kept.size} of {plans.room}"</span></h2>
       <KeptPlans/>
+      <CompareButton/>
     </section>
+    if planning.compared is some(compared) { <Results compared={compared}/> }
     <section><h2>"Left waiting after each round"</h2><Chart/></section>
     <Counts/>
     <label class="crowds">
