@@ -13,4 +13,11 @@ canvas.over-switch { cursor: pointer; }
 
 @media (max-width: 760px) {
   main { grid-template: "stage" min(125vw, 84dvh) "pace" auto "panel" auto / minmax(0, 1fr); }
+
+  /* While plans are compared, the hall stays in sight and the panel scrolls beside or under it. */
+  main:has(#results) { height: 100dvh; grid-template-rows: min(100vw, 46dvh) auto minmax(0, 1fr); }
+}
+
+@media (max-width: 760px) and (min-width: 540px) and (orientation: landscape) {
+  main:has(#results) { grid-template: "panel stage" minmax(0, 1fr) "panel pace" auto / 320px minmax(0, 1fr); }
 }

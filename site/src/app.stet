@@ -7,6 +7,7 @@ import widgets/tooltips
 import ./draw/scene { Scenery }
 import ./hand { Target }
 import ./layout { Layout }
+import ./planning
 import ./state
 import ./ui/panel { PaceButtons, Panel }
 import ./ui/signs { Signs }
@@ -40,7 +41,7 @@ task play {
     last_frame = now
     graphics.resize_to_display(canvas)
     state.advance(seconds, Layout(F32(max(canvas.width, 1)), F32(max(canvas.height, 1))))
-    scenery.draw(canvas, state.world, state.hands())
+    scenery.draw(canvas, state.world, state.hands(), planning.changes)
   }
 }
 

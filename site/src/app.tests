@@ -7,7 +7,7 @@ import ./layout {
 }
 import ./looking {
   along, arc, brightness, color_at, count_pale, count_wearing, count_white, desk_at, drag,
-  is_in_halo, point_at, look, shows_link, skip, pixel_of, open_hall, plan, wears,
+  is_in_halo, is_inside, overlaps, point_at, look, shows_link, skip, pixel_of, open_hall, plan, wears,
 }
 import ./world { World }
 
@@ -258,16 +258,6 @@ test "all eight overdue counts can be read on a phone, whichever way up it is" {
       expect not overlaps(count, buttons) and counts.count(other => overlaps(count, other)) == 1
     }
   }
-}
-
-fn is_inside(inner: BoundingBox, outer: BoundingBox) -> Bool {
-  outer.x <= inner.x <= outer.x + outer.width - inner.width
-    and outer.y <= inner.y <= outer.y + outer.height - inner.height
-}
-
-fn overlaps(box: BoundingBox, other: BoundingBox) -> Bool {
-  box.x - other.width < other.x < box.x + box.width
-    and box.y - other.height < other.y < box.y + box.height
 }
 
 test "a hint says what the pointer would do, and what a link would be worth" {

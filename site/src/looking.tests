@@ -1,6 +1,6 @@
 // Helpers for the tests that open the page and look at its picture.
 import shading { Vec2 }
-import test_tabs { BrowserTab, TestColor, css, open_blank_tab, wait }
+import test_tabs { BoundingBox, BrowserTab, TestColor, css, open_blank_tab, wait }
 import ./departments
 import ./layout { Layout }
 import ./paths
@@ -139,4 +139,14 @@ pub fn count_white(tab: BrowserTab, points: [Vec2]) -> Int {
   }
 
   found
+}
+
+pub fn is_inside(inner: BoundingBox, outer: BoundingBox) -> Bool {
+  outer.x <= inner.x <= outer.x + outer.width - inner.width
+    and outer.y <= inner.y <= outer.y + outer.height - inner.height
+}
+
+pub fn overlaps(box: BoundingBox, other: BoundingBox) -> Bool {
+  box.x - other.width < other.x < box.x + box.width
+    and box.y - other.height < other.y < box.y + box.height
 }

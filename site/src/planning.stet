@@ -2,7 +2,7 @@
 import storage
 import widgets/toasts
 import ./comparison { Comparison, Row }
-import ./plans { Links, Plans, Refusal }
+import ./plans { Changes, Links, Plan, Plans, Refusal }
 import ./state
 
 live saved = storage.slot("plans", Plans(), shows_notice: false)
@@ -16,6 +16,10 @@ pub var compared: Comparison? = none
 // Where the chosen row is in the table.
 pub var choice: Size? = none
 pub live chosen: Row? = row_at(@choice, @compared)
+
+// The marks follow the hall's links as they change, though the table doesn't.
+pub live previewed: Plan? = if @chosen?.subject is some(:kept(plan)) { plan } else { none }
+pub live changes = @previewed?.changes_to(state.world.hall.office.links) else Changes {}
 
 fn row_at(at: Size?, compared: Comparison?) -> Row? { (try compared).rows[try at] }
 

@@ -1,5 +1,8 @@
-import test_tabs { BrowserTab, css, open_tab, wait }
-import ./looking { desk_at, drag, open_hall }
+import test_tabs { BoundingBox, BrowserTab, becomes_true, css, open_tab, wait }
+import ./looking {
+  along, count_wearing, count_white, desk_at, drag, is_inside, look, open_hall, overlaps,
+  shows_link,
+}
 import ./patterns { Pattern }
 import ./words
 
@@ -154,6 +157,13 @@ test "case 5: the table covers the first ten rounds, and marks the chain" {
     "Complaints, 41, 0, 0, 0.0, 0",
   ]
 
+  expect tab.texts(css(".changes")) == [
+    "New: none",
+    "To be cut: Gardens → Taxes Taxes → Pets Housing → Complaints Complaints → Passports",
+  ]
+
+  expect has_links(tab, :chain)
+
   // Alone, the desk serves five in each of the ten rounds.
   tab.click("No links")
   expect queues(tab)[0].starts_with("Passports, 50, 0, 34, ")
@@ -210,4 +220,109 @@ test "the keyboard reaches each row, and Escape clears the choice and then close
   expect queues(tab).is_empty() and totals(tab).size == 5
   tab.press("escape")
   expect totals(tab).is_empty() and tab.is_focused("Compare")
+}
+
+test "a plan's row dashes its new links and crosses out the rest, until the choice is cleared" {
+  set_time_limit(15m)
+  tab = open_hall()
+  tab.click("Pause")
+  keep_morning_and_twos(tab)
+  tab.click("Compare")
+  tab.click("Twos")
+  wait(1s)
+  look(tab)
+  expect tab.texts(css(".preview")) == ["Twos 4 new 4 to be cut"]
+
+  // Pairs has the first two of these, and the chain has the last two.
+  (new, shared, cut) = (along(3, 2), along(4, 5), along(3, 4))
+  expect 10 <= count_wearing(tab, new, 3) <= 26 and count_white(tab, new) == 0
+  expect count_white(tab, cut) >= 3 and count_white(tab, shared) == 0 and shows_link(tab, 4, 5)
+
+  // The marks follow the hall's links.
+  tab.click("Cut Taxes callers to the Pets desk")
+  expect tab.texts(css(".preview")) == ["Twos 5 new 4 to be cut"]
+  for control in ["Clear the choice", "No links", "Compare", "Close the comparison"] {
+    if tab.count(css(".preview")) == 0 { tab.click("Twos") }
+    tab.click(control)
+    expect tab.count(css(".preview")) == 0
+  }
+
+  look(tab)
+  expect count_wearing(tab, new, 3) == 0 and count_white(tab, cut) == 0 and shows_link(tab, 3, 4)
+}
+
+test "on a phone, the whole floor is in sight beside the table, and no column is cut off" {
+  set_time_limit(15m)
+  (width, height) = each((320, 640), (390, 800), (640, 320), (800, 360))
+  tab = open_hall()
+  tab.resize(width, height)
+  keep_as(tab, "W".repeat(20))
+  tab.click("None")
+  tab.tap("Compare")
+  tab.tap("W".repeat(20))
+  wait(200ms)
+  window = BoundingBox { x: 0, y: 0, width: F64(width), height: F64(height) }
+  (stage, panel) = (tab.bounding_box(css(".stage")), tab.bounding_box(css("aside")))
+  expect is_inside(stage, window) and min(stage.width, stage.height) > 250
+  expect is_inside(panel, window) and not overlaps(panel, stage)
+  expect is_inside(tab.bounding_box(css(".preview")), stage)
+  expect overlaps(tab.bounding_box(css("#by-queue h3")), panel)
+  for part in ["html", "aside", ".totals", ".queues"] {
+    expect not tab.overflows_horizontally(css(part))
+  }
+}
+
+// Runs each of the tabs' halls in a small window, and pauses them just after this round.
+fn run_until(tabs: [BrowserTab], round: Int) {
+  for tab in tabs { tab.click("Fast") }
+  expect becomes_true(
+    60s,
+    () => tabs[0].texts(css("h2")).any(text => text.starts_with("Round {round} ")),
+  )
+  for tab in tabs { tab.click("Pause") }
+}
+
+fn send_to_lunch_or_back(tab: BrowserTab, desk: Str) {
+  tab.type("Desk", desk)
+  tab.click("Desk at lunch")
+}
+
+fn hall_in_words(tab: BrowserTab) -> List<Text> {
+  tab.texts(css(".door-sign, .halo-sign, .lunch, .spent, .legend li, .busy, .story, .ledger dd"))
+}
+
+test "case 7: unchanged links replay as it happened, and comparing leaves the hall alone" {
+  set_time_limit(15m)
+  (tab, untouched) = (open_hall(), open_hall())
+  both = [tab, untouched]
+  for each_tab in both {
+    each_tab.resize(320, 200)
+    each_tab.set_frame_rate(6)
+    each_tab.visit("/")
+    each_tab.click("Manage by keyboard")
+  }
+
+  keep_as(tab, "Morning")
+  for each_tab in both { each_tab.click("One chain") }
+  for (round, desk) in [(25, "Taxes"), (50, "Parking"), (60, "Taxes"), (110, "Parking")] {
+    run_until(both, round)
+    for each_tab in both {
+      send_to_lunch_or_back(each_tab, desk)
+      if round == 50 { each_tab.click("Sun 1") }
+    }
+  }
+
+  run_until(both, 130)
+  tab.click("Compare")
+  expect tab.has_text(css(".stretch"), "Rounds 31 to 130: ")
+  tab.click("As it happened")
+  happened = queues(tab)
+  tab.click("Present links")
+  expect queues(tab) == happened and happened.size == 8
+  tab.click("Morning")
+  expect queues(tab) != happened
+  tab.click("Forget Morning")
+  before = tab.texts(css("#results"))
+  run_until(both, 140)
+  expect tab.texts(css("#results")) == before and hall_in_words(tab) == hall_in_words(untouched)
 }

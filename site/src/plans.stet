@@ -68,3 +68,13 @@ pub fn Plans.keep(edit self, typed: Str, links: Links) {
 }
 
 pub fn Plans.forget(edit self, name: Str) { @kept.retain(plan => plan.name != name) }
+
+// What using a plan would do to a hall's links.
+pub data Changes { new: List<Link> = [], cut: List<Link> = [] }
+
+pub fn Plan.changes_to(self, links: [Link]) -> Changes {
+  Changes {
+    new: @links.filter(link => not links.has(link)),
+    cut: links.filter(link => not @links.has(link)),
+  }
+}

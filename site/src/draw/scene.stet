@@ -5,6 +5,7 @@ import graphics { Frame, Mesh, PipelineOptions, RenderPass, Texture }
 import shading { Quad, Vec2, black, transparent }
 import ../hand { Hand }
 import ../layout { tally_ring }
+import ../plans { Changes }
 import ../world { World }
 import ./desks
 import ./floor
@@ -14,6 +15,7 @@ import ./lobbies
 import ./outlines { Blob }
 import ./people
 import ./pointing
+import ./preview
 import ./surges { Orb }
 import ./tally
 
@@ -29,7 +31,13 @@ pub type Scenery { strip: Mesh<Vec2> }
 
 pub fn Scenery.new() -> Scenery { Scenery { strip: links.strip() } }
 
-pub fn Scenery.draw(self, canvas: HTMLCanvasElement, world: World, hands: [Hand]) {
+pub fn Scenery.draw(
+  self,
+  canvas: HTMLCanvasElement,
+  world: World,
+  hands: [Hand],
+  previewed: Changes,
+) {
   (layout, clock, rush) = (world.layout, world.clock(), world.street.rush())
   var frame = Frame.new(canvas)
   fields = halo_fields(edit frame, world)
@@ -52,7 +60,7 @@ pub fn Scenery.draw(self, canvas: HTMLCanvasElement, world: World, hands: [Hand]
     draw_furniture(edit pass, world)
     draw_people(edit pass, world)
     draw_surges(edit pass, world)
-    draw_lights(edit pass, world, hands)
+    draw_lights(edit pass, world, hands, previewed)
   })
 }
 
@@ -144,13 +152,14 @@ fn draw_surges(edit pass: RenderPass, world: World) {
   )
 }
 
-fn draw_lights(edit pass: RenderPass, world: World, hands: [Hand]) {
+fn draw_lights(edit pass: RenderPass, world: World, hands: [Hand], previewed: Changes) {
   var lights = List<Glow>()
   for spark in world.sparks { glows.add_spark(edit lights, spark, world.layout) }
   for surge in world.street.surges {
     surges.add_swarm(edit lights, surge, world.layout, world.clock())
   }
 
+  preview.add(edit lights, previewed, world.layout)
   for hand in hands { pointing.add(edit lights, hand, world) }
   glows.add_motes(edit lights, world.crowd, world.layout)
   pass.draw_quads(

@@ -5,6 +5,7 @@ import ../comparison { Comparison, Row }
 import ../departments
 import ../planning
 import ../rules/figures { Figures }
+import ../rules/office { Link }
 import ../words
 
 // A row of either table, as it's shown. `at` tells them apart, since a plan can have any name.
@@ -41,6 +42,11 @@ pub view Results(compared: Comparison) {
     at => Line(at, words.for_subject(compared.rows[at].subject), compared.rows[at].total),
   )
 
+  fn choose(at: Size) {
+    planning.choose(at)
+    if planning.choice is not none { Window.scroll_into_view("by-queue") }
+  }
+
   fn close() {
     planning.close()
     Window.focus("compare")
@@ -63,7 +69,7 @@ pub view Results(compared: Comparison) {
           class="plain row-link"
           class.kept={compared.rows[line.at].subject is :kept(_)}
           aria-pressed={planning.choice == line.at}
-          on.click={planning.choose(line.at)}
+          on.click={choose(line.at)}
         >
           {line.title}
         </button>
@@ -73,7 +79,7 @@ pub view Results(compared: Comparison) {
     if planning.chosen is some(row) {
       <Queues row={row}/>
     } else {
-      <p>"Choose a row to see each queue."</p>
+      <p>"Choose a row to see each queue, and a plan's to preview it."</p>
     }
   </section>
 }
@@ -83,7 +89,7 @@ view Queues(row: Row) {
   live lines =
     List.filled_by(row.queues.size, kind => Line(kind, departments.title(kind), row.queues[kind]))
 
-  <header>
+  <header id="by-queue">
     <h3>{@title}</h3>
     <button class="small" aria-label="Clear the choice" on.click={planning.clear_choice()}>
       "Clear"
@@ -94,6 +100,21 @@ view Queues(row: Row) {
       <span style.color={departments.of(line.at).css}>{line.title}</span>
     }
   </Sheet>
+  if planning.previewed is not none {
+    <LinkList title="New" links={planning.changes.new}/>
+    <LinkList title="To be cut" links={planning.changes.cut}/>
+  }
+}
+
+// It says in words what the floor shows.
+view LinkList(title: Str, links: [Link]) {
+  <p class="changes">
+    "{title}:"
+    if links.is_empty() { " none" }
+    for link in links key (link.kind, link.desk) {
+      " "<span>"{departments.title(link.kind)} → {departments.title(link.desk)}"</span>
+    }
+  </p>
 }
 
 fn figure_column(field: Str, label: Str) -> data_table.Column {

@@ -10,6 +10,9 @@
 .overdue.below { top: 100%; bottom: auto; }
 .halo-sign { font-size: 0.92em; color: #ffd9c9; background: #4a1620d8; border: 1px solid #ff9c8077; }
 .rush { position: absolute; top: 14px; left: 18px; display: flex; align-items: center; gap: 0.4em; margin: 0; font: 600 1.5em var(--font-heading); color: #ffb37a; }
+.preview { position: absolute; bottom: 0.8em; left: 1em; max-width: 22%; display: grid; margin: 0; font-size: 1.2em; line-height: 1.3; white-space: nowrap; color: #dfe3f5; }
+.preview b { overflow: hidden; text-overflow: ellipsis; color: #fff3d6; }
+.preview span { display: flex; align-items: center; gap: 0.3em; }
 .lunch { color: #c5cbe3; }
 
 /* A floating panel isn't placed beside an element that has no size. */

@@ -5,6 +5,7 @@ import widgets/floating { Placement }
 import ../departments
 import ../halos
 import ../layout { angle_of, counter_ring, gate_ring, sector, wall_ring }
+import ../planning
 import ../rules/office { Kind, kind_count }
 import ../rules/shortages { Shortage }
 import ../state
@@ -17,6 +18,13 @@ pub view Signs() {
   <div class="signs">
     if state.world.street.rush() > 0.1 {
       <p class="rush"><Icon name={icons.sunset}/>"Rush hour"</p>
+    }
+    if planning.previewed is some(plan) {
+      <p class="preview">
+        <b>"{plan.name} "</b>
+        <span><Icon name={icons.ellipsis}/>"{planning.changes.new.size} new "</span>
+        <span><Icon name={icons.x}/>"{planning.changes.cut.size} to be cut"</span>
+      </p>
     }
     for kind in 0..kind_count {
       <DoorSign kind={kind} waiting={@hall.lines[kind].waiting.size} overdue={@overdue[kind].size}/>
