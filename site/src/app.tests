@@ -7,7 +7,8 @@ import ./layout {
 }
 import ./looking {
   along, arc, brightness, color_at, count_pale, count_wearing, count_white, desk_at, drag,
-  is_in_halo, is_inside, overlaps, point_at, look, shows_link, skip, pixel_of, open_hall, plan, wears,
+  is_in_halo, is_inside, overlaps, point_at, look, shows_link, skip, pixel_of, open_hall, plan,
+  wears,
 }
 import ./world { World }
 
@@ -335,6 +336,19 @@ test "with no links the hall falls behind the fully trained one, and one chain c
   // The newest point of each line is at the right, and the untrained hall's is the higher.
   expect newest_point(tab, "real").1 > 68 and newest_point(tab, "untrained").1 < 20
   expect newest_point(tab, "real").0 == 280
+}
+
+test "the chart's scale shows its callers and its rounds, and its lines are drawn to it" {
+  set_time_limit(15m)
+  tab = open_hall()
+  expect tab.texts(css("svg .callers")) == ["0", "35", "70"]
+  expect tab.texts(css("svg .round")) == ["Round 1", "10"]
+
+  // No links has left 65 waiting, and the chart is 72 high.
+  expect newest_point(tab, "untrained") == (280, 5.1)
+  pause_after_round(tab, 50)
+  pause_after_round(tab, 85)
+  expect tab.texts(css("svg .round")) == ["Round 6", "85"]
 }
 
 fn newest_point(tab: BrowserTab, line: Str) -> (F64, F64) {

@@ -1,4 +1,7 @@
 svg { display: block; width: 100%; height: auto; background: #0b0e1e; border-radius: 6px; }
+line { stroke: #232a4a; }
+text { font-size: 11px; font-variant-numeric: tabular-nums; fill: #98a0c2; }
+.callers, .newest { text-anchor: end; }
 polyline { fill: none; stroke: currentColor; stroke-width: 1.3; stroke-linejoin: round; }
 polyline.real { stroke-width: 2.4; }
 polyline.fully-trained { stroke-dasharray: 3 2; }

@@ -6,12 +6,18 @@ import ../state
 const width = 280.0
 const height = 72.0
 
+// The scale's numbers stand to the left of the lines, and under them.
+const left_margin = 26.0
+const bottom_margin = 16.0
+
+fn y_of(count: Int, top: Int) -> F64 { height * (1 - F64(count) / F64(top)) }
+
 // One line of the chart, as an SVG's points. The newest round is at the right.
 fn line_through(counts: [Int], top: Int) -> Text {
   var points = List<Text>()
   for at, count in counts {
     x = width * F64(at) / F64(max(counts.size - 1, 1))
-    points.push("{x.to_fixed(1)},{(height * (1 - F64(count) / F64(top))).to_fixed(1)}")
+    points.push("{x.to_fixed(1)},{y_of(count, top).to_fixed(1)}")
   }
 
   points.join(" ")
@@ -23,14 +29,21 @@ fn largest(backlog: Backlog) -> Int {
 
 pub view Chart() {
   live history = state.world.rivals.history
-  live top = max(@history.map(largest).max() else 0, 20)
+  live top = max(@history.map(largest).max() else 0, 20).ceil_div(10) * 10
+  live newest = state.world.hall.rounds
   live latest = @history.last() else Backlog { untrained: 0, real: 0, fully_trained: 0 }
 
   <svg
-    viewBox="0 -2 {width + 2} {height + 4}"
+    viewBox="{-left_margin} -8 {left_margin + width + 4} {height + 8 + bottom_margin}"
     role="img"
     aria-label="The last {@history.size} rounds, on a scale up to {@top} callers"
   >
+    for at, count in [0, @top / 2, @top] key at {
+      <line x2={width} y1={y_of(count, @top)} y2={y_of(count, @top)}/>
+      <text class="callers" x="-4" y={y_of(count, @top) + 4}>"{count}"</text>
+    }
+    <text class="round" y={height + 13}>"Round {(@newest - @history.size + 1).with_commas()}"</text>
+    <text class="round newest" x={width} y={height + 13}>{@newest.with_commas()}</text>
     <polyline
       class="untrained"
       points={line_through(@history.map(backlog => backlog.untrained), @top)}
