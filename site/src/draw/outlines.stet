@@ -8,7 +8,7 @@ import ../halos { Sheet }
 import ../layout { Layout, angle_of, counter_ring, gate_ring, link_end_ring, seat_angle, sector }
 import ../paths { Sweep }
 import ../rules/line
-import ../rules/office { Kind, Link }
+import ../rules/office { Kind, Link, kind_count }
 import ../world { World }
 import ./paint { falloff, light, stroke, to_segment }
 
@@ -32,6 +32,11 @@ pub fn blobs(holds: Sheet, world: World) -> List<Blob> {
 
     // The gap is the last to fill and the first to empty, so that it's never an island.
     all.push(across_gap(angle_of(kind) + sector / 2, hold.gap.map(share => share.powi(4))))
+
+    // The gaps on both sides of a queue meet at each end of its lane. So if its desk is left out,
+    // as at lunch, they'd leave a hole there.
+    flanked = hold.gap.min(holds[(kind + kind_count - 1) % kind_count].gap)
+    all.push(down_lane(angle_of(kind), flanked.map(share => share.powi(4))))
   }
 
   for lane in world.activity.lanes {
@@ -69,6 +74,15 @@ fn across_gap(angle: F32, layers: Vec4) -> Blob {
     from: direction(angle) * (link_end_ring + 3),
     to: direction(angle) * (gate_ring - 6),
     radius: 17,
+    layers,
+  }
+}
+
+fn down_lane(angle: F32, layers: Vec4) -> Blob {
+  Blob {
+    from: direction(angle) * (link_end_ring + 5),
+    to: direction(angle) * (gate_ring - 4),
+    radius: 4.5,
     layers,
   }
 }

@@ -1,5 +1,3 @@
-import ../rules/office { kind_count }
-
 // The layers in which a point is inside the outline, worked out as the GPU does.
 fn layers_around(point: Vec2, world: World) -> List<Int> {
   var found = List<Int>()
@@ -56,4 +54,24 @@ test "with no links, each group has its own outline in every round of two days" 
   }
 
   expect most_groups > 4
+}
+
+test "a halo round the whole hall has no hole beside a desk at lunch, and leaves that desk out" {
+  set_time_limit(120s)
+  desk = each(0..kind_count)
+  var world = World(1)
+  world.obey(:adopt(:chain))
+  world.set_trickle(5)
+  world.obey(:toggle_lunch(desk))
+  world.advance(73)
+  expect world.hall.rounds == 83
+    and world.round.shortages.map(found => found.kinds.has(false)) == [false]
+  for ring in 45..=68 {
+    for aside in -12..=12 {
+      point = world.layout.at(angle_of(desk) + F32(aside) * sector / 24, F32(ring))
+      expect layers_around(point, world).size == 1
+    }
+  }
+
+  expect layers_around(world.layout.at(angle_of(desk), counter_ring), world).is_empty()
 }
