@@ -3,7 +3,7 @@
 import ./patterns
 import ./plans { Plan }
 import ./rules/figures { Figures }
-import ./rules/office { Office, kind_count }
+import ./rules/office { Link, Office, kind_count }
 import ./rules/stretch { Stretch }
 
 pub type Subject = as_it_happened | present | kept(Plan) | untrained | fully_trained
@@ -20,6 +20,14 @@ pub type Comparison {
 }
 
 pub fn Comparison.new(real: Stretch, present: Office, kept: [Plan]) -> Comparison {
+  // In every row and queue, each caller who was waiting or who really came is counted once.
+  claim every row in result.rows {
+    result.waiting + result.came == row.total.served + row.total.turned_away + row.total.waiting
+      and every kind in 0..kind_count { row.queues[kind].accounts_for(real, kind) }
+  }
+
+  claim result.last_round - result.first_round + 1 == real.rounds.size
+
   subjects: List<Subject> = [Subject.as_it_happened, :present]
     + kept.map(plan => Subject.kept(plan))
     + [Subject.untrained, :fully_trained]
@@ -33,6 +41,10 @@ pub fn Comparison.new(real: Stretch, present: Office, kept: [Plan]) -> Compariso
 }
 
 fn row_for(subject: Subject, real: Stretch, present: Office) -> Row {
+  claim result.subject == subject
+  claim every kind in 0..kind_count { result.queues[kind].accounts_for(real, kind) }
+  claim result.total.accounts_for_all(real)
+
   queues = match office_for(subject, present) {
     some(office) => figures.for_each_queue(real.replay(office))
     none => figures.for_each_queue(real)
@@ -43,6 +55,14 @@ fn row_for(subject: Subject, real: Stretch, present: Office) -> Row {
 
 // What really happened isn't replayed, so it has none.
 fn office_for(subject: Subject, present: Office) -> Office? {
+  claim match subject {
+    :as_it_happened => result is none
+    :present => result == present
+    :kept(plan) => result is some(office) and office.links == plan.links
+    :untrained => result is some(office) and office.links.is_empty()
+    :fully_trained => result is some(office) and every link: Link { office.has_skill(link) }
+  }
+
   var office = copy present
   match subject {
     :as_it_happened => return none
@@ -57,7 +77,24 @@ fn office_for(subject: Subject, present: Office) -> Office? {
 
 fn Row.can_be_marked(self) -> Bool { @subject is :present | :kept(_) }
 
+// `other` has served more, or as many with fewer turned away, or with a lower longest wait too.
+spec fn is_outdone(row: Row, other: Row) -> Bool {
+  (own, theirs) = (row.total, other.total)
+  theirs.served > own.served
+    or (theirs.served == own.served
+      and (theirs.turned_away < own.turned_away
+        or (theirs.turned_away == own.turned_away
+          and theirs.longest_wait is some(lower)
+          and own.longest_wait is some(higher)
+          and lower < higher)))
+}
+
 pub fn Comparison.is_best(self, row: Row) -> Bool {
+  claim result
+    == (row.subject is :present | :kept(_) and every other in @rows {
+      if other.subject is :present | :kept(_) { not is_outdone(row, other) }
+    })
+
   row.can_be_marked()
     and not @rows.any(other => other.can_be_marked() and other.total.beats(row.total))
 }

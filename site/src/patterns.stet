@@ -35,6 +35,7 @@ fn Pattern.joins(self, kind: Int, desk: Int) -> Bool {
 // Replaces all of an office's links. They have to be distinct, and to fit its budget.
 pub fn relink(edit office: Office, links: [Link]) {
   claim office.links == links
+  claim every at, link in links { link.kind != link.desk and not links[..at].has(link) }
   claim office.budget == old office.budget and office.is_open == old office.is_open
 
   for at, link in copy office.links {

@@ -54,6 +54,24 @@ pub Plans is Json
 pub fn Plans.new() -> Plans { Plans { kept: [] } }
 
 pub fn Plans.keep(edit self, typed: Str, links: Links) {
+  spec trimmed = unicode.trim(typed)
+  claim succeeds
+    == (old @kept.size < 4 and is_name(trimmed) and every plan in old @kept {
+      unicode.name_key(plan.name) != unicode.name_key(trimmed)
+        and any link: Link { plan.links.has(link) != links.has(link) }
+    })
+
+  claim if fails {
+    identical(self, old self)
+  } else {
+    @kept.last() is some(newest)
+      and newest.name == trimmed
+      and newest.links == links
+      and @kept == old @kept + [newest]
+  }
+
+  claim never panics
+
   if @kept.size == room { fail Refusal.no_room }
   name = Name.of(unicode.trim(typed)) else fail Refusal.bad_name
   if @kept.first_where(plan => plan.is_called(name)) is some(plan) {
@@ -67,12 +85,21 @@ pub fn Plans.keep(edit self, typed: Str, links: Links) {
   @kept.push(Plan { name, links })
 }
 
-pub fn Plans.forget(edit self, name: Str) { @kept.retain(plan => plan.name != name) }
+pub fn Plans.forget(edit self, name: Str) {
+  claim @kept == (old @kept).filter(plan => plan.name != name)
+
+  @kept.retain(plan => plan.name != name)
+}
 
 // What using a plan would do to a hall's links.
 pub data Changes { new: List<Link> = [], cut: List<Link> = [] }
 
 pub fn Plan.changes_to(self, links: [Link]) -> Changes {
+  claim every link: Link {
+    result.new.has(link) == (@links.has(link) and not links.has(link))
+      and result.cut.has(link) == (links.has(link) and not @links.has(link))
+  }
+
   Changes {
     new: @links.filter(link => not links.has(link)),
     cut: links.filter(link => not @links.has(link)),

@@ -44,6 +44,8 @@ pub type World {
 }
   // Whatever is done to it, the hall has a budget of ten links and keeps within it.
   claim @hall.office.budget == 10 and @hall.office.links.size <= 10
+  // Its links could always be kept as a plan.
+  claim plans.could_be_drawn(@hall.office.links)
   // Each caller from the street has come to the hall and to both its rivals, exactly once.
   claim every kind in 0..kind_count {
     @hall.lines[kind].arrived == @street.sent[kind] and @rivals.have_had(@street.sent[kind], kind)
@@ -58,6 +60,9 @@ pub type World {
     @halos.goals[kind].queue is not none
       or every caller in @hall.lines[kind].waiting { caller.since == @hall.rounds }
   }
+  // The stretch has every round up to the latest, and since then callers have only come in.
+  claim stretch.has_only_had_callers(@hall, @stretch.end())
+  claim @stretch.rounds.size == min(@hall.rounds, 100)
   // Only an order changes a link or a lunch.
   claim every method except [obey] { identical(@hall.office, old @hall.office) }
 
@@ -153,6 +158,9 @@ fn World.welcome_callers(edit self, rounds: F32) {
 
 fn World.call_round(edit self) {
   claim halos.has_a_halo_each(@round.shortages, @halos.goals, @hall.office)
+
+  // The stretch ends with this round, just as it really went.
+  claim @stretch.rounds.last() == Played { hall: @hall, calls: @round.calls }
 
   // Nobody is left waiting outside a halo.
   claim every kind in 0..kind_count {

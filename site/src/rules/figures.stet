@@ -13,12 +13,35 @@ pub data Figures {
 
 // The average wait in tenths of a round, with halves rounded up.
 pub fn Figures.average_tenths(self) -> Int? {
+  spec count = @served + @waiting
+  claim (result is none) == (count == 0)
+
+  // The true average is at least half a tenth below this, and less than half a tenth above it.
+  claim if result is some(tenths) and count > 0 and @total_wait >= 0 {
+    (tenths * 2 - 1) * count <= @total_wait * 20 < (tenths * 2 + 1) * count
+  }
+
   callers = @served + @waiting
   if callers == 0 { return none }
   (@total_wait * 20 + callers) / (callers * 2)
 }
 
+// Those who were waiting at the start and those who came are each counted once.
+pub spec fn Figures.accounts_for(self, stretch: Stretch, kind: Kind) -> Bool {
+  came = stretch.end().lines[kind].arrived - stretch.start.lines[kind].arrived
+  stretch.start.lines[kind].waiting.size + came == @served + @turned_away + @waiting
+}
+
+pub spec fn Figures.accounts_for_all(self, stretch: Stretch) -> Bool {
+  came =
+    stretch.end().lines.sum(line => line.arrived) - stretch.start.lines.sum(line => line.arrived)
+  stretch.start.lines.sum(line => line.waiting.size) + came == @served + @turned_away + @waiting
+}
+
 pub fn for_queue(stretch: Stretch, kind: Kind) -> Figures {
+  claim result.accounts_for(stretch, kind)
+  claim (result.longest_wait is none) == (result.served + result.waiting == 0)
+
   (before, after) = (stretch.start.lines[kind], stretch.end().lines[kind])
   waits = waits_in(stretch, kind)
   Figures {
@@ -32,11 +55,16 @@ pub fn for_queue(stretch: Stretch, kind: Kind) -> Figures {
 
 // The round that serves a caller doesn't add to their wait.
 fn waits_in(stretch: Stretch, kind: Kind) -> List<Int> {
+  // There's one for each caller who was served or is still waiting.
+  spec last = stretch.end().lines[kind]
+  claim result.size == last.served - stretch.start.lines[kind].served + last.waiting.size
+
   var waits = List<Int>()
-  for played in stretch.rounds {
-    for call in played.calls {
-      if call.kind == kind { waits.push(played.hall.rounds - 1 - call.caller.since) }
-    }
+  for at, played in stretch.rounds {
+    invariant waits.size == stretch.after(at).lines[kind].served - stretch.start.lines[kind].served
+
+    own = played.calls.filter(call => call.kind == kind)
+    waits.append(own.map(call => played.hall.rounds - 1 - call.caller.since))
   }
 
   end = stretch.end()
@@ -45,12 +73,14 @@ fn waits_in(stretch: Stretch, kind: Kind) -> List<Int> {
 }
 
 pub fn for_each_queue(stretch: Stretch) -> [Figures; kind_count] {
+  claim every kind in 0..kind_count { result[kind] == for_queue(stretch, kind) }
+
   var queues = [Figures {}; kind_count]
   for kind in 0..kind_count { queues[kind] = for_queue(stretch, kind) }
   queues
 }
 
-pub fn total(queues: [Figures]) -> Figures {
+pub fn total(queues: [Figures; kind_count]) -> Figures {
   Figures {
     served: queues.sum(queue => queue.served),
     turned_away: queues.sum(queue => queue.turned_away),
