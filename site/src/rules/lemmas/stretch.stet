@@ -57,6 +57,4 @@ spec fn have_had_the_same(one: Hall, other: Hall, before: Hall) -> Bool {
 proof fn halls_agree(one: Hall, other: Hall, before: Hall) {
   require have_had_the_same(one, other, before)
   claim identical(one, other)
-
-  prove every kind in 0..kind_count { one.lines[kind].waiting == other.lines[kind].waiting }
 }
