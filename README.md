@@ -13,6 +13,7 @@ It's written in Stet, and needs a browser that has WebGPU.
 - **Drag the two suns and the moon** round the street. A sun is a surge and the moon is a lull. Left alone they wander, and a rush hour comes about every three minutes.
 - **Click a desk** to send it to lunch, and again to call it back.
 - **Try Pairs, and then One chain.** Both cost eight links. The chart compares your hall with two unseen ones that get the same callers, one with no links and one with all 56.
+- **Keep up to four plans, and press Compare** to see how each would have done with the callers who really came.
 - **Or just watch.** A deputy draws and trades links until you change one yourself.
 
 The panel also sets the size of the crowds and has keyboard controls, which give the same hint and move a surge to any door. The hall can be paused, slowed or hurried.
@@ -64,13 +65,26 @@ These are proved of the world that the page runs, whatever is done to it. Start 
 - **The unseen halls are fair rivals.** One has no links and the other has every skill. They call as many rounds as the real hall, with its lunches, and each round records how many all three left waiting. Drawing that as a chart is only tested.
 - **Each short group is given a halo of its own,** which holds just its queues, the gaps between them and the open desks that could serve them. There's no other halo, and no queue that a round leaves waiting is outside one. The proof stops at which layer each of those is put in. Fading them in and drawing one outline for each layer are only tested, with up to eight groups.
 
+These are proved of plans and of comparing them. Start with site/src/rules/stretch.stet.
+- **The world remembers just its latest 100 rounds,** or all of them if there are fewer, as they really went.
+- **A replay is exactly what the hall would have had with those links,** from the same queues, callers and lunches. If the links never changed, replaying them gives back the real rounds, call for call. That's proved for links in the same order. That their order makes no difference is only tested.
+- **In every row and queue, those waiting at the start plus those who came equal served plus turned away plus still waiting.** That each row shows its own replay's figures, and that the rows are in order, is only tested.
+- **A queue's waits take in as many callers as were served or are still waiting,** and an average has its halves rounded up. How long each of them waited is only tested, against a model that follows them one by one.
+- **A row is marked just when it's Present links or a kept plan, and none of those does better.**
+- **Keep is refused just for a fifth plan, a bad name, a name in use or links already kept,** and then nothing changes. Otherwise it adds that plan, and Forget removes only the one that it names. What counts as a bad name, and which reason is given, are only tested.
+- **A preview's new links are just those that the plan has and the hall lacks, and its cuts are the reverse.** Drawing them is only tested.
+
 These are checked as it runs, and tested:
+- Saved plans keep to the rules and the budget, or else none of them is read.
 - A pattern's links fit the budget. Each of the three is tested, along with which links it has.
 - A caller who is called has a figure in their queue.
 
 These are only tested:
 - While nobody is overdue, a round uses the same clerks and chains as it did before there were overdue callers. The tests keep a copy of that plan.
 - Without a lunch, a full queue never becomes overdue. With One chain, the largest crowds and any one desk at lunch, no wait passes 15 in the first 200 rounds.
+- Keeping, forgetting, comparing and previewing leave the hall as it is in a tab where nobody did those. The table holds still, plans survive a reload, and a failed save is reported.
+- The table works by keyboard, and on four sizes of phone screen it leaves the whole floor in sight.
+- A halo round the whole hall has no hole beside a desk at lunch.
 - The chains that the sparks follow are the shifts that were really made.
 - The figures on the floor are the hall's callers, set out in order, and reach the right clerks.
 - The picture and the page: doors, queues, links, clerks, halos, sparks, surges, signs, counts, the line about the round, the chart and the controls. The overdue counts are checked to fit four sizes of phone screen.
@@ -82,14 +96,20 @@ These are only tested:
 - A desk's own share is about how many are served, and not by whom. It may turn to another queue while some of its own callers wait, as long as a chain covers for it.
 - A caller who has been called is served, despite a later cut or lunch. They count as served at once, and take two to four seconds more to get there. Their link and their clerk stay until they're done.
 - Halos and their signs describe the latest round, even when the hall is paused. They take about half a round to fade in or out, and may run together meanwhile.
+- A name's characters are those that a reader would count, so a flag or an accented letter is one. A plan may have no links.
+- A plan that couldn't be saved can still be used until the page is reloaded. Tabs share their plans.
+- A preview's new links are dashed, and those to be cut are crossed out. The marks follow the hall's links as they change. A plan that's forgotten keeps its row, and its preview, until the next Compare.
+- Clear, Escape, choosing the row again, another Compare and closing the table all clear the choice.
+- The table is in the panel. While it's open on a phone, the hall shrinks and stays in sight, and the panel scrolls.
 - Nothing but the plans is saved, so every visit starts from the same morning. A pattern replaces all the links.
 
 ## The code
-Everything is in site/src.
+Everything is in site/src, apart from saved/, which records how plans are saved.
 - rules/ has the whole-number rules and their proofs, and knows nothing of time or pictures.
 - world.stet runs them in time. street.stet brings callers, crowd.stet walks them about, halos.stet gives each short group a layer, and hand.stet and deputy.stet give orders.
+- plans.stet has the kept plans, and comparison.stet makes the table from rules/stretch.stet and rules/figures.stet.
 - The lemmas/ folders have the longer proofs, out of the code's way.
 - draw/ has the shaders, starting from scene.stet. There are no images, since every shape is cut out by a formula.
-- app.stet, state.stet and ui/ are the page.
+- app.stet, state.stet, planning.stet and ui/ are the page.
 
-The page uses Stet's look, icons, toasts and tooltips, and a floating panel for the hints. It leaves out extra/data_table, because the chart's legend is three fixed lines with nothing to sort or filter, and widgets/shortcuts and dialog, because every command is already a control in the panel.
+The page uses Stet's look, icons, toasts and tooltips, a floating panel for the hints, and extra/data_table for the comparison. The chart's legend isn't a data table, because it's three fixed lines with nothing to sort or filter. It leaves out widgets/dialog, because a modal sheet would cover the preview and lock the hall, extra/panes, because the table fits the panel as it is, and widgets/shortcuts, because every command is already a control in the panel.
