@@ -12,6 +12,7 @@ It's written in Stet, and needs a browser that has WebGPU.
 - **Drag from a queue to a desk** to train that desk. A hint says how many more the latest round would have served with it. To call a drag off, bring it back to where it began. **Click a link** to cut it.
 - **Drag the two suns and the moon** round the street. A sun is a surge and the moon is a lull. Left alone they wander, and a rush hour comes about every three minutes.
 - **Click a desk** to send it to lunch, and again to call it back.
+- **Put one queue first** with Serve first, in the panel. Its door's sign gets a star.
 - **Try Pairs, and then One chain.** Both cost eight links. The chart compares your hall with two unseen ones that get the same callers, one with no links and one with all 56.
 - **Keep up to four plans, and press Compare** to see how each would have done with the callers who really came.
 - **Or just watch.** A deputy draws and trades links until you change one yourself.
@@ -19,14 +20,20 @@ It's written in Stet, and needs a browser that has WebGPU.
 The panel also sets the size of the crowds and has keyboard controls, which give the same hint and move a surge to any door. The hall can be paused, slowed or hurried.
 
 ## Who is served
-A caller's wait is the number of rounds that have been called and left them waiting, and one whose wait is ten or more is **overdue**. A desk that stays open clears a full queue before that, so it takes a lunch to bring it about.
+A caller's wait is the number of rounds that have been called and left them waiting, and one whose wait is ten or more is **overdue**. A queue that gets its desk's five clerks is cleared before that, so it takes a lunch, or a queue that's put first, to bring it about.
 
 Each round serves as many as the links allow, shifting clerks along chains wherever that helps. It chooses them in this order, and so do the two unseen halls:
 1. **Overdue callers,** longest wait first, whatever their kind and whether or not their own desk is open. Equal waits may go either way, and today go clockwise from Passports. Those behind them don't go first.
-2. **Each open desk's own share.** Its queue is brought up to five served, counting any overdue ones. If the overdue leave too few clerks for all those shares, the longest queue goes first.
-3. **The longest queue that a chain can reach** gets the spare clerks.
+2. **The queue that's put first,** if there is one. It takes as many clerks as it can use, from its own desk and the open desks that it's linked to, even while its own desk is at lunch.
+3. **Each open desk's own share.** Its queue is brought up to five served, counting any who were called above. If too few clerks are left for all those shares, the longest queue goes first.
+4. **The longest queue that a chain can reach** gets the spare clerks.
 
 A queue that no open desk can serve just waits, and holds up nobody. A door's sign shows how many of its callers are overdue, and the panel's line about the round names each queue that got less than its own share. Neither that line nor a white spark credits spare time to a desk whose own callers were left waiting.
+
+**Serve first** is Nobody or one of the eight queues. It starts at Nobody, and isn't saved.
+- A new choice replaces the old, and counts from the next round. It changes no link, lunch or arrival, and doesn't switch the deputy off. Patterns, plans, lunches and the deputy leave it alone.
+- Overdue callers still go ahead of the chosen queue, so that it can't keep another waiting for ever.
+- A queue that got less than its share "gave way to Passports" if the same round would have served more of it with Nobody first. It "gave way to overdue callers" if it would have had less than its share even then. If both are true, the line says both.
 
 ## Plans, and comparing them
 A **plan** is a named set of links, and there's room for four.
@@ -34,7 +41,7 @@ A **plan** is a named set of links, and there's room for four.
 - **Use** replaces the hall's links with a plan's, as a pattern does, and **Forget** removes a plan. Changing the links never changes a kept plan.
 - Plans survive a reload. If the saved ones can't be read, or any of them breaks these rules or the budget, the page says so and opens without them. It also says so if saving fails.
 
-**Compare** replays the latest 100 rounds, or all of them if there are fewer. A replay starts from the queues that the real hall had left just before them, waits included. It gets every caller who came before each of those rounds, even those who were turned away, and has each round's real lunches. It holds one set of links throughout, and follows all the hall's rules.
+**Compare** replays the latest 100 rounds, or all of them if there are fewer. A replay starts from the queues that the real hall had left just before them, waits included. It gets every caller who came before each of those rounds, even those who were turned away, and has each round's real lunches and the queue that was really put first. It holds one set of links throughout, and follows all the hall's rules.
 - The rows are As it happened, Present links, each kept plan, No links and All 56 links. The last two also start from the real queues, so they may differ from the chart.
 - Each gives served, turned away, still waiting, average wait and longest wait. Both waits take in everyone who was served in the stretch or is still waiting, and are a dash if there's nobody. The average has one decimal, with halves rounded up.
 - The best of Present links and the kept plans is marked: most served, then fewest turned away, then the lowest longest wait. Ties are all marked.
