@@ -1,13 +1,12 @@
 import ./layout
 import ./plans { Plans }
 import ./rules/hall { Hall }
-import ./rules/helpers { Group, complaints, hall_with, link, parking, passports }
+import ./rules/helpers { Group, complaints, hall_with, link, parking, passports, weddings }
 import ./rules/office { Desk, Kind }
 import ./rules/stretch { Played }
 import ./words
 import ./world { World }
 
-const weddings = 2
 const pets = 5
 
 // A hall for a case, with the stretch that it has had so far.

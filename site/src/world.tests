@@ -1,3 +1,4 @@
+import ./words
 import ./layout { angle_of, angle_of_clerk, visitor_ring }
 import ./rules/advice
 import ./rules/helpers { link }
@@ -158,4 +159,24 @@ test "a lunch that ends before a round is called isn't in the stretch" {
   world.advance(0.8)
   expect world.stretch.rounds[9..].map(played => played.hall.office.is_open.find(false))
     == [none, some(2), none]
+}
+
+// The figures were taken from the program as it was before a queue could be put first.
+test "with nobody first, a crowded day with a lunch has the calls, chains and lines that it had" {
+  set_time_limit(120s)
+  var world = World(1), digest: u32 = 0
+  world.obey(:adopt(:chain))
+  world.set_trickle(4.5)
+  for round in 11..=200 {
+    if round is 60 | 150 { world.obey(:toggle_lunch(5)) }
+    world.advance(1)
+    numbers = world.round.calls.flat_map(call => [Int(call.clerk), call.kind, call.caller.ticket])
+      + world.round.chains.flat_map(chain => chain.map(shift => Int(shift.clerk)))
+    for number in numbers { digest = digest *% 31 +% u32(number) }
+    for byte in words.for_round(world.round).bytes { digest = digest *% 31 +% u32(byte) }
+  }
+
+  expect digest == 2_687_797_945
+  expect world.rivals.untrained.ledger().served == 7049
+  expect world.rivals.fully_trained.ledger().served == 7513
 }

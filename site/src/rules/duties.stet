@@ -64,6 +64,10 @@ pub spec fn serves_any_overdue(duties: Duties, overdue: Overdue) -> Bool {
   any kind in 0..kind_count { served(duties, kind) > 0 and overdue[kind].size > 0 }
 }
 
+pub spec fn favors_past_share(duties: Duties, office: Office, demand: Demand, favored: Kind?) -> Bool {
+  favored is some(kind) and served(duties, kind) > own_share(kind, office, demand)
+}
+
 // Nobody is sent along a link while their own desk is open and has an idle clerk.
 pub spec fn fills_own_desk_first(duties: Duties, office: Office) -> Bool {
   every clerk in 0..clerk_count {
@@ -83,16 +87,19 @@ pub spec fn are_at_the_front(overdue: Overdue, demand: Demand) -> Bool {
   }
 }
 
-// Overdue callers go first, then each desk's own share, and then the longest queue.
+// Overdue callers go first, then the favored queue, which is the one that the manager has put
+// first, then each desk's own share, and then the longest queue.
 pub spec fn calls_in_order(
   duties: Duties,
   office: Office,
   demand: Demand,
   overdue: Overdue,
+  favored: Kind?,
 ) -> Bool {
   calls_overdue_first(duties, office, overdue)
-    and fills_shares_next(duties, office, demand, overdue)
-    and helps_longest_first(duties, office, demand, overdue)
+    and calls_favored_next(duties, office, demand, overdue, favored)
+    and fills_shares_next(duties, office, demand, overdue, favored)
+    and helps_longest_first(duties, office, demand, overdue, favored)
 }
 
 // No overdue caller is left waiting who could have been called in place of one who has waited less.
@@ -109,17 +116,40 @@ pub spec fn calls_overdue_first(duties: Duties, office: Office, overdue: Overdue
   }
 }
 
+// Nobody in the favored queue is left waiting who could have been called in place of another
+// queue's caller, unless that one is overdue.
+pub spec fn calls_favored_next(
+  duties: Duties,
+  office: Office,
+  demand: Demand,
+  overdue: Overdue,
+  favored: Kind?,
+) -> Bool {
+  every helped in 0..kind_count {
+    every left in 0..kind_count {
+      if favored == left
+          and helped != left
+          and served(duties, left) < demand[left]
+          and served(duties, helped) > overdue[helped].size {
+        cannot_pass_help(helped, left, duties, office)
+      }
+    }
+  }
+}
+
 // A queue that's short of its own share can't make it up from another's callers, unless those are
-// overdue, or are within the share of a queue that's about as long or longer.
+// overdue or favored, or are within the share of a queue that's about as long or longer.
 pub spec fn fills_shares_next(
   duties: Duties,
   office: Office,
   demand: Demand,
   overdue: Overdue,
+  favored: Kind?,
 ) -> Bool {
   every helped in 0..kind_count {
     every short in 0..kind_count {
       if served(duties, short) < own_share(short, office, demand)
+          and favored != helped
           and served(duties, helped) > overdue[helped].size
           and (served(duties, helped) > own_share(helped, office, demand)
             or left_over(short, duties, demand) > left_over(helped, duties, demand) + 1) {
@@ -129,17 +159,18 @@ pub spec fn fills_shares_next(
   }
 }
 
-// No queue has been given a spare clerk who could have gone to a longer one. A difference of one
-// doesn't count, since moving the clerk would only swap their lengths.
+// No queue but the favored one has been given a spare clerk who could have gone to a longer one. A
+// difference of one doesn't count, since moving the clerk would only swap their lengths.
 pub spec fn helps_longest_first(
   duties: Duties,
   office: Office,
   demand: Demand,
   overdue: Overdue,
+  favored: Kind?,
 ) -> Bool {
   every helped in 0..kind_count {
     every longer in 0..kind_count {
-      if served(duties, helped) > max(own_share(helped, office, demand), overdue[helped].size)
+      if favored != helped and served(duties, helped) > max(own_share(helped, office, demand), overdue[helped].size)
           and left_over(longer, duties, demand) > left_over(helped, duties, demand) + 1 {
         cannot_pass_help(helped, longer, duties, office)
       }

@@ -9,9 +9,11 @@ import ./shortages { Shortage }
 part lemmas/hall
 
 // The office may be changed freely between rounds, since it keeps its own rules. World keeps the
-// page's hall from being given one that has another budget.
+// page's hall from being given one that has another budget. `favored` is the queue that's put
+// first.
 pub type Hall {
   pub office: Office,
+  pub favored: Kind? = none,
   pub readonly lines: [Line; kind_count],
   pub readonly rounds: Int = 0,
 }
@@ -138,17 +140,21 @@ pub fn Hall.run_round(edit self) -> Round {
     if is_allowed(other, @office, old @demand()) { served_in_all(other) <= result.calls.size }
   }
 
-  // Overdue callers go first, then each desk's own share, and spare clerks go to the longest queue
-  // that they can reach.
+  // Overdue callers go first, then the favored queue, then each desk's own share, and spare clerks
+  // go to the longest queue that they can reach.
   claim any assigned: Duties {
     carries_out(result.calls, assigned)
-      and duties.calls_in_order(assigned, @office, old @demand(), old @overdue())
+      and duties.calls_in_order(assigned, @office, old @demand(), old @overdue(), @favored)
       and duties.fills_own_desk_first(assigned, @office)
       and passes_over_nobody_overdue(result.calls, assigned, self, old @rounds)
   }
 
-  // No queue gets less than its own share unless an overdue caller is called.
-  claim result.gave_way.is_empty() or calls_anyone_overdue(result.calls, old @rounds)
+  // No queue gets less than its own share unless an overdue caller is called, or the favored queue
+  // gets more than its own.
+  claim result.gave_way.is_empty()
+    or calls_anyone_overdue(result.calls, old @rounds)
+    or (@favored is some(kind)
+      and called(result.calls, kind).size > duties.own_share(kind, @office, old @demand()))
 
   // The round names each queue that got less than its own share.
   claim every kind in 0..kind_count {
@@ -188,12 +194,12 @@ pub fn Hall.run_round(edit self) -> Round {
   claim every shortage in result.shortages { shortages.is_one_piece(shortage.kinds, @office) }
 
   claim result.demand == old @demand()
-  claim @office == old @office and @rounds == old @rounds + 1
+  claim @office == old @office and @favored == old @favored and @rounds == old @rounds + 1
   claim terminates
 
   demand = @demand()
   overdue = @overdue()
-  plan = roster.plan(@office, demand, overdue)
+  plan = roster.plan(@office, demand, overdue, @favored)
   found = shortages.find(plan, @office, demand)
   spec before = self
   @rounds += 1

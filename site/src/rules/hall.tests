@@ -1,4 +1,8 @@
-import ./helpers { Group, complaints, hall_with, housing, link, office_with, parking, passports }
+import ./helpers {
+  Group, complaints, fresh_hall, hall_with, housing, link, office_with, parking, passports,
+  weddings,
+}
+import ../patterns
 import ./office { Desk, Link }
 
 fn arrive_many(edit hall: Hall, kind: Kind, count: Int) {
@@ -131,7 +135,68 @@ test "a queue that no open desk can serve stays overdue, and holds up nobody" {
   expect hall.overdue()[complaints].size == 4
 }
 
-type Event = crowd(Kind, u8) | toggle(Link) | open(Desk, Bool) | round
+fn served_from(links: [Link], favored: Kind?, waiting: [Int]) -> List<Int> {
+  var hall = fresh_hall(links, favored, waiting)
+  count_by_kind(hall.run_round())[..waiting.size]
+}
+
+test "serve first, case 1: the favored queue takes as many of a linked desk's clerks as it can use" {
+  links = [link(passports, parking)]
+  expect served_from(links, none, [8, 5]) == [5, 5]
+  expect served_from(links, parking, [8, 5]) == [5, 5]
+  expect served_from(links, passports, [8, 5]) == [8, 2]
+  expect served_from(links, passports, [20, 5]) == [10, 0]
+}
+
+test "serve first, case 2: a chain covers for the desk that serves the favored queue" {
+  links = [link(passports, parking), link(parking, weddings)]
+  expect served_from(links, passports, [8, 5, 2]) == [8, 5, 2]
+}
+
+test "serve first, case 3: the favored queue has spare clerks before a longer one" {
+  links = [link(passports, parking), link(weddings, parking)]
+  expect served_from(links, none, [7, 2, 30]) == [5, 2, 8]
+  expect served_from(links, passports, [7, 2, 30]) == [7, 2, 6]
+}
+
+test "serve first, case 4: the favored queue goes first while its desk is at lunch, if it's linked" {
+  var hall = covered_by_passports([], [Group { kind: complaints, count: 3 }])
+  hall.favored = complaints
+  var unlinked = copy hall
+  unlinked.office.cut(link(complaints, passports))
+  expect count_by_kind(hall.run_round()) == [2, 0, 0, 0, 0, 0, 0, 3]
+  expect count_by_kind(unlinked.run_round()) == [5, 0, 0, 0, 0, 0, 0, 0]
+}
+
+test "serve first, case 5: with all 56 links, the others share the clerks who are left" {
+  waiting = [30, 5, 5, 5, 5, 5, 5, 5]
+  expect served_from(patterns.every_link(), none, waiting) == [5, 5, 5, 5, 5, 5, 5, 5]
+  expect served_from(patterns.every_link(), passports, waiting) == [30, 2, 2, 2, 1, 1, 1, 1]
+}
+
+test "overdue callers go ahead of the favored queue, and those behind them don't" {
+  var hall = hall_with(
+    [link(passports, parking)],
+    [],
+    [
+      Group { kind: passports, count: 20 },
+      Group { kind: parking, count: 2, wait: 10 },
+      Group { kind: parking, count: 9, wait: 9 },
+    ],
+  )
+  hall.favored = passports
+  expect count_by_kind(hall.run_round())[..2] == [8, 2]
+}
+
+test "a favored queue that never empties doesn't keep its neighbor waiting for ever" {
+  var hall = fresh_hall([link(passports, parking)], passports, [0, 3])
+  for round in 0..=10 {
+    arrive_many(edit hall, passports, 20)
+    expect count_by_kind(hall.run_round())[..2] == if round < 10 { [10, 0] } else { [7, 3] }
+  }
+}
+
+type Event = crowd(Kind, u8) | toggle(Link) | open(Desk, Bool) | favor(Kind?) | round
 
 test "whatever happens, each ticket is called once, in order, to a desk with the skill" (
   events: List<Event>,
@@ -148,6 +213,7 @@ test "whatever happens, each ticket is called once, in order, to a desk with the
         hall.office.train(trained)
       }
       :open(desk, is_open) => hall.office.set_open(desk, is_open)
+      :favor(kind) => hall.favored = kind
       :round => for call in hall.run_round().calls {
         desk = call.clerk % 8
         expect desk == call.kind or hall.office.links.has(link(call.kind, desk))

@@ -33,6 +33,7 @@ pub fn link(kind: office.Kind, desk: office.Desk) -> Link { Link { kind, desk } 
 
 pub const passports = 0
 pub const parking = 1
+pub const weddings = 2
 pub const housing = 6
 pub const complaints = 7
 
@@ -52,6 +53,14 @@ pub fn hall_with(links: [Link], at_lunch: [office.Desk], groups: [Group]) -> Hal
   }
 
   for desk in 0..kind_count { made.office.set_open(desk, not at_lunch.has(desk)) }
+  made
+}
+
+// A hall whose callers have all just come in. The queues after these are empty.
+pub fn fresh_hall(links: [Link], favored: office.Kind?, waiting: [Int]) -> Hall {
+  groups = List.filled_by(waiting.size, kind => Group { kind, count: waiting[kind] })
+  var made = hall_with(links, [], groups)
+  made.favored = favored
   made
 }
 

@@ -9,7 +9,7 @@ import ./office { Kind, Office, clerk_count, clerks_per_desk, desk_of, kind_coun
 // `chains` says how the duties came about, and `stuck` has the kinds that no more help can reach.
 pub data Roster { duties: Duties, chains: List<Chain>, stuck: KindSet }
 
-// The queues that get less than their own share, which only overdue callers can bring about.
+// The queues that get less than their own share, for overdue callers or the favored queue.
 pub fn Roster.gave_way(self, office: Office, demand: Demand) -> List<Kind> {
   claim every kind in 0..kind_count {
     result.has(kind) == (served(@duties, kind) < duties.own_share(kind, office, demand))
@@ -35,13 +35,19 @@ pub fn Roster.spare_time(self, demand: Demand) -> List<Chain> {
   )
 }
 
-pub fn plan(office: Office, demand: Demand, overdue: Overdue = nobody_overdue) -> Roster {
+pub fn plan(
+  office: Office,
+  demand: Demand,
+  overdue: Overdue = nobody_overdue,
+  favored: Kind? = none,
+) -> Roster {
   proved require duties.are_at_the_front(overdue, demand)
   claim is_allowed(result.duties, office, demand)
   claim is_best(result.duties, office, demand)
-  claim duties.calls_in_order(result.duties, office, demand, overdue)
+  claim duties.calls_in_order(result.duties, office, demand, overdue, favored)
   claim duties.serves_own_first(result.duties, office, demand)
     or duties.serves_any_overdue(result.duties, overdue)
+    or duties.favors_past_share(result.duties, office, demand, favored)
   claim duties.fills_own_desk_first(result.duties, office)
   claim is_saturated(result.stuck, result.duties, office)
   claim every kind in 0..kind_count {
@@ -59,33 +65,44 @@ pub fn plan(office: Office, demand: Demand, overdue: Overdue = nobody_overdue) -
 
   claim terminates
 
-  if overdue.all(waits => waits.is_empty()) { return from_own_desks(office, demand) }
+  if favored is none and overdue.all(waits => waits.is_empty()) {
+    return from_own_desks(office, demand)
+  }
 
-  // Overdue callers take whichever clerks are nearest, so a trial only settles how many of each
-  // kind are called. Sharing those out afresh keeps callers at their own desks where it can, and
-  // has each chain start where the time to spare really is.
-  trial = share_out([none; clerk_count], office, demand, overdue)
+  // Overdue and favored callers take whichever clerks are nearest, so a trial only settles how many
+  // of each kind are called. Sharing those out afresh keeps callers at their own desks where it
+  // can, and has each chain start where the time to spare really is.
+  trial = share_out([none; clerk_count], office, demand, overdue, favored)
   counts = duties.served_by_kind(trial.duties)
   settled = from_own_desks(office, counts)
   proof duties.best_serves_all(settled.duties, trial.duties, office, counts)
   proof duties.same_counts_stay_saturated(trial.stuck, trial.duties, settled.duties, office)
-  proof duties.same_counts_stay_in_order(trial.duties, settled.duties, office, demand, overdue)
+  proof duties.same_counts_stay_in_order(
+    trial.duties, settled.duties, office, demand, overdue, favored,
+  )
   Roster { ..settled, stuck: trial.stuck }
 }
 
 fn from_own_desks(office: Office, demand: Demand) -> Roster {
-  share_out(serve_own_callers(office, demand), office, demand, nobody_overdue)
+  share_out(serve_own_callers(office, demand), office, demand, nobody_overdue, none)
 }
 
 // Calls one more caller at a time, always the most urgent whom a chain can reach.
-fn share_out(start: Duties, office: Office, demand: Demand, overdue: Overdue) -> Roster {
+fn share_out(
+  start: Duties,
+  office: Office,
+  demand: Demand,
+  overdue: Overdue,
+  favored: Kind?,
+) -> Roster {
   proved require duties.are_at_the_front(overdue, demand) and is_allowed(start, office, demand)
-  proved require duties.calls_in_order(start, office, demand, overdue)
-  proved require duties.spares_nobody_early(start, office, demand, overdue)
+  proved require duties.calls_in_order(start, office, demand, overdue, favored)
+  proved require duties.spares_nobody_early(start, office, demand, overdue, favored)
   claim is_allowed(result.duties, office, demand) and is_best(result.duties, office, demand)
-  claim duties.calls_in_order(result.duties, office, demand, overdue)
+  claim duties.calls_in_order(result.duties, office, demand, overdue, favored)
   claim duties.serves_own_first(result.duties, office, demand)
     or duties.serves_any_overdue(result.duties, overdue)
+    or duties.favors_past_share(result.duties, office, demand, favored)
   claim if keeps_quiet_kinds_home(start, office, demand) {
     duties.fills_own_desk_first(result.duties, office)
   }
@@ -100,14 +117,14 @@ fn share_out(start: Duties, office: Office, demand: Demand, overdue: Overdue) ->
   var assigned = start, found = List<Chain>()
   loop {
     invariant is_allowed(assigned, office, demand)
-    invariant duties.spares_nobody_early(assigned, office, demand, overdue)
+    invariant duties.spares_nobody_early(assigned, office, demand, overdue, favored)
     invariant if keeps_quiet_kinds_home(start, office, demand) {
       keeps_quiet_kinds_home(assigned, office, demand)
     }
 
     // A caller is called only when all who go before them are stuck, and helping others never frees
     // those.
-    invariant duties.calls_in_order(assigned, office, demand, overdue)
+    invariant duties.calls_in_order(assigned, office, demand, overdue, favored)
     decreases clerk_count - served_in_all(assigned)
 
     helpers = chains.find_helpers(assigned, office)
@@ -118,7 +135,7 @@ fn share_out(start: Duties, office: Office, demand: Demand, overdue: Overdue) ->
       office,
       demand,
     )
-    needy = neediest(assigned, office, demand, overdue, helpers) else {
+    needy = neediest(assigned, office, demand, overdue, favored, helpers) else {
       stuck = chains.without_help(helpers)
       proof duties.saturated_is_best(assigned, office, demand, stuck)
       return Roster { duties: assigned, chains: found, stuck }
@@ -134,6 +151,7 @@ fn share_out(start: Duties, office: Office, demand: Demand, overdue: Overdue) ->
       office,
       demand,
       overdue,
+      favored,
     )
   }
 }
@@ -186,14 +204,22 @@ spec fn keeps_quiet_kinds_home(assigned: Duties, office: Office, demand: Demand)
   }
 }
 
-// `rank` is 2 for an overdue caller, 1 for another within their desk's own share, and 0 for the
-// rest. `weight` decides within a rank.
+// `rank` is 3 for an overdue caller, 2 for another in the favored queue, 1 for one within their
+// desk's own share, and 0 for the rest. `weight` decides within a rank.
 data Urgency { rank: Int, weight: Int }
 Urgency is Ordered
 
 // How urgent a caller is who has `ahead` others before them in the queue.
-fn urgency(kind: Kind, ahead: Size, office: Office, demand: Demand, overdue: Overdue) -> Urgency {
-  if overdue[kind].get(ahead) is some(wait) { return Urgency { rank: 2, weight: wait } }
+fn urgency(
+  kind: Kind,
+  ahead: Size,
+  office: Office,
+  demand: Demand,
+  overdue: Overdue,
+  favored: Kind?,
+) -> Urgency {
+  if overdue[kind].get(ahead) is some(wait) { return Urgency { rank: 3, weight: wait } }
+  if favored == kind { return Urgency { rank: 2, weight: 0 } }
   is_in_share = office.is_open[kind] and ahead < clerks_per_desk
   Urgency { rank: Int(is_in_share), weight: demand[kind] - ahead }
 }
@@ -204,6 +230,7 @@ fn neediest(
   office: Office,
   demand: Demand,
   overdue: Overdue,
+  favored: Kind?,
   helpers: Helpers,
 ) -> Kind? {
   claim if result is some(kind) {
@@ -217,7 +244,7 @@ fn neediest(
   claim if result is some(first) {
     every kind in 0..kind_count {
       helpers[kind] is none
-        or not duties.goes_before(kind, first, assigned, office, demand, overdue)
+        or not duties.goes_before(kind, first, assigned, office, demand, overdue, favored)
     }
   }
 
@@ -225,7 +252,7 @@ fn neediest(
   for kind in 0..kind_count {
     ahead = served(assigned, kind)
     if helpers[kind] is none or ahead >= demand[kind] { continue }
-    next = urgency(kind, ahead, office, demand, overdue)
+    next = urgency(kind, ahead, office, demand, overdue, favored)
     if next > most { (needy, most) = (kind, next) }
   }
 

@@ -81,9 +81,10 @@ test "it serves as many as a search of every set says it can" (setup: Setup) {
 test "replaying the chains gives the duties, and each clerk covers for the one before" (
   setup: Setup,
   drawn: DrawnWaits,
+  favored: Kind?,
 ) {
   for overdue in [nobody_overdue, as_overdue(drawn, setup.demand())] {
-    roster = plan(setup.office(), setup.demand(), overdue)
+    roster = plan(setup.office(), setup.demand(), overdue, favored)
     var replayed = serve_own_callers(setup.office(), duties.served_by_kind(roster.duties))
     for chain in roster.chains {
       for at, shift in chain {
@@ -110,10 +111,10 @@ fn as_overdue(drawn: DrawnWaits, demand: Demand) -> Overdue {
   overdue
 }
 
-// The ticket's three steps, one after another. It shares out no clerks, and instead asks a search
+// README.md's four steps, one after another. It shares out no clerks, and instead asks a search
 // of every set whether one more caller could be served. Ties go to the first kind, as they do in
 // the hall.
-fn served_step_by_step(office: Office, demand: Demand, overdue: Overdue) -> Demand {
+fn served_step_by_step(office: Office, demand: Demand, overdue: Overdue, favored: Kind?) -> Demand {
   var counts: Demand = [0; 8], callers = List<(Int, Kind)>(), shares: Demand = [0; 8]
   for kind in 0..8 {
     for wait in overdue[kind] { callers.push((-wait, kind)) }
@@ -121,6 +122,10 @@ fn served_step_by_step(office: Office, demand: Demand, overdue: Overdue) -> Dema
   }
 
   for (_, kind) in callers.sorted() { _ = add_if_possible(edit counts, kind, office) }
+  if favored is some(kind) {
+    while counts[kind] < demand[kind] and add_if_possible(edit counts, kind, office) {}
+  }
+
   add_from_longest(edit counts, shares, office, demand)
   add_from_longest(edit counts, demand, office, demand)
   counts
@@ -142,15 +147,18 @@ fn add_if_possible(edit counts: Demand, kind: Kind, office: Office) -> Bool {
   false
 }
 
-test "it calls just those whom the three steps would, taken one at a time" (
+test "it calls just those whom the four steps would, taken one at a time" (
   setup: Setup,
   drawn: DrawnWaits,
+  chosen: Kind,
 ) {
   set_time_limit(120s)
   (office, demand) = (setup.office(), setup.demand())
   overdue = as_overdue(drawn, demand)
-  roster = plan(office, demand, overdue)
-  expect served_by_kind(roster) == served_step_by_step(office, demand, overdue)[..]
+  for favored in [none, some(chosen)] {
+    roster = plan(office, demand, overdue, favored)
+    expect served_by_kind(roster) == served_step_by_step(office, demand, overdue, favored)[..]
+  }
 }
 
 test "overdue callers change neither how many are served nor the halos" (
@@ -163,6 +171,26 @@ test "overdue callers change neither how many are served nor the halos" (
   (expected, found) =
     (shortages.find(usual, office, demand), shortages.find(urgent, office, demand))
   expect found.size == expected.size and found.all(shortage => expected.has(shortage))
+}
+
+test "favoring a queue costs it nothing, gains no other anything, and leaves the halos alone" (
+  setup: Setup,
+  drawn: DrawnWaits,
+  favored: Kind,
+) {
+  (office, demand) = (setup.office(), setup.demand())
+  for overdue in [nobody_overdue, as_overdue(drawn, demand)] {
+    (usual, partial) = (plan(office, demand, overdue), plan(office, demand, overdue, favored))
+    expect served_in_all(partial.duties) == served_in_all(usual.duties)
+    for kind in 0..8 {
+      gain = served(partial.duties, kind) - served(usual.duties, kind)
+      expect if kind == favored { gain >= 0 } else { gain <= 0 }
+    }
+
+    (expected, found) =
+      (shortages.find(usual, office, demand), shortages.find(partial, office, demand))
+    expect found.size == expected.size and found.all(shortage => expected.has(shortage))
+  }
 }
 
 // This is how every round was planned before callers could be overdue.

@@ -133,6 +133,7 @@ pub spec fn goes_before(
   office: Office,
   demand: Demand,
   overdue: Overdue,
+  favored: Kind?,
 ) -> Bool {
   (ahead, other_ahead) = (served(duties, kind), served(duties, other))
   is_in_share = ahead < own_share(kind, office, demand)
@@ -142,6 +143,8 @@ pub spec fn goes_before(
     ahead < overdue[kind].size and overdue[kind][ahead] > overdue[other][other_ahead]
   } else if ahead < overdue[kind].size {
     true
+  } else if (favored == kind) != (favored == other) {
+    favored == kind
   } else if is_in_share != (other_ahead < own_share(other, office, demand)) {
     is_in_share
   } else {
@@ -159,18 +162,19 @@ pub proof fn order_is_kept(
   office: Office,
   demand: Demand,
   overdue: Overdue,
+  favored: Kind?,
 ) {
-  require calls_in_order(before, office, demand, overdue) and are_at_the_front(overdue, demand)
+  require calls_in_order(before, office, demand, overdue, favored) and are_at_the_front(overdue, demand)
   require is_saturated(stuck, before, office) and not stuck[needy]
   require served(before, needy) < demand[needy] and every kind in 0..kind_count {
-    stuck[kind] or not goes_before(kind, needy, before, office, demand, overdue)
+    stuck[kind] or not goes_before(kind, needy, before, office, demand, overdue, favored)
   }
 
   require every kind in 0..kind_count {
     served(after, kind) == served(before, kind) + Int(kind == needy)
   }
 
-  claim calls_in_order(after, office, demand, overdue)
+  claim calls_in_order(after, office, demand, overdue, favored)
 
   prove every kind in 0..kind_count {
     if stuck[kind] { cannot_pass_help(needy, kind, before, office) }
@@ -184,10 +188,11 @@ pub proof fn order_is_kept(
     }
   }
 
-  // Each of the three steps follows from those two facts.
+  // Each of the four steps follows from those two facts.
   prove calls_overdue_first(after, office, overdue)
-  prove fills_shares_next(after, office, demand, overdue)
-  prove helps_longest_first(after, office, demand, overdue)
+  prove calls_favored_next(after, office, demand, overdue, favored)
+  prove fills_shares_next(after, office, demand, overdue, favored)
+  prove helps_longest_first(after, office, demand, overdue, favored)
 }
 
 // If some duties serve all of a demand, then so do the best.
@@ -238,20 +243,24 @@ pub proof fn same_counts_stay_in_order(
   office: Office,
   demand: Demand,
   overdue: Overdue,
+  favored: Kind?,
 ) {
-  require calls_in_order(before, office, demand, overdue)
+  require calls_in_order(before, office, demand, overdue, favored)
   require every kind in 0..kind_count { served(after, kind) == served(before, kind) }
-  claim calls_in_order(after, office, demand, overdue)
+  claim calls_in_order(after, office, demand, overdue, favored)
 }
 
-// Until an overdue caller is called, no queue goes past its own share while another is short of it.
+// Until an overdue caller is called, only the favored queue goes past its own share while another
+// is short of it.
 pub spec fn spares_nobody_early(
   duties: Duties,
   office: Office,
   demand: Demand,
   overdue: Overdue,
+  favored: Kind?,
 ) -> Bool {
   serves_any_overdue(duties, overdue)
+    or favors_past_share(duties, office, demand, favored)
     or serves_own_first(duties, office, demand)
     or is_within_shares(duties, office, demand)
 }
