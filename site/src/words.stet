@@ -6,7 +6,7 @@ import ./rules/advice
 import ./rules/chains { Chain }
 import ./rules/figures { Figures }
 import ./rules/hall { Round }
-import ./rules/office { Link, desk_of }
+import ./rules/office { Kind, Link, desk_of }
 import ./rules/shortages { Shortage }
 import ./world { World }
 
@@ -19,9 +19,27 @@ pub fn for_shortage(shortage: Shortage) -> Text {
 // Tells who gave way in a round, and its longest chain of spare time.
 pub fn for_round(round: Round) -> Text {
   longest = round.chains.max_by(chain => chain.size) else []
-  if round.gave_way.is_empty() { return for_chain(longest) }
-  reason = "{as_list(round.gave_way.map(kind => title(kind)))} gave way to overdue callers."
-  if longest.is_empty() { reason } else { "{reason} {for_chain(longest)}" }
+  var told = for_giving_way(round)
+  if told.is_empty() or not longest.is_empty() { told.push(for_chain(longest)) }
+  told.join(" ")
+}
+
+// There's a sentence for each reason that came up, and each queue is named in just one.
+fn for_giving_way(round: Round) -> List<Text> {
+  (to_overdue, to_favored) = (round.gave_way.to_overdue, round.gave_way.to_favored)
+  var reasons: List<(List<Kind>, Text)> = [
+    (to_overdue.filter(kind => not to_favored.has(kind)), "overdue callers"),
+  ]
+  if round.favored is some(favored) {
+    reasons.push(
+      (to_favored.filter(kind => to_overdue.has(kind)), "{title(favored)} and to overdue callers")
+    )
+    reasons.push((to_favored.filter(kind => not to_overdue.has(kind)), title(favored)))
+  }
+
+  reasons
+    .filter(((kinds, _)) => not kinds.is_empty())
+    .map(((kinds, whom)) => "{as_list(kinds.map(kind => title(kind)))} gave way to {whom}.")
 }
 
 fn as_list(names: [Str]) -> Text {

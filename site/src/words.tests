@@ -1,4 +1,7 @@
-import ./rules/helpers { Group, complaints, hall_with, link, office_with, parking, passports }
+import ./rules/helpers {
+  Group, complaints, fresh_hall, hall_with, housing, link, office_with, parking, passports,
+  weddings,
+}
 import ./rules/roster
 
 test "a chain is told from the idle desk to the swamped queue" {
@@ -40,4 +43,75 @@ test "every queue that gave way is named" {
 test "spare time elsewhere in the hall is still told" {
   expect story(3, [link(3, 4)], [Group { kind: 3, count: 6 }])
     == "Passports gave way to overdue callers. Spare time at Taxes passed to Gardens."
+}
+
+fn fresh_story(links: [Link], favored: Kind?, waiting: [Int]) -> Text {
+  var hall = fresh_hall(links, favored, waiting)
+  for_round(hall.run_round())
+}
+
+const nothing_to_tell = "No desk had to cover for another."
+
+test "serve first, case 1: a queue that got less than its share gave way to the favored one" {
+  links = [link(passports, parking)]
+  expect fresh_story(links, passports, [8, 5]) == "Parking gave way to Passports."
+  expect fresh_story(links, passports, [20, 5]) == "Parking gave way to Passports."
+  expect fresh_story(links, parking, [8, 5]) == nothing_to_tell
+  expect fresh_story(links, none, [8, 5]) == nothing_to_tell
+}
+
+test "serve first, case 2: nobody gives way if a chain covers, and its spare time is told" {
+  links = [link(passports, parking), link(parking, weddings)]
+  told = fresh_story(links, passports, [8, 5, 2])
+  expect told == "Spare time at Weddings passed to Parking → Passports."
+  expect told == fresh_story(links, none, [8, 5, 2])
+  expect fresh_story(links, passports, [8, 5, 5]) == "Parking and Weddings gave way to Passports."
+}
+
+test "serve first, case 3: a queue that only loses spare clerks hasn't given way" {
+  expect fresh_story([link(passports, parking), link(weddings, parking)], passports, [7, 2, 30])
+    .starts_with("Spare time at Parking passed to ")
+}
+
+test "serve first, case 4: nobody gives way to a queue that no open desk can serve" {
+  groups = [Group { kind: complaints, count: 3 }, Group { kind: passports, count: 5 }]
+  var hall = hall_with([link(complaints, passports)], [complaints], groups)
+  hall.favored = complaints
+  var unlinked = copy hall
+  unlinked.office.cut(link(complaints, passports))
+  expect for_round(hall.run_round()) == "Passports gave way to Complaints."
+  expect for_round(unlinked.run_round()) == nothing_to_tell
+}
+
+// Complaints is at lunch with three overdue callers, and Passports has five and covers for it.
+fn overdue_story(favored: Kind, more_links: [Link], others: [Group]) -> Text {
+  var hall = hall_with(
+    [link(complaints, passports)] + more_links,
+    [complaints],
+    [Group { kind: complaints, count: 3, wait: 10 }, Group { kind: passports, count: 5 }] + others,
+  )
+  hall.favored = favored
+  for_round(hall.run_round())
+}
+
+test "the favored queue isn't blamed for what overdue callers would have taken anyway" {
+  told = "Passports gave way to overdue callers."
+  expect overdue_story(housing, [], [Group { kind: housing, count: 9 }]) == told
+  expect overdue_story(complaints, [], []) == told
+  expect overdue_story(passports, [], []) == told
+}
+
+test "overdue callers aren't blamed for what the favored queue took" {
+  others = [Group { kind: parking, count: 8 }, Group { kind: weddings, count: 5 }]
+  expect overdue_story(parking, [link(parking, weddings)], others)
+    == "Passports gave way to overdue callers. Weddings gave way to Parking."
+}
+
+test "a queue that lost clerks to both is said to have" {
+  expect overdue_story(complaints, [], [Group { kind: complaints, count: 1 }])
+    == "Passports gave way to Complaints and to overdue callers."
+
+  // Passports gets just its own share, but with nobody first the two would have split the loss.
+  expect overdue_story(passports, [link(passports, parking)], [Group { kind: parking, count: 5 }])
+    == "Parking gave way to Passports and to overdue callers."
 }

@@ -135,7 +135,7 @@ test "no spark sets out from a desk whose own callers were left waiting" {
       expect world.hall.lines[office.desk_of(spark.source)].waiting.is_empty()
     }
 
-    rounds_given_way += Int(not world.round.gave_way.is_empty())
+    rounds_given_way += Int(not world.round.gave_way.to_overdue.is_empty())
     sparks_seen += world.sparks.size
   }
 

@@ -3,7 +3,7 @@ import ./chains { Chain }
 import ./duties { Demand, Duties, Overdue, is_allowed, served, served_in_all }
 import ./line { Caller, Line }
 import ./office { Clerk, Kind, Office, clerk_count, desk_of, kind_count }
-import ./roster
+import ./roster { GaveWay }
 import ./shortages { Shortage }
 
 part lemmas/hall
@@ -29,13 +29,14 @@ pub type Hall {
 // One caller is sent to one clerk.
 pub data Call { caller: Caller, kind: Kind, clerk: Clerk }
 
-// `demand` is how many were waiting when the round was called. `chains` has those that carried
-// spare time, and `gave_way` has the queues that got less than their own share.
+// `demand` and `favored` are as they were when the round was called. `chains` has those that
+// carried spare time.
 pub data Round {
   demand: Demand = [0; kind_count],
+  favored: Kind? = none,
   calls: List<Call> = [],
   chains: List<Chain> = [],
-  gave_way: List<Kind> = [],
+  gave_way: GaveWay = GaveWay {},
   shortages: List<Shortage> = [],
 }
 
@@ -130,6 +131,10 @@ spec fn calls_anyone_overdue(calls: [Call], rounds: Int) -> Bool {
   }
 }
 
+spec fn is_under_share(kind: Kind, round: Round, office: Office) -> Bool {
+  called(round.calls, kind).size < duties.own_share(kind, office, round.demand)
+}
+
 pub fn Hall.run_round(edit self) -> Round {
   // Nobody is sent to a clerk without the right skill, and no clerk is sent two callers.
   claim every call in result.calls { @office.can_serve(call.clerk, call.kind) }
@@ -151,16 +156,19 @@ pub fn Hall.run_round(edit self) -> Round {
 
   // No queue gets less than its own share unless an overdue caller is called, or the favored queue
   // gets more than its own.
-  claim result.gave_way.is_empty()
+  claim (every kind in 0..kind_count { not is_under_share(kind, result, @office) })
     or calls_anyone_overdue(result.calls, old @rounds)
     or (@favored is some(kind)
       and called(result.calls, kind).size > duties.own_share(kind, @office, old @demand()))
 
-  // The round names each queue that got less than its own share.
+  // The round names each queue that got less than its own share, and blames nobody who's absent.
   claim every kind in 0..kind_count {
-    result.gave_way.has(kind)
-      == (called(result.calls, kind).size < duties.own_share(kind, @office, old @demand()))
+    (result.gave_way.to_overdue.has(kind) or result.gave_way.to_favored.has(kind))
+      == is_under_share(kind, result, @office)
   }
+
+  claim result.gave_way.to_overdue.is_empty() or calls_anyone_overdue(result.calls, old @rounds)
+  claim result.gave_way.to_favored.is_empty() or @favored is not none
 
   // No spare time is credited to a desk whose own callers were left waiting.
   claim every chain in result.chains {
@@ -193,13 +201,14 @@ pub fn Hall.run_round(edit self) -> Round {
   claim shortages.are_apart(result.shortages, @office)
   claim every shortage in result.shortages { shortages.is_one_piece(shortage.kinds, @office) }
 
-  claim result.demand == old @demand()
+  claim result.demand == old @demand() and result.favored == @favored
   claim @office == old @office and @favored == old @favored and @rounds == old @rounds + 1
   claim terminates
 
   demand = @demand()
   overdue = @overdue()
   plan = roster.plan(@office, demand, overdue, @favored)
+  usual = if @favored is none { plan.duties } else { roster.plan(@office, demand, overdue).duties }
   found = shortages.find(plan, @office, demand)
   spec before = self
   @rounds += 1
@@ -207,9 +216,10 @@ pub fn Hall.run_round(edit self) -> Round {
   proof waits_are_the_callers(overdue, calls, plan.duties, before, self)
   Round {
     demand,
+    favored: @favored,
     calls,
     chains: plan.spare_time(demand),
-    gave_way: plan.gave_way(@office, demand),
+    gave_way: plan.gave_way(usual, @office, demand),
     shortages: found,
   }
 }

@@ -9,22 +9,28 @@ import ./office { Kind, Office, clerk_count, clerks_per_desk, desk_of, kind_coun
 // `chains` says how the duties came about, and `stuck` has the kinds that no more help can reach.
 pub data Roster { duties: Duties, chains: List<Chain>, stuck: KindSet }
 
-// The queues that get less than their own share, for overdue callers or the favored queue.
-pub fn Roster.gave_way(self, office: Office, demand: Demand) -> List<Kind> {
+// The queues that got less than their own share. One may have given way to both.
+pub data GaveWay { to_overdue: List<Kind> = [], to_favored: List<Kind> = [] }
+
+// `usual` has the same round's duties with nobody favored, which shows what the choice has cost.
+pub fn Roster.gave_way(self, usual: Duties, office: Office, demand: Demand) -> GaveWay {
   claim every kind in 0..kind_count {
-    result.has(kind) == (served(@duties, kind) < duties.own_share(kind, office, demand))
+    (now, without) = (served(@duties, kind), served(usual, kind))
+    share = duties.own_share(kind, office, demand)
+    result.to_overdue.has(kind) == (now < share and without < share)
+      and result.to_favored.has(kind) == (now < share and now < without)
   }
 
-  claim result.is_empty() == duties.serves_own_first(@duties, office, demand)
-
-  var kinds = List<Kind>()
+  var found = GaveWay {}
   for kind in 0..kind_count {
-    if office.is_open[kind] and served(@duties, kind) < min(demand[kind], clerks_per_desk) {
-      kinds.push(kind)
-    }
+    (now, share) = (served(@duties, kind), min(demand[kind], clerks_per_desk))
+    if not office.is_open[kind] or now >= share { continue }
+    without = served(usual, kind)
+    if without < share { found.to_overdue.push(kind) }
+    if without > now { found.to_favored.push(kind) }
   }
 
-  kinds
+  found
 }
 
 // A desk that leaves its own callers waiting has no time to spare, so its chains are left out.
