@@ -120,3 +120,18 @@ test "case 7: with a sun moved and two lunches, unchanged links replay just as i
       == row.total.served + row.total.turned_away + row.total.waiting
   }
 }
+
+test "serve first, case 6: a replay has the choice that each round really had" {
+  var trial = Trial([], [])
+  trial.hall.office.train(link(passports, parking))
+  for favored in [some(passports), some(passports), none] {
+    trial.hall.favored = favored
+    trial.round([(passports, 10), (parking, 5)])
+  }
+
+  trial.hall.favored = parking
+  for row in trial.compare().rows[..2] {
+    expect shown(row.queues[passports]) == "25, 0, 5, 0.2, 1"
+    expect shown(row.queues[parking]) == "5, 0, 10, 1.7, 2"
+  }
+}

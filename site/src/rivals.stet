@@ -1,4 +1,4 @@
-// Two unseen halls get the same callers and take the same lunches as the real one. One has no
+// Two unseen halls have the same callers, lunches and favored queue as the real one. One has no
 // second skills and the other has them all, so they show how much the real one's links achieve.
 import ./patterns
 import ./rules/hall { Hall }
@@ -50,9 +50,11 @@ pub fn Rivals.run_round(edit self, real: Hall) {
   if @history.size > remembered_rounds { _ = @history.remove(0) }
 }
 
-// The rival has had one more round, with its own links and callers and the real hall's lunches.
+// The rival has had one more round, with its own links and callers and the real hall's lunches and
+// favored queue.
 spec fn has_kept_pace(rival: Hall, before: Hall, real: Hall) -> Bool {
   rival.rounds == before.rounds + 1
+    and rival.favored == real.favored
     and rival.office.links == before.office.links
     and every kind in 0..kind_count {
       rival.office.is_open[kind] == real.office.is_open[kind]
@@ -65,10 +67,13 @@ spec fn waiting_in(hall: Hall) -> Int { hall.lines.sum(line => line.waiting.size
 fn left_after_round(edit rival: Hall, real: Hall) -> Int {
   claim has_kept_pace(rival, old rival, real) and result == waiting_in(rival)
 
-  // Its desks close before the round is called, and not after.
-  claim before Hall.run_round(called) { called.office.is_open == real.office.is_open }
+  // Its desks close and its queue is chosen before the round is called, and not after.
+  claim before Hall.run_round(called) {
+    called.office.is_open == real.office.is_open and called.favored == real.favored
+  }
 
   for desk in 0..kind_count { rival.office.set_open(desk, real.office.is_open[desk]) }
+  rival.favored = real.favored
   _ = rival.run_round()
   rival.ledger().waiting
 }

@@ -41,3 +41,18 @@ test "the fully trained rival's one open desk turns from its own queue to overdu
   after = world.rivals.fully_trained.lines.map(line => line.served)
   expect after[0] - before[0] < 20 and after.sum() - before.sum() == 40
 }
+
+test "both rivals put the same queue first, and stop when the real hall does" {
+  var world = World(1)
+  for desk in 1..8 { world.obey(:toggle_lunch(desk)) }
+  world.advance(2)
+  world.obey(:favor(5))
+  before = world.rivals.fully_trained.lines.map(line => line.served)
+  world.advance(1)
+  expect world.rivals.untrained.favored == 5
+  expect world.rivals.fully_trained.lines[5].served == before[5] + 5
+  world.obey(:favor(none))
+  world.advance(1)
+  expect world.rivals.untrained.favored is none
+  expect world.rivals.fully_trained.lines[0].served == before[0] + 5
+}

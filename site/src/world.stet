@@ -7,7 +7,7 @@ import ./patterns { Pattern }
 import ./plans { Plan }
 import ./rivals { Rivals }
 import ./rules/hall { Hall, Round }
-import ./rules/office { Desk, Link, Office, kind_count }
+import ./rules/office { Desk, Kind, Link, Office, kind_count }
 import ./rules/stretch { Played, Stretch }
 import ./sparks { Spark }
 import ./street { Street }
@@ -26,7 +26,13 @@ const opening_links = [
   Link { kind: 5, desk: 6 },
 ]
 
-pub type Order = train(Link) | cut(Link) | toggle_lunch(Desk) | adopt(Pattern) | use(Plan)
+pub type Order =
+  | train(Link)
+  | cut(Link)
+  | toggle_lunch(Desk)
+  | adopt(Pattern)
+  | use(Plan)
+  | favor(Kind?)
 
 // Time is measured in rounds, and `phase` is how much of this one has gone.
 pub type World {
@@ -63,11 +69,15 @@ pub type World {
   // The stretch has every round up to the latest, and since then callers have only come in.
   claim stretch.has_only_had_callers(@hall, @stretch.end())
   claim @stretch.rounds.size == min(@hall.rounds, 100)
-  // Only an order changes a link or a lunch.
-  claim every method except [obey] { identical(@hall.office, old @hall.office) }
+  // Only an order changes a link, a lunch or which queue is favored.
+  claim every method except [obey] {
+    identical(@hall.office, old @hall.office) and @hall.favored == old @hall.favored
+  }
 
 // The doors have been open a little while, so that there's something to see at once.
 pub fn World.new(seed: Int) -> World {
+  claim result.hall.favored is none
+
   var office = Office(link_budget)
   patterns.relink(edit office, opening_links)
   var world = World { hall: Hall(office), street: Street(seed) }
@@ -80,7 +90,7 @@ spec fn is_obeyed(order: Order, before: Office, after: Office) -> Bool {
   links = match order {
     :train(link) => before.links + [link]
     :cut(link) => before.links.filter(other => other != link)
-    :toggle_lunch(_) => before.links
+    :toggle_lunch(_) | :favor(_) => before.links
     :adopt(pattern) => pattern.links()
     :use(plan) => plan.links
   }
@@ -95,6 +105,7 @@ pub fn World.obey(edit self, order: Order) {
   claim identical(self, World { ..old self, hall: @hall })
   claim @hall.lines == old @hall.lines and @hall.rounds == old @hall.rounds
   claim if succeeds { is_obeyed(order, before, @hall.office) } else { identical(self, old self) }
+  claim @hall.favored == if order is :favor(kind) { kind } else { old @hall.favored }
 
   // Only a link is refused, and only if the desk has that skill or ten links are drawn.
   claim fails == (order is :train(link) and (before.has_skill(link) or before.links.size == 10))
@@ -106,6 +117,7 @@ pub fn World.obey(edit self, order: Order) {
     :toggle_lunch(desk) => office.set_open(desk, not office.is_open[desk])
     :adopt(pattern) => patterns.relink(edit office, pattern.links())
     :use(plan) => patterns.relink(edit office, plan.links)
+    :favor(kind) => @hall.favored = kind
   }
 }
 

@@ -180,3 +180,28 @@ test "with nobody first, a crowded day with a lunch has the calls, chains and li
   expect world.rivals.untrained.ledger().served == 7049
   expect world.rivals.fully_trained.ledger().served == 7513
 }
+
+test "a choice replaces the last, counts from the next round, and outlasts every other order" {
+  var world = World(1), untouched = World(1)
+  world.obey(:favor(0))
+  world.obey(:favor(5))
+  expect world.round.favored is none and world.hall.office == untouched.hall.office
+  for order in [Order.adopt(:pairs), :toggle_lunch(5), :cut(link(0, 1)), :train(link(0, 2))] {
+    world.obey(order)
+    untouched.obey(order)
+    world.advance(1)
+    untouched.advance(1)
+    expect world.round.favored == 5 and world.street.sent == untouched.street.sent
+  }
+}
+
+test "a choice that's replaced before a round is called isn't in the stretch" {
+  var world = World(1)
+  world.obey(:favor(2))
+  world.advance(1)
+  world.obey(:favor(3))
+  world.advance(0.2)
+  world.obey(:favor(none))
+  world.advance(0.8)
+  expect world.stretch.rounds[9..].map(played => played.hall.favored) == [none, some(2), none]
+}

@@ -65,7 +65,12 @@ pub fn fresh_hall(links: [Link], favored: office.Kind?, waiting: [Int]) -> Hall 
 }
 
 // What happens before one round.
-pub data Turn { links: List<Link>, at_lunch: List<office.Desk>, callers: [Small; kind_count] }
+pub data Turn {
+  links: List<Link>,
+  at_lunch: List<office.Desk>,
+  favored: office.Kind?,
+  callers: [Small; kind_count],
+}
 
 // Some rounds for a generated test. Each queue starts with four times `waiting`, to be nearly full.
 pub data Day { waiting: [Small; kind_count], waits: [Small; kind_count], turns: List<Turn> }
@@ -82,6 +87,7 @@ pub fn Day.start(self) -> Hall {
 
 pub fn Turn.prepare(self, edit hall: Hall) {
   hall.office = office_with(@links)
+  hall.favored = @favored
   for desk in @at_lunch[..min(@at_lunch.size, 4)] { hall.office.set_open(desk, false) }
   for kind, count in @callers {
     for _ in 0..count { _ = hall.arrive(kind) }

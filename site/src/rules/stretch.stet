@@ -7,8 +7,8 @@ part lemmas/stretch
 
 pub const most_rounds = 100
 
-// One round's calls, and the hall as it left it. That has the round's links and lunches, and has
-// counted everyone who came before it.
+// One round's calls, and the hall as it left it. That has the round's links, lunches and favored
+// queue, and has counted everyone who came before it.
 pub data Played { hall: Hall, calls: List<Call> }
 
 // `start` is the hall as the round before these left it.
@@ -43,9 +43,11 @@ spec fn has_only_grown(now: Line, before: Line, round: Int) -> Bool {
     }
 }
 
-// It has had the real hall's rounds, callers and lunches, and has this office's links.
+// It has had the real hall's rounds, callers, lunches and favored queue, and has this office's
+// links.
 spec fn is_like(hall: Hall, real: Hall, office: Office) -> Bool {
   hall.rounds == real.rounds
+    and hall.favored == real.favored
     and hall.office.links == office.links
     and hall.office.budget == office.budget
     and every kind in 0..kind_count {
@@ -81,7 +83,7 @@ pub fn Stretch.record(edit self, take played: Played) {
   if @rounds.size > most_rounds { @start = @rounds.remove(0).hall }
 }
 
-// The same start, callers and lunches, with this office's links throughout.
+// The same start, callers, lunches and favored queues, with this office's links throughout.
 pub fn Stretch.replay(self, office: Office) -> Stretch {
   claim result.is_replay_of(self, office)
 
@@ -100,13 +102,13 @@ pub fn Stretch.replay(self, office: Office) -> Stretch {
   replayed
 }
 
-// Gives a hall these links, and the lunches and callers that the real one had for its next round.
+// Gives a hall these links, and all else that the real one had for its next round.
 fn ready_for(real: Hall, take hall: Hall, office: Office) -> Hall {
   proved require every kind in 0..kind_count {
     hall.lines[kind].arrived <= real.lines[kind].arrived
   }
 
-  claim has_only_had_callers(result, old hall)
+  claim has_only_had_callers(result, old hall) and result.favored == real.favored
   claim result.office.links == office.links and result.office.budget == office.budget
   claim every kind in 0..kind_count {
     result.lines[kind].arrived == real.lines[kind].arrived
@@ -114,6 +116,7 @@ fn ready_for(real: Hall, take hall: Hall, office: Office) -> Hall {
   }
 
   hall.office = office
+  hall.favored = real.favored
   for kind in 0..kind_count {
     hall.office.set_open(kind, real.office.is_open[kind])
     while hall.lines[kind].arrived < real.lines[kind].arrived { _ = hall.arrive(kind) }
@@ -124,6 +127,7 @@ fn ready_for(real: Hall, take hall: Hall, office: Office) -> Hall {
 
 pub fn play(take hall: Hall) -> Played {
   claim result.hall.rounds == old hall.rounds + 1 and result.hall.office == old hall.office
+  claim result.hall.favored == old hall.favored
   claim every kind in 0..kind_count {
     result.hall.lines[kind].arrived == (old hall.lines)[kind].arrived
       and result.hall.lines[kind].served

@@ -1,9 +1,9 @@
-// Why a replay is exactly what the real hall would have had: a start, the callers, the lunches and
-// the links leave only one way for the rounds to go.
+// Why a replay is exactly what the real hall would have had: a start, the callers, the lunches, the
+// favored queues and the links leave only one way for the rounds to go.
 part of stretch
 
-// `other` is the stretch of any hall that had the real one's start, callers and lunches, and this
-// office's links.
+// `other` is the stretch of any hall that had the real one's start, callers, lunches and favored
+// queues, and this office's links.
 pub proof fn replay_is_exact(real: Stretch, office: Office, other: Stretch) {
   require other.is_replay_of(real, office)
   claim if real.replay(office) returns replayed { replayed == other }
