@@ -89,7 +89,7 @@ pub fn leave() {
 
 pub fn give(order: Order) {
   @world.obey(order) catch refusal { return toasts.show(explain(refusal), kind: :warning) }
-  if order is not :toggle_lunch(_) { @deputy = none }
+  if order is not :toggle_lunch(_) | :favor(_) { @deputy = none }
 }
 
 fn explain(refusal: Refusal) -> Text {

@@ -16,11 +16,15 @@ p { margin: 0; color: #98a0c2; }
 button.token:hover { opacity: 0.6; }
 .unspent { border: 1px dashed #3a426a; }
 .patterns { display: grid; grid-template-columns: repeat(3, 1fr); gap: 4px; }
+.serve-first { display: flex; align-items: center; gap: 8px; font-size: 13px; font-weight: 600; white-space: nowrap; }
+.serve-first :global(svg) { flex: none; color: #f0c060; fill: currentColor; }
+.serve-first select { flex: 1; min-width: 0; margin: 0 0 0 4px; font-weight: 400; }
 aside :global(:is(button.small, select)) { background-color: #222948; }
 aside :global(button.small:is(:hover, [aria-pressed="true"])) { background-color: #39437a; }
 
-/* The story changes with each round, so it has room kept for it. */
+/* The story changes with each round, so it has room kept for it. A favored queue adds sentences. */
 .story { min-height: 6em; font-size: 13px; line-height: 1.5; }
+.story.long { min-height: 9em; }
 .ledger { display: flex; justify-content: space-between; margin: 0; }
 .ledger div { display: flex; flex-direction: column-reverse; }
 .ledger dt { font-size: 12px; font-weight: 400; color: #98a0c2; }

@@ -4,7 +4,7 @@ import ../departments
 import ../patterns { Pattern }
 import ../planning
 import ../plans
-import ../rules/office { clerk_count }
+import ../rules/office { Kind, clerk_count, kind_count }
 import ../state
 import ../words
 import ../world { link_budget }
@@ -34,6 +34,7 @@ pub view Panel() {
       </li>
     </ul>
     <Links/>
+    <ServeFirst/>
     <section>
       <h2>"Plans "<span class="kept">"{planning.kept.size} of {plans.room}"</span></h2>
       <KeptPlans/>
@@ -95,6 +96,19 @@ view Links() {
   </section>
 }
 
+view ServeFirst() {
+  <section>
+    <label class="serve-first">
+      <Icon name={icons.star}/>
+      "Serve first"
+      <select value={state.world.hall.favored} on.change={state.give(:favor(value))}>
+        <option value="">"Nobody"</option>
+        for kind in 0..kind_count { <option value={kind}>{departments.title(kind)}</option> }
+      </select>
+    </label>
+  </section>
+}
+
 view Counts() {
   live ledger = state.world.hall.ledger()
   live round = state.world.round
@@ -104,7 +118,7 @@ view Counts() {
       "Round {state.world.hall.rounds.with_commas()} "
       <span class="busy">"{@round.calls.size} of {clerk_count} clerks busy"</span>
     </h2>
-    <p class="story">{words.for_round(@round)}</p>
+    <p class="story" class.long={@round.favored is not none}>{words.for_round(@round)}</p>
     <dl class="ledger">
       <Count name="arrived" count={@ledger.arrived}/>
       <Count name="served" count={@ledger.served}/>

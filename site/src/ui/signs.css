@@ -6,6 +6,8 @@
 .door-sign, .halo-sign, .lunch, .hint { display: flex; align-items: center; gap: 0.35em; padding: 0.25em 0.65em; border-radius: 1em; background: #0d1124; }
 .door-sign { position: relative; border: 1px solid color-mix(in srgb, currentColor 55%, transparent); }
 .door-sign b { min-width: 1.2em; text-align: right; color: white; }
+.star { display: flex; color: #ffe27a; }
+.star :global(svg) { fill: currentColor; }
 .overdue { position: absolute; left: 50%; bottom: 100%; translate: -50%; margin: -1px 0; padding: 0 0.5em; border-radius: 1em; font-size: max(1em, 11px); font-weight: 700; color: #14172b; background: #ffb37a; }
 .overdue.below { top: 100%; bottom: auto; }
 .halo-sign { font-size: 0.92em; color: #ffd9c9; background: #4a1620d8; border: 1px solid #ff9c8077; }
