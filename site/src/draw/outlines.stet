@@ -43,6 +43,7 @@ pub fn blobs(holds: Sheet, world: World) -> List<Blob> {
     if lane.drawn > 0 {
       layers = holds[lane.link.kind].queue.min(holds[lane.link.desk].desk) * lane.drawn
       add_link(edit all, lane.link, layers)
+      fill_under_link(edit all, lane.link, layers, holds)
     }
   }
 
@@ -97,6 +98,25 @@ fn add_link(edit all: List<Blob>, link: Link, layers: Vec4) {
       to: sweep.at(to, unstretched),
       radius: 4.5,
       layers,
+    })
+  }
+}
+
+// A link arches over the desks that it passes. Where two neighbors among those are in its halo,
+// they close off the floor under it, so that's filled with spokes.
+fn fill_under_link(edit all: List<Blob>, link: Link, layers: Vec4, holds: Sheet) {
+  sweep = Sweep.of(link)
+  spokes = (sweep.turn.abs() * 7).to_int_clamped(0, 28)
+  for spoke in 0..spokes {
+    top = unstretched.polar(sweep.at((F32(spoke) + 0.5) / F32(spokes), unstretched))
+    desk = ((top.angle - angle_of(0)) / sector).floor().to_int_clamped(-kind_count, kind_count)
+    closed =
+      holds[desk.floor_mod(kind_count)].desk.min(holds[(desk + 1).floor_mod(kind_count)].desk)
+    all.push(Blob {
+      from: direction(top.angle) * (counter_ring + 5),
+      to: direction(top.angle) * (top.ring - 5),
+      radius: 6.5,
+      layers: layers.min(closed),
     })
   }
 }

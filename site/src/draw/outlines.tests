@@ -1,3 +1,7 @@
+import ../halos { Halos }
+import ../rules/hall { Hall }
+import ../world { round_seconds }
+
 // The layers in which a point is inside the outline, worked out as the GPU does.
 fn layers_around(point: Vec2, world: World) -> List<Int> {
   var found = List<Int>()
@@ -74,4 +78,73 @@ test "a halo round the whole hall has no hole beside a desk at lunch, and leaves
   }
 
   expect layers_around(world.layout.at(angle_of(desk), counter_ring), world).is_empty()
+}
+
+// How many points of the floor a halo cuts off from both the street and the middle of the hall.
+// Each such pocket is drawn as a stray loop.
+fn pocketed(shown: Halos, world: World) -> Int {
+  var count = 0
+  for sheet in shown.sheets {
+    all = blobs(sheet, world)
+    var is_open = [Set<(Int, Int)>(); 4]
+    for x in -50..=50 {
+      for y in -50..=50 {
+        var field = transparent
+        for blob in all {
+          field += blob.field_at(vec2(F32(x), F32(y)) * 2, unstretched.stretch)
+        }
+
+        for channel, depth in [field.r, field.g, field.b, field.a] {
+          if depth <= 1 { is_open[channel].add((x, y)) }
+        }
+      }
+    }
+
+    for edit points in is_open {
+      var reached: List<(Int, Int)> = [(0, 0), (50, 50)]
+      while reached.pop() is some((x, y)) {
+        if not points.has((x, y)) { continue }
+        _ = points.swap_remove((x, y))
+        for step in 0..9 { reached.push((x + step % 3 - 1, y + step / 3 - 1)) }
+      }
+
+      count += points.size
+    }
+  }
+
+  count
+}
+
+test "with one chain, the halo at round 131 has no loop between the Taxes queue and the Pets desk" {
+  set_time_limit(120s)
+  var world = World(1)
+  world.obey(:adopt(:chain))
+
+  // Just who comes depends on the size of the steps, so these are a page's sixty frames a second.
+  while world.hall.rounds < 131 or world.phase < 0.9 { world.advance(1 / (60 * round_seconds)) }
+  expect world.round.shortages.map(halos.members) == [[2, 3, 4]]
+  expect layers_around(world.layout.at(angle_of(4) + 0.39 * sector, 45), world).size == 1
+  expect pocketed(world.halos, world) == 0
+
+  // The halo has the Pets desk, and still leaves out its queue and the next desk.
+  expect layers_around(world.layout.gate(5), world).is_empty()
+  expect layers_around(world.layout.at(angle_of(6), counter_ring), world).is_empty()
+}
+
+test "no link closes off a pocket of floor, however far it reaches and whichever way it goes" {
+  set_time_limit(120s)
+  (kind, way, span) = (each(0, 3, 6), each(-1, 1), each(1..=4))
+  var world = World(1)
+  world.obey(:adopt(:alone))
+  for step in 1..=span {
+    world.obey(:train(Link { kind, desk: (kind + step * way).floor_mod(kind_count) }))
+  }
+
+  var hall = Hall(world.hall.office), shown = Halos()
+  for _ in 0..40 { _ = hall.arrive(kind) }
+  shown.enclose(hall.run_round().shortages, hall)
+  shown.step(1)
+  world.advance(4)
+  expect shown.goals.count(goal => goal.desk is not none) == span + 1
+  expect pocketed(shown, world) == 0
 }
