@@ -1,5 +1,5 @@
 // What each clerk does in one round, and what it means for that to be allowed, or to be the best.
-import ./office { Kind, Office, clerk_count, clerks_per_desk, desk_of, kind_count }
+import ./office { Clerk, Kind, Office, clerk_count, clerks_per_desk, desk_of, kind_count }
 
 part lemmas/duties
 
@@ -49,6 +49,17 @@ pub spec fn is_best(duties: Duties, office: Office, demand: Demand) -> Bool {
   }
 }
 
+// Nobody waits while a clerk who could serve them is idle.
+pub spec fn leaves_no_help_idle(duties: Duties, office: Office, demand: Demand) -> Bool {
+  every clerk in 0..clerk_count {
+    every kind in 0..kind_count {
+      if duties[clerk] is none and office.can_serve(clerk, kind) {
+        served(duties, kind) == demand[kind]
+      }
+    }
+  }
+}
+
 // How many of a kind's callers its own desk could serve, with no links at all.
 pub spec fn own_share(kind: Kind, office: Office, demand: Demand) -> Int {
   if office.is_open[kind] { min(demand[kind], clerks_per_desk) } else { 0 }
@@ -64,7 +75,12 @@ pub spec fn serves_any_overdue(duties: Duties, overdue: Overdue) -> Bool {
   any kind in 0..kind_count { served(duties, kind) > 0 and overdue[kind].size > 0 }
 }
 
-pub spec fn favors_past_share(duties: Duties, office: Office, demand: Demand, favored: Kind?) -> Bool {
+pub spec fn favors_past_share(
+  duties: Duties,
+  office: Office,
+  demand: Demand,
+  favored: Kind?,
+) -> Bool {
   favored is some(kind) and served(duties, kind) > own_share(kind, office, demand)
 }
 
@@ -170,7 +186,8 @@ pub spec fn helps_longest_first(
 ) -> Bool {
   every helped in 0..kind_count {
     every longer in 0..kind_count {
-      if favored != helped and served(duties, helped) > max(own_share(helped, office, demand), overdue[helped].size)
+      if favored != helped
+          and served(duties, helped) > max(own_share(helped, office, demand), overdue[helped].size)
           and left_over(longer, duties, demand) > left_over(helped, duties, demand) + 1 {
         cannot_pass_help(helped, longer, duties, office)
       }

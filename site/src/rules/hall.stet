@@ -1,4 +1,5 @@
 // The whole hall: its queues, its desks, and the rounds in which one meets the other.
+import ./advice
 import ./chains { Chain }
 import ./duties { Demand, Duties, Overdue, is_allowed, served, served_in_all }
 import ./line { Caller, Line }
@@ -131,6 +132,21 @@ spec fn calls_anyone_overdue(calls: [Call], rounds: Int) -> Bool {
   }
 }
 
+// Every clerk who could serve this kind is busy, with it or with a queue that sent only overdue
+// callers.
+spec fn yields_only_to_overdue(kind: Kind, calls: [Call], office: Office, rounds: Int) -> Bool {
+  (every clerk in 0..clerk_count {
+    if office.can_serve(clerk, kind) {
+      any call in calls { call.clerk == clerk }
+    }
+  })
+    and every call in calls {
+      if call.kind != kind and office.can_serve(call.clerk, kind) {
+        every caller in called(calls, call.kind) { rounds - caller.since >= 10 }
+      }
+    }
+}
+
 spec fn is_under_share(kind: Kind, round: Round, office: Office) -> Bool {
   called(round.calls, kind).size < duties.own_share(kind, office, round.demand)
 }
@@ -143,6 +159,15 @@ pub fn Hall.run_round(edit self) -> Round {
   // The links allow no way to serve more.
   claim every other: Duties {
     if is_allowed(other, @office, old @demand()) { served_in_all(other) <= result.calls.size }
+  }
+
+  // It serves as many as it would with nobody favored.
+  claim if advice.most_served(@office, old @demand()) returns most { result.calls.size == most }
+
+  // While any of the favored queue are left waiting, no clerk who could serve them is idle, or
+  // takes a caller from another queue who isn't overdue.
+  claim if @favored is some(kind) and not @lines[kind].waiting.is_empty() {
+    yields_only_to_overdue(kind, result.calls, @office, old @rounds)
   }
 
   // Overdue callers go first, then the favored queue, then each desk's own share, and spare clerks
@@ -169,6 +194,19 @@ pub fn Hall.run_round(edit self) -> Round {
 
   claim result.gave_way.to_overdue.is_empty() or calls_anyone_overdue(result.calls, old @rounds)
   claim result.gave_way.to_favored.is_empty() or @favored is not none
+
+  // It gave way to the favored queue if it would have had more with nobody favored, and to overdue
+  // callers if it would have been short even then.
+  claim if roster.plan(@office, old @demand(), old @overdue()) returns usual {
+    every kind in 0..kind_count {
+      if is_under_share(kind, result, @office) {
+        without = served(usual.duties, kind)
+        result.gave_way.to_favored.has(kind) == (without > called(result.calls, kind).size)
+          and result.gave_way.to_overdue.has(kind)
+            == (without < duties.own_share(kind, @office, old @demand()))
+      }
+    }
+  }
 
   // No spare time is credited to a desk whose own callers were left waiting.
   claim every chain in result.chains {
@@ -214,6 +252,8 @@ pub fn Hall.run_round(edit self) -> Round {
   @rounds += 1
   calls = call_forward(edit @lines, plan.duties)
   proof waits_are_the_callers(overdue, calls, plan.duties, before, self)
+  proof favored_has_its_clerks(overdue, calls, plan.duties, demand, before)
+  proof duties.someone_overdue_is_served(plan.duties, usual, @office, demand, overdue)
   Round {
     demand,
     favored: @favored,
@@ -229,6 +269,10 @@ fn call_forward(edit lines: [Line; kind_count], assigned: Duties) -> List<Call> 
   proved require every kind in 0..kind_count { served(assigned, kind) <= lines[kind].waiting.size }
   claim result.size == served_in_all(assigned)
   claim every call in result { assigned[call.clerk] == call.kind }
+  claim every clerk, duty in assigned {
+    duty is none or any call in result { call.clerk == clerk }
+  }
+
   claim every at in 1..result.size { result[at - 1].clerk < result[at].clerk }
   claim every kind in 0..kind_count {
     has_moved_up(lines[kind], (old lines)[kind], called(result, kind))
@@ -239,6 +283,10 @@ fn call_forward(edit lines: [Line; kind_count], assigned: Duties) -> List<Call> 
   for clerk, duty in assigned {
     invariant calls.size == assigned[..clerk].count(earlier => earlier is not none)
     invariant every call in calls { call.clerk < clerk and assigned[call.clerk] == call.kind }
+    invariant every earlier in 0..clerk {
+      assigned[earlier] is none or any call in calls { call.clerk == earlier }
+    }
+
     invariant every at in 1..calls.size { calls[at - 1].clerk < calls[at].clerk }
     invariant every kind in 0..kind_count {
       has_moved_up(lines[kind], (old lines)[kind], called(calls, kind))

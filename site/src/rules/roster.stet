@@ -21,6 +21,9 @@ pub fn Roster.gave_way(self, usual: Duties, office: Office, demand: Demand) -> G
       and result.to_favored.has(kind) == (now < share and now < without)
   }
 
+  claim result.to_overdue.is_empty() or not duties.serves_own_first(usual, office, demand)
+  claim result.to_favored.is_empty() or usual != @duties
+
   var found = GaveWay {}
   for kind in 0..kind_count {
     (now, share) = (served(@duties, kind), min(demand[kind], clerks_per_desk))
@@ -60,15 +63,7 @@ pub fn plan(
     result.stuck[kind] or served(result.duties, kind) == demand[kind]
   }
 
-  // Nobody waits while a clerk who could serve them is idle.
-  claim every clerk in 0..clerk_count {
-    every kind in 0..kind_count {
-      if result.duties[clerk] is none and office.can_serve(clerk, kind) {
-        served(result.duties, kind) == demand[kind]
-      }
-    }
-  }
-
+  claim duties.leaves_no_help_idle(result.duties, office, demand)
   claim terminates
 
   if favored is none and overdue.all(waits => waits.is_empty()) {

@@ -27,7 +27,12 @@ pub view Signs() {
       </p>
     }
     for kind in 0..kind_count {
-      <DoorSign kind={kind} waiting={@hall.lines[kind].waiting.size} overdue={@overdue[kind].size} is_favored={@hall.favored == kind}/>
+      <DoorSign
+        kind={kind}
+        waiting={@hall.lines[kind].waiting.size}
+        overdue={@overdue[kind].size}
+        is_favored={@hall.favored == kind}
+      />
       if not @hall.office.is_open[kind] {
         <Pinned at={state.layout.at(angle_of(kind), counter_ring - 3)}>
           <span class="lunch"><Icon name={icons.coffee}/>"At lunch"</span>
@@ -68,7 +73,8 @@ pub view Pinned(at: Vec2, children: view()) {
 }
 
 // It lies along the wall beside its door, and is never upside down. The overdue count hangs on its
-// street side, where it hides nobody in the queue. The star is in the middle, since on a phone a halo's sign may reach either end.
+// street side, where it hides nobody in the queue. The star is in the middle, since on a phone a
+// halo's sign may reach either end.
 view DoorSign(kind: Kind, waiting: Int, overdue: Int, is_favored: Bool) {
   angle = angle_of(kind) + 0.235
   along = state.layout.at(angle + 0.01, wall_ring) - state.layout.at(angle - 0.01, wall_ring)
@@ -82,7 +88,9 @@ view DoorSign(kind: Kind, waiting: Int, overdue: Int, is_favored: Bool) {
     >
       <Icon name={department.icon}/>
       <span class="name">"{department.title} "</span>
-      if is_favored { <span class="star" role="img" aria-label="Served first"><Icon name={icons.star}/></span> }
+      if is_favored {
+        <span class="star" role="img" aria-label="Served first"><Icon name={icons.star}/></span>
+      }
       <b>"{waiting}"</b>
       if overdue > 0 {
         <span class="overdue" class.below={angle.sin() > 0}>" {overdue} overdue"</span>

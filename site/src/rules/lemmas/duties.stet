@@ -164,7 +164,8 @@ pub proof fn order_is_kept(
   overdue: Overdue,
   favored: Kind?,
 ) {
-  require calls_in_order(before, office, demand, overdue, favored) and are_at_the_front(overdue, demand)
+  require calls_in_order(before, office, demand, overdue, favored)
+    and are_at_the_front(overdue, demand)
   require is_saturated(stuck, before, office) and not stuck[needy]
   require served(before, needy) < demand[needy] and every kind in 0..kind_count {
     stuck[kind] or not goes_before(kind, needy, before, office, demand, overdue, favored)
@@ -294,5 +295,56 @@ pub proof fn shares_are_in_reach(
         kind => served_within(shares, stuck, kind),
       )
     }
+  }
+}
+
+// The simplest way to pass help along is for one clerk to turn from one queue to the other.
+pub proof fn clerks_can_turn(duties: Duties, office: Office) {
+  require is_skilled(duties, office)
+  claim every clerk in 0..clerk_count {
+    every to in 0..kind_count {
+      if duties[clerk] is some(from) and from != to and office.can_serve(clerk, to) {
+        served(duties, from) > 0 and not cannot_pass_help(from, to, duties, office)
+      }
+    }
+  } by {
+    if duties[clerk] is some(from) and from != to and office.can_serve(clerk, to) {
+      one_clerk_turns(clerk, from, to, duties, office)
+    }
+  }
+}
+
+proof fn one_clerk_turns(clerk: Clerk, from: Kind, to: Kind, duties: Duties, office: Office) {
+  require is_skilled(duties, office)
+  require duties[clerk] == from and from != to and office.can_serve(clerk, to)
+  claim served(duties, from) > 0 and not cannot_pass_help(from, to, duties, office)
+
+  turned = with_duty(clerk, to, duties)
+  prove is_skilled(turned, office) and serves_as_many_but(from, turned, duties)
+  prove served(turned, to) > served(duties, to)
+}
+
+spec fn with_duty(clerk: Clerk, kind: Kind, duties: Duties) -> Duties {
+  var changed = duties
+  changed[clerk] = kind
+  changed
+}
+
+// A clerk who could serve an overdue caller isn't idle, so is serving that one or another.
+pub proof fn someone_overdue_is_served(
+  duties: Duties,
+  other: Duties,
+  office: Office,
+  demand: Demand,
+  overdue: Overdue,
+) {
+  require is_skilled(duties, office) and is_skilled(other, office)
+  require are_at_the_front(overdue, demand) and calls_overdue_first(duties, office, overdue)
+  require leaves_no_help_idle(duties, office, demand)
+  claim if serves_any_overdue(other, overdue) { serves_any_overdue(duties, overdue) }
+
+  clerks_can_turn(duties, office)
+  prove every clerk in 0..clerk_count {
+    if other[clerk] is some(kind) and overdue[kind].size > 0 { serves_any_overdue(duties, overdue) }
   }
 }

@@ -22,3 +22,31 @@ proof fn waits_are_the_callers(
     calls_anyone_overdue(calls, before.rounds)
   }
 }
+
+// Any other clerk who could serve the favored queue would have turned to it.
+proof fn favored_has_its_clerks(
+  overdue: Overdue,
+  calls: [Call],
+  assigned: Duties,
+  demand: Demand,
+  before: Hall,
+) {
+  require duties.is_skilled(assigned, before.office) and carries_out(calls, assigned)
+  require duties.calls_favored_next(assigned, before.office, demand, overdue, before.favored)
+  require duties.leaves_no_help_idle(assigned, before.office, demand)
+  require every clerk, duty in assigned {
+    duty is none or any call in calls { call.clerk == clerk }
+  }
+
+  require every kind in 0..kind_count {
+    before.lines[kind].has_overdue(overdue[kind], before.rounds)
+      and served(assigned, kind) <= before.lines[kind].waiting.size
+      and called(calls, kind) == before.lines[kind].waiting[..served(assigned, kind)]
+  }
+
+  claim if before.favored is some(kind) and served(assigned, kind) < demand[kind] {
+    yields_only_to_overdue(kind, calls, before.office, before.rounds)
+  }
+
+  duties.clerks_can_turn(assigned, before.office)
+}
