@@ -32,7 +32,7 @@ A queue that no open desk can serve just waits, and holds up nobody. A door's si
 
 **Serve first** is Nobody or one of the eight queues. It starts at Nobody, and isn't saved.
 - A new choice replaces the old, and counts from the next round. It changes no link, lunch or arrival, and doesn't switch the deputy off. Patterns, plans, lunches and the deputy leave it alone.
-- Overdue callers still go ahead of the chosen queue, so that it can't keep another waiting for ever.
+- Overdue callers still go ahead of the chosen queue, so that it can't keep another waiting for ever. The ticket for Serve first didn't mention them, so their rule stands.
 - A queue that got less than its share "gave way to Passports" if the same round would have served more of it with Nobody first. It "gave way to overdue callers" if it would have had less than its share even then. If both are true, the line says both.
 
 ## Plans, and comparing them
@@ -50,14 +50,17 @@ A **plan** is a named set of links, and there's room for four.
 - Keeping, forgetting, comparing and previewing change no caller, link, lunch or later arrival.
 
 ## The rules
-These are proved of the hall in site/src/rules, for any links, lunches and queues. Start with `Hall.run_round`.
+These are proved of the hall in site/src/rules, for any links, lunches and queues, and whichever queue is put first. The code calls that one `favored`. Start with `Hall.run_round`.
 - **Nobody is sent to a clerk without the right skill,** or to a desk that's at lunch. No clerk is sent two callers in a round.
 - **Each round serves as many callers as the links allow.** No other way of sharing out the clerks serves more, and working it out always ends.
 - **Callers of one kind go in arrival order.** They join at the back and are called from the front, and no ticket is skipped or called twice.
 - **Every caller is counted exactly once,** as waiting, served or turned away. A caller is turned away only when 50 of their kind are already waiting.
 - **Overdue callers go first.** None is left waiting if some shifting of clerks could have called them in place of someone who has waited less.
-- **Each desk's own share comes next.** No queue gets less than its share unless an overdue caller is called, and the round names just those that do. Such a queue couldn't have had a clerk who went to a caller who isn't overdue, unless that caller was within the share of a queue that's left no more than one shorter.
-- **Spare clerks go to the longest queue that a chain can reach.** No queue gets more than both its share and its overdue callers if that help could have gone to one that's left at least two callers longer.
+- **The queue that's put first comes next.** While any of its callers are left waiting, every clerk who could serve them is serving them or someone overdue. No shifting of clerks could have called one of them in place of another queue's caller who isn't overdue.
+- **Putting a queue first never changes the number that a round serves** from the same queues.
+- **Each desk's own share comes after those.** No queue gets less than its share unless an overdue caller is called or the queue that's put first gets more than its own. Such a queue couldn't have had a clerk who went to a caller who is neither overdue nor put first, unless that caller was within the share of a queue that's left no more than one shorter.
+- **The round names just the queues that got less than their share, and why,** judged by the same round with Nobody first. It blames overdue callers only if one was called. Putting that into words is only tested.
+- **Spare clerks go to the longest queue that a chain can reach.** No queue, unless it's put first, gets more than both its share and its overdue callers if that help could have gone to one that's left at least two callers longer.
 - **Nobody is sent along a link while their own desk has an idle clerk.**
 - **No chain that a round reports starts at a desk whose own callers were left waiting.** That the others are all reported, and that the sparks and the panel show just those, is only tested.
 - **Each group that's reported as short really has more callers than clerks who could serve them,** and everyone who's left waiting is in such a group.
@@ -67,14 +70,14 @@ These are proved of the hall in site/src/rules, for any links, lunches and queue
 
 These are proved of the world that the page runs, whatever is done to it. Start with `World` in site/src/world.stet.
 - **The hall's budget is always ten links, and it never has more.** A "what if?" copy can't take its place.
-- **An order changes just the links or the lunch that it names,** and nothing but an order changes those. The only order that's refused is a link that the desk already has or that would be the eleventh, and then nothing changes. Which order a drag, a click or the deputy gives is only tested.
+- **An order changes just the links, the lunch or the choice of first queue that it names,** and nothing but an order changes those. It changes no caller and nothing in the street, and the hall opens with Nobody first. The only order that's refused is a link that the desk already has or that would be the eleventh, and then nothing changes. Which order a drag, a click, the panel or the deputy gives is only tested.
 - **Each caller from the street comes to the hall and to both unseen halls exactly once,** at the same door. How many the street sends, and how often a round is called, are only tested.
-- **The unseen halls are fair rivals.** One has no links and the other has every skill. They call as many rounds as the real hall, with its lunches, and each round records how many all three left waiting. Drawing that as a chart is only tested.
+- **The unseen halls are fair rivals.** One has no links and the other has every skill. They call as many rounds as the real hall, with its lunches and the same queue first, and each round records how many all three left waiting. Drawing that as a chart is only tested.
 - **Each short group is given a halo of its own,** which holds just its queues, the gaps between them and the open desks that could serve them. There's no other halo, and no queue that a round leaves waiting is outside one. The proof stops at which layer each of those is put in. Fading them in and drawing one outline for each layer are only tested, with up to eight groups.
 
 These are proved of plans and of comparing them. Start with site/src/rules/stretch.stet.
 - **The world remembers just its latest 100 rounds,** or all of them if there are fewer, as they really went.
-- **A replay is exactly what the hall would have had with those links,** from the same queues, callers and lunches. If the links never changed, replaying them gives back the real rounds, call for call. That's proved for links in the same order. That their order makes no difference is only tested.
+- **A replay is exactly what the hall would have had with those links,** from the same queues, callers and lunches, and with each round's real choice of first queue. If the links never changed, replaying them gives back the real rounds, call for call. That's proved for links in the same order. That their order makes no difference is only tested.
 - **In every row and queue, those waiting at the start plus those who came equal served plus turned away plus still waiting.** That each row shows its own replay's figures, and that the rows are in order, is only tested.
 - **A queue's waits take in as many callers as were served or are still waiting,** and an average has its halves rounded up. How long each of them waited is only tested, against a model that follows them one by one.
 - **A row is marked just when it's Present links or a kept plan, and none of those does better.**
@@ -87,11 +90,14 @@ These are checked as it runs, and tested:
 - A caller who is called has a figure in their queue.
 
 These are only tested:
-- While nobody is overdue, a round uses the same clerks and chains as it did before there were overdue callers. The tests keep a copy of that plan.
-- Without a lunch, a full queue never becomes overdue. With One chain, the largest crowds and any one desk at lunch, no wait passes 15 in the first 200 rounds.
+- With Nobody first, 200 rounds of a crowded day with a lunch have the calls, chains and lines that they had before there was a choice.
+- Putting a queue first never lowers the number served from it in that round, never raises another's, and leaves the short groups as they were.
+- Serve first works by keyboard, leaves the deputy on and is forgotten on a reload. It and the star fit four sizes of phone screen.
+- While nobody is overdue or put first, a round uses the same clerks and chains as it did before there were overdue callers. The tests keep a copy of that plan.
+- With Nobody first and no lunch, a full queue never becomes overdue. With Nobody first, One chain, the largest crowds and any one desk at lunch, no wait passes 15 in the first 200 rounds.
 - Keeping, forgetting, comparing and previewing leave the hall as it is in a tab where nobody did those. The table holds still, plans survive a reload, and a failed save is reported.
 - The table works by keyboard, and on four sizes of phone screen it leaves the whole floor in sight.
-- A halo round the whole hall has no hole beside a desk at lunch.
+- A halo round the whole hall has no hole beside a desk at lunch, and a link of any length leaves none between itself and the desks under it.
 - The chains that the sparks follow are the shifts that were really made.
 - The figures on the floor are the hall's callers, set out in order, and reach the right clerks.
 - The picture and the page: doors, queues, links, clerks, halos, sparks, surges, signs, counts, the line about the round, the chart and the controls. The overdue counts are checked to fit four sizes of phone screen.
@@ -102,6 +108,7 @@ These are only tested:
 - A desk always has its own skill.
 - A desk's own share is about how many are served, and not by whom. It may turn to another queue while some of its own callers wait, as long as a chain covers for it.
 - A caller who has been called is served, despite a later cut or lunch. They count as served at once, and take two to four seconds more to get there. Their link and their clerk stay until they're done.
+- The star moves as soon as a queue is chosen, while the line about the round keeps to the choice that the latest round had.
 - Halos and their signs describe the latest round, even when the hall is paused. They take about half a round to fade in or out, and may run together meanwhile.
 - A name's characters are those that a reader would count, so a flag or an accented letter is one. A plan may have no links.
 - A plan that couldn't be saved can still be used until the page is reloaded. Tabs share their plans.
@@ -119,4 +126,4 @@ Everything is in site/src, apart from saved/, which records how plans are saved.
 - draw/ has the shaders, starting from scene.stet. There are no images, since every shape is cut out by a formula.
 - app.stet, state.stet, planning.stet and ui/ are the page.
 
-The page uses Stet's look, icons, toasts and tooltips, a floating panel for the hints, and extra/data_table for the comparison. The chart's legend isn't a data table, because it's three fixed lines with nothing to sort or filter. It leaves out widgets/dialog, because a modal sheet would cover the preview and lock the hall, extra/panes, because the table fits the panel as it is, and widgets/shortcuts, because every command is already a control in the panel.
+The page uses Stet's look, icons, toasts and tooltips, a floating panel for the hints, and extra/data_table for the comparison. The chart's legend isn't a data table, because it's three fixed lines with nothing to sort or filter. It leaves out widgets/dialog, because a modal sheet would cover the preview and lock the hall, extra/panes, because the table fits the panel as it is, widgets/combobox, because Serve first has nine fixed choices that a plain select shows in a phone's own picker, and widgets/shortcuts, because every command is already a control in the panel.
