@@ -50,39 +50,42 @@ A **plan** is a named set of links, and there's room for four.
 - Keeping, forgetting, comparing and previewing change no caller, link, lunch or later arrival.
 
 ## The rules
-These are proved of the hall in site/src/rules, for any links, lunches and queues, and whichever queue is put first. The code calls that one `favored`. Start with `Hall.run_round`.
+The proofs stop short of the screen. Turning a drag, a click or the deputy's move into an order is only tested, and so is showing any answer in words or pictures. REVIEWS.md has two cases where a round is shown wrongly.
+
+These are proved of every round, for any links, lunches and queues, and whichever queue is put first. Start with `Hall.run_round` in site/src/rules, where that queue is called `favored`.
 - **Nobody is sent to a clerk without the right skill,** or to a desk that's at lunch. No clerk is sent two callers in a round.
 - **Each round serves as many callers as the links allow.** No other way of sharing out the clerks serves more, and working it out always ends.
-- **Callers of one kind go in arrival order.** They join at the back and are called from the front, and no ticket is skipped or called twice.
+- **Callers of one kind go in arrival order.** They join at the back and are called from the front, and nobody is skipped or called twice.
 - **Every caller is counted exactly once,** as waiting, served or turned away. A caller is turned away only when 50 of their kind are already waiting.
 - **Overdue callers go first.** None is left waiting if some shifting of clerks could have called them in place of someone who has waited less.
-- **The queue that's put first comes next.** While any of its callers are left waiting, every clerk who could serve them is serving them or someone overdue. No shifting of clerks could have called one of them in place of another queue's caller who isn't overdue.
-- **Putting a queue first never changes the number that a round serves** from the same queues.
-- **Each desk's own share comes after those.** No queue gets less than its share unless an overdue caller is called or the queue that's put first gets more than its own. Such a queue couldn't have had a clerk who went to a caller who is neither overdue nor put first, unless that caller was within the share of a queue that's left no more than one shorter.
-- **The round names just the queues that got less than their share, and why,** judged by the same round with Nobody first. It blames overdue callers only if one was called. Putting that into words is only tested.
-- **Spare clerks go to the longest queue that a chain can reach.** No queue, unless it's put first, gets more than both its share and its overdue callers if that help could have gone to one that's left at least two callers longer.
+- **The queue that's put first comes next.** None of its callers is left waiting if some shifting of clerks could have called them, without displacing anyone overdue. So it can still get less than its own share when others are overdue.
+- **Putting a queue first never changes the total that a round serves,** given the same callers waiting. It does change who is left, so later rounds' totals may differ.
+- **Each desk's own share comes after those two.** A queue can miss its share only in a round that calls someone overdue, or gives the queue that's put first more than its own share. If two shares compete for a clerk, the longer queue gets it, give or take one caller.
+- **Spare clerks come last, and go to the longest queue that a chain can reach,** again give or take one caller. No clerk counts as spare who could have made up a queue's share.
+- **A round names just the queues that got less than their share, and who they gave way to,** as "Who is served" describes. It blames overdue callers only if one was called.
 - **Nobody is sent along a link while their own desk has an idle clerk.**
-- **No chain that a round reports starts at a desk whose own callers were left waiting.** That the others are all reported, and that the sparks and the panel show just those, is only tested.
+- **No spare time is credited to a desk whose own callers were left waiting.** That's all that is proved of the chains that the sparks and the line tell of.
 - **Each group that's reported as short really has more callers than clerks who could serve them,** and everyone who's left waiting is in such a group.
 - **No group is larger than it has to be.** Without any one or more of its queues it would be less short, and it can't be divided into two that share no clerk.
 - **No two groups share a queue or a clerk,** and their shortfalls add up to the callers who are left.
-- **Adding a link never lowers the number that a round can serve.** Its gain is the most that can be served with it, less the most without it.
+- **Adding a link never lowers the number that a round can serve.** Its gain is the most that can be served with it, less the most without it. The hint takes the latest round's callers, but the links and lunches as they are now.
 
 These are proved of the world that the page runs, whatever is done to it. Start with `World` in site/src/world.stet.
-- **The hall's budget is always ten links, and it never has more.** A "what if?" copy can't take its place.
-- **An order changes just the links, the lunch or the choice of first queue that it names,** and nothing but an order changes those. It changes no caller and nothing in the street, and the hall opens with Nobody first. The only order that's refused is a link that the desk already has or that would be the eleventh, and then nothing changes. Which order a drag, a click, the panel or the deputy gives is only tested.
+- **The hall's budget is always ten links, and it never has more.**
+- **Only an order changes a link, a lunch or the queue that's put first, and it changes just what it names.** It changes no caller and nothing in the street. The hall opens with Nobody first.
+- **The only order that's refused is a link that the desk already has, or an eleventh,** and then nothing changes.
 - **Each caller from the street comes to the hall and to both unseen halls exactly once,** at the same door. How many the street sends, and how often a round is called, are only tested.
-- **The unseen halls are fair rivals.** One has no links and the other has every skill. They call as many rounds as the real hall, with its lunches and the same queue first, and each round records how many all three left waiting. Drawing that as a chart is only tested.
-- **Each short group is given a halo of its own,** which holds just its queues, the gaps between them and the open desks that could serve them. There's no other halo, and no queue that a round leaves waiting is outside one. The proof stops at which layer each of those is put in. Fading them in and drawing one outline for each layer are only tested, with up to eight groups.
+- **The unseen halls are fair rivals.** One has no links and the other has all 56. They call as many rounds as the real hall, with its lunches and the same queue first, and each round records how many all three left waiting.
+- **Each short group is given a halo of its own,** with just its queues, the gaps between them and the open desks that could serve them. There's no other halo, and every queue that a round leaves waiting is given to one. That the outlines fade in and hold just those things is only tested.
 
 These are proved of plans and of comparing them. Start with site/src/rules/stretch.stet.
 - **The world remembers just its latest 100 rounds,** or all of them if there are fewer, as they really went.
-- **A replay is exactly what the hall would have had with those links,** from the same queues, callers and lunches, and with each round's real choice of first queue. If the links never changed, replaying them gives back the real rounds, call for call. That's proved for links in the same order. That their order makes no difference is only tested.
-- **In every row and queue, those waiting at the start plus those who came equal served plus turned away plus still waiting.** That each row shows its own replay's figures, and that the rows are in order, is only tested.
-- **A queue's waits take in as many callers as were served or are still waiting,** and an average has its halves rounded up. How long each of them waited is only tested, against a model that follows them one by one.
-- **A row is marked just when it's Present links or a kept plan, and none of those does better.**
+- **A replay is exactly what the hall would have had with those links,** from the same queues, callers and lunches, and with each round's real choice of first queue. If the links never changed, replaying them gives back the real rounds, call for call. That it doesn't matter in which order they were drawn is only tested.
+- **In every row and queue, those waiting at the start plus those who came equal served plus turned away plus still waiting.** Only that sum is proved. That each of a row's five figures is right for its links is tested, against a model that follows the callers one by one.
+- **A queue has one wait for each caller who was served or is still waiting,** and an average has its halves rounded up. The waits themselves are only tested.
+- **A row is marked Best just when it's Present links or a kept plan, and none of those has better figures.** So the mark is only as sure as those tested figures.
 - **Keep is refused just for a fifth plan, a bad name, a name in use or links already kept,** and then nothing changes. Otherwise it adds that plan, and Forget removes only the one that it names. What counts as a bad name, and which reason is given, are only tested.
-- **A preview's new links are just those that the plan has and the hall lacks, and its cuts are the reverse.** Drawing them is only tested.
+- **A preview's new links are just those that the plan has and the hall lacks, and its cuts are the reverse.**
 
 These are checked as it runs, and tested:
 - Saved plans keep to the rules and the budget, or else none of them is read.
@@ -98,7 +101,7 @@ These are only tested:
 - Keeping, forgetting, comparing and previewing leave the hall as it is in a tab where nobody did those. The table holds still, plans survive a reload, and a failed save is reported.
 - The table works by keyboard, and on four sizes of phone screen it leaves the whole floor in sight.
 - A halo round the whole hall has no hole beside a desk at lunch, and a link of any length leaves none between itself and the desks under it.
-- The chains that the sparks follow are the shifts that were really made.
+- A round's chains, made one after another, give each clerk the queue that they really served. A later chain can undo part of an earlier one, so this doesn't show that a caller takes every link in a chain.
 - The figures on the floor are the hall's callers, set out in order, and reach the right clerks.
 - The picture and the page: doors, queues, links, clerks, halos, sparks, surges, signs, counts, the line about the round, the chart and the controls. The overdue counts are checked to fit four sizes of phone screen.
 - The street's demand, and that the deputy's links help and don't depend on the window's shape.
