@@ -3,6 +3,7 @@ import ./rules/helpers {
   weddings,
 }
 import ./rules/roster
+import ./sparks
 
 test "a chain is told from the idle desk to the swamped queue" {
   [chain] = roster.plan(office_with([link(0, 1), link(1, 2)]), [9, 5, 4, 0, 0, 0, 0, 0]).chains[..]
@@ -114,4 +115,25 @@ test "a queue that lost clerks to both is said to have" {
   // Passports gets just its own share, but with nobody first the two would have split the loss.
   expect overdue_story(passports, [link(passports, parking)], [Group { kind: parking, count: 5 }])
     == "Parking gave way to Passports and to overdue callers."
+}
+
+test "mend, case 5: neither the line nor a spark credits a link that nobody took" {
+  opening = [link(0, 1), link(1, 2), link(2, 3), link(5, 6)]
+  links = opening[..] + [link(housing, weddings), link(housing, passports)]
+  var hall = fresh_hall(links, none, [10, 3, 4, 1, 3, 26, 3, 4])
+  round = hall.run_round()
+  from_housing = round.calls.filter(call => call.kind == housing)
+  expect round.calls.size == 37 and from_housing.map(call => Int(desk_of(call.clerk))) == [2, 2, 2]
+  expect for_round(round) is "Spare time at Gardens passed to Weddings → Housing → Pets."
+    | "Spare time at Gardens passed to Weddings → Parking → Passports."
+  expect not round.chains.flat_map(sparks.route).has(link(housing, passports))
+}
+
+// Parking's one free clerk is first given to Passports, and then taken back for Gardens.
+test "a round whose every chain was reworked still tells of the links that it ended up using" {
+  links = [link(passports, parking), link(passports, weddings), link(3, parking)]
+  var hall = fresh_hall(links, none, [6, 4, 4, 6])
+  round = hall.run_round()
+  expect round.chains.map(for_chain)
+    == ["Spare time at Weddings passed to Passports.", "Spare time at Parking passed to Gardens."]
 }
