@@ -1,5 +1,7 @@
+import ./departments
+import ./rules/hall { Hall }
 import ./rules/helpers {
-  Group, complaints, fresh_hall, hall_with, housing, link, office_with, parking, passports,
+  Day, Group, complaints, fresh_hall, hall_with, housing, link, office_with, parking, passports,
   weddings,
 }
 import ./rules/roster
@@ -136,4 +138,43 @@ test "a round whose every chain was reworked still tells of the links that it en
   round = hall.run_round()
   expect round.chains.map(for_chain)
     == ["Spare time at Weddings passed to Passports.", "Spare time at Parking passed to Gardens."]
+}
+
+// The links that a reader takes the line to speak of. "Spare time at Gardens passed to Weddings →
+// Housing." says that Weddings callers went to the Gardens desk, and Housing's to the Weddings
+// desk.
+fn links_told(line: Str) -> List<Link> {
+  chain = line.cut_text("Spare time at ").1 else return []
+  named = chain
+    .replace(" passed to", "")
+    .replace(" →", "")
+    .replace(".", "")
+    .words()
+    .list()
+    .map(
+      name => departments.Department.all.find_where(department => department.title == name)
+        else panic("not a department")
+    )
+  List.filled_by(named.size - 1, at => link(named[at + 1], named[at]))
+}
+
+test "the line and the sparks tell only of links that were taken, and don't deny that any was" (
+  day: Day,
+) {
+  set_time_limit(120s)
+  var hall = day.start()
+  for turn in day.turns[..min(day.turns.size, 12)] {
+    // The day's own queues are long and overdue, and short ones leave more time to spare.
+    var fresh = Hall(hall.office)
+    turn.prepare(edit fresh)
+    turn.prepare(edit hall)
+    for round in [fresh.run_round(), hall.run_round()] {
+      taken = round.calls
+        .map(call => link(call.kind, desk_of(call.clerk)))
+        .filter(way => way.kind != way.desk)
+      expect links_told(for_round(round)).all(told => taken.has(told))
+      expect round.chains.flat_map(sparks.route).all(leg => leg.kind == leg.desk or taken.has(leg))
+      expect taken.is_empty() or for_round(round) != nothing_to_tell
+    }
+  }
 }

@@ -11,6 +11,11 @@ pub data Shift { clerk: Clerk, kind: Kind }
 // and the last was idle.
 pub type Chain = List<Shift>
 
+// Each clerk after the first covers for the desk of the one before.
+pub spec fn goes_desk_to_desk(chain: [Shift]) -> Bool {
+  every at in 1..chain.size { chain[at].kind == desk_of(chain[at - 1].clerk) }
+}
+
 // A clerk who could take one more caller of some kind, if `distance` other clerks shift to cover.
 pub data Helper { clerk: Clerk, distance: Size }
 

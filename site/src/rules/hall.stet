@@ -213,6 +213,14 @@ pub fn Hall.run_round(edit self) -> Round {
     chain.last() is some(source) and @lines[desk_of(source.clerk)].waiting.is_empty()
   }
 
+  // Each clerk in a chain was sent a caller of the kind that the chain says, and after the first,
+  // that's the kind whose desk the one before sits at. So a caller took every link in it.
+  claim every chain in result.chains {
+    chains.goes_desk_to_desk(chain) and every shift in chain {
+      any call in result.calls { call.clerk == shift.clerk and call.kind == shift.kind }
+    }
+  }
+
   // Each queue is called from its front and in order, and the rest keep their places.
   claim every kind in 0..kind_count {
     called(result.calls, kind) + @lines[kind].waiting == (old @lines)[kind].waiting
