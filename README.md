@@ -64,7 +64,8 @@ These are proved of every round, for any links, lunches and queues, and whicheve
 - **Spare clerks come last, and go to the longest queue that a chain can reach,** again give or take one caller. No clerk counts as spare who could have made up a queue's share.
 - **A round names just the queues that got less than their share, and who they gave way to,** as "Who is served" describes. It blames overdue callers only if one was called.
 - **Nobody is sent along a link while their own desk has an idle clerk.**
-- **No spare time is credited to a desk whose own callers were left waiting.** That's all that is proved of the chains that the sparks and the line tell of.
+- **No spare time is credited to a desk whose own callers were left waiting.**
+- **The round sent a caller along every link in each chain that it reports.** Turning those chains into sparks and the line is only tested, and so is that none is left out.
 - **Each group that's reported as short really has more callers than clerks who could serve them,** and everyone who's left waiting is in such a group.
 - **No group is larger than it has to be.** Without any one or more of its queues it would be less short, and it can't be divided into two that share no clerk.
 - **No two groups share a queue or a clerk,** and their shortfalls add up to the callers who are left.
@@ -96,12 +97,12 @@ These are only tested:
 - With Nobody first, 200 rounds of a crowded day with a lunch have the calls, chains and lines that they had before there was a choice.
 - Putting a queue first never lowers the number served from it in that round, never raises another's, and leaves the short groups as they were.
 - Serve first works by keyboard, leaves the deputy on and is forgotten on a reload. It and the star fit four sizes of phone screen.
-- While nobody is overdue or put first, a round uses the same clerks and chains as it did before there were overdue callers. The tests keep a copy of that plan.
+- While nobody is overdue or put first, a round uses the same clerks as it did before there were overdue callers, and its chains take the same spare time to the same queues. The tests keep a copy of that plan.
 - With Nobody first and no lunch, a full queue never becomes overdue. With Nobody first, One chain, the largest crowds and any one desk at lunch, no wait passes 15 in the first 200 rounds.
 - Keeping, forgetting, comparing and previewing leave the hall as it is in a tab where nobody did those. The table holds still, plans survive a reload, and a failed save is reported.
 - The table works by keyboard, and on four sizes of phone screen it leaves the whole floor in sight.
 - A halo round the whole hall has no hole beside a desk at lunch, and a link of any length leaves none between itself and the desks under it.
-- A round's chains, made one after another, give each clerk the queue that they really served. A later chain can undo part of an earlier one, so this doesn't show that a caller takes every link in a chain.
+- The line and the sparks name only links that the round sent a caller along, and the line says that no desk had to cover only if no link was taken.
 - The figures on the floor are the hall's callers, set out in order, and reach the right clerks.
 - The picture and the page: doors, queues, links, clerks, halos, sparks, surges, signs, counts, the line about the round, the chart and the controls. The overdue counts are checked to fit four sizes of phone screen.
 - The street's demand, and that the deputy's links help and don't depend on the window's shape.

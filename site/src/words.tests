@@ -136,8 +136,8 @@ test "a round whose every chain was reworked still tells of the links that it en
   links = [link(passports, parking), link(passports, weddings), link(3, parking)]
   var hall = fresh_hall(links, none, [6, 4, 4, 6])
   round = hall.run_round()
-  expect round.chains.map(for_chain)
-    == ["Spare time at Weddings passed to Passports.", "Spare time at Parking passed to Gardens."]
+  expect round.chains.map(for_chain).sorted()
+    == ["Spare time at Parking passed to Gardens.", "Spare time at Weddings passed to Passports."]
 }
 
 // The links that a reader takes the line to speak of. "Spare time at Gardens passed to Weddings →

@@ -266,7 +266,7 @@ pub fn Hall.run_round(edit self) -> Round {
     demand,
     favored: @favored,
     calls,
-    chains: plan.spare_time(demand),
+    chains: plan.spare_time(@office, demand),
     gave_way: plan.gave_way(usual, @office, demand),
     shortages: found,
   }

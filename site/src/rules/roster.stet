@@ -5,6 +5,7 @@ import ./duties {
   served_in_all,
 }
 import ./office { Kind, Office, clerk_count, clerks_per_desk, desk_of, kind_count }
+import ./tracing
 
 // `chains` says how the duties came about, and `stuck` has the kinds that no more help can reach.
 pub data Roster { duties: Duties, chains: List<Chain>, stuck: KindSet }
@@ -36,9 +37,19 @@ pub fn Roster.gave_way(self, usual: Duties, office: Office, demand: Demand) -> G
   found
 }
 
-// A desk that leaves its own callers waiting has no time to spare, so its chains are left out.
-pub fn Roster.spare_time(self, demand: Demand) -> List<Chain> {
-  @chains.filter(
+// The chains that callers really take. A desk that leaves its own callers waiting has no time to
+// spare, so its chains are left out.
+pub fn Roster.spare_time(self, office: Office, demand: Demand) -> List<Chain> {
+  claim every chain in result {
+    tracing.is_true_of(chain, @duties)
+      and chain.last() is some(source)
+      and served(@duties, desk_of(source.clerk)) == demand[desk_of(source.clerk)]
+  }
+
+  claim terminates
+
+  start = serve_own_callers(office, duties.served_by_kind(@duties))
+  tracing.retrace(@chains, start, @duties).filter(
     chain => chain.last() is some(source)
       and served(@duties, desk_of(source.clerk)) == demand[desk_of(source.clerk)]
   )

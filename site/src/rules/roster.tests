@@ -213,6 +213,20 @@ fn plan_without_waits(office: Office, demand: Demand) -> (Duties, List<Chain>) {
 
 test "while nobody is overdue, the same clerks serve the same queues as ever" (setup: Setup) {
   roster = plan(setup.office(), setup.demand())
-  expect (roster.duties, roster.spare_time(setup.demand()))
-    == plan_without_waits(setup.office(), setup.demand())
+  (assigned, made) = plan_without_waits(setup.office(), setup.demand())
+  expect (roster.duties, roster.chains) == (assigned, made)
+
+  // The same spare time reaches the same queues, and by the same chains if none was reworked.
+  told = roster.spare_time(setup.office(), setup.demand())
+  expect ends_of(told) == ends_of(made)
+  moved = made.flat_map(chain => chain.map(shift => shift.clerk))
+  expect told == made or Set.of(moved).size < moved.size
+}
+
+// The queues that some chains help, and the idle clerks whose time they pass on.
+fn ends_of(found: [Chain]) -> (List<Kind>, List<office.Clerk>) {
+  (
+    found.map(chain => chain[0].kind).sorted(),
+    found.map(chain => chain[chain.size - 1].clerk).sorted(),
+  )
 }
