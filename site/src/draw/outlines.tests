@@ -1,6 +1,6 @@
 import ../halos { Halos }
 import ../rules/hall { Hall }
-import ../world { round_seconds }
+import ../world { Order, round_seconds }
 
 // The layers in which a point is inside the outline, worked out as the GPU does.
 fn layers_around(point: Vec2, world: World) -> List<Int> {
@@ -80,13 +80,15 @@ test "a halo round the whole hall has no hole beside a desk at lunch, and leaves
   expect layers_around(world.layout.at(angle_of(desk), counter_ring), world).is_empty()
 }
 
-// How many points of the floor a halo cuts off from both the street and the middle of the hall.
-// Each such pocket is drawn as a stray loop.
-fn pocketed(shown: Halos, world: World) -> Int {
-  var count = 0
+// A point of a grid that covers the floor, two of the hall's units from the next.
+type Spot = (Int, Int)
+
+// For each layer, the spots that are inside its outline, or those that are outside it.
+fn spots(shown: Halos, world: World, is_inside: Bool) -> List<Set<Spot>> {
+  var layers = List<Set<Spot>>()
   for sheet in shown.sheets {
     all = blobs(sheet, world)
-    var is_open = [Set<(Int, Int)>(); 4]
+    var found = [Set<Spot>(); 4]
     for x in -50..=50 {
       for y in -50..=50 {
         var field = transparent
@@ -95,21 +97,37 @@ fn pocketed(shown: Halos, world: World) -> Int {
         }
 
         for channel, depth in [field.r, field.g, field.b, field.a] {
-          if depth <= 1 { is_open[channel].add((x, y)) }
+          if (depth > 1) == is_inside { found[channel].add((x, y)) }
         }
       }
     }
 
-    for edit points in is_open {
-      var reached: List<(Int, Int)> = [(0, 0), (50, 50)]
-      while reached.pop() is some((x, y)) {
-        if not points.has((x, y)) { continue }
-        _ = points.swap_remove((x, y))
-        for step in 0..9 { reached.push((x + step % 3 - 1, y + step / 3 - 1)) }
-      }
+    layers.extend(found)
+  }
 
-      count += points.size
-    }
+  layers
+}
+
+// Takes out the spots that are joined to this one, and returns them.
+fn take_piece(edit left: Set<Spot>, from: Spot) -> Set<Spot> {
+  var piece = Set<Spot>(), reached: List<Spot> = [from]
+  while reached.pop() is some((x, y)) {
+    if not left.has((x, y)) { continue }
+    _ = left.swap_remove((x, y))
+    piece.add((x, y))
+    for step in 0..9 { reached.push((x + step % 3 - 1, y + step / 3 - 1)) }
+  }
+
+  piece
+}
+
+// How many points of the floor a halo cuts off from both the street and the middle of the hall.
+// Each such pocket is drawn as a stray loop.
+fn pocketed(shown: Halos, world: World) -> Int {
+  var count = 0, layers = spots(shown, world, false)
+  for edit open in layers {
+    for from in [(0, 0), (50, 50)] { _ = take_piece(edit open, from) }
+    count += open.size
   }
 
   count
@@ -147,4 +165,73 @@ test "no link closes off a pocket of floor, however far it reaches and whichever
   world.advance(4)
   expect shown.goals.count(goal => goal.desk is not none) == span + 1
   expect pocketed(shown, world) == 0
+}
+
+// The queues and the desks that are inside one outline.
+data Outline { queues: List<Int>, desks: List<Int> }
+
+// Every separate outline on the floor, even if it shares a layer with another.
+fn outlines_on(world: World) -> List<Outline> {
+  var found = List<Outline>(), layers = spots(world.halos, world, true)
+  for edit left in layers {
+    for from in copy left {
+      if not left.has(from) { continue }
+      piece = take_piece(edit left, from)
+      found.push(Outline { queues: held(piece, gate_ring + 2), desks: held(piece, counter_ring) })
+    }
+  }
+
+  found.sorted_by(outline => outline.queues.first() else -1)
+}
+
+// The departments whose place on this ring is in the piece.
+fn held(piece: Set<Spot>, ring: F32) -> List<Int> {
+  List.filled_by(kind_count, kind => kind).filter(kind => {
+    at = unstretched.at(angle_of(kind), ring) / 2
+    piece.has((at.x.round().to_int_clamped(), at.y.round().to_int_clamped()))
+  })
+}
+
+const frame = 1 / (60 * round_seconds)
+
+// Plays at a page's sixty frames a second, until this long after a round is called.
+fn play_until(edit world: World, round: Int, seconds: F32) {
+  while world.hall.rounds < round or world.phase < seconds / round_seconds { world.advance(frame) }
+}
+
+fn pause_for(edit world: World, seconds: Int) {
+  for _ in 0..seconds * 60 { world.linger(frame) }
+}
+
+test "mend, case 3: a second into a pause, the halos are those of the round just called" {
+  set_time_limit(120s)
+  var world = World(1)
+  world.obey(:adopt(:alone))
+  play_until(edit world, 11, 0.1)
+  paused = copy world
+  pause_for(edit world, 1)
+  expect outlines_on(world)
+    == [Outline { queues: [0], desks: [0] }, Outline { queues: [5], desks: [5] }]
+  expect world.round.shortages.map(found => (found.callers, found.clerks)).sorted()
+    == [(9, 5), (28, 5)]
+  expect world.hall == paused.hall and world.crowd == paused.crowd
+}
+
+test "mend, case 4: a halo holds together through a cut, a pattern or a lunch, until the next round" {
+  set_time_limit(120s)
+  across = Link { kind: 5, desk: 0 }
+  order = each(Order.cut(across), Order.adopt(:pairs), Order.toggle_lunch(0))
+  var world = World(1)
+  world.obey(:adopt(:alone))
+  world.obey(:train(across))
+  play_until(edit world, 20, 1.5)
+  world.obey(order)
+  pause_for(edit world, 10)
+  expect outlines_on(world) == [Outline { queues: [0, 5], desks: [0, 5] }]
+  if order is :cut(_) {
+    play_until(edit world, 21, 1)
+    expect outlines_on(world)
+      == [Outline { queues: [0], desks: [0] }, Outline { queues: [5], desks: [5] }]
+    expect world.round.shortages.map(found => found.clerks) == [5, 5]
+  }
 }
