@@ -235,3 +235,52 @@ test "mend, case 4: a halo holds together through a cut, a pattern or a lunch, u
     expect world.round.shortages.map(found => found.clerks) == [5, 5]
   }
 }
+
+// One outline for each group that the latest round left short, with the desks that it had then.
+fn outlines_due(world: World) -> List<Outline> {
+  (office, all) = (world.stretch.end().office, List.filled_by(kind_count, kind => kind))
+  world.round.shortages
+    .map(shortage => {
+      queues = all.filter(kind => shortage.kinds[kind])
+      desks = all.filter(
+        desk => office.is_open[desk] and queues.any(kind => office.has_skill(Link { kind, desk }))
+      )
+      Outline { queues, desks }
+    })
+    .sorted_by(outline => outline.queues[0])
+}
+
+fn give(edit world: World, orders: [Order]) {
+  for order in orders {
+    world.obey(order) catch _ {}
+  }
+}
+
+type Rounds = Int where 1 <= it <= 6
+type Frames = Int where 0 <= it < 60
+
+test "whenever it's paused, and whatever is ordered, the outlines are the latest round's" (
+  before: List<Order>,
+  rounds: Rounds,
+  frames: Frames,
+  after: List<Order>,
+) {
+  set_time_limit(120s)
+  var world = World(1)
+  give(edit world, before)
+  world.set_trickle(5)
+  play_until(edit world, 10 + rounds, F32(frames) / 60)
+  var untouched = copy world
+  give(edit world, after)
+  pause_for(edit world, 1)
+  expect outlines_on(world) == outlines_due(world)
+
+  // Orders don't change their shape at all, then or for the rest of the round.
+  pause_for(edit untouched, 1)
+  for _ in 0..2 {
+    expect world.halos.sheets.map(sheet => blobs(sheet, world))
+      == untouched.halos.sheets.map(sheet => blobs(sheet, untouched))
+    world.advance(0.97 - world.phase)
+    untouched.advance(0.97 - untouched.phase)
+  }
+}
