@@ -77,7 +77,7 @@ These are proved of the world that the page runs, whatever is done to it. Start 
 - **The only order that's refused is a link that the desk already has, or an eleventh,** and then nothing changes.
 - **Each caller from the street comes to the hall and to both unseen halls exactly once,** at the same door. How many the street sends, and how often a round is called, are only tested.
 - **The unseen halls are fair rivals.** One has no links and the other has all 56. They call as many rounds as the real hall, with its lunches and the same queue first, and each round records how many all three left waiting.
-- **Each short group is given a halo of its own,** with just its queues, the gaps between them and the open desks that could serve them. There's no other halo, and every queue that a round leaves waiting is given to one. That the outlines fade in and hold just those things is only tested.
+- **Each short group is given a halo of its own,** with just its queues, the gaps between them and the open desks that could serve them in that round. There's no other halo, and every queue that a round leaves waiting is given to one. That the outlines fade in and hold just those things is only tested.
 
 These are proved of plans and of comparing them. Start with site/src/rules/stretch.stet.
 - **The world remembers just its latest 100 rounds,** or all of them if there are fewer, as they really went.
@@ -101,6 +101,7 @@ These are only tested:
 - With Nobody first and no lunch, a full queue never becomes overdue. With Nobody first, One chain, the largest crowds and any one desk at lunch, no wait passes 15 in the first 200 rounds.
 - Keeping, forgetting, comparing and previewing leave the hall as it is in a tab where nobody did those. The table holds still, plans survive a reload, and a failed save is reported.
 - The table works by keyboard, and on four sizes of phone screen it leaves the whole floor in sight.
+- A second into any pause, each short group has one unbroken outline, round just its queues and desks. No order changes an outline before the next round.
 - A halo round the whole hall has no hole beside a desk at lunch, and a link of any length leaves none between itself and the desks under it.
 - The line and the sparks name only links that the round sent a caller along, and the line says that no desk had to cover only if no link was taken.
 - The figures on the floor are the hall's callers, set out in order, and reach the right clerks.
@@ -113,7 +114,7 @@ These are only tested:
 - A desk's own share is about how many are served, and not by whom. It may turn to another queue while some of its own callers wait, as long as a chain covers for it.
 - A caller who has been called is served, despite a later cut or lunch. They count as served at once, and take two to four seconds more to get there. Their link and their clerk stay until they're done.
 - The star moves as soon as a queue is chosen, while the line about the round keeps to the choice that the latest round had.
-- Halos and their signs describe the latest round, even when the hall is paused. They take about half a round to fade in or out, and may run together meanwhile.
+- Halos and their signs describe the latest round, even when the hall is paused. They take about half a round to fade in or out, or under a second in a pause, and may run together meanwhile. A change of links or lunches leaves them as they are until the next round, so a halo may run along a link that's been cut.
 - A name's characters are those that a reader would count, so a flag or an accented letter is one. A plan may have no links.
 - A plan that couldn't be saved can still be used until the page is reloaded. Tabs share their plans.
 - A preview's new links are dashed, and those to be cut are crossed out. The marks follow the hall's links as they change. A plan that's forgotten keeps its row, and its preview, until the next Compare.

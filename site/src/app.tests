@@ -89,6 +89,25 @@ fn crosses_edge(tab: BrowserTab, points: [Vec2]) -> Bool {
   })
 }
 
+test "mend, case 3: a pause just after a round shows that round's halos, and changes no count" {
+  set_time_limit(15m)
+  tab = open_hall()
+  tab.click("None")
+  expect becomes_true(2s, () => tab.texts(css("h2")).any(text => text.starts_with("Round 11 ")))
+  tab.click("Pause")
+  counts = tab.texts(css(".door-sign b, .ledger dd"))
+  wait(800ms)
+  look(tab)
+  expect tab.texts(css(".halo-sign")).sorted() == ["28 callers, 5 clerks", "9 callers, 5 clerks"]
+  for (desk, is_held) in [(0, true), (5, true), (6, false)] {
+    behind = List.filled_by(24, at => plan.at(angle_of(desk) + 0.07, 23 + F32(at) * 0.2))
+    expect crosses_edge(tab, behind) == is_held
+  }
+
+  expect not is_in_halo(tab, 5)
+  expect tab.texts(css(".door-sign b, .ledger dd")) == counts
+}
+
 test "eight groups that share no clerks have a halo's edge between every two of their desks" {
   set_time_limit(15m)
   tab = open_hall()

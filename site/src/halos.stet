@@ -3,7 +3,7 @@
 import shading { Vec4, vec4 }
 import ./rules/duties { KindSet }
 import ./rules/hall { Hall }
-import ./rules/office { Kind, Office, kind_count }
+import ./rules/office { Kind, Link, Office, kind_count }
 import ./rules/shortages { Shortage }
 
 part lemmas/halos
@@ -25,10 +25,20 @@ Hold is vector
 
 pub type Sheet = [Hold; kind_count]
 
-// `sheets` ease toward `goals`. A queue remembers its last layer, so that its halo stays put.
+// A skill ties a queue to a desk, if they're in one halo. `strength` runs from 0.0 to 1.0.
+pub data Tie { link: Link, strength: F32 = 0 }
+
+const no_ties = List.filled_by(kind_count * kind_count, at => Tie {
+  link: Link { kind: at / kind_count, desk: at % kind_count },
+})
+
+// `sheets` ease toward `goals`, and `ties` toward the skills of `office`, which is the one that the
+// latest round had. A queue remembers its last layer, so that its halo stays put.
 pub type Halos {
   pub readonly sheets: [Sheet; sheet_count] = [[Hold {}; kind_count]; sheet_count],
   pub readonly goals: [Goal; kind_count] = [Goal {}; kind_count],
+  pub readonly ties: List<Tie> = no_ties,
+  pub readonly office: Office = Office(0),
   layers: [Layer; kind_count] = [0, 1, 2, 3, 0, 1, 2, 3],
 }
 
@@ -81,7 +91,9 @@ pub spec fn is_empty(layer: Layer, goals: [Goal; kind_count]) -> Bool {
 pub fn Halos.enclose(edit self, found: [Shortage], hall: Hall) {
   proved require shortages.are_apart(found, hall.office) and found.size <= layer_count
   proved require every shortage in found { shortage.kinds.has(true) }
-  claim has_a_halo_each(found, @goals, hall.office)
+  claim has_a_halo_each(found, @goals, hall.office) and @office == hall.office
+
+  @office = hall.office
 
   // A new halo tries the first sheet, so that the second seldom has to be drawn.
   for kind, goal in @goals {
@@ -144,6 +156,11 @@ pub fn Halos.step(edit self, rounds: F32) {
     for kind, edit hold in holds {
       hold += (@goals[kind].on(sheet) - hold) * min(rounds * 4.5, 1)
     }
+  }
+
+  for edit tie in @ties {
+    growth: F32 = if @office.has_skill(tie.link) { 3.5 } else { -3.5 }
+    tie.strength = (tie.strength + rounds * growth).clamp(0, 1)
   }
 }
 

@@ -57,10 +57,9 @@ pub type World {
     @hall.lines[kind].arrived == @street.sent[kind] and @rivals.have_had(@street.sent[kind], kind)
   }
   claim @rivals.untrained.rounds == @hall.rounds and @rivals.fully_trained.rounds == @hall.rounds
-  // The halos are those of the latest round, whose links may have changed since.
-  claim any office: Office {
-    halos.has_a_halo_each(@round.shortages, @halos.goals, office)
-  }
+  // The halos are those of the latest round, with its links and lunches, whatever has changed since.
+  claim halos.has_a_halo_each(@round.shortages, @halos.goals, @halos.office)
+  claim @hall.rounds == 0 or @halos.office == @stretch.end().office
   // Nobody who waited through the latest round is outside a halo.
   claim every kind in 0..kind_count {
     @halos.goals[kind].queue is not none
@@ -130,8 +129,14 @@ pub fn World.resize(edit self, layout: Layout) {
   @layout = layout
 }
 
-// While the hall is paused, links still have to appear and clerks to leave when they're told to.
-pub fn World.linger(edit self, rounds: F32) { @activity.step(rounds, @hall.office, @crowd) }
+// What's shown catches up with the hall even while it's paused: links appear, clerks leave when
+// they're told to, and the halos become the latest round's.
+pub fn World.linger(edit self, rounds: F32) {
+  claim identical(self, World { ..old self, activity: @activity, halos: @halos })
+
+  @activity.step(rounds, @hall.office, @crowd)
+  @halos.step(rounds)
+}
 
 pub fn World.advance(edit self, rounds: F32) {
   steps = (rounds / longest_step).ceil().to_int_clamped(0, 1_000_000)
@@ -141,8 +146,7 @@ pub fn World.advance(edit self, rounds: F32) {
 fn World.step(edit self, rounds: F32) {
   @welcome_callers(rounds)
   @crowd.step(rounds, @layout)
-  @activity.step(rounds, @hall.office, @crowd)
-  @halos.step(rounds)
+  @linger(rounds)
   sparks.step(edit @sparks, rounds)
   @phase += rounds
   if @phase >= 1 {

@@ -39,11 +39,11 @@ pub fn blobs(holds: Sheet, world: World) -> List<Blob> {
     all.push(down_lane(angle_of(kind), flanked.map(share => share.powi(4))))
   }
 
-  for lane in world.activity.lanes {
-    if lane.drawn > 0 {
-      layers = holds[lane.link.kind].queue.min(holds[lane.link.desk].desk) * lane.drawn
-      add_link(edit all, lane.link, layers)
-      fill_under_link(edit all, lane.link, layers, holds)
+  for tie in world.halos.ties {
+    if tie.strength > 0 {
+      layers = holds[tie.link.kind].queue.min(holds[tie.link.desk].desk) * tie.strength
+      add_link(edit all, tie.link, layers)
+      fill_under_link(edit all, tie.link, layers, holds)
     }
   }
 

@@ -192,15 +192,16 @@ fn held(piece: Set<Spot>, ring: F32) -> List<Int> {
   })
 }
 
-const frame = 1 / (60 * round_seconds)
+// Just who comes depends on the size of the steps, and these tests' figures are for ten a second.
+const frame = 1 / (10 * round_seconds)
 
-// Plays at a page's sixty frames a second, until this long after a round is called.
+// Plays until this long after a round is called.
 fn play_until(edit world: World, round: Int, seconds: F32) {
   while world.hall.rounds < round or world.phase < seconds / round_seconds { world.advance(frame) }
 }
 
 fn pause_for(edit world: World, seconds: Int) {
-  for _ in 0..seconds * 60 { world.linger(frame) }
+  for _ in 0..seconds * 10 { world.linger(frame) }
 }
 
 test "mend, case 3: a second into a pause, the halos are those of the round just called" {
@@ -257,7 +258,7 @@ fn give(edit world: World, orders: [Order]) {
 }
 
 type Rounds = Int where 1 <= it <= 6
-type Frames = Int where 0 <= it < 60
+type Frames = Int where 0 <= it < 15
 
 test "whenever it's paused, and whatever is ordered, the outlines are the latest round's" (
   before: List<Order>,
@@ -269,7 +270,7 @@ test "whenever it's paused, and whatever is ordered, the outlines are the latest
   var world = World(1)
   give(edit world, before)
   world.set_trickle(5)
-  play_until(edit world, 10 + rounds, F32(frames) / 60)
+  play_until(edit world, 10 + rounds, F32(frames) / 10)
   var untouched = copy world
   give(edit world, after)
   pause_for(edit world, 1)
