@@ -1,0 +1,118 @@
+import shading { vec2 }
+import test_tabs { BoundingBox, BrowserTab, css, wait }
+import ../layout { Layout, street_ring }
+import ../looking { look, open_hall }
+import ../rules/helpers { link }
+
+with test_tabs
+
+// Every point here is in pixels from the canvas's corner.
+fn middle_of(tab: BrowserTab, box: BoundingBox) -> Vec2 {
+  stage = tab.bounding_box(css("canvas"))
+  vec2(F32(box.x + box.width / 2 - stage.x), F32(box.y + box.height / 2 - stage.y))
+}
+
+fn on_ring(tab: BrowserTab, kind: Kind, ring: F32) -> Vec2 {
+  stage = tab.bounding_box(css("canvas"))
+  fitted = Layout(F32(stage.width), F32(stage.height))
+  fitted.to_uv(fitted.at(angle_of(kind), ring)) * vec2(F32(stage.width), F32(stage.height))
+}
+
+// A sign as the browser has laid it out. `along` and `out` are one pixel long, and `out` is toward
+// the street.
+data Plate { middle: Vec2, along: Vec2, out: Vec2, half_width: F32, half_height: F32 }
+
+fn plate_of(tab: BrowserTab, kind: Kind) -> Plate {
+  (box, icon, count) = (
+    tab.bounding_boxes(css(".door-sign"))[kind],
+    tab.bounding_boxes(css(".door-sign > svg"))[kind],
+    tab.bounding_boxes(css(".door-sign b"))[kind],
+  )
+  middle = middle_of(tab, box)
+  along = (middle_of(tab, count) - middle_of(tab, icon)).normalize_or_zero()
+  aside = along.perpendicular()
+  out = if aside.dot(middle - on_ring(tab, kind, 0)) > 0 { aside } else { aside * -1 }
+
+  // The boxes are upright, so they're larger than what they hold. The height is signs.css's.
+  stage = tab.bounding_box(css("canvas"))
+  height = F32((min(stage.width, stage.height) * 0.015).clamp(10, 20) * 1.7 + 2)
+  width = F32(box.width + box.height) / (along.x.abs() + along.y.abs()) - height
+  Plate { middle, along, out, half_width: width / 2, half_height: height / 2 }
+}
+
+// Its middle, its two ends and its street edge.
+fn Plate.handholds(self) -> List<Vec2> {
+  end = @along * (@half_width - 2)
+  [@middle, @middle - end, @middle + end, @middle + @out * (@half_height - 2)]
+}
+
+fn hover(tab: BrowserTab, at: Vec2) { tab.point_at(css("canvas"), F64(at.x), F64(at.y)) }
+
+fn pull(tab: BrowserTab, from: Vec2, to: Vec2, by_finger: Bool = false) {
+  if by_finger {
+    tab.finger_down(css("canvas"), F64(from.x), F64(from.y))
+    tab.finger_move(css("canvas"), F64(to.x), F64(to.y))
+    tab.finger_up()
+  } else {
+    hover(tab, from)
+    tab.pointer_down()
+    hover(tab, to)
+    tab.pointer_up()
+  }
+}
+
+fn has_just(tab: BrowserTab, kind: Kind, desk: Kind) -> Bool {
+  tab.count(css("button.token")) == 1 and tab.is_visible("Cut {words.for_link(link(kind, desk))}")
+}
+
+fn paused_with_no_links(width: Int, height: Int) -> BrowserTab {
+  tab = open_hall()
+  tab.click("Pause")
+  tab.click("None")
+  tab.resize(width, height)
+  wait(200ms)
+  tab
+}
+
+fn doors_with_a_sun(tab: BrowserTab) -> List<Int> {
+  look(tab)
+  var found = List<Int>()
+  for kind in 0..kind_count {
+    at = on_ring(tab, kind, street_ring)
+    if tab.color_at(css("canvas"), F64(at.x), F64(at.y)).r > 240 { found.push(kind) }
+  }
+
+  found
+}
+
+test "mend, case 1: each sign draws its queue's link, by mouse or finger, and moves no sun" {
+  set_time_limit(15m)
+  (width, height, by_finger) = each((1440, 900, false), (390, 750, true))
+  tab = paused_with_no_links(width, height)
+  for kind in 0..kind_count {
+    desk = (kind + kind_count - 1) % kind_count
+    for from in plate_of(tab, kind).handholds() {
+      pull(tab, from, on_ring(tab, desk, counter_ring), by_finger: by_finger)
+      expect has_just(tab, kind, desk)
+      tab.click("None")
+    }
+  }
+
+  expect doors_with_a_sun(tab) == [0, 5]
+}
+
+test "mend, case 2: the word Pets is the Pets queue, and the sun beside it is still a sun" {
+  set_time_limit(15m)
+  tab = paused_with_no_links(1080, 640)
+  word = middle_of(tab, tab.bounding_box(css(".name", text: "Pets")))
+  hover(tab, word)
+  expect tab.texts(css(".hint")) == ["Drag to a desk to train it in Pets"]
+  before = tab.screen()
+  pull(tab, word, word)
+  expect tab.screen() == before and doors_with_a_sun(tab) == [0, 5]
+  tab.set_gpu_drawing(false)
+  pull(tab, on_ring(tab, 4, counter_ring), word)
+  expect has_just(tab, 5, 4)
+  pull(tab, on_ring(tab, 5, street_ring), on_ring(tab, 4, wall_ring))
+  expect has_just(tab, 5, 4) and doors_with_a_sun(tab) == [0, 4]
+}
