@@ -116,3 +116,47 @@ test "mend, case 2: the word Pets is the Pets queue, and the sun beside it is st
   pull(tab, on_ring(tab, 5, street_ring), on_ring(tab, 4, wall_ring))
   expect has_just(tab, 5, 4) and doors_with_a_sun(tab) == [0, 4]
 }
+
+fn hint_at(tab: BrowserTab, at: Vec2) -> Text {
+  hover(tab, at)
+  tab.texts(css(".hint")).join("")
+}
+
+test "in any window, all of a sign at its largest is its queue, and the street round it isn't" {
+  set_time_limit(15m)
+  tab = open_hall()
+  tab.click("None")
+  for desk in 0..kind_count {
+    looking.drag(tab, looking.desk_at(desk), looking.desk_at(desk))
+  }
+
+  looking.skip(tab, 25s)
+  tab.click("Pause")
+  for (width, height) in [(1440, 900), (940, 620), (390, 750), (320, 640), (800, 360)] {
+    tab.resize(width, height)
+    wait(200ms)
+    for kind in 0..kind_count {
+      (name, desk) = (departments.title(kind), (kind + 1) % kind_count)
+      tab.type("Serve first", name)
+      tab.focus("Pause")
+      plate = plate_of(tab, kind)
+      street = plate.middle + plate.along * (plate.half_width + 4) + plate.out * plate.half_height
+
+      // This brings a sun or the moon as near as it can come.
+      pull(tab, street, plate.middle)
+      expect hint_at(tab, street).starts_with("Drag the ")
+      overdue = middle_of(tab, tab.bounding_boxes(css(".overdue"))[kind])
+      for at in plate.handholds() + [overdue] {
+        expect hint_at(tab, at) == "Drag to a desk to train it in {name}"
+        socket = on_ring(tab, desk, counter_ring)
+        for (from, to) in [(at, socket), (socket, at)] {
+          hover(tab, from)
+          tab.pointer_down()
+          expect hint_at(tab, to).starts_with("{words.for_link(link(kind, desk))}: ")
+          hover(tab, from)
+          tab.pointer_up()
+        }
+      }
+    }
+  }
+}
