@@ -9,7 +9,7 @@ It's written in Stet, and needs a browser that has WebGPU.
     stet prove    # proves the rules
 
 ## What you can do
-- **Drag from a queue to a desk** to train that desk. A hint says how many more the latest round would have served with it. To call a drag off, bring it back to where it began. **Click a link** to cut it.
+- **Drag from a queue to a desk** to train that desk. All of a door's sign counts as its queue, with its overdue count. A hint says how many more the latest round would have served with it. To call a drag off, bring it back to where it began. **Click a link** to cut it.
 - **Drag the two suns and the moon** round the street. A sun is a surge and the moon is a lull. Left alone they wander, and a rush hour comes about every three minutes.
 - **Click a desk** to send it to lunch, and again to call it back.
 - **Put one queue first** with Serve first, in the panel. Its door's sign gets a star.
@@ -100,6 +100,7 @@ These are only tested:
 - While nobody is overdue or put first, a round uses the same clerks as it did before there were overdue callers, and its chains take the same spare time to the same queues. The tests keep a copy of that plan.
 - With Nobody first and no lunch, a full queue never becomes overdue. With Nobody first, One chain, the largest crowds and any one desk at lunch, no wait passes 15 in the first 200 rounds.
 - Keeping, forgetting, comparing and previewing leave the hall as it is in a tab where nobody did those. The table holds still, plans survive a reload, and a failed save is reported.
+- In five sizes of window, a door's sign is its queue for the hint, a press and a drop, even with a sun beside it.
 - The table works by keyboard, and on four sizes of phone screen it leaves the whole floor in sight.
 - A second into any pause, each short group has one unbroken outline, round just its queues and desks. No order changes an outline before the next round.
 - A halo round the whole hall has no hole beside a desk at lunch, and a link of any length leaves none between itself and the desks under it.

@@ -10,7 +10,7 @@ import ./layout { Layout }
 import ./planning
 import ./state
 import ./ui/panel { PaceButtons, Panel }
-import ./ui/signs { Signs }
+import ./ui/signs { Signs, door_sign_under }
 
 var screen: HTMLCanvasElement? = none
 var has_gpu: Bool? = none
@@ -53,17 +53,18 @@ table cursor_for(target: Target) -> Literal {
 
 view Page() {
   <main class="dark">
-    <div class="stage">
+    <div
+      class="stage {cursor_for(state.hand.target(state.world))}"
+      on.pointerdown={state.press(event, door_sign_under(event))}
+      on.pointermove={state.move(event, door_sign_under(event))}
+      on.pointerup={state.release(event)}
+      on.pointercancel={state.cancel(event)}
+      on.pointerleave={state.leave()}
+    >
       <canvas
-        class={cursor_for(state.hand.target(state.world))}
         role="img"
         aria-label="A round hall, with eight queues of callers around a ring of eight desks."
         on.mount={@screen = element}
-        on.pointerdown={state.press(event)}
-        on.pointermove={state.move(event)}
-        on.pointerup={state.release(event)}
-        on.pointercancel={state.cancel(event)}
-        on.pointerleave={state.leave()}
       ></canvas>
       if @has_gpu == true { <Signs/> }
       if @has_gpu == false {

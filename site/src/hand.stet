@@ -20,14 +20,16 @@ pub type Target = nothing | surge(Int) | queue(Kind) | desk(Desk) | link(Link)
 // Once a press has become a drag it stays one, so bringing it back calls it off.
 pub data Grip { target: Target, from: Polar, is_drag: Bool = false }
 
-// `place` is none while the pointer is out of the hall.
-pub type Hand { place: Polar? = none, pub readonly grip: Grip? = none }
+// `place` is none while the pointer is out of the hall. `sign` is the queue whose door's sign it's
+// on, which hides whatever the floor has there.
+pub type Hand { place: Polar? = none, sign: Kind? = none, pub readonly grip: Grip? = none }
 
 pub fn Hand.new() -> Hand { Hand {} }
 
 pub fn Hand.at(self, layout: Layout) -> Vec2? { layout.point(try @place) }
 
-pub fn target_at(point: Vec2, world: World) -> Target {
+pub fn target_at(point: Vec2, world: World, sign: Kind? = none) -> Target {
+  if sign is some(kind) { return :queue(kind) }
   place = world.layout.polar(point)
   (nearest, gap) = nearest_surge(point, world)
   if gap < surge_reach or wall_ring < place.ring < street_ring + surge_reach {
@@ -81,14 +83,14 @@ fn Grip.is_near(self, place: Polar, layout: Layout) -> Bool {
 // What the hand holds, or else what it's over.
 pub fn Hand.target(self, world: World) -> Target {
   if @grip is some(grip) { return grip.target }
-  target_at(@at(world.layout) else return :nothing, world)
+  target_at(@at(world.layout) else return :nothing, world, sign: @sign)
 }
 
 // The link that letting go now would draw. It can be dragged from either end.
 pub fn Hand.prospect(self, world: World) -> Link? {
   (grip, place) = (try @grip, try @place)
   if grip.is_near(place, world.layout) { return none }
-  other = try department_at(place)
+  other = @sign else try department_at(place)
   match grip.target {
     :queue(kind) if kind != other => Link { kind, desk: other }
     :desk(desk) if desk != other => Link { kind: other, desk }
@@ -96,9 +98,9 @@ pub fn Hand.prospect(self, world: World) -> Link? {
   }
 }
 
-pub fn Hand.move_to(edit self, point: Vec2, edit world: World) {
+pub fn Hand.move_to(edit self, point: Vec2, edit world: World, sign: Kind? = none) {
   place = world.layout.polar(point)
-  @place = place
+  (@place, @sign) = (place, sign)
   if edit @grip is some(grip) and not grip.is_near(place, world.layout) { grip.is_drag = true }
   @carry(edit world)
 }
@@ -110,9 +112,9 @@ pub fn Hand.carry(self, edit world: World) {
   }
 }
 
-pub fn Hand.press(edit self, point: Vec2, edit world: World) {
-  @grip = Grip { target: target_at(point, world), from: world.layout.polar(point) }
-  @move_to(point, edit world)
+pub fn Hand.press(edit self, point: Vec2, edit world: World, sign: Kind? = none) {
+  @grip = Grip { target: target_at(point, world, sign: sign), from: world.layout.polar(point) }
+  @move_to(point, edit world, sign: sign)
 }
 
 pub fn Hand.release(edit self, world: World) -> Order? {

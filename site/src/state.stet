@@ -55,18 +55,19 @@ fn point_of(event: PointerEvent) -> Vec2 {
   @world.layout.from_uv(uv)
 }
 
-pub fn press(event: PointerEvent) {
+// `sign` is the queue whose door's sign is under the pointer.
+pub fn press(event: PointerEvent, sign: Kind?) {
   if event.button != 0 or is_second_finger(event) { return }
   @pointer_id = event.id
-  @hand.press(point_of(event), edit @world)
+  @hand.press(point_of(event), edit @world, sign: sign)
 }
 
 fn is_second_finger(event: PointerEvent) -> Bool {
   @hand.grip is not none and event.id != @pointer_id
 }
 
-pub fn move(event: PointerEvent) {
-  if not is_second_finger(event) { @hand.move_to(point_of(event), edit @world) }
+pub fn move(event: PointerEvent, sign: Kind?) {
+  if not is_second_finger(event) { @hand.move_to(point_of(event), edit @world, sign: sign) }
 }
 
 pub fn release(event: PointerEvent) {

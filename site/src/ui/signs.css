@@ -4,7 +4,7 @@
 .pinned > span { flex: none; white-space: nowrap; font-variant-numeric: tabular-nums; line-height: 1.2; }
 
 .door-sign, .halo-sign, .lunch, .hint { display: flex; align-items: center; gap: 0.35em; padding: 0.25em 0.65em; border-radius: 1em; background: #0d1124; }
-.door-sign { position: relative; border: 1px solid color-mix(in srgb, currentColor 55%, transparent); }
+.door-sign { position: relative; pointer-events: auto; touch-action: none; border: 1px solid color-mix(in srgb, currentColor 55%, transparent); }
 .door-sign b { min-width: 1.2em; text-align: right; color: white; }
 .star { display: flex; color: #ffe27a; }
 .star :global(svg) { fill: currentColor; }

@@ -1,4 +1,5 @@
 // The words that stand over the picture, each pinned to a place in the hall.
+import browser
 import icons { Icon }
 import shading { Vec2 }
 import widgets/floating { Placement }
@@ -83,6 +84,7 @@ view DoorSign(kind: Kind, waiting: Int, overdue: Int, is_favored: Bool) {
   <Pinned at={state.layout.at(angle, wall_ring)}>
     <span
       class="door-sign"
+      data-kind={kind}
       style.color={department.css}
       style.rotate="{(along.y / along.x).atan()}rad"
     >
@@ -97,6 +99,13 @@ view DoorSign(kind: Kind, waiting: Int, overdue: Int, is_favored: Bool) {
       }
     </span>
   </Pinned>
+}
+
+// A sign's size depends on its words and the window, so the browser is asked. The event's own
+// target won't do, since that's the stage throughout a drag.
+pub fn door_sign_under(event: PointerEvent) -> Kind? {
+  sign = try document.element_from_point(event.client_x, event.client_y)?.closest(".door-sign")
+  Kind.of(try sign.get_attribute("data-kind")?.to_int())
 }
 
 // It stands just clockwise of the first queue in its halo, so it only moves when the halo does.

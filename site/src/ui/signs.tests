@@ -6,7 +6,7 @@ import ../rules/helpers { link }
 
 with test_tabs
 
-// Every point here is in pixels from the canvas's corner.
+// Every point here is in pixels from the corner of the stage, which the canvas fills.
 fn middle_of(tab: BrowserTab, box: BoundingBox) -> Vec2 {
   stage = tab.bounding_box(css("canvas"))
   vec2(F32(box.x + box.width / 2 - stage.x), F32(box.y + box.height / 2 - stage.y))
@@ -46,12 +46,12 @@ fn Plate.handholds(self) -> List<Vec2> {
   [@middle, @middle - end, @middle + end, @middle + @out * (@half_height - 2)]
 }
 
-fn hover(tab: BrowserTab, at: Vec2) { tab.point_at(css("canvas"), F64(at.x), F64(at.y)) }
+fn hover(tab: BrowserTab, at: Vec2) { tab.point_at(css(".stage"), F64(at.x), F64(at.y)) }
 
 fn pull(tab: BrowserTab, from: Vec2, to: Vec2, by_finger: Bool = false) {
   if by_finger {
-    tab.finger_down(css("canvas"), F64(from.x), F64(from.y))
-    tab.finger_move(css("canvas"), F64(to.x), F64(to.y))
+    tab.finger_down(css(".stage"), F64(from.x), F64(from.y))
+    tab.finger_move(css(".stage"), F64(to.x), F64(to.y))
     tab.finger_up()
   } else {
     hover(tab, from)
@@ -94,7 +94,9 @@ test "mend, case 1: each sign draws its queue's link, by mouse or finger, and mo
     for from in plate_of(tab, kind).handholds() {
       pull(tab, from, on_ring(tab, desk, counter_ring), by_finger: by_finger)
       expect has_just(tab, kind, desk)
-      tab.click("None")
+
+      // A real click would scroll a phone's page down and back, which is slow in a test.
+      tab.fire_event("None", "click")
     }
   }
 
@@ -138,24 +140,29 @@ test "in any window, all of a sign at its largest is its queue, and the street r
     for kind in 0..kind_count {
       (name, desk) = (departments.title(kind), (kind + 1) % kind_count)
       tab.type("Serve first", name)
-      tab.focus("Pause")
       plate = plate_of(tab, kind)
-      street = plate.middle + plate.along * (plate.half_width + 4) + plate.out * plate.half_height
+
+      // On a phone, the overdue count is a little wider than its sign.
+      street = plate.middle + plate.along * (plate.half_width + 10) + plate.out * plate.half_height
 
       // This brings a sun or the moon as near as it can come.
       pull(tab, street, plate.middle)
       expect hint_at(tab, street).starts_with("Drag the ")
       overdue = middle_of(tab, tab.bounding_boxes(css(".overdue"))[kind])
-      for at in plate.handholds() + [overdue] {
+      points = plate.handholds() + [overdue]
+      for at in points {
         expect hint_at(tab, at) == "Drag to a desk to train it in {name}"
-        socket = on_ring(tab, desk, counter_ring)
-        for (from, to) in [(at, socket), (socket, at)] {
-          hover(tab, from)
-          tab.pointer_down()
-          expect hint_at(tab, to).starts_with("{words.for_link(link(kind, desk))}: ")
-          hover(tab, from)
-          tab.pointer_up()
-        }
+      }
+
+      // One drag starts on the overdue count, and another ends at each of the points in turn.
+      (socket, promise) = (on_ring(tab, desk, counter_ring), words.for_link(link(kind, desk)))
+      drags: List<(Vec2, List<Vec2>)> = [(overdue, [socket]), (socket, points)]
+      for (from, stops) in drags {
+        hover(tab, from)
+        tab.pointer_down()
+        for to in stops { expect hint_at(tab, to).starts_with("{promise}: ") }
+        hover(tab, from)
+        tab.pointer_up()
       }
     }
   }
