@@ -222,6 +222,39 @@ test "the keyboard reaches each row, and Escape clears the choice and then close
   expect totals(tab).is_empty() and tab.is_focused("Compare")
 }
 
+fn preview_a(tab: BrowserTab) {
+  keep_as(tab, "A")
+  tab.click("Pairs")
+  tab.click("Compare")
+  tab.click("A")
+}
+
+fn expect_escape_to_clear(tab: BrowserTab) {
+  before = totals(tab)
+  expect tab.count(css(".preview")) == 1 and queues(tab).size == 8 and before.size == 5
+  tab.press("escape")
+  expect tab.count(css(".preview")) == 0 and queues(tab).is_empty() and totals(tab) == before
+}
+
+test "mend, case 6: Escape clears the choice after Pause, Use, a new link or the name field" {
+  set_time_limit(15m)
+  tab = open_hall()
+  preview_a(tab)
+  for control in ["Pause", "Use A", "Plan's name"] {
+    tab.click(control)
+    expect_escape_to_clear(tab)
+    tab.click("A")
+  }
+
+  drag(tab, looking.plan.gate(7), desk_at(0))
+  expect tab.is_visible("Cut Complaints callers to the Passports desk")
+  expect_escape_to_clear(tab)
+
+  // With no row chosen, Escape closes the table only from inside it.
+  tab.press("escape")
+  expect totals(tab).size == 5
+}
+
 test "a plan's row dashes its new links and crosses out the rest, until the choice is cleared" {
   set_time_limit(15m)
   tab = open_hall()
