@@ -1,4 +1,4 @@
-import test_tabs { BoundingBox, BrowserTab, becomes_true, css, open_tab, wait }
+import test_tabs { BoundingBox, BrowserTab, becomes_true, css, open_tab, role, wait }
 import ./looking {
   along, count_wearing, count_white, desk_at, drag, is_inside, look, open_hall, overlaps,
   shows_link,
@@ -253,6 +253,35 @@ test "mend, case 6: Escape clears the choice after Pause, Use, a new link or the
   // With no row chosen, Escape closes the table only from inside it.
   tab.press("escape")
   expect totals(tab).size == 5
+}
+
+test "one Escape clears the choice wherever the focus is, even while a tooltip or a toast shows" {
+  set_time_limit(15m)
+  tab = open_hall()
+  tab.click("Pause")
+  preview_a(tab)
+  tab.click("Manage by keyboard")
+  tab.click("Keep")
+  tab.focus("Crowds")
+  var tooltips = 0, reached = Set<Text>()
+
+  // Tab goes from just after the table, right round the page, to its end.
+  for _ in 0..50 {
+    if tab.count(css("[data-tip]:focus")) == 1 { wait(400ms) }
+    tooltips += tab.count(role(:tooltip))
+    for control in [".crowds input", ".toast button", "select", ".plans input", "#by-queue *"] {
+      if tab.count(css("{control}:focus")) == 1 { reached.add(control) }
+    }
+
+    expect_escape_to_clear(tab)
+
+    // Unlike a real click, this leaves the focus where it is. It scrolls, which hides a tooltip.
+    tab.fire_event("A", "click")
+    wait(200ms)
+    tab.press("tab")
+  }
+
+  expect tooltips > 0 and reached.size == 5
 }
 
 test "a plan's row dashes its new links and crosses out the rest, until the choice is cleared" {
