@@ -101,6 +101,7 @@ These are only tested:
 - With Nobody first and no lunch, a full queue never becomes overdue. With Nobody first, One chain, the largest crowds and any one desk at lunch, no wait passes 15 in the first 200 rounds.
 - Keeping, forgetting, comparing and previewing leave the hall as it is in a tab where nobody did those. The table holds still, plans survive a reload, and a failed save is reported.
 - In five sizes of window, a door's sign is its queue for the hint, a press and a drop, even with a sun beside it.
+- One Escape clears the choice from every stop of Tab, and leaves the table open.
 - The table works by keyboard, and on four sizes of phone screen it leaves the whole floor in sight.
 - A second into any pause, each short group has one unbroken outline, round just its queues and desks. No order changes an outline before the next round.
 - A halo round the whole hall has no hole beside a desk at lunch, and a link of any length leaves none between itself and the desks under it.
@@ -119,7 +120,7 @@ These are only tested:
 - A name's characters are those that a reader would count, so a flag or an accented letter is one. A plan may have no links.
 - A plan that couldn't be saved can still be used until the page is reloaded. Tabs share their plans.
 - A preview's new links are dashed, and those to be cut are crossed out. The marks follow the hall's links as they change. A plan that's forgotten keeps its row, and its preview, until the next Compare.
-- Clear, Escape, choosing the row again, another Compare and closing the table all clear the choice.
+- Clear, Escape, choosing the row again, another Compare and closing the table all clear the choice. Escape does so wherever the focus is. With no row chosen, it closes the table if the focus is in it.
 - The table is in the panel. While it's open on a phone, the hall shrinks and stays in sight, and the panel scrolls.
 - Nothing but the plans is saved, so every visit starts from the same morning. A pattern replaces all the links.
 
@@ -132,4 +133,4 @@ Everything is in site/src, apart from saved/, which records how plans are saved.
 - draw/ has the shaders, starting from scene.stet. There are no images, since every shape is cut out by a formula.
 - app.stet, state.stet, planning.stet and ui/ are the page.
 
-The page uses Stet's look, icons, toasts and tooltips, a floating panel for the hints, and extra/data_table for the comparison. The chart's legend isn't a data table, because it's three fixed lines with nothing to sort or filter. It leaves out widgets/dialog, because a modal sheet would cover the preview and lock the hall, extra/panes, because the table fits the panel as it is, widgets/combobox, because Serve first has nine fixed choices that a plain select shows in a phone's own picker, and widgets/shortcuts, because every command is already a control in the panel.
+The page uses Stet's look, icons, toasts and tooltips, a floating panel for the hints, and extra/data_table for the comparison. The chart's legend isn't a data table, because it's three fixed lines with nothing to sort or filter. It leaves out widgets/dialog, because a modal sheet would cover the preview and lock the hall, extra/panes, because the table fits the panel as it is, widgets/combobox, because Serve first has nine fixed choices that a plain select shows in a phone's own picker, and widgets/shortcuts, because every command is already a control in the panel, and Escape has to be heard even when a tooltip would take it.

@@ -56,7 +56,7 @@ pub view Results(compared: Comparison) {
     id="results"
     aria-label="Comparison"
     tabindex="-1"
-    on.keydown.escape={if planning.choice is none { close() } else { planning.clear_choice() }}
+    on.keydown.escape={close()}
   >
     <header>
       <h2>"On the same callers"</h2>
