@@ -119,6 +119,39 @@ test "two tabs share their plans, and neither loses the other's" {
   expect kept_names(first) == ["Twos"] and kept_names(second) == ["Twos"]
 }
 
+test "mend, case 7: the page refuses a name that shows as nothing, and keeps an emoji whole" {
+  tab = open_tab("/")
+  keep_as(tab, "\u{200b}")
+  expect tab.is_visible("A plan needs a name of 1 to 20 characters.") and kept_names(tab).is_empty()
+  keep_as(tab, "👩\u{200d}💼")
+  expect kept_names(tab) == ["👩\u{200d}💼"]
+}
+
+test "mend, case 8: plans that were saved under such names open, and each stands by itself" {
+  set_time_limit(15m)
+  at = each(0..3)
+  tab = open_tab("/")
+  names = ["\u{200b}", "a b", "a  b"]
+  links = ["", `{"kind":0,"desk":1}`, `{"kind":0,"desk":1},{"kind":5,"desk":6}`]
+  sizes: List<Text> = ["0 links", "1 link", "2 links", "4 links"]
+  written = List.filled_by(3, i => "\{\"name\":\"{names[i]}\",\"links\":[{links[i]}]}")
+  tab.store(:local, "plans", "\{\"kept\":[{written.join(",")}]}")
+  tab.reload()
+  expect tab.texts(css(".plan small")) == sizes[..3] and not tab.is_visible(unreadable)
+  keep_as(tab, "Morning")
+  tab.reload()
+  expect tab.texts(css(".plan small")) == sizes and not tab.is_visible(unreadable)
+
+  tab.click(css(".plan:nth-child({at + 1}) button", text: "Use"))
+  expect tab.texts(css(".spent")) == ["{at} of 10"]
+  tab.click("Compare")
+  tab.click(css(".totals tbody tr:nth-child({at + 3})"))
+  expect tab.texts(css(".changes")) == ["New: none", "To be cut: none"] and totals(tab).size == 8
+  tab.click(css(".plan:nth-child({at + 1}) button", text: "Forget"))
+  tab.reload()
+  expect tab.texts(css(".plan small")) == sizes.filter(size => size != sizes[at])
+}
+
 // Each row of a table, with its cells parted by commas.
 fn rows_of(tab: BrowserTab, cells: Str) -> List<Text> {
   tab.texts(css(cells)).chunks(6).map(row => row.join(", "))

@@ -31,6 +31,20 @@ test "a name that's in use is refused, in any case" {
   expect names(plans) == ["Morning", "Été"]
 }
 
+test "mend, case 7: Keep sees no invisible characters in a name, and a run of spaces as one" {
+  var plans = Plans()
+  for blank in ["\u{200b}", "\u{ad}", "\u{200b} \u{2060}"] {
+    expect plans.keep(blank, []) fails Refusal.bad_name
+  }
+
+  plans.keep("a b", [])
+  expect plans.keep("A  B", [link(0, 1)]) fails Refusal.name_in_use("a b")
+  plans.keep("ab", [link(0, 1)])
+  expect plans.keep("a\u{200b}b", [link(0, 2)]) fails Refusal.name_in_use("ab")
+  plans.keep("👩\u{200d}💼", [link(0, 2)])
+  expect names(plans) == ["a b", "ab", "👩\u{200d}💼"]
+}
+
 test "links that are kept are refused in any order, but fewer, more or reversed ones aren't" {
   var plans = with_morning()
   expect plans.keep("Again", [link(1, 2), link(0, 1)]) fails Refusal.links_kept("Morning")
