@@ -45,6 +45,46 @@ test "mend, case 7: Keep sees no invisible characters in a name, and a run of sp
   expect names(plans) == ["a b", "ab", "👩\u{200d}💼"]
 }
 
+// Something that's typed, and what a reader makes of it.
+table Piece   | typed: Str  | seen: Str {
+  small_a     | "a"         | "a"
+  capital_a   | "A"         | "a"
+  accented    | "é"         | "é"
+  space       | " "         | " "
+  no_break    | "\u{a0}"    | " "
+  tab         | "\t"        | " "
+  zero_width  | "\u{200b}"  | ""
+  soft_hyphen | "\u{ad}"    | ""
+  order_mark  | "\u{feff}"  | ""
+  filler      | "\u{3164}"  | ""
+  selector    | "\u{fe0f}"  | ""
+  tag         | "\u{e0041}" | ""
+  control     | "\u{7f}"    | ""
+}
+
+type Pieces = List<Piece> where it.size <= 6
+
+test "Keep takes a name just if a reader sees something new in it, and what it keeps reads back" (
+  tries: [Pieces; 4],
+) {
+  var plans = Plans(), in_sight = List<Text>()
+  for at, pieces in tries {
+    typed = pieces.map(piece => piece.typed).join("")
+    seen = pieces.map(piece => piece.seen).join("").words().list().join(" ")
+    links: Links = [link(0, at + 1)]
+    if seen.is_empty() {
+      expect plans.keep(typed, links) fails Refusal.bad_name
+    } else if in_sight.has(seen) {
+      expect plans.keep(typed, links) fails Refusal.name_in_use(_)
+    } else {
+      plans.keep(typed, links)
+      in_sight.push(seen)
+    }
+  }
+
+  expect json.try_decode<Plans>(json.encode(plans)) == plans
+}
+
 test "links that are kept are refused in any order, but fewer, more or reversed ones aren't" {
   var plans = with_morning()
   expect plans.keep("Again", [link(1, 2), link(0, 1)]) fails Refusal.links_kept("Morning")
