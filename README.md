@@ -38,8 +38,10 @@ A queue that no open desk can serve just waits, and holds up nobody. A door's si
 ## Plans, and comparing them
 A **plan** is a named set of links, and there's room for four.
 - **Keep** saves the present links under a name of 1 to 20 characters, after trimming spaces. A fifth plan, a bad name, a name in use (ignoring case) or links already kept (in any order) is refused, with the first of those reasons that applies.
+  - In deciding whether a name is empty or in use, Keep sees it without its invisible characters, and with each run of spaces as one. Those are the characters that Unicode marks as ignorable, such as a zero-width space, and control characters. The name itself is kept as it was typed.
+  - Other look-alikes are allowed, such as a Latin and a Cyrillic "a", or a blank Braille cell.
 - **Use** replaces the hall's links with a plan's, as a pattern does, and **Forget** removes a plan. Changing the links never changes a kept plan.
-- Plans survive a reload. If the saved ones can't be read, or any of them breaks these rules or the budget, the page says so and opens without them. It also says so if saving fails.
+- Plans survive a reload. If the saved ones can't be read, or any of them breaks these rules or the budget, the page says so and opens without them. It also says so if saving fails. Saved names that are blank or alike only by their invisible characters or spacing still open.
 
 **Compare** replays the latest 100 rounds, or all of them if there are fewer. A replay starts from the queues that the real hall had left just before them, waits included. It gets every caller who came before each of those rounds, even those who were turned away, and has each round's real lunches and the queue that was really put first. It holds one set of links throughout, and follows all the hall's rules.
 - The rows are As it happened, Present links, each kept plan, No links and All 56 links. The last two also start from the real queues, so they may differ from the chart.
@@ -85,7 +87,7 @@ These are proved of plans and of comparing them. Start with site/src/rules/stret
 - **In every row and queue, those waiting at the start plus those who came equal served plus turned away plus still waiting.** Only that sum is proved. That each of a row's five figures is right for its links is tested, against a model that follows the callers one by one.
 - **A queue has one wait for each caller who was served or is still waiting,** and an average has its halves rounded up. The waits themselves are only tested.
 - **A row is marked Best just when it's Present links or a kept plan, and none of those has better figures.** So the mark is only as sure as those tested figures.
-- **Keep is refused just for a fifth plan, a bad name, a name in use or links already kept,** and then nothing changes. Otherwise it adds that plan, and Forget removes only the one that it names. What counts as a bad name, and which reason is given, are only tested.
+- **Keep is refused just for a fifth plan, a bad name, a name in use or links already kept,** and then nothing changes. Otherwise it adds that plan, and Forget removes only the one that it names. What counts as a bad name or as the same name, and which reason is given, are only tested.
 - **A preview's new links are just those that the plan has and the hall lacks, and its cuts are the reverse.**
 
 These are checked as it runs, and tested:

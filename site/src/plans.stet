@@ -31,6 +31,22 @@ Plan is Json
 
 pub fn Plan.is_called(self, name: Str) -> Bool { unicode.name_key(@name) == unicode.name_key(name) }
 
+// A name without its invisible characters, and with each run of spaces as one. Only Keep goes by
+// this, since plans that are already saved may have names that are blank or alike by it.
+fn as_seen(name: Str) -> Text {
+  unicode.words(unicode.split_where(name, is_invisible).join("")).join(" ")
+}
+
+fn is_invisible(character: Char) -> Bool {
+  unicode.is_default_ignorable(character)
+    or (unicode.category(character) == :control and not character.is_space())
+}
+
+// This takes in the rule for saved plans, so that whatever is kept can be read back.
+fn Plan.could_be_taken_for(self, name: Str) -> Bool {
+  @is_called(name) or unicode.name_key(as_seen(@name)) == unicode.name_key(as_seen(name))
+}
+
 fn Plan.has_just(self, links: [Link]) -> Bool {
   @links.all(link => links.has(link)) and links.all(link => @links.has(link))
 }
@@ -56,10 +72,14 @@ pub fn Plans.new() -> Plans { Plans { kept: [] } }
 pub fn Plans.keep(edit self, typed: Str, links: Links) {
   spec trimmed = unicode.trim(typed)
   claim succeeds
-    == (old @kept.size < 4 and is_name(trimmed) and every plan in old @kept {
-      unicode.name_key(plan.name) != unicode.name_key(trimmed)
-        and any link: Link { plan.links.has(link) != links.has(link) }
-    })
+    == (old @kept.size < 4
+      and is_name(trimmed)
+      and not as_seen(trimmed).is_empty()
+      and every plan in old @kept {
+        unicode.name_key(plan.name) != unicode.name_key(trimmed)
+          and unicode.name_key(as_seen(plan.name)) != unicode.name_key(as_seen(trimmed))
+          and any link: Link { plan.links.has(link) != links.has(link) }
+      })
 
   claim if fails {
     identical(self, old self)
@@ -74,7 +94,8 @@ pub fn Plans.keep(edit self, typed: Str, links: Links) {
 
   if @kept.size == room { fail Refusal.no_room }
   name = Name.of(unicode.trim(typed)) else fail Refusal.bad_name
-  if @kept.first_where(plan => plan.is_called(name)) is some(plan) {
+  if as_seen(name).is_empty() { fail Refusal.bad_name }
+  if @kept.first_where(plan => plan.could_be_taken_for(name)) is some(plan) {
     fail Refusal.name_in_use(plan.name)
   }
 
