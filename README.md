@@ -32,7 +32,7 @@ A queue that no open desk can serve just waits, and holds up nobody. A door's si
 
 **Serve first** is Nobody or one of the eight queues. It starts at Nobody, and isn't saved.
 - A new choice replaces the old, and counts from the next round. It changes no link, lunch or arrival, and doesn't switch the deputy off. Patterns, plans, lunches and the deputy leave it alone.
-- Overdue callers still go ahead of the chosen queue, so that it can't keep another waiting for ever. The ticket for Serve first didn't mention them, so their rule stands.
+- Overdue callers go ahead of the chosen queue, so that it can't keep another waiting for ever.
 - A queue that got less than its share "gave way to Passports" if the same round would have served more of it with Nobody first. It "gave way to overdue callers" if it would have had less than its share even then. If both are true, the line says both.
 
 ## Plans, and comparing them
@@ -52,7 +52,7 @@ A **plan** is a named set of links, and there's room for four.
 - Keeping, forgetting, comparing and previewing change no caller, link, lunch or later arrival.
 
 ## The rules
-The proofs stop short of the screen. Turning a drag, a click or the deputy's move into an order is only tested, and so is showing any answer in words or pictures. REVIEWS.md has two cases where a round is shown wrongly.
+The proofs stop short of the screen. Turning a drag, a click or the deputy's move into an order is only tested, and so is showing any answer in words or pictures.
 
 These are proved of every round, for any links, lunches and queues, and whichever queue is put first. Start with `Hall.run_round` in site/src/rules, where that queue is called `favored`.
 - **Nobody is sent to a clerk without the right skill,** or to a desk that's at lunch. No clerk is sent two callers in a round.
@@ -120,7 +120,7 @@ These are only tested:
 - The star moves as soon as a queue is chosen, while the line about the round keeps to the choice that the latest round had.
 - Halos and their signs describe the latest round, even when the hall is paused. They take about half a round to fade in or out, or under a second in a pause, and may run together meanwhile. A change of links or lunches leaves them as they are until the next round, so a halo may run along a link that's been cut.
 - A name's characters are those that a reader would count, so a flag or an accented letter is one. A plan may have no links.
-- A plan that couldn't be saved can still be used until the page is reloaded. Tabs share their plans.
+- A plan that couldn't be saved can still be used until the page is reloaded. Tabs share their plans, but a tab whose save failed may stay out of step with the others until it's reloaded. It shows its warning meanwhile.
 - A preview's new links are dashed, and those to be cut are crossed out. The marks follow the hall's links as they change. A plan that's forgotten keeps its row, and its preview, until the next Compare.
 - Clear, Escape, choosing the row again, another Compare and closing the table all clear the choice. Escape does so wherever the focus is. With no row chosen, it closes the table if the focus is in it.
 - The table is in the panel. While it's open on a phone, the hall shrinks and stays in sight, and the panel scrolls.
@@ -128,7 +128,7 @@ These are only tested:
 
 ## The code
 Everything is in site/src, apart from saved/, which records how plans are saved.
-- rules/ has the whole-number rules and their proofs, and knows nothing of time or pictures.
+- rules/ has the whole-number rules and their proofs, and knows nothing of time or pictures. There roster.stet shares out the clerks, and tracing.stet finds the chains that they end up making.
 - world.stet runs them in time. street.stet brings callers, crowd.stet walks them about, halos.stet gives each short group a layer, and hand.stet and deputy.stet give orders.
 - plans.stet has the kept plans, and comparison.stet makes the table from rules/stretch.stet and rules/figures.stet.
 - The lemmas/ folders have the longer proofs, out of the code's way.
