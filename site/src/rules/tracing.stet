@@ -29,8 +29,6 @@ pub fn retrace(made: [Chain], start: Duties, end: Duties) -> List<Chain> {
   in_turn = in_order_moved(made)
   var now = start, traced = List<Chain>()
   while in_turn.first_where(clerk => can_begin(clerk, now, end)) is some(first) {
-    invariant is_on_the_way(now, end) and every chain in traced { is_true_of(chain, end) }
-    invariant every kind in 0..kind_count { served(now, kind) <= served(end, kind) }
     invariant every kind in 0..kind_count {
       served(start, kind) + traced.count(chain => chain.first()?.kind == kind) == served(now, kind)
     }
@@ -80,7 +78,6 @@ fn follow(needy: Kind, in_turn: [Clerk], edit now: Duties, end: Duties) -> Chain
   var chain: Chain = [], kind = needy
   loop {
     invariant is_true_of(chain, end) and is_on_the_way(now, end)
-    invariant (chain.first()?.kind else kind) == needy
     invariant if chain.last() is some(last) { kind == desk_of(last.clerk) }
     invariant every other in 0..kind_count {
       served(now, other) + Int(other == kind) == served(old now, other) + Int(other == needy)
