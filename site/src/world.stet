@@ -57,7 +57,7 @@ pub type World {
     @hall.lines[kind].arrived == @street.sent[kind] and @rivals.have_had(@street.sent[kind], kind)
   }
   claim @rivals.untrained.rounds == @hall.rounds and @rivals.fully_trained.rounds == @hall.rounds
-  // The halos are those of the latest round, with its links and lunches, whatever has changed since.
+  // The halos are those of the latest round, whose links and lunches may have changed since.
   claim halos.has_a_halo_each(@round.shortages, @halos.goals, @halos.office)
   claim @hall.rounds == 0 or @halos.office == @stretch.end().office
   // Nobody who waited through the latest round is outside a halo.

@@ -52,12 +52,7 @@ pub view Results(compared: Comparison) {
     Window.focus("compare")
   }
 
-  <section
-    id="results"
-    aria-label="Comparison"
-    tabindex="-1"
-    on.keydown.escape={close()}
-  >
+  <section id="results" aria-label="Comparison" tabindex="-1" on.keydown.escape={close()}>
     <header>
       <h2>"On the same callers"</h2>
       <button class="small" aria-label="Close the comparison" on.click={close()}>"Close"</button>
