@@ -89,7 +89,7 @@ fn crosses_edge(tab: BrowserTab, points: [Vec2]) -> Bool {
   })
 }
 
-test "mend, case 3: a pause just after a round shows that round's halos, and changes no count" {
+test "a pause just after a round shows that round's halos, and changes no count" {
   set_time_limit(15m)
   tab = open_hall()
   tab.click("None")
@@ -618,7 +618,7 @@ fn served_from_pets_and_housing(tab: BrowserTab) -> List<Int> {
   )
 }
 
-test "serve first, case 7: Pets gets a star and Housing's clerks, until the page is reloaded" {
+test "put first, Pets gets a star and Housing's clerks, until the page is reloaded" {
   set_time_limit(15m)
   tab = open_hall()
   tab.click("Pause")

@@ -39,7 +39,7 @@ fn lines(compared: Comparison) -> List<Text> {
   })
 }
 
-test "case 1: the longer chain is marked, and once it's forgotten both that tie are" {
+test "the longer chain is marked, and once it's forgotten both that tie are" {
   var trial = Trial([], [])
   trial.plans.keep("Short", [link(passports, parking)])
   trial.plans.keep("Long", [link(passports, parking), link(parking, weddings)])
@@ -61,7 +61,7 @@ test "case 1: the longer chain is marked, and once it's forgotten both that tie 
   expect shown(again.rows[2].queues[pets]) == "0, 0, 0, –, –"
 }
 
-test "case 2: a replay starts from the real queues, and turns away only whom it has no room for" {
+test "a replay starts from the real queues, and turns away only whom it has no room for" {
   var trial = Trial([], [Group { kind: passports, count: 45, wait: 1 }])
   trial.plans.keep("Short", [link(passports, parking)])
   for _ in 0..2 { trial.round([(passports, 10)]) }
@@ -71,7 +71,7 @@ test "case 2: a replay starts from the real queues, and turns away only whom it 
   expect lines(compared)[2] == "Short: 20, 5, 40, 2.1, 3 *"
 }
 
-test "case 3: the longest wait breaks a tie, and the queues show who pays" {
+test "the longest wait breaks a tie, and the queues show who pays" {
   var trial = Trial([complaints], [Group { kind: complaints, count: 3, wait: 9 }])
   trial.plans.keep("Cover", [link(complaints, passports)])
   for _ in 0..2 { trial.round([(passports, 5)]) }
@@ -82,7 +82,7 @@ test "case 3: the longest wait breaks a tie, and the queues show who pays" {
   expect shown(compared.rows[2].queues[passports]) == "7, 0, 3, 0.3, 1"
 }
 
-test "case 4: a replay has each round's lunches, and one set of links throughout" {
+test "a replay has each round's lunches, and one set of links throughout" {
   var trial = Trial([], [])
   for round in 1..=4 {
     trial.hall.office.set_open(parking, round != 2)
@@ -97,7 +97,7 @@ test "case 4: a replay has each round's lunches, and one set of links throughout
   ]
 }
 
-test "case 7: with a sun moved and two lunches, unchanged links replay just as it happened" {
+test "with a sun moved and two lunches, unchanged links replay just as it happened" {
   set_time_limit(120s)
   var world = World(1)
   world.obey(:adopt(:chain))
@@ -121,7 +121,7 @@ test "case 7: with a sun moved and two lunches, unchanged links replay just as i
   }
 }
 
-test "serve first, case 6: a replay has the choice that each round really had" {
+test "a replay has the first queue that each round really had" {
   var trial = Trial([], [])
   trial.hall.office.train(link(passports, parking))
   for favored in [some(passports), some(passports), none] {

@@ -29,7 +29,7 @@ fn keep_morning_and_twos(tab: BrowserTab) {
   tab.click("One chain")
 }
 
-test "case 6: plans are refused with a reason, survive a reload, and are used as a pattern is" {
+test "plans are refused with a reason, survive a reload, and are used as a pattern is" {
   set_time_limit(15m)
   tab = open_hall()
   tab.click("Pause")
@@ -76,7 +76,7 @@ test "a bad name and a fifth plan are refused, and a forgotten plan stays forgot
   expect has_links(tab, :chain)
 }
 
-test "case 8: if a saved plan has eleven links, the page says so and opens without plans" {
+test "if a saved plan has eleven links, the page says so and opens without plans" {
   tab = open_tab("/")
   morning = tab.texts(css(".ledger dd"))
   keep_morning_and_twos(tab)
@@ -119,7 +119,7 @@ test "two tabs share their plans, and neither loses the other's" {
   expect kept_names(first) == ["Twos"] and kept_names(second) == ["Twos"]
 }
 
-test "mend, case 7: the page refuses a name that shows as nothing, and keeps an emoji whole" {
+test "the page refuses a name that shows as nothing, and keeps an emoji whole" {
   tab = open_tab("/")
   keep_as(tab, "\u{200b}")
   expect tab.is_visible("A plan needs a name of 1 to 20 characters.") and kept_names(tab).is_empty()
@@ -127,7 +127,7 @@ test "mend, case 7: the page refuses a name that shows as nothing, and keeps an 
   expect kept_names(tab) == ["👩\u{200d}💼"]
 }
 
-test "mend, case 8: plans that were saved under such names open, and each stands by itself" {
+test "plans that were saved under blank or look-alike names open, and each stands by itself" {
   set_time_limit(15m)
   at = each(0..3)
   tab = open_tab("/")
@@ -170,7 +170,7 @@ const first_ten_rounds: List<Text> = [
   "All 56 links, 365, 0, 0, 0.0, 0",
 ]
 
-test "case 5: the table covers the first ten rounds, and marks the chain" {
+test "the table covers the first ten rounds, and marks the chain" {
   tab = open_tab("/")
   keep_morning_and_twos(tab)
   tab.click("Compare")
@@ -269,7 +269,7 @@ fn expect_escape_to_clear(tab: BrowserTab) {
   expect tab.count(css(".preview")) == 0 and queues(tab).is_empty() and totals(tab) == before
 }
 
-test "mend, case 6: Escape clears the choice after Pause, Use, a new link or the name field" {
+test "Escape clears the choice after Pause, Use, a new link or the name field" {
   set_time_limit(15m)
   tab = open_hall()
   preview_a(tab)
@@ -386,7 +386,7 @@ fn hall_in_words(tab: BrowserTab) -> List<Text> {
   tab.texts(css(".door-sign, .halo-sign, .lunch, .spent, .legend li, .busy, .story, .ledger dd"))
 }
 
-test "case 7: unchanged links replay as it happened, and comparing leaves the hall alone" {
+test "unchanged links replay as it happened, and comparing leaves the hall alone" {
   set_time_limit(15m)
   (tab, untouched) = (open_hall(), open_hall())
   both = [tab, untouched]

@@ -31,7 +31,7 @@ test "a name that's in use is refused, in any case" {
   expect names(plans) == ["Morning", "Été"]
 }
 
-test "mend, case 7: Keep sees no invisible characters in a name, and a run of spaces as one" {
+test "Keep sees no invisible characters in a name, and a run of spaces as one" {
   var plans = Plans()
   for blank in ["\u{200b}", "\u{ad}", "\u{200b} \u{2060}"] {
     expect plans.keep(blank, []) fails Refusal.bad_name

@@ -55,7 +55,7 @@ fn fresh_story(links: [Link], favored: Kind?, waiting: [Int]) -> Text {
 
 const nothing_to_tell = "No desk had to cover for another."
 
-test "serve first, case 1: a queue that got less than its share gave way to the favored one" {
+test "a queue that got less than its share gave way to the favored one" {
   links = [link(passports, parking)]
   expect fresh_story(links, passports, [8, 5]) == "Parking gave way to Passports."
   expect fresh_story(links, passports, [20, 5]) == "Parking gave way to Passports."
@@ -63,7 +63,7 @@ test "serve first, case 1: a queue that got less than its share gave way to the 
   expect fresh_story(links, none, [8, 5]) == nothing_to_tell
 }
 
-test "serve first, case 2: nobody gives way if a chain covers, and its spare time is told" {
+test "nobody gives way if a chain covers, and its spare time is told" {
   links = [link(passports, parking), link(parking, weddings)]
   told = fresh_story(links, passports, [8, 5, 2])
   expect told == "Spare time at Weddings passed to Parking → Passports."
@@ -71,12 +71,12 @@ test "serve first, case 2: nobody gives way if a chain covers, and its spare tim
   expect fresh_story(links, passports, [8, 5, 5]) == "Parking and Weddings gave way to Passports."
 }
 
-test "serve first, case 3: a queue that only loses spare clerks hasn't given way" {
+test "a queue that only loses spare clerks hasn't given way" {
   expect fresh_story([link(passports, parking), link(weddings, parking)], passports, [7, 2, 30])
     .starts_with("Spare time at Parking passed to ")
 }
 
-test "serve first, case 4: nobody gives way to a queue that no open desk can serve" {
+test "nobody gives way to a queue that no open desk can serve" {
   groups = [Group { kind: complaints, count: 3 }, Group { kind: passports, count: 5 }]
   var hall = hall_with([link(complaints, passports)], [complaints], groups)
   hall.favored = complaints
@@ -119,7 +119,7 @@ test "a queue that lost clerks to both is said to have" {
     == "Parking gave way to Passports and to overdue callers."
 }
 
-test "mend, case 5: neither the line nor a spark credits a link that nobody took" {
+test "neither the line nor a spark credits a link that nobody took" {
   opening = [link(0, 1), link(1, 2), link(2, 3), link(5, 6)]
   links = opening[..] + [link(housing, weddings), link(housing, passports)]
   var hall = fresh_hall(links, none, [10, 3, 4, 1, 3, 26, 3, 4])

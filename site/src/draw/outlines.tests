@@ -204,7 +204,7 @@ fn pause_for(edit world: World, seconds: Int) {
   for _ in 0..seconds * 10 { world.linger(frame) }
 }
 
-test "mend, case 3: a second into a pause, the halos are those of the round just called" {
+test "a second into a pause, the halos are those of the round just called" {
   set_time_limit(120s)
   var world = World(1)
   world.obey(:adopt(:alone))
@@ -218,7 +218,7 @@ test "mend, case 3: a second into a pause, the halos are those of the round just
   expect world.hall == paused.hall and world.crowd == paused.crowd
 }
 
-test "mend, case 4: a halo holds together through a cut, a pattern or a lunch, until the next round" {
+test "a halo holds together through a cut, a pattern or a lunch, until the next round" {
   set_time_limit(120s)
   across = Link { kind: 5, desk: 0 }
   order = each(Order.cut(across), Order.adopt(:pairs), Order.toggle_lunch(0))

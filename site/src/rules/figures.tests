@@ -23,8 +23,8 @@ test "more served wins, then fewer turned away, then the longest wait, and never
   expect not Figures { ..usual, total_wait: 4 }.beats(usual) and not Figures {}.beats(Figures {})
 }
 
-// Follows one queue by the ticket's words, with a counter for each caller's wait. It only takes
-// from the hall how many were called in each round.
+// Follows one queue by README.md's rules, with a counter for each caller's wait. It only takes from
+// the hall how many were called in each round.
 fn by_hand(stretch: Stretch, day: Day, kind: Kind) -> Figures {
   var queue = stretch.start.lines[kind].waiting.map(caller => stretch.start.rounds - caller.since)
   var served = List<Int>(), turned_away = 0

@@ -140,7 +140,7 @@ fn served_from(links: [Link], favored: Kind?, waiting: [Int]) -> List<Int> {
   count_by_kind(hall.run_round())[..waiting.size]
 }
 
-test "serve first, case 1: the favored queue takes as many of a linked desk's clerks as it can use" {
+test "the favored queue takes as many of a linked desk's clerks as it can use" {
   links = [link(passports, parking)]
   expect served_from(links, none, [8, 5]) == [5, 5]
   expect served_from(links, parking, [8, 5]) == [5, 5]
@@ -148,18 +148,18 @@ test "serve first, case 1: the favored queue takes as many of a linked desk's cl
   expect served_from(links, passports, [20, 5]) == [10, 0]
 }
 
-test "serve first, case 2: a chain covers for the desk that serves the favored queue" {
+test "a chain covers for the desk that serves the favored queue" {
   links = [link(passports, parking), link(parking, weddings)]
   expect served_from(links, passports, [8, 5, 2]) == [8, 5, 2]
 }
 
-test "serve first, case 3: the favored queue has spare clerks before a longer one" {
+test "the favored queue has spare clerks before a longer one" {
   links = [link(passports, parking), link(weddings, parking)]
   expect served_from(links, none, [7, 2, 30]) == [5, 2, 8]
   expect served_from(links, passports, [7, 2, 30]) == [7, 2, 6]
 }
 
-test "serve first, case 4: the favored queue goes first while its desk is at lunch, if it's linked" {
+test "the favored queue goes first while its desk is at lunch, if it's linked" {
   var hall = covered_by_passports([], [Group { kind: complaints, count: 3 }])
   hall.favored = complaints
   var unlinked = copy hall
@@ -168,7 +168,7 @@ test "serve first, case 4: the favored queue goes first while its desk is at lun
   expect count_by_kind(unlinked.run_round()) == [5, 0, 0, 0, 0, 0, 0, 0]
 }
 
-test "serve first, case 5: with all 56 links, the others share the clerks who are left" {
+test "with all 56 links, the others share the clerks who are left" {
   waiting = [30, 5, 5, 5, 5, 5, 5, 5]
   expect served_from(patterns.every_link(), none, waiting) == [5, 5, 5, 5, 5, 5, 5, 5]
   expect served_from(patterns.every_link(), passports, waiting) == [30, 2, 2, 2, 1, 1, 1, 1]

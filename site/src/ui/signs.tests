@@ -85,7 +85,7 @@ fn doors_with_a_sun(tab: BrowserTab) -> List<Int> {
   found
 }
 
-test "mend, case 1: each sign draws its queue's link, by mouse or finger, and moves no sun" {
+test "each sign draws its queue's link, by mouse or finger, and moves no sun" {
   set_time_limit(15m)
   (width, height, by_finger) = each((1440, 900, false), (390, 750, true))
   tab = paused_with_no_links(width, height)
@@ -103,7 +103,7 @@ test "mend, case 1: each sign draws its queue's link, by mouse or finger, and mo
   expect doors_with_a_sun(tab) == [0, 5]
 }
 
-test "mend, case 2: the word Pets is the Pets queue, and the sun beside it is still a sun" {
+test "the word Pets is the Pets queue, and the sun beside it is still a sun" {
   set_time_limit(15m)
   tab = paused_with_no_links(1080, 640)
   word = middle_of(tab, tab.bounding_box(css(".name", text: "Pets")))
