@@ -4,6 +4,7 @@ import ./looking {
   shows_link,
 }
 import ./patterns { Pattern }
+import ./plans { saved_plan, saved_plans }
 import ./words
 
 with test_tabs
@@ -81,10 +82,9 @@ test "if a saved plan has eleven links, the page says so and opens without plans
   morning = tab.texts(css(".ledger dd"))
   keep_morning_and_twos(tab)
   expect not tab.is_visible(unreadable)
-  last_of_twos = `{"kind":7,"desk":6}`
-  three_more = `{"kind":0,"desk":2},{"kind":0,"desk":3},{"kind":0,"desk":4}`
-  text = tab.stored(:local, "plans") else ""
-  tab.store(:local, "plans", text.replace(last_of_twos, "{last_of_twos},{three_more}"))
+  pairs = Pattern.pairs.links().map(link => (Int(link.kind), Int(link.desk)))
+  (twos, eleven) = (saved_plan("Twos", pairs), saved_plan("Twos", pairs + [(0, 2), (0, 3), (0, 4)]))
+  tab.store(:local, "plans", (tab.stored(:local, "plans") else "").replace(twos, eleven))
   tab.reload()
   expect tab.has_text(css(".toast"), unreadable) and tab.has_text(css(".plans"), unreadable)
   expect kept_names(tab).is_empty() and tab.texts(css(".ledger dd")) == morning
@@ -131,11 +131,14 @@ test "plans that were saved under blank or look-alike names open, and each stand
   set_time_limit(15m)
   at = each(0..3)
   tab = open_tab("/")
-  names = ["\u{200b}", "a b", "a  b"]
-  links = ["", `{"kind":0,"desk":1}`, `{"kind":0,"desk":1},{"kind":5,"desk":6}`]
+  written = [
+    saved_plan("\u{200b}", []),
+    saved_plan("a b", [(0, 1)]),
+    saved_plan("a  b", [(0, 1), (5, 6)]),
+  ]
+
   sizes: List<Text> = ["0 links", "1 link", "2 links", "4 links"]
-  written = List.filled_by(3, i => "\{\"name\":\"{names[i]}\",\"links\":[{links[i]}]}")
-  tab.store(:local, "plans", "\{\"kept\":[{written.join(",")}]}")
+  tab.store(:local, "plans", saved_plans(written))
   tab.reload()
   expect tab.texts(css(".plan small")) == sizes[..3] and not tab.is_visible(unreadable)
   keep_as(tab, "Morning")

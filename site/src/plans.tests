@@ -103,12 +103,15 @@ test "a fifth plan is refused until one is forgotten" {
   expect names(plans) == ["Morning", "Pairs", "One chain", "Fifth"]
 }
 
-fn saved_plan(name: Str, links: [(Int, Int)]) -> Text {
+// A plan, and then all of them, as the page saves them.
+pub fn saved_plan(name: Str, links: [(Int, Int)]) -> Text {
   written = links.map(((kind, desk)) => "\{\"kind\":{kind},\"desk\":{desk}}")
   "\{\"name\":\"{name}\",\"links\":[{written.join(",")}]}"
 }
 
-fn read_saved(plans: [Text]) -> Plans? { json.try_decode<Plans>("\{\"kept\":[{plans.join(",")}]}") }
+pub fn saved_plans(plans: [Text]) -> Text { "\{\"kept\":[{plans.join(",")}]}" }
+
+fn read_saved(plans: [Text]) -> Plans? { json.try_decode<Plans>(saved_plans(plans)) }
 
 test "saved plans are read back, unless any of them breaks a rule or the budget" {
   morning = saved_plan("Morning", [(0, 1), (1, 2)])

@@ -1,8 +1,8 @@
 import ./departments
 import ./rules/hall { Hall }
 import ./rules/helpers {
-  Day, Group, complaints, fresh_hall, hall_with, housing, link, office_with, parking, passports,
-  weddings,
+  Day, Group, complaints, covered_by_passports, fresh_hall, housing, link, office_with, parking,
+  passports, weddings,
 }
 import ./rules/roster
 import ./sparks
@@ -14,14 +14,13 @@ test "a chain is told from the idle desk to the swamped queue" {
   expect for_chain([]) == "No desk had to cover for another."
 }
 
-// Tells a round in which Complaints is at lunch, and Passports has five callers and covers for it.
-fn story(overdue: Int, more_links: [Link], others: [Group]) -> Text {
-  var hall = hall_with(
-    [link(complaints, passports)] + more_links,
-    [complaints],
-    [Group { kind: complaints, count: overdue, wait: 10 }, Group { kind: passports, count: 5 }]
-      + others,
+// Tells a round in which Passports covers for this many overdue callers from Complaints.
+fn story(overdue: Int, more_links: [Link], others: [Group], favored: Kind? = none) -> Text {
+  var hall = covered_by_passports(
+    more_links,
+    [Group { kind: complaints, count: overdue, wait: 10 }] + others,
   )
+  hall.favored = favored
   for_round(hall.run_round())
 }
 
@@ -77,8 +76,7 @@ test "a queue that only loses spare clerks hasn't given way" {
 }
 
 test "nobody gives way to a queue that no open desk can serve" {
-  groups = [Group { kind: complaints, count: 3 }, Group { kind: passports, count: 5 }]
-  var hall = hall_with([link(complaints, passports)], [complaints], groups)
+  var hall = covered_by_passports([], [Group { kind: complaints, count: 3 }])
   hall.favored = complaints
   var unlinked = copy hall
   unlinked.office.cut(link(complaints, passports))
@@ -86,37 +84,30 @@ test "nobody gives way to a queue that no open desk can serve" {
   expect for_round(unlinked.run_round()) == nothing_to_tell
 }
 
-// Complaints is at lunch with three overdue callers, and Passports has five and covers for it.
-fn overdue_story(favored: Kind, more_links: [Link], others: [Group]) -> Text {
-  var hall = hall_with(
-    [link(complaints, passports)] + more_links,
-    [complaints],
-    [Group { kind: complaints, count: 3, wait: 10 }, Group { kind: passports, count: 5 }] + others,
-  )
-  hall.favored = favored
-  for_round(hall.run_round())
-}
-
 test "the favored queue isn't blamed for what overdue callers would have taken anyway" {
   told = "Passports gave way to overdue callers."
-  expect overdue_story(housing, [], [Group { kind: housing, count: 9 }]) == told
-  expect overdue_story(complaints, [], []) == told
-  expect overdue_story(passports, [], []) == told
+  expect story(3, [], [Group { kind: housing, count: 9 }], favored: housing) == told
+  expect story(3, [], [], favored: complaints) == told
+  expect story(3, [], [], favored: passports) == told
 }
 
 test "overdue callers aren't blamed for what the favored queue took" {
   others = [Group { kind: parking, count: 8 }, Group { kind: weddings, count: 5 }]
-  expect overdue_story(parking, [link(parking, weddings)], others)
+  expect story(3, [link(parking, weddings)], others, favored: parking)
     == "Passports gave way to overdue callers. Weddings gave way to Parking."
 }
 
 test "a queue that lost clerks to both is said to have" {
-  expect overdue_story(complaints, [], [Group { kind: complaints, count: 1 }])
+  expect story(3, [], [Group { kind: complaints, count: 1 }], favored: complaints)
     == "Passports gave way to Complaints and to overdue callers."
 
   // Passports gets just its own share, but with nobody first the two would have split the loss.
-  expect overdue_story(passports, [link(passports, parking)], [Group { kind: parking, count: 5 }])
-    == "Parking gave way to Passports and to overdue callers."
+  expect story(
+    3,
+    [link(passports, parking)],
+    [Group { kind: parking, count: 5 }],
+    favored: passports,
+  ) == "Parking gave way to Passports and to overdue callers."
 }
 
 test "neither the line nor a spark credits a link that nobody took" {

@@ -1,6 +1,6 @@
 import ./helpers {
-  Group, complaints, fresh_hall, hall_with, housing, link, office_with, parking, passports,
-  weddings,
+  Group, complaints, covered_by_passports, fresh_hall, hall_with, housing, link, office_with,
+  parking, passports, weddings,
 }
 import ../patterns
 import ./office { Desk, Link }
@@ -57,15 +57,6 @@ test "an open desk keeps a full queue from becoming overdue" {
 
 fn count_by_kind(round: Round) -> List<Int> {
   List.filled_by(8, kind => round.calls.count(call => call.kind == kind))
-}
-
-// Complaints is at lunch and linked to Passports, which has five callers of its own.
-fn covered_by_passports(more_links: [Link], groups: [Group]) -> Hall {
-  hall_with(
-    [link(complaints, passports)] + more_links,
-    [complaints],
-    [Group { kind: passports, count: 5 }] + groups,
-  )
 }
 
 test "a desk turns from its own queue for callers who have waited ten rounds, and not nine" {

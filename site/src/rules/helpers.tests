@@ -64,6 +64,15 @@ pub fn fresh_hall(links: [Link], favored: office.Kind?, waiting: [Int]) -> Hall 
   made
 }
 
+// Complaints is at lunch and linked to Passports, which has five callers of its own.
+pub fn covered_by_passports(more_links: [Link], groups: [Group]) -> Hall {
+  hall_with(
+    [link(complaints, passports)] + more_links,
+    [complaints],
+    [Group { kind: passports, count: 5 }] + groups,
+  )
+}
+
 // What happens before one round.
 pub data Turn {
   links: List<Link>,
