@@ -1,5 +1,5 @@
 import shading { Vec2, direction, vec2 }
-import test_tabs { BoundingBox, BrowserTab, becomes_true, css, open_tab, wait }
+import test_tabs { BoundingBox, BrowserTab, css, open_tab, wait }
 import ./departments
 import ./layout {
   angle_of, angle_of_clerk, clerk_ring, counter_ring, gate_ring, sector, street_ring, visitor_ring,
@@ -7,8 +7,8 @@ import ./layout {
 }
 import ./looking {
   along, arc, brightness, color_at, count_pale, count_wearing, count_white, desk_at, drag,
-  is_in_halo, is_inside, overlaps, point_at, look, shows_link, skip, pixel_of, open_hall, plan,
-  wears,
+  drag_pixels, finger_down, finger_move, hurry_to_round, pause_after_round, phone_sizes, is_in_halo,
+  is_inside, overlaps, point_at, look, shows_link, skip, pixel_of, open_hall, plan, wears,
 }
 import ./world { World }
 
@@ -93,8 +93,7 @@ test "a pause just after a round shows that round's halos, and changes no count"
   set_time_limit(15m)
   tab = open_hall()
   tab.click("None")
-  expect becomes_true(2s, () => tab.texts(css("h2")).any(text => text.starts_with("Round 11 ")))
-  tab.click("Pause")
+  pause_after_round([tab], 11, within: 2s)
   counts = tab.texts(css(".door-sign b, .ledger dd"))
   wait(800ms)
   look(tab)
@@ -227,19 +226,6 @@ test "the signs count each queue, the halo's callers and clerks, and those serve
   expect tab.texts(css(".tally b")) == ["346"]
 }
 
-// Runs the hall quickly in a small window, and pauses it just after this round is called.
-fn pause_after_round(tab: BrowserTab, round: Int) {
-  tab.click("Fast")
-  tab.resize(100, 100)
-  expect becomes_true(
-    20s,
-    () => tab.texts(css("h2")).any(text => text.starts_with("Round {round} ")),
-  )
-  tab.click("Pause")
-  tab.resize(1080, 640)
-  wait(200ms)
-}
-
 test "a sign counts its overdue callers, and the panel says who gives way to them" {
   set_time_limit(15m)
   tab = open_hall()
@@ -247,18 +233,18 @@ test "a sign counts its overdue callers, and the panel says who gives way to the
   drag(tab, desk_at(7), desk_at(7))
 
   // Round 11 is the first to leave any of them waiting, so round 20 is the tenth.
-  pause_after_round(tab, 11)
+  hurry_to_round([tab], 11)
   expect tab.texts(css(".halo-sign")).has("3 callers, 0 clerks")
-  pause_after_round(tab, 19)
+  hurry_to_round([tab], 19)
   expect tab.count(css(".overdue")) == 0
-  pause_after_round(tab, 20)
+  hurry_to_round([tab], 20)
   expect tab.texts(css(".overdue")) == ["3 overdue"]
   expect tab.texts(css(".door-sign"))[7] == "Complaints 38 3 overdue"
   expect tab.texts(css(".story")) == ["No desk had to cover for another."]
 
   // The sun keeps the Passports desk busy, so it has no time to spare.
   drag(tab, plan.gate(7), desk_at(0))
-  pause_after_round(tab, 21)
+  hurry_to_round([tab], 21)
   expect tab.texts(css(".story")) == ["Passports gave way to overdue callers."]
 }
 
@@ -266,8 +252,8 @@ test "all eight overdue counts can be read on a phone, whichever way up it is" {
   set_time_limit(15m)
   tab = open_hall()
   for desk in 0..8 { drag(tab, desk_at(desk), desk_at(desk)) }
-  pause_after_round(tab, 35)
-  for (width, height) in [(320, 640), (390, 800), (640, 320), (800, 360)] {
+  hurry_to_round([tab], 35)
+  for (width, height) in phone_sizes {
     tab.resize(width, height)
     wait(200ms)
     (stage, buttons) = (tab.bounding_box(css(".stage")), tab.bounding_box(css(".pace")))
@@ -365,8 +351,8 @@ test "the chart's scale shows its callers and its rounds, and its lines are draw
 
   // No links has left 65 waiting, and the chart is 72 high.
   expect newest_point(tab, "untrained") == (280, 5.1)
-  pause_after_round(tab, 50)
-  pause_after_round(tab, 85)
+  hurry_to_round([tab], 50)
+  hurry_to_round([tab], 85)
   expect tab.texts(css("svg .round")) == ["Round 6", "85"]
 }
 
@@ -467,11 +453,10 @@ test "a link that's drawn during a pause appears, and a second finger doesn't sp
   set_time_limit(15m)
   tab = open_hall()
   tab.click("Pause")
-  (gate, desk, elsewhere) = (pixel_of(plan.gate(7)), pixel_of(desk_at(0)), pixel_of(desk_at(4)))
-  tab.finger_down(css("canvas"), gate.0, gate.1)
-  tab.finger_down(css("canvas"), elsewhere.0, elsewhere.1, finger: 2)
+  finger_down(tab, pixel_of(plan.gate(7)))
+  finger_down(tab, pixel_of(desk_at(4)), finger: 2)
   tab.finger_up(finger: 2)
-  tab.finger_move(css("canvas"), desk.0, desk.1)
+  finger_move(tab, pixel_of(desk_at(0)))
   tab.finger_up()
   wait(600ms)
   look(tab)
@@ -480,19 +465,17 @@ test "a link that's drawn during a pause appears, and a second finger doesn't sp
   expect tab.is_visible("At lunch")
 }
 
-// Drags a finger from a queue to a desk, and has something happen before it lifts.
-fn touch_drag(tab: BrowserTab, kind: Int, desk: Int, meanwhile: fn()) {
-  (from, to) = (pixel_of(plan.gate(kind)), pixel_of(desk_at(desk)))
-  tab.finger_down(css("canvas"), from.0, from.1)
-  tab.finger_move(css("canvas"), to.0, to.1)
-  meanwhile()
-  tab.finger_up()
-}
-
 test "a drag goes on when the browser cancels another touch, as it does a palm's" {
   set_time_limit(15m)
   tab = open_hall()
-  touch_drag(tab, 7, 0, () => tab.fire_event(css("canvas"), "pointercancel"))
+  (from, to) = (pixel_of(plan.gate(7)), pixel_of(desk_at(0)))
+  drag_pixels(
+    tab,
+    from,
+    to,
+    by_finger: true,
+    meanwhile: () => tab.fire_event(css("canvas"), "pointercancel"),
+  )
   expect tab.is_visible("Cut Complaints callers to the Passports desk")
 }
 
@@ -501,14 +484,21 @@ test "nothing that another pointer does disturbs a drag, and canceling its own t
   tab = open_hall()
   tab.click("None")
   events = ["pointerdown", "pointermove", "pointerup", "pointerleave", "pointercancel"]
+  gate = pixel_of(plan.gate(7))
   for desk, event in events {
-    touch_drag(tab, 7, desk, () => tab.fire_event(css("canvas"), event))
+    to = pixel_of(desk_at(desk))
+    drag_pixels(
+      tab,
+      gate,
+      to,
+      by_finger: true,
+      meanwhile: () => tab.fire_event(css("canvas"), event),
+    )
     expect tab.is_visible("Cut Complaints callers to the {departments.title(desk)} desk")
   }
 
-  gate = pixel_of(plan.gate(7))
-  tab.finger_down(css("canvas"), gate.0, gate.1)
-  tab.finger_move(css("canvas"), pixel_of(desk_at(6)).0, pixel_of(desk_at(6)).1)
+  finger_down(tab, gate)
+  finger_move(tab, pixel_of(desk_at(6)))
   expect tab.count(css(".hint")) == 1
   tab.cancel_touch()
   expect tab.count(css(".hint")) == 0 and tab.texts(css(".spent")) == ["5 of 10"]
@@ -601,8 +591,8 @@ test "the signs stand by what they describe, and the dial and the surges' specks
 
 // How many pixels the middle of a box is from a point in the hall, which starts beside the panel.
 fn distance_to(box: BoundingBox, point: Vec2) -> F64 {
-  (x, y) = pixel_of(point)
-  ((box.x + box.width / 2 - 320 - x).powi(2) + (box.y + box.height / 2 - y).powi(2)).sqrt()
+  middle = vec2(F32(box.x + box.width / 2 - 320), F32(box.y + box.height / 2))
+  F64((middle - pixel_of(point)).length())
 }
 
 // The departments whose signs have a star.
@@ -630,7 +620,7 @@ test "put first, Pets gets a star and Housing's clerks, until the page is reload
   expect tab.texts(css(".story")) == story and tab.texts(css(".spent")) == ["4 of 10"]
   tab.click(deputy_switch)
   for round in 11..=13 {
-    pause_after_round(tab, round)
+    hurry_to_round([tab], round)
     expect tab.texts(css(".story"))[0].starts_with("Housing gave way to Pets.")
     expect served_from_pets_and_housing(tab) == [before[0] + 10 * (round - 10), before[1]]
   }
@@ -663,7 +653,7 @@ test "on a phone, Serve first fits the panel and every door's star can be seen" 
   set_time_limit(15m)
   tab = open_hall()
   tab.click("Pause")
-  for (width, height) in [(320, 640), (390, 800), (640, 320), (800, 360)] {
+  for (width, height) in phone_sizes {
     tab.resize(width, height)
     wait(200ms)
     expect not tab.overflows_horizontally(css("html"))

@@ -1,6 +1,6 @@
 // Helpers for the tests that open the page and look at its picture.
-import shading { Vec2 }
-import test_tabs { BoundingBox, BrowserTab, TestColor, css, open_blank_tab, wait }
+import shading { Vec2, vec2 }
+import test_tabs { BoundingBox, BrowserTab, TestColor, becomes_true, css, open_blank_tab, wait }
 import ./departments
 import ./layout { Layout }
 import ./paths
@@ -8,6 +8,9 @@ import ./rules/office { Kind, Link }
 
 // The size of the canvas in a test's window.
 pub const plan = Layout(760, 640)
+
+// A small phone and a large one, upright and on their sides.
+pub const phone_sizes: List<(Int, Int)> = [(320, 640), (390, 800), (640, 320), (800, 360)]
 
 pub fn open_hall() -> BrowserTab {
   tab = open_blank_tab()
@@ -40,26 +43,75 @@ pub fn skip(tab: BrowserTab, time: Duration) {
   wait(300ms)
 }
 
-pub fn pixel_of(point: Vec2) -> (F64, F64) {
-  uv = plan.to_uv(point)
-  (F64(uv.x) * 760, F64(uv.y) * 640)
+// Lets these tabs' halls run in step, and pauses them all just after this round is called.
+pub fn pause_after_round(tabs: [BrowserTab], round: Int, within: Duration) {
+  expect becomes_true(
+    within,
+    () => tabs[0].texts(css("h2")).any(text => text.starts_with("Round {round} ")),
+  )
+  for tab in tabs { tab.click("Pause") }
 }
+
+// Gets to that pause quickly, in a small window.
+pub fn hurry_to_round(tabs: [BrowserTab], round: Int, within: Duration = 20s) {
+  for tab in tabs {
+    tab.click("Fast")
+    tab.resize(100, 100)
+  }
+
+  pause_after_round(tabs, round, within)
+  for tab in tabs { tab.resize(1080, 640) }
+  wait(200ms)
+}
+
+// A point is in the hall's units, and a pixel is counted from the corner of the stage, which the
+// canvas fills.
+pub fn pixel_of(point: Vec2) -> Vec2 { plan.to_uv(point) * vec2(760, 640) }
 
 pub fn color_at(tab: BrowserTab, point: Vec2) -> TestColor {
-  (x, y) = pixel_of(point)
-  tab.color_at(css("canvas"), x, y)
+  pixel = pixel_of(point)
+  tab.color_at(css("canvas"), F64(pixel.x), F64(pixel.y))
 }
 
-pub fn point_at(tab: BrowserTab, point: Vec2) {
-  (x, y) = pixel_of(point)
-  tab.point_at(css("canvas"), x, y)
+pub fn point_at_pixel(tab: BrowserTab, pixel: Vec2) {
+  tab.point_at(css(".stage"), F64(pixel.x), F64(pixel.y))
 }
+
+pub fn point_at(tab: BrowserTab, point: Vec2) { point_at_pixel(tab, pixel_of(point)) }
+
+pub fn finger_down(tab: BrowserTab, pixel: Vec2, finger: Int = 1) {
+  tab.finger_down(css(".stage"), F64(pixel.x), F64(pixel.y), finger: finger)
+}
+
+pub fn finger_move(tab: BrowserTab, pixel: Vec2) {
+  tab.finger_move(css(".stage"), F64(pixel.x), F64(pixel.y))
+}
+
+// `meanwhile` happens just before the mouse or the finger lets go.
+pub fn drag_pixels(
+  tab: BrowserTab,
+  from: Vec2,
+  to: Vec2,
+  by_finger: Bool = false,
+  meanwhile: fn() = do_nothing,
+) {
+  if by_finger {
+    finger_down(tab, from)
+    finger_move(tab, to)
+  } else {
+    point_at_pixel(tab, from)
+    tab.pointer_down()
+    point_at_pixel(tab, to)
+  }
+
+  meanwhile()
+  if by_finger { tab.finger_up() } else { tab.pointer_up() }
+}
+
+pub fn do_nothing() {}
 
 pub fn drag(tab: BrowserTab, from: Vec2, to: Vec2) {
-  point_at(tab, from)
-  tab.pointer_down()
-  point_at(tab, to)
-  tab.pointer_up()
+  drag_pixels(tab, pixel_of(from), pixel_of(to))
 }
 
 pub fn desk_at(desk: Kind) -> Vec2 { plan.at(layout.angle_of(desk), layout.counter_ring) }

@@ -1,7 +1,7 @@
-import test_tabs { BoundingBox, BrowserTab, becomes_true, css, open_tab, role, wait }
+import test_tabs { BoundingBox, BrowserTab, css, open_tab, role, wait }
 import ./looking {
-  along, count_wearing, count_white, desk_at, drag, is_inside, look, open_hall, overlaps,
-  shows_link,
+  along, count_wearing, count_white, desk_at, drag, hurry_to_round, phone_sizes, is_inside, look,
+  open_hall, overlaps, shows_link,
 }
 import ./patterns { Pattern }
 import ./plans { saved_plan, saved_plans }
@@ -351,7 +351,7 @@ test "a plan's row dashes its new links and crosses out the rest, until the choi
 
 test "on a phone, the whole floor is in sight beside the table, and no column is cut off" {
   set_time_limit(15m)
-  (width, height) = each((320, 640), (390, 800), (640, 320), (800, 360))
+  (width, height) = each(phone_sizes)
   tab = open_hall()
   tab.resize(width, height)
   keep_as(tab, "W".repeat(20))
@@ -370,16 +370,6 @@ test "on a phone, the whole floor is in sight beside the table, and no column is
   }
 }
 
-// Runs each of the tabs' halls in a small window, and pauses them just after this round.
-fn run_until(tabs: [BrowserTab], round: Int) {
-  for tab in tabs { tab.click("Fast") }
-  expect becomes_true(
-    60s,
-    () => tabs[0].texts(css("h2")).any(text => text.starts_with("Round {round} ")),
-  )
-  for tab in tabs { tab.click("Pause") }
-}
-
 fn send_to_lunch_or_back(tab: BrowserTab, desk: Str) {
   tab.type("Desk", desk)
   tab.click("Desk at lunch")
@@ -394,7 +384,6 @@ test "unchanged links replay as it happened, and comparing leaves the hall alone
   (tab, untouched) = (open_hall(), open_hall())
   both = [tab, untouched]
   for each_tab in both {
-    each_tab.resize(320, 200)
     each_tab.set_frame_rate(6)
     each_tab.visit("/")
     each_tab.click("Manage by keyboard")
@@ -403,14 +392,14 @@ test "unchanged links replay as it happened, and comparing leaves the hall alone
   keep_as(tab, "Morning")
   for each_tab in both { each_tab.click("One chain") }
   for (round, desk) in [(25, "Taxes"), (50, "Parking"), (60, "Taxes"), (110, "Parking")] {
-    run_until(both, round)
+    hurry_to_round(both, round, within: 60s)
     for each_tab in both {
       send_to_lunch_or_back(each_tab, desk)
       if round == 50 { each_tab.click("Sun 1") }
     }
   }
 
-  run_until(both, 130)
+  hurry_to_round(both, 130, within: 60s)
   tab.click("Compare")
   expect tab.has_text(css(".stretch"), "Rounds 31 to 130: ")
   tab.click("As it happened")
@@ -421,6 +410,6 @@ test "unchanged links replay as it happened, and comparing leaves the hall alone
   expect queues(tab) != happened
   tab.click("Forget Morning")
   before = tab.texts(css("#results"))
-  run_until(both, 140)
+  hurry_to_round(both, 140, within: 60s)
   expect tab.texts(css("#results")) == before and hall_in_words(tab) == hall_in_words(untouched)
 }

@@ -1,7 +1,7 @@
 import shading { vec2 }
 import test_tabs { BoundingBox, BrowserTab, css, wait }
 import ../layout { Layout, street_ring }
-import ../looking { look, open_hall }
+import ../looking { drag_pixels, look, open_hall, point_at_pixel }
 import ../rules/helpers { link }
 
 with test_tabs
@@ -46,21 +46,6 @@ fn Plate.handholds(self) -> List<Vec2> {
   [@middle, @middle - end, @middle + end, @middle + @out * (@half_height - 2)]
 }
 
-fn hover(tab: BrowserTab, at: Vec2) { tab.point_at(css(".stage"), F64(at.x), F64(at.y)) }
-
-fn pull(tab: BrowserTab, from: Vec2, to: Vec2, by_finger: Bool = false) {
-  if by_finger {
-    tab.finger_down(css(".stage"), F64(from.x), F64(from.y))
-    tab.finger_move(css(".stage"), F64(to.x), F64(to.y))
-    tab.finger_up()
-  } else {
-    hover(tab, from)
-    tab.pointer_down()
-    hover(tab, to)
-    tab.pointer_up()
-  }
-}
-
 fn has_just(tab: BrowserTab, kind: Kind, desk: Kind) -> Bool {
   tab.count(css("button.token")) == 1 and tab.is_visible("Cut {words.for_link(link(kind, desk))}")
 }
@@ -92,7 +77,7 @@ test "each sign draws its queue's link, by mouse or finger, and moves no sun" {
   for kind in 0..kind_count {
     desk = (kind + kind_count - 1) % kind_count
     for from in plate_of(tab, kind).handholds() {
-      pull(tab, from, on_ring(tab, desk, counter_ring), by_finger: by_finger)
+      drag_pixels(tab, from, on_ring(tab, desk, counter_ring), by_finger: by_finger)
       expect has_just(tab, kind, desk)
 
       // A real click would scroll a phone's page down and back, which is slow in a test.
@@ -107,20 +92,20 @@ test "the word Pets is the Pets queue, and the sun beside it is still a sun" {
   set_time_limit(15m)
   tab = paused_with_no_links(1080, 640)
   word = middle_of(tab, tab.bounding_box(css(".name", text: "Pets")))
-  hover(tab, word)
+  point_at_pixel(tab, word)
   expect tab.texts(css(".hint")) == ["Drag to a desk to train it in Pets"]
   before = tab.screen()
-  pull(tab, word, word)
+  drag_pixels(tab, word, word)
   expect tab.screen() == before and doors_with_a_sun(tab) == [0, 5]
   tab.set_gpu_drawing(false)
-  pull(tab, on_ring(tab, 4, counter_ring), word)
+  drag_pixels(tab, on_ring(tab, 4, counter_ring), word)
   expect has_just(tab, 5, 4)
-  pull(tab, on_ring(tab, 5, street_ring), on_ring(tab, 4, wall_ring))
+  drag_pixels(tab, on_ring(tab, 5, street_ring), on_ring(tab, 4, wall_ring))
   expect has_just(tab, 5, 4) and doors_with_a_sun(tab) == [0, 4]
 }
 
 fn hint_at(tab: BrowserTab, at: Vec2) -> Text {
-  hover(tab, at)
+  point_at_pixel(tab, at)
   tab.texts(css(".hint")).join("")
 }
 
@@ -146,7 +131,7 @@ test "in any window, all of a sign at its largest is its queue, and the street r
       street = plate.middle + plate.along * (plate.half_width + 10) + plate.out * plate.half_height
 
       // This brings a sun or the moon as near as it can come.
-      pull(tab, street, plate.middle)
+      drag_pixels(tab, street, plate.middle)
       expect hint_at(tab, street).starts_with("Drag the ")
       overdue = middle_of(tab, tab.bounding_boxes(css(".overdue"))[kind])
       points = plate.handholds() + [overdue]
@@ -158,10 +143,10 @@ test "in any window, all of a sign at its largest is its queue, and the street r
       (socket, promise) = (on_ring(tab, desk, counter_ring), words.for_link(link(kind, desk)))
       drags: List<(Vec2, List<Vec2>)> = [(overdue, [socket]), (socket, points)]
       for (from, stops) in drags {
-        hover(tab, from)
+        point_at_pixel(tab, from)
         tab.pointer_down()
         for to in stops { expect hint_at(tab, to).starts_with("{promise}: ") }
-        hover(tab, from)
+        point_at_pixel(tab, from)
         tab.pointer_up()
       }
     }
