@@ -8,7 +8,7 @@ import ./layout {
 import ./looking {
   along, arc, brightness, color_at, count_pale, count_wearing, count_white, desk_at, drag,
   drag_pixels, finger_down, finger_move, hurry_to_round, pause_after_round, phone_sizes, is_in_halo,
-  is_inside, overlaps, point_at, look, shows_link, skip, pixel_of, open_hall, plan, wears,
+  is_inside, overlaps, point_at, look, shows_link, skip, pixel_of, open_hall, fitted, wears,
 }
 import ./world { World }
 
@@ -17,7 +17,7 @@ with test_tabs
 const deputy_switch = "Let the deputy draw links"
 
 fn lamps_of(desk: Int) -> List<Vec2> {
-  List.filled_by(5, seat => plan.at(angle_of_clerk(seat * 8 + desk), counter_ring - 0.45))
+  List.filled_by(5, seat => fitted.at(angle_of_clerk(seat * 8 + desk), counter_ring - 0.45))
 }
 
 test "without a GPU, the page says what it needs" {
@@ -31,10 +31,13 @@ test "each department has a door, a gate and a counter in its own color" {
   tab = open_hall()
   look(tab)
   for kind in 0..8 {
-    expect wears(color_at(tab, plan.at(angle_of(kind) + 0.05, wall_ring)), kind)
-    expect wears(color_at(tab, plan.gate(kind) + plan.outward(kind).perpendicular() * 2.6), kind)
-    expect wears(color_at(tab, plan.at(angle_of(kind) + 0.07, counter_ring + 1.35)), kind)
-    expect brightness(color_at(tab, plan.at(angle_of(kind) + sector / 2, wall_ring - 6))) < 70
+    expect wears(color_at(tab, fitted.at(angle_of(kind) + 0.05, wall_ring)), kind)
+    expect wears(
+      color_at(tab, fitted.gate(kind) + fitted.outward(kind).perpendicular() * 2.6),
+      kind,
+    )
+    expect wears(color_at(tab, fitted.at(angle_of(kind) + 0.07, counter_ring + 1.35)), kind)
+    expect brightness(color_at(tab, fitted.at(angle_of(kind) + sector / 2, wall_ring - 6))) < 70
   }
 }
 
@@ -79,7 +82,7 @@ test "a halo reddens the floor between the two queues that are short, and nowher
 }
 
 fn has_edge_behind(tab: BrowserTab, kind: Int) -> Bool {
-  crosses_edge(tab, List.filled_by(40, at => plan.at(angle_of(kind) - 0.1, 80 + F32(at) * 0.25)))
+  crosses_edge(tab, List.filled_by(40, at => fitted.at(angle_of(kind) - 0.1, 80 + F32(at) * 0.25)))
 }
 
 fn crosses_edge(tab: BrowserTab, points: [Vec2]) -> Bool {
@@ -99,7 +102,7 @@ test "a pause just after a round shows that round's halos, and changes no count"
   look(tab)
   expect tab.texts(css(".halo-sign")).sorted() == ["28 callers, 5 clerks", "9 callers, 5 clerks"]
   for (desk, is_held) in [(0, true), (5, true), (6, false)] {
-    behind = List.filled_by(24, at => plan.at(angle_of(desk) + 0.07, 23 + F32(at) * 0.2))
+    behind = List.filled_by(24, at => fitted.at(angle_of(desk) + 0.07, 23 + F32(at) * 0.2))
     expect crosses_edge(tab, behind) == is_held
   }
 
@@ -128,7 +131,7 @@ fn desks_with_an_edge_after(tab: BrowserTab) -> List<Int> {
   var found = List<Int>()
   for desk in 0..8 {
     between = angle_of(desk) + sector / 2
-    points = List.filled_by(13, at => plan.at(between + F32(at - 6) * 0.008, counter_ring - 3))
+    points = List.filled_by(13, at => fitted.at(between + F32(at - 6) * 0.008, counter_ring - 3))
     if crosses_edge(tab, points) { found.push(desk) }
   }
 
@@ -155,7 +158,7 @@ test "the two surges are suns in the street, and the lull is a moon" {
   tab = open_hall()
   look(tab)
   for kind in 0..8 {
-    middle = plan.at(angle_of(kind), street_ring)
+    middle = fitted.at(angle_of(kind), street_ring)
     expect (color_at(tab, middle).r > 240) == (kind == 0 or kind == 5)
     crescent = color_at(tab, middle + vec2(-2.2, 1.3))
     expect (crescent.b > 240 and crescent.r < 225) == (kind == 3)
@@ -165,9 +168,9 @@ test "the two surges are suns in the street, and the lull is a moon" {
 test "links that reach the idle desks are drawn, and melt the halo" {
   set_time_limit(15m)
   tab = open_hall()
-  drag(tab, plan.gate(5), desk_at(4))
-  drag(tab, desk_at(3), plan.gate(5))
-  drag(tab, plan.gate(6), desk_at(7))
+  drag(tab, fitted.gate(5), desk_at(4))
+  drag(tab, desk_at(3), fitted.gate(5))
+  drag(tab, fitted.gate(6), desk_at(7))
   skip(tab, 30s)
   look(tab)
   expect shows_link(tab, 5, 4) and shows_link(tab, 5, 3) and not is_in_halo(tab, 5)
@@ -178,7 +181,7 @@ test "a link is previewed while it's dragged, and a click cuts one" {
   tab = open_hall()
   drag(tab, along(5, 6)[15], along(5, 6)[15])
   skip(tab, 7s)
-  point_at(tab, plan.gate(4))
+  point_at(tab, fitted.gate(4))
   tab.pointer_down()
   point_at(tab, desk_at(3))
   look(tab)
@@ -190,25 +193,25 @@ test "a dragged surge swamps another queue, and a desk at lunch goes gray and em
   set_time_limit(15m)
   tab = open_hall()
   tab.click(deputy_switch)
-  drag(tab, plan.at(angle_of(0), street_ring), plan.at(angle_of(4), street_ring))
+  drag(tab, fitted.at(angle_of(0), street_ring), fitted.at(angle_of(4), street_ring))
   drag(tab, desk_at(2), desk_at(2))
   skip(tab, 12s)
   look(tab)
-  expect color_at(tab, plan.at(angle_of(4), street_ring)).r > 240
+  expect color_at(tab, fitted.at(angle_of(4), street_ring)).r > 240
   expect count_wearing(tab, arc(4, gate_ring + 7, 0.1), 4) >= 8
-  expect brightness(color_at(tab, plan.at(angle_of(2) + 0.07, counter_ring + 1.35))) < 90
+  expect brightness(color_at(tab, fitted.at(angle_of(2) + 0.07, counter_ring + 1.35))) < 90
   expect count_pale(tab, arc(2, clerk_ring, 0.3)) == 0
 }
 
 test "a link that's there already, or one too many, is refused with a reason" {
   set_time_limit(15m)
   tab = open_hall()
-  drag(tab, plan.gate(0), desk_at(1))
+  drag(tab, fitted.gate(0), desk_at(1))
   expect tab.is_visible("That desk already has that skill.")
-  for desk in 0..6 { drag(tab, plan.gate(7), desk_at(desk)) }
+  for desk in 0..6 { drag(tab, fitted.gate(7), desk_at(desk)) }
   refusal = "The budget pays for 10 links. Click one to cut it first."
   expect not tab.is_visible(refusal)
-  drag(tab, plan.gate(7), desk_at(6))
+  drag(tab, fitted.gate(7), desk_at(6))
   expect tab.is_visible(refusal)
 }
 
@@ -243,7 +246,7 @@ test "a sign counts its overdue callers, and the panel says who gives way to the
   expect tab.texts(css(".story")) == ["No desk had to cover for another."]
 
   // The sun keeps the Passports desk busy, so it has no time to spare.
-  drag(tab, plan.gate(7), desk_at(0))
+  drag(tab, fitted.gate(7), desk_at(0))
   hurry_to_round([tab], 21)
   expect tab.texts(css(".story")) == ["Passports gave way to overdue callers."]
 }
@@ -271,7 +274,7 @@ test "a hint says what the pointer would do, and what a link would be worth" {
   tab = open_hall()
   point_at(tab, desk_at(2))
   expect tab.texts(css(".hint")) == ["Click to send Weddings to lunch"]
-  point_at(tab, plan.gate(5))
+  point_at(tab, fitted.gate(5))
   expect tab.texts(css(".hint")) == ["Drag to a desk to train it in Pets"]
   tab.pointer_down()
   point_at(tab, desk_at(6))
@@ -287,19 +290,19 @@ test "a hint follows the pointer, and can be read in full at the top of the stre
   tab = open_hall()
   point_at(tab, vec2(0, -street_ring))
   expect hint_fits(tab, 1080, 640)
-  for point in [vec2(0, -street_ring), desk_at(2), plan.gate(4)] {
+  for point in [vec2(0, -street_ring), desk_at(2), fitted.gate(4)] {
     point_at(tab, point)
     wait(100ms)
     expect 20 < distance_to(tab.bounding_box(css(".hint")), point) < 45
   }
 
   // Passports' desk has clerks to spare once the lull is at its door, and this is the longest hint.
-  drag(tab, plan.at(angle_of(0), street_ring), plan.at(angle_of(7), street_ring))
-  drag(tab, plan.at(angle_of(3), street_ring), plan.at(angle_of(0), street_ring))
+  drag(tab, fitted.at(angle_of(0), street_ring), fitted.at(angle_of(7), street_ring))
+  drag(tab, fitted.at(angle_of(3), street_ring), fitted.at(angle_of(0), street_ring))
   tab.click(deputy_switch)
   skip(tab, 12s)
   tab.click("Pause")
-  point_at(tab, plan.gate(7))
+  point_at(tab, fitted.gate(7))
   tab.pointer_down()
   point_at(tab, desk_at(0))
   tab.resize(320, 640)
@@ -395,7 +398,7 @@ test "the deputy draws a link in plain sight, and steps aside when the viewer dr
   expect tab.is_visible("Deputy") and tab.texts(css(".spent")) == ["4 of 10"]
   wait(2s)
   expect not tab.is_visible("Deputy") and tab.texts(css(".spent")) == ["5 of 10"]
-  drag(tab, plan.gate(3), desk_at(4))
+  drag(tab, fitted.gate(3), desk_at(4))
   skip(tab, 10s)
   expect not tab.is_checked(deputy_switch) and tab.texts(css(".spent")) == ["6 of 10"]
 }
@@ -403,7 +406,7 @@ test "the deputy draws a link in plain sight, and steps aside when the viewer dr
 test "the deputy stays in charge when the viewer's link is refused" {
   set_time_limit(15m)
   tab = open_hall()
-  drag(tab, plan.gate(0), desk_at(1))
+  drag(tab, fitted.gate(0), desk_at(1))
   expect tab.is_visible("That desk already has that skill.") and tab.is_checked(deputy_switch)
 }
 
@@ -424,14 +427,14 @@ test "no refusal changes anything on the page but its message, by pointer or by 
     dismiss_message(tab)
     expect tab.screen() == before
     if kind == desk { continue }
-    drag(tab, plan.gate(kind), desk_at(desk))
+    drag(tab, fitted.gate(kind), desk_at(desk))
     dismiss_message(tab)
     expect tab.screen() == before
   }
 }
 
 fn spend_the_budget(tab: BrowserTab) {
-  for desk in 0..6 { drag(tab, plan.gate(7), desk_at(desk)) }
+  for desk in 0..6 { drag(tab, fitted.gate(7), desk_at(desk)) }
 }
 
 fn dismiss_message(tab: BrowserTab) {
@@ -445,7 +448,7 @@ test "rush hour is announced, and reddens the street" {
   expect not tab.is_visible("Rush hour")
   skip(tab, 128s)
   look(tab)
-  outside = color_at(tab, plan.at(angle_of(7) + sector / 2, wall_ring + 7))
+  outside = color_at(tab, fitted.at(angle_of(7) + sector / 2, wall_ring + 7))
   expect tab.is_visible("Rush hour") and outside.r > outside.b + 15
 }
 
@@ -453,7 +456,7 @@ test "a link that's drawn during a pause appears, and a second finger doesn't sp
   set_time_limit(15m)
   tab = open_hall()
   tab.click("Pause")
-  finger_down(tab, pixel_of(plan.gate(7)))
+  finger_down(tab, pixel_of(fitted.gate(7)))
   finger_down(tab, pixel_of(desk_at(4)), finger: 2)
   tab.finger_up(finger: 2)
   finger_move(tab, pixel_of(desk_at(0)))
@@ -468,7 +471,7 @@ test "a link that's drawn during a pause appears, and a second finger doesn't sp
 test "a drag goes on when the browser cancels another touch, as it does a palm's" {
   set_time_limit(15m)
   tab = open_hall()
-  (from, to) = (pixel_of(plan.gate(7)), pixel_of(desk_at(0)))
+  (from, to) = (pixel_of(fitted.gate(7)), pixel_of(desk_at(0)))
   drag_pixels(
     tab,
     from,
@@ -484,7 +487,7 @@ test "nothing that another pointer does disturbs a drag, and canceling its own t
   tab = open_hall()
   tab.click("None")
   events = ["pointerdown", "pointermove", "pointerup", "pointerleave", "pointercancel"]
-  gate = pixel_of(plan.gate(7))
+  gate = pixel_of(fitted.gate(7))
   for desk, event in events {
     to = pixel_of(desk_at(desk))
     drag_pixels(
@@ -515,7 +518,7 @@ test "links, lunches and surges can all be managed without pointing at the hall"
   tab.press_in("Sun 2", "enter")
   look(tab)
   expect tab.is_visible("Cut Complaints callers to the Housing desk") and tab.is_visible("At lunch")
-  expect color_at(tab, plan.at(angle_of(7), street_ring)).r > 240
+  expect color_at(tab, fitted.at(angle_of(7), street_ring)).r > 240
 }
 
 test "the keyboard's controls say what a link would be worth" {
@@ -537,7 +540,7 @@ test "whatever the hint says of a dragged link, the keyboard's controls say too"
     for (kind, desk) in [(5, 0), (5, 3), (5, 6), (6, 5), (4, 7)] {
       tab.type("Queue", departments.title(kind))
       tab.type("Desk", departments.title(desk))
-      point_at(tab, plan.gate(kind))
+      point_at(tab, fitted.gate(kind))
       tab.pointer_down()
       point_at(tab, desk_at(desk))
       hint = tab.texts(css(".hint"))[0]
@@ -579,13 +582,14 @@ test "the signs stand by what they describe, and the dial and the surges' specks
   tab = open_hall()
   look(tab)
   for kind, box in tab.bounding_boxes(css(".door-sign")) {
-    expect distance_to(box, plan.door(kind)) < 90
+    expect distance_to(box, fitted.door(kind)) < 90
   }
 
-  expect distance_to(tab.bounding_box(css(".halo-sign")), plan.gate(5).mix(plan.gate(6), 0.5)) < 40
+  expect distance_to(tab.bounding_box(css(".halo-sign")), fitted.gate(5).mix(fitted.gate(6), 0.5))
+    < 40
   expect distance_to(tab.bounding_box(css(".tally")), Vec2.zero()) < 3
   expect color_at(tab, vec2(0, -15)).r > 130 and brightness(color_at(tab, Vec2.zero())) < 45
-  sun = plan.at(angle_of(0), street_ring)
+  sun = fitted.at(angle_of(0), street_ring)
   expect count_wearing(tab, List.filled_by(40, at => sun + direction(F32(at) * 0.16) * 8), 0) >= 2
 }
 

@@ -32,7 +32,7 @@ fn Trial.compare(self) -> Comparison { Comparison(@stretch, @hall.office, @plans
 
 fn shown(figures: Figures) -> Text { words.for_figures(figures).join(", ") }
 
-fn lines(compared: Comparison) -> List<Text> {
+fn shown_rows(compared: Comparison) -> List<Text> {
   compared.rows.map(row => {
     mark = if compared.is_best(row) { " *" } else { "" }
     "{words.for_subject(row.subject)}: {shown(row.total)}{mark}"
@@ -44,7 +44,7 @@ test "the longer chain is marked, and once it's forgotten both that tie are" {
   trial.plans.keep("Short", [link(passports, parking)])
   trial.plans.keep("Long", [link(passports, parking), link(parking, weddings)])
   for _ in 0..3 { trial.round([(passports, 10), (parking, 5)]) }
-  expect lines(trial.compare()) == [
+  expect shown_rows(trial.compare()) == [
     "As it happened: 30, 0, 15, 0.7, 2",
     "Present links: 30, 0, 15, 0.7, 2",
     "Short: 30, 0, 15, 0.7, 2",
@@ -55,7 +55,7 @@ test "the longer chain is marked, and once it's forgotten both that tie are" {
 
   trial.plans.forget("Long")
   again = trial.compare()
-  expect lines(again).filter(line => line.ends_with("*"))
+  expect shown_rows(again).filter(row => row.ends_with("*"))
     == ["Present links: 30, 0, 15, 0.7, 2 *", "Short: 30, 0, 15, 0.7, 2 *"]
   expect shown(again.rows[2].queues[passports]) == "15, 0, 15, 1.0, 2"
   expect shown(again.rows[2].queues[pets]) == "0, 0, 0, –, –"
@@ -67,8 +67,8 @@ test "a replay starts from the real queues, and turns away only whom it has no r
   for _ in 0..2 { trial.round([(passports, 10)]) }
   compared = trial.compare()
   expect words.for_stretch(compared) == "Rounds 2 to 3: 45 waiting at the start, and 20 came."
-  expect lines(compared)[0] == "As it happened: 10, 10, 45, 2.5, 3"
-  expect lines(compared)[2] == "Short: 20, 5, 40, 2.1, 3 *"
+  expect shown_rows(compared)[0] == "As it happened: 10, 10, 45, 2.5, 3"
+  expect shown_rows(compared)[2] == "Short: 20, 5, 40, 2.1, 3 *"
 }
 
 test "the longest wait breaks a tie, and the queues show who pays" {
@@ -76,7 +76,8 @@ test "the longest wait breaks a tie, and the queues show who pays" {
   trial.plans.keep("Cover", [link(complaints, passports)])
   for _ in 0..2 { trial.round([(passports, 5)]) }
   compared = trial.compare()
-  expect lines(compared)[1..3] == ["Present links: 10, 0, 3, 2.5, 11", "Cover: 10, 0, 3, 2.5, 10 *"]
+  expect shown_rows(compared)[1..3]
+    == ["Present links: 10, 0, 3, 2.5, 11", "Cover: 10, 0, 3, 2.5, 10 *"]
   expect compared.rows.count(row => compared.is_best(row)) == 1
   expect shown(compared.rows[2].queues[complaints]) == "3, 0, 0, 10.0, 10"
   expect shown(compared.rows[2].queues[passports]) == "7, 0, 3, 0.3, 1"
@@ -90,7 +91,7 @@ test "a replay has each round's lunches, and one set of links throughout" {
     trial.round([(passports, 10)])
   }
 
-  expect lines(trial.compare())[..3] == [
+  expect shown_rows(trial.compare())[..3] == [
     "As it happened: 25, 0, 15, 1.1, 2",
     "Present links: 35, 0, 5, 0.4, 1 *",
     "No links: 20, 0, 20, 1.3, 2",

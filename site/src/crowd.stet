@@ -59,7 +59,7 @@ pub fn Crowd.summon(edit self, call: Call) {
 }
 
 // Keeps everyone in their place on the floor when the hall changes shape.
-pub fn Crowd.restretch(edit self, ratio: Vec2) {
+pub fn Crowd.rescale(edit self, ratio: Vec2) {
   for edit queue in @queues {
     for edit queuer in queue { queuer.figure.at *= ratio }
   }

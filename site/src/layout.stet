@@ -1,4 +1,4 @@
-// Where everything stands. The hall is a set of rings around the origin, stretched to suit the
+// Where everything stands. The hall is a set of rings around the origin, scaled to suit the
 // window. Callers come in from the street, queue behind a gate, and cross to the ring of desks.
 import math { pi, tau }
 import shading { Camera2d, Vec2, clamp, direction, modulo, vec2 }
@@ -25,21 +25,22 @@ pub const row_gap: F32 = 3.7
 pub const fan_angle: F32 = 1.08
 
 // Past this, the desks at the ends of the hall would be crowded together.
-const most_stretch: F32 = 1.35
+const most_scale: F32 = 1.35
 
-// `pixel` is the width of one of the picture's pixels, in the hall's units.
-pub data Layout { stretch: Vec2, view: Camera2d, pixel: F32 }
+// `scale` widens or heightens the rings. `pixel` is the width of one of the picture's pixels, in
+// the hall's units.
+pub data Layout { scale: Vec2, view: Camera2d, pixel: F32 }
 
-// A place on the rings, before they're stretched. Unlike a point, it names the same spot on the
+// A place on the rings, before they're scaled. Unlike a point, it names the same spot on the
 // floor after the window has changed shape.
 pub data Polar { angle: F32, ring: F32 }
 
 // Fits the hall to a picture that has this many pixels.
 pub fn Layout.new(width: F32, height: F32) -> Layout {
-  stretch = vec2(clamp(width / height, 1, most_stretch), clamp(height / width, 1, most_stretch))
-  pixel = 2 * edge_ring * max(stretch.x / width, stretch.y / height)
+  scale = vec2(clamp(width / height, 1, most_scale), clamp(height / width, 1, most_scale))
+  pixel = 2 * edge_ring * max(scale.x / width, scale.y / height)
   size = vec2(width, height) * pixel
-  Layout { stretch, view: Camera2d { top_left: size * -0.5, size }, pixel }
+  Layout { scale, view: Camera2d { top_left: size * -0.5, size }, pixel }
 }
 
 // The departments go clockwise from just past the top.
@@ -48,12 +49,12 @@ pub fn angle_of(kind: Kind) -> F32 { (F32(kind) - 1.5) * sector }
 // The shorter turn from one angle to another.
 pub fn turn_between(from: F32, to: F32) -> F32 { modulo(to - from + F32(pi), F32(tau)) - F32(pi) }
 
-pub fn Layout.at(self, angle: F32, ring: F32) -> Vec2 { direction(angle) * ring * @stretch }
+pub fn Layout.at(self, angle: F32, ring: F32) -> Vec2 { direction(angle) * ring * @scale }
 
 pub fn Layout.point(self, place: Polar) -> Vec2 { @at(place.angle, place.ring) }
 
 pub fn Layout.polar(self, point: Vec2) -> Polar {
-  round = point / @stretch
+  round = point / @scale
   Polar { angle: round.y.atan2(round.x), ring: round.length() }
 }
 

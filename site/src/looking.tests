@@ -6,8 +6,8 @@ import ./layout { Layout }
 import ./paths
 import ./rules/office { Kind, Link }
 
-// The size of the canvas in a test's window.
-pub const plan = Layout(760, 640)
+// The hall as it's fitted to the canvas in a test's window.
+pub const fitted = Layout(760, 640)
 
 // A small phone and a large one, upright and on their sides.
 pub const phone_sizes: List<(Int, Int)> = [(320, 640), (390, 800), (640, 320), (800, 360)]
@@ -66,7 +66,7 @@ pub fn hurry_to_round(tabs: [BrowserTab], round: Int, within: Duration = 20s) {
 
 // A point is in the hall's units, and a pixel is counted from the corner of the stage, which the
 // canvas fills.
-pub fn pixel_of(point: Vec2) -> Vec2 { plan.to_uv(point) * vec2(760, 640) }
+pub fn pixel_of(point: Vec2) -> Vec2 { fitted.to_uv(point) * vec2(760, 640) }
 
 pub fn color_at(tab: BrowserTab, point: Vec2) -> TestColor {
   pixel = pixel_of(point)
@@ -114,7 +114,7 @@ pub fn drag(tab: BrowserTab, from: Vec2, to: Vec2) {
   drag_pixels(tab, pixel_of(from), pixel_of(to))
 }
 
-pub fn desk_at(desk: Kind) -> Vec2 { plan.at(layout.angle_of(desk), layout.counter_ring) }
+pub fn desk_at(desk: Kind) -> Vec2 { fitted.at(layout.angle_of(desk), layout.counter_ring) }
 
 pub fn brightness(color: TestColor) -> Int { max(color.r, max(color.g, color.b)) }
 
@@ -143,14 +143,14 @@ pub fn count_wearing(tab: BrowserTab, points: [Vec2], kind: Kind) -> Int {
 
 // Points along an arc of one of the hall's rings, on both sides of a department.
 pub fn arc(kind: Kind, ring: F32, half_angle: F32) -> List<Vec2> {
-  List.filled_by(21, at => plan.at(layout.angle_of(kind) + (F32(at) / 10 - 1) * half_angle, ring))
+  List.filled_by(21, at => fitted.at(layout.angle_of(kind) + (F32(at) / 10 - 1) * half_angle, ring))
 }
 
 // Points across a link's ribbon, part of the way along it.
 pub fn across(kind: Kind, desk: Kind, along: F32) -> List<Vec2> {
   sweep = paths.Sweep.of(Link { kind, desk })
-  middle = sweep.at(along, plan)
-  aside = (sweep.at(along + 0.01, plan) - middle).normalize_or_zero().perpendicular()
+  middle = sweep.at(along, fitted)
+  aside = (sweep.at(along + 0.01, fitted) - middle).normalize_or_zero().perpendicular()
   List.filled_by(21, at => middle + aside * (F32(at - 10) * 0.23))
 }
 
@@ -174,12 +174,12 @@ pub fn count_pale(tab: BrowserTab, points: [Vec2]) -> Int {
 
 // Whether the floor between this queue and the next is red, where it's usually blue.
 pub fn is_in_halo(tab: BrowserTab, kind: Kind) -> Bool {
-  color = color_at(tab, plan.at(layout.angle_of(kind) + layout.sector / 2, layout.gate_ring + 4))
+  color = color_at(tab, fitted.at(layout.angle_of(kind) + layout.sector / 2, layout.gate_ring + 4))
   color.r > color.g + 8
 }
 
 pub fn along(kind: Kind, desk: Kind) -> List<Vec2> {
-  List.filled_by(30, at => paths.Sweep.of(Link { kind, desk }).at(0.15 + F32(at) * 0.022, plan))
+  List.filled_by(30, at => paths.Sweep.of(Link { kind, desk }).at(0.15 + F32(at) * 0.022, fitted))
 }
 
 // Only a spark is whiter than the palest face.

@@ -1,8 +1,8 @@
 // The ways that callers walk: to and fro through a queue, and then along a link.
 import shading { Vec2, direction, mix, smoothstep }
 import ./layout {
-  Layout, angle_of, fan_angle, first_row, gate_ring, link_end_ring, row_count, row_gap, sector,
-  visitor_ring,
+  Layout, angle_of, angle_of_clerk, fan_angle, first_row, gate_ring, link_end_ring, row_count,
+  row_gap, sector, visitor_ring,
 }
 import ./rules/office { Clerk, Kind, Link, desk_of, kind_count }
 
@@ -50,10 +50,10 @@ pub fn Sweep.at(self, along: F32, layout: Layout) -> Vec2 {
 // The share of a caller's walk that's on the link. The rest is a few steps to their own clerk.
 const share_on_link: F32 = 0.82
 
-pub fn to_clerk(plan: Layout, kind: Kind, clerk: Clerk, progress: F32) -> Vec2 {
-  on_link = Sweep.of(Link { kind, desk: desk_of(clerk) }).at(min(progress / share_on_link, 1), plan)
-  on_link.mix(
-    plan.at(layout.angle_of_clerk(clerk), visitor_ring),
+pub fn to_clerk(layout: Layout, kind: Kind, clerk: Clerk, progress: F32) -> Vec2 {
+  sweep = Sweep.of(Link { kind, desk: desk_of(clerk) })
+  sweep.at(min(progress / share_on_link, 1), layout).mix(
+    layout.at(angle_of_clerk(clerk), visitor_ring),
     smoothstep(share_on_link - 0.08, 1, progress),
   )
 }

@@ -39,7 +39,7 @@ test "plans are refused with a reason, survive a reload, and are used as a patte
   expect tab.is_visible("There's already a plan called Morning.")
   tab.click("Use Morning")
   tab.click("Cut Passports callers to the Parking desk")
-  drag(tab, looking.plan.gate(0), desk_at(1))
+  drag(tab, looking.fitted.gate(0), desk_at(1))
   keep_as(tab, "Again")
   expect tab.is_visible("Morning already has these links.") and tab.value("Plan's name") == "Again"
 
@@ -282,7 +282,7 @@ test "Escape clears the choice after Pause, Use, a new link or the name field" {
     tab.click("A")
   }
 
-  drag(tab, looking.plan.gate(7), desk_at(0))
+  drag(tab, looking.fitted.gate(7), desk_at(0))
   expect tab.is_visible("Cut Complaints callers to the Passports desk")
   expect_escape_to_clear(tab)
 

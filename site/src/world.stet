@@ -125,7 +125,7 @@ pub fn World.set_trickle(edit self, rate: F32) { @street.trickle = rate }
 pub fn World.move_surge(edit self, index: Int, angle: F32) { @street.move_surge(index, angle) }
 
 pub fn World.resize(edit self, layout: Layout) {
-  if layout.stretch != @layout.stretch { @crowd.restretch(layout.stretch / @layout.stretch) }
+  if layout.scale != @layout.scale { @crowd.rescale(layout.scale / @layout.scale) }
   @layout = layout
 }
 

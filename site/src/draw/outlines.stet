@@ -19,10 +19,10 @@ const flame = rgb(1, 0.5, 0.34)
 const softness: F32 = 2
 const reach: F32 = 12
 
-// A blob is measured before the hall is stretched, so that blobs overlap alike in any window.
+// A blob is measured before the hall is scaled, so that blobs overlap alike in any window.
 pub data Blob { from: Vec2, to: Vec2, radius: F32, layers: Vec4 }
 
-const unstretched = Layout(1, 1)
+const unscaled = Layout(1, 1)
 
 pub fn blobs(holds: Sheet, world: World) -> List<Blob> {
   var all = List<Blob>()
@@ -57,8 +57,8 @@ fn around_queue(world: World, kind: Kind, layers: Vec4) -> Blob {
   middle = layout.gate(kind) + outward * (4 + fullness * 7)
   aside = outward.perpendicular() * (fullness * 6)
   Blob {
-    from: (middle - aside) / layout.stretch,
-    to: (middle + aside) / layout.stretch,
+    from: (middle - aside) / layout.scale,
+    to: (middle + aside) / layout.scale,
     radius: 8 + fullness * 6,
     layers,
   }
@@ -94,8 +94,8 @@ fn add_link(edit all: List<Blob>, link: Link, layers: Vec4) {
   for piece in 0..pieces {
     (from, to) = (F32(piece) / F32(pieces), F32(piece + 1) / F32(pieces))
     all.push(Blob {
-      from: sweep.at(from, unstretched),
-      to: sweep.at(to, unstretched),
+      from: sweep.at(from, unscaled),
+      to: sweep.at(to, unscaled),
       radius: 4.5,
       layers,
     })
@@ -108,7 +108,7 @@ fn fill_under_link(edit all: List<Blob>, link: Link, layers: Vec4, holds: Sheet)
   sweep = Sweep.of(link)
   spokes = (sweep.turn.abs() * 7).to_int_clamped(0, 28)
   for spoke in 0..spokes {
-    top = unstretched.polar(sweep.at((F32(spoke) + 0.5) / F32(spokes), unstretched))
+    top = unscaled.polar(sweep.at((F32(spoke) + 0.5) / F32(spokes), unscaled))
     desk = ((top.angle - angle_of(0)) / sector).floor().to_int_clamped(-kind_count, kind_count)
     closed =
       holds[desk.floor_mod(kind_count)].desk.min(holds[(desk + 1).floor_mod(kind_count)].desk)
@@ -121,13 +121,13 @@ fn fill_under_link(edit all: List<Blob>, link: Link, layers: Vec4, holds: Sheet)
   }
 }
 
-pub fn Blob.quad(self, stretch: Vec2) -> Quad {
+pub fn Blob.quad(self, scale: Vec2) -> Quad {
   quad = Quad.stroke(@from, @to + vec2(0.01, 0), @radius + reach)
-  Quad { center: quad.center * stretch, across: quad.across * stretch, down: quad.down * stretch }
+  Quad { center: quad.center * scale, across: quad.across * scale, down: quad.down * scale }
 }
 
-pub fn Blob.field_at(self, point: Vec2, stretch: Vec2) -> Rgba {
-  distance = to_segment(point / stretch, @from, @to)
+pub fn Blob.field_at(self, point: Vec2, scale: Vec2) -> Rgba {
+  distance = to_segment(point / scale, @from, @to)
   fade = smoothstep(@radius + reach, @radius + reach - 4, distance)
   field = @layers.map(
     share => share * share * exp(min((@radius * share - distance) / softness, 6)) * fade

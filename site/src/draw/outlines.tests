@@ -7,7 +7,7 @@ fn layers_around(point: Vec2, world: World) -> List<Int> {
   var found = List<Int>()
   for at, sheet in world.halos.sheets {
     var field = transparent
-    for blob in blobs(sheet, world) { field += blob.field_at(point, world.layout.stretch) }
+    for blob in blobs(sheet, world) { field += blob.field_at(point, world.layout.scale) }
     for channel, depth in [field.r, field.g, field.b, field.a] {
       if depth > 1 { found.push(at * 4 + channel) }
     }
@@ -93,7 +93,7 @@ fn spots(shown: Halos, world: World, is_inside: Bool) -> List<Set<Spot>> {
       for y in -50..=50 {
         var field = transparent
         for blob in all {
-          field += blob.field_at(vec2(F32(x), F32(y)) * 2, unstretched.stretch)
+          field += blob.field_at(vec2(F32(x), F32(y)) * 2, unscaled.scale)
         }
 
         for channel, depth in [field.r, field.g, field.b, field.a] {
@@ -187,7 +187,7 @@ fn outlines_on(world: World) -> List<Outline> {
 // The departments whose place on this ring is in the piece.
 fn held(piece: Set<Spot>, ring: F32) -> List<Int> {
   List.filled_by(kind_count, kind => kind).filter(kind => {
-    at = unstretched.at(angle_of(kind), ring) / 2
+    at = unscaled.at(angle_of(kind), ring) / 2
     piece.has((at.x.round().to_int_clamped(), at.y.round().to_int_clamped()))
   })
 }

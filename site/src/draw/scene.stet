@@ -77,7 +77,7 @@ fn halo_fields(edit frame: Frame, world: World) -> List<Texture> {
 
 // The field is smooth, so two pixels for each of the hall's units are plenty.
 fn halo_field(edit frame: Frame, blobs: [Blob], world: World) -> Texture {
-  (view, stretch) = (world.layout.view, world.layout.stretch)
+  (view, scale) = (world.layout.view, world.layout.scale)
   (width, height) =
     ((view.size.x * 2).to_int_clamped(1, 2048), (view.size.y * 2).to_int_clamped(1, 2048))
   frame.render_to_texture(width, height, transparent, (edit pass) => {
@@ -85,8 +85,8 @@ fn halo_field(edit frame: Frame, blobs: [Blob], world: World) -> Texture {
     pass.draw_quads(
       Buffer.of(blobs),
       :sum,
-      blob => blob.quad(stretch),
-      (pixel, blob) => blob.field_at(pixel.position_2d(), stretch),
+      blob => blob.quad(scale),
+      (pixel, blob) => blob.field_at(pixel.position_2d(), scale),
     )
   })
 }

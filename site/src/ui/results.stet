@@ -9,7 +9,7 @@ import ../rules/office { Link }
 import ../words
 
 // A row of either table, as it's shown. `at` tells them apart, since a plan can have any name.
-data Line {
+data ShownRow {
   at: Size,
   title: Text,
   served: Text,
@@ -19,11 +19,11 @@ data Line {
   longest: Text,
 }
 
-Line is fields.Fields
+ShownRow is fields.Fields
 
-fn Line.new(at: Size, title: Str, figures: Figures) -> Line {
+fn ShownRow.new(at: Size, title: Str, figures: Figures) -> ShownRow {
   [served, turned_away, waiting, average, longest] = words.for_figures(figures)
-  Line { at, title, served, turned_away, waiting, average, longest }
+  ShownRow { at, title, served, turned_away, waiting, average, longest }
 }
 
 pub view CompareButton() {
@@ -37,9 +37,9 @@ pub view CompareButton() {
 }
 
 pub view Results(compared: Comparison) {
-  live lines = List.filled_by(
+  live rows = List.filled_by(
     compared.rows.size,
-    at => Line(at, words.for_subject(compared.rows[at].subject), compared.rows[at].total),
+    at => ShownRow(at, words.for_subject(compared.rows[at].subject), compared.rows[at].total),
   )
 
   fn choose(at: Size) {
@@ -58,19 +58,19 @@ pub view Results(compared: Comparison) {
       <button class="small" aria-label="Close the comparison" on.click={close()}>"Close"</button>
     </header>
     <p class="stretch">{words.for_stretch(compared)}</p>
-    <Sheet class="totals" label="Each set of links" first_column="Links" lines={@lines}>
-      view heading(line) {
+    <FiguresTable class="totals" label="Each set of links" first_column="Links" rows={@rows}>
+      view heading(shown) {
         <button
           class="plain row-link"
-          class.kept={compared.rows[line.at].subject is :kept(_)}
-          aria-pressed={planning.choice == line.at}
-          on.click={choose(line.at)}
+          class.kept={compared.rows[shown.at].subject is :kept(_)}
+          aria-pressed={planning.choice == shown.at}
+          on.click={choose(shown.at)}
         >
-          {line.title}
+          {shown.title}
         </button>
-        if compared.is_best(compared.rows[line.at]) { " "<span class="best">"Best"</span> }
+        if compared.is_best(compared.rows[shown.at]) { " "<span class="best">"Best"</span> }
       }
-    </Sheet>
+    </FiguresTable>
     if planning.chosen is some(row) {
       <Queues row={row}/>
     } else {
@@ -81,8 +81,10 @@ pub view Results(compared: Comparison) {
 
 view Queues(row: Row) {
   live title = "{words.for_subject(row.subject)}, by queue"
-  live lines =
-    List.filled_by(row.queues.size, kind => Line(kind, departments.title(kind), row.queues[kind]))
+  live rows = List.filled_by(
+    row.queues.size,
+    kind => ShownRow(kind, departments.title(kind), row.queues[kind]),
+  )
 
   <header id="by-queue">
     <h3>{@title}</h3>
@@ -90,11 +92,11 @@ view Queues(row: Row) {
       "Clear"
     </button>
   </header>
-  <Sheet class="queues" label={@title} first_column="Queue" lines={@lines}>
-    view heading(line) {
-      <span style.color={departments.of(line.at).css}>{line.title}</span>
+  <FiguresTable class="queues" label={@title} first_column="Queue" rows={@rows}>
+    view heading(shown) {
+      <span style.color={departments.of(shown.at).css}>{shown.title}</span>
     }
-  </Sheet>
+  </FiguresTable>
   if planning.previewed is not none {
     <LinkList title="New" links={planning.changes.new}/>
     <LinkList title="To be cut" links={planning.changes.cut}/>
@@ -116,7 +118,13 @@ fn figure_column(field: Str, label: Str) -> data_table.Column {
   data_table.column(field, label, sortable: false, numeric: true)
 }
 
-view Sheet(label: Str, first_column: Str, lines: List<Line>, heading: view(Line), ...div) {
+view FiguresTable(
+  label: Str,
+  first_column: Str,
+  rows: List<ShownRow>,
+  heading: view(ShownRow),
+  ...div,
+) {
   live columns = [
     data_table.column("title", first_column, sortable: false),
     figure_column("served", "Served"),
@@ -126,11 +134,11 @@ view Sheet(label: Str, first_column: Str, lines: List<Line>, heading: view(Line)
     figure_column("longest", "Longest wait"),
   ]
 
-  live table = data_table.table(lines, line => "{line.at}", @columns)
+  live table = data_table.table(rows, shown => "{shown.at}", @columns)
 
   <data_table.Table table={@table} label={label} cards={false} ...>
-    view cell(line, field) {
-      if field == "title" { heading(line) } else { "{@table.cell_text(line, field)}" }
+    view cell(shown, field) {
+      if field == "title" { heading(shown) } else { "{@table.cell_text(shown, field)}" }
     }
   </data_table.Table>
 }
