@@ -12,6 +12,8 @@ pub const fitted = Layout(760, 640)
 // A small phone and a large one, upright and on their sides.
 pub const phone_sizes: List<(Int, Int)> = [(320, 640), (390, 800), (640, 320), (800, 360)]
 
+pub const deputy_switch = "Let the deputy draw links"
+
 pub fn open_hall() -> BrowserTab {
   tab = open_blank_tab()
   tab.add_gpu()
@@ -201,4 +203,10 @@ pub fn is_inside(inner: BoundingBox, outer: BoundingBox) -> Bool {
 pub fn overlaps(box: BoundingBox, other: BoundingBox) -> Bool {
   box.x - other.width < other.x < box.x + box.width
     and box.y - other.height < other.y < box.y + box.height
+}
+
+// How many pixels the middle of a box is from a point in the hall, which starts beside the panel.
+pub fn distance_to(box: BoundingBox, point: Vec2) -> F64 {
+  middle = vec2(F32(box.x + box.width / 2 - 320), F32(box.y + box.height / 2))
+  F64((middle - pixel_of(point)).length())
 }

@@ -1,7 +1,7 @@
 import test_tabs { BoundingBox, BrowserTab, css, open_tab, role, wait }
 import ./looking {
-  along, count_wearing, count_white, desk_at, drag, hurry_to_round, phone_sizes, is_inside, look,
-  open_hall, overlaps, shows_link,
+  along, count_wearing, count_white, deputy_switch, desk_at, drag, hurry_to_round, phone_sizes,
+  is_inside, look, open_hall, overlaps, shows_link,
 }
 import ./patterns { Pattern }
 import ./plans { saved_plan, saved_plans }
@@ -48,11 +48,11 @@ test "plans are refused with a reason, survive a reload, and are used as a patte
   wait(200ms)
   expect tab.texts(css(".plan > span")) == ["Morning 4 links", "Twos 8 links"]
   expect tab.texts(css("h2")).any(text => text.starts_with("Round 10 "))
-  expect tab.texts(css(".spent")) == ["4 of 10"] and tab.is_checked("Let the deputy draw links")
+  expect tab.texts(css(".spent")) == ["4 of 10"] and tab.is_checked(deputy_switch)
   drag(tab, desk_at(5), desk_at(5))
   tab.click("Use Twos")
   expect has_links(tab, :pairs) and tab.is_visible("At lunch")
-  expect not tab.is_checked("Let the deputy draw links")
+  expect not tab.is_checked(deputy_switch)
 }
 
 test "a bad name and a fifth plan are refused, and a forgotten plan stays forgotten" {

@@ -1,12 +1,87 @@
-import shading { vec2 }
+import shading { Vec2, direction, vec2 }
 import test_tabs { BoundingBox, BrowserTab, css, wait }
-import ../layout { Layout, street_ring }
-import ../looking { drag_pixels, look, open_hall, point_at_pixel }
+import ../departments
+import ../layout { Layout, angle_of, counter_ring, street_ring, wall_ring }
+import ../looking {
+  brightness, color_at, count_wearing, desk_at, distance_to, drag, drag_pixels, fitted,
+  hurry_to_round, is_inside, look, open_hall, overlaps, phone_sizes, point_at_pixel, skip,
+}
 import ../rules/helpers { link }
+import ../world { World }
 
 with test_tabs
 
-// Every point here is in pixels from the corner of the stage, which the canvas fills.
+test "the signs count each queue, the halo's callers and clerks, and those served" {
+  set_time_limit(15m)
+  tab = open_hall()
+  var model = World(1)
+  model.advance(0.2 / world.round_seconds)
+  expect tab.texts(css(".door-sign .name"))
+    == ["Passports", "Parking", "Weddings", "Gardens", "Taxes", "Pets", "Housing", "Complaints"]
+  expect tab.texts(css(".door-sign b")) == model.hall.demand().map(count => "{count}")
+
+  // The last round found 26 for Pets and 3 for Housing, who share two desks.
+  expect tab.texts(css(".halo-sign")) == ["29 callers, 10 clerks"]
+  expect tab.texts(css(".tally b")) == ["346"]
+}
+
+test "the signs stand by what they describe, and the dial and the surges' specks are drawn" {
+  set_time_limit(15m)
+  tab = open_hall()
+  look(tab)
+  for kind, box in tab.bounding_boxes(css(".door-sign")) {
+    expect distance_to(box, fitted.door(kind)) < 90
+  }
+
+  expect distance_to(tab.bounding_box(css(".halo-sign")), fitted.gate(5).mix(fitted.gate(6), 0.5))
+    < 40
+  expect distance_to(tab.bounding_box(css(".tally")), Vec2.zero()) < 3
+  expect color_at(tab, vec2(0, -15)).r > 130 and brightness(color_at(tab, Vec2.zero())) < 45
+  sun = fitted.at(angle_of(0), street_ring)
+  expect count_wearing(tab, List.filled_by(40, at => sun + direction(F32(at) * 0.16) * 8), 0) >= 2
+}
+
+test "a sign counts its overdue callers, and the panel says who gives way to them" {
+  set_time_limit(15m)
+  tab = open_hall()
+  tab.click("None")
+  drag(tab, desk_at(7), desk_at(7))
+
+  // Round 11 is the first to leave any of them waiting, so round 20 is the tenth.
+  hurry_to_round([tab], 11)
+  expect tab.texts(css(".halo-sign")).has("3 callers, 0 clerks")
+  hurry_to_round([tab], 19)
+  expect tab.count(css(".overdue")) == 0
+  hurry_to_round([tab], 20)
+  expect tab.texts(css(".overdue")) == ["3 overdue"]
+  expect tab.texts(css(".door-sign"))[7] == "Complaints 38 3 overdue"
+  expect tab.texts(css(".story")) == ["No desk had to cover for another."]
+
+  // The sun keeps the Passports desk busy, so it has no time to spare.
+  drag(tab, fitted.gate(7), desk_at(0))
+  hurry_to_round([tab], 21)
+  expect tab.texts(css(".story")) == ["Passports gave way to overdue callers."]
+}
+
+test "all eight overdue counts can be read on a phone, whichever way up it is" {
+  set_time_limit(15m)
+  tab = open_hall()
+  for desk in 0..8 { drag(tab, desk_at(desk), desk_at(desk)) }
+  hurry_to_round([tab], 35)
+  for (width, height) in phone_sizes {
+    tab.resize(width, height)
+    wait(200ms)
+    (stage, buttons) = (tab.bounding_box(css(".stage")), tab.bounding_box(css(".pace")))
+    counts = tab.bounding_boxes(css(".overdue"))
+    expect counts.size == 8
+    for count in counts {
+      expect max(count.width, count.height) > 50 and is_inside(count, stage)
+      expect not overlaps(count, buttons) and counts.count(other => overlaps(count, other)) == 1
+    }
+  }
+}
+
+// From here on, every point is in pixels from the corner of the stage.
 fn middle_of(tab: BrowserTab, box: BoundingBox) -> Vec2 {
   stage = tab.bounding_box(css("canvas"))
   vec2(F32(box.x + box.width / 2 - stage.x), F32(box.y + box.height / 2 - stage.y))
@@ -14,8 +89,8 @@ fn middle_of(tab: BrowserTab, box: BoundingBox) -> Vec2 {
 
 fn on_ring(tab: BrowserTab, kind: Kind, ring: F32) -> Vec2 {
   stage = tab.bounding_box(css("canvas"))
-  fitted = Layout(F32(stage.width), F32(stage.height))
-  fitted.to_uv(fitted.at(angle_of(kind), ring)) * vec2(F32(stage.width), F32(stage.height))
+  layout = Layout(F32(stage.width), F32(stage.height))
+  layout.to_uv(layout.at(angle_of(kind), ring)) * vec2(F32(stage.width), F32(stage.height))
 }
 
 // A sign as the browser has laid it out. `along` and `out` are one pixel long, and `out` is toward
@@ -113,11 +188,9 @@ test "in any window, all of a sign at its largest is its queue, and the street r
   set_time_limit(15m)
   tab = open_hall()
   tab.click("None")
-  for desk in 0..kind_count {
-    looking.drag(tab, looking.desk_at(desk), looking.desk_at(desk))
-  }
+  for desk in 0..kind_count { drag(tab, desk_at(desk), desk_at(desk)) }
 
-  looking.skip(tab, 25s)
+  skip(tab, 25s)
   tab.click("Pause")
   for (width, height) in [(1440, 900), (940, 620), (390, 750), (320, 640), (800, 360)] {
     tab.resize(width, height)
