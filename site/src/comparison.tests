@@ -1,13 +1,11 @@
 import ./layout
 import ./plans { Plans }
 import ./rules/hall { Hall }
-import ./rules/helpers { Group, complaints, hall_with, link, parking, passports, weddings }
+import ./rules/helpers { Group, complaints, hall_with, link, parking, passports, pets, weddings }
 import ./rules/office { Desk, Kind }
 import ./rules/stretch { Played }
 import ./words
 import ./world { World }
-
-const pets = 5
 
 // A hall for a case, with the stretch that it has had so far.
 data Trial { hall: Hall, stretch: Stretch, plans: Plans = Plans() }

@@ -45,12 +45,13 @@ pub fn skip(tab: BrowserTab, time: Duration) {
   wait(300ms)
 }
 
+pub fn is_in_round(tab: BrowserTab, round: Int) -> Bool {
+  tab.texts(css("h2")).any(text => text.starts_with("Round {round} "))
+}
+
 // Lets these tabs' halls run in step, and pauses them all just after this round is called.
 pub fn pause_after_round(tabs: [BrowserTab], round: Int, within: Duration) {
-  expect becomes_true(
-    within,
-    () => tabs[0].texts(css("h2")).any(text => text.starts_with("Round {round} ")),
-  )
+  expect becomes_true(within, () => is_in_round(tabs[0], round))
   for tab in tabs { tab.click("Pause") }
 }
 

@@ -1,7 +1,7 @@
 import test_tabs { BoundingBox, BrowserTab, css, open_tab, role, wait }
 import ./looking {
   along, count_wearing, count_white, deputy_switch, desk_at, drag, hurry_to_round, phone_sizes,
-  is_inside, look, open_hall, overlaps, shows_link,
+  is_in_round, is_inside, look, open_hall, overlaps, shows_link,
 }
 import ./patterns { Pattern }
 import ./plans { saved_plan, saved_plans }
@@ -47,7 +47,7 @@ test "plans are refused with a reason, survive a reload, and are used as a patte
   tab.reload()
   wait(200ms)
   expect tab.texts(css(".plan > span")) == ["Morning 4 links", "Twos 8 links"]
-  expect tab.texts(css("h2")).any(text => text.starts_with("Round 10 "))
+  expect is_in_round(tab, 10)
   expect tab.texts(css(".spent")) == ["4 of 10"] and tab.is_checked(deputy_switch)
   drag(tab, desk_at(5), desk_at(5))
   tab.click("Use Twos")
@@ -75,6 +75,27 @@ test "a bad name and a fifth plan are refused, and a forgotten plan stays forgot
   expect kept_names(tab) == ["My None", "My One chain", "Broken chain"]
   tab.click("Use My One chain")
   expect has_links(tab, :chain)
+}
+
+fn expect_refusal(tab: BrowserTab, name: Str, reason: Str) {
+  keep_as(tab, name)
+  expect tab.count(css(".toast")) == 1 and tab.is_visible(reason)
+  tab.click("Dismiss")
+  wait(1s)
+}
+
+test "Keep gives only the first reason that applies, and allows a Cyrillic look-alike" {
+  tab = open_tab("/")
+  keep_as(tab, "a")
+  expect_refusal(tab, "A", "There's already a plan called a.")
+  expect_refusal(tab, "", "A plan needs a name of 1 to 20 characters.")
+  for (pattern, name) in [("Pairs", "\u{430}"), ("None", "b"), ("One chain", "c")] {
+    tab.click(pattern)
+    keep_as(tab, name)
+  }
+
+  expect kept_names(tab) == ["a", "\u{430}", "b", "c"]
+  expect_refusal(tab, "", "There's room for 4 plans. Forget one first.")
 }
 
 test "if a saved plan has eleven links, the page says so and opens without plans" {
@@ -263,6 +284,20 @@ fn preview_a(tab: BrowserTab) {
   tab.click("Pairs")
   tab.click("Compare")
   tab.click("A")
+}
+
+test "a forgotten plan keeps its preview until the next Compare, even if another takes its name" {
+  set_time_limit(15m)
+  tab = open_hall()
+  tab.click("Pause")
+  preview_a(tab)
+  expect tab.texts(css(".preview")) == ["A 2 new 6 to be cut"]
+  tab.click("Forget A")
+  keep_as(tab, "A")
+  expect tab.texts(css(".plan > span, .preview")) == ["A 2 new 6 to be cut", "A 8 links"]
+  tab.click("Compare")
+  tab.click(css(".row-link.kept"))
+  expect tab.texts(css(".preview")) == ["A 0 new 0 to be cut"]
 }
 
 fn expect_escape_to_clear(tab: BrowserTab) {

@@ -1,5 +1,5 @@
 // What the mouse and a finger do on the page. hand.tests tries the same without a browser.
-import shading { vec2 }
+import shading { Vec2, vec2 }
 import test_tabs { BrowserTab, css, wait }
 import ./departments
 import ./layout { angle_of, clerk_ring, counter_ring, gate_ring, street_ring }
@@ -64,6 +64,27 @@ test "a hint says what the pointer would do, and what a link would be worth" {
 
   // The other chain had 18 callers for its 20 clerks, so it can spare two.
   expect tab.texts(css(".hint")) == ["Pets callers to the Gardens desk: 2 more served this round"]
+}
+
+test "the hint names a sun, the moon, a link and a desk at lunch, and says nothing of the dial" {
+  set_time_limit(15m)
+  tab = open_hall()
+  tab.click("Pause")
+  hints: List<(Vec2, List<Text>)> = [
+    (fitted.at(angle_of(5), street_ring), ["Drag the surge to swamp a door"]),
+    (fitted.at(angle_of(3), street_ring), ["Drag the lull to quiet a door"]),
+    (along(5, 6)[16], ["Click to cut this link"]),
+    (Vec2.zero(), []),
+  ]
+
+  for (point, hint) in hints {
+    point_at(tab, point)
+    expect tab.texts(css(".hint")) == hint
+  }
+
+  drag(tab, desk_at(2), desk_at(2))
+  expect tab.texts(css(".hint")) == ["Click to call Weddings back"]
+    and tab.is_checked(deputy_switch)
 }
 
 test "a hint follows the pointer, and can be read in full at the top of the street and on a phone" {

@@ -1,8 +1,8 @@
 import ./departments
-import ./rules/hall { Hall }
+import ./rules/hall { Hall, count_by_kind }
 import ./rules/helpers {
-  Day, Group, complaints, covered_by_passports, fresh_hall, housing, link, office_with, parking,
-  passports, weddings,
+  Day, Group, complaints, covered_by_passports, fresh_hall, gardens, housing, link, office_with,
+  parking, passports, pets, taxes, weddings,
 }
 import ./rules/roster
 import ./sparks
@@ -108,6 +108,28 @@ test "a queue that lost clerks to both is said to have" {
     [Group { kind: parking, count: 5 }],
     favored: passports,
   ) == "Parking gave way to Passports and to overdue callers."
+}
+
+test "one round can have both reasons to give way, a chain of spare time and three halos" {
+  var hall = covered_by_passports(
+    [link(parking, weddings), link(gardens, taxes), link(pets, taxes)],
+    [
+      Group { kind: complaints, count: 3, wait: 10 },
+      Group { kind: parking, count: 8 },
+      Group { kind: weddings, count: 5 },
+      Group { kind: gardens, count: 7 },
+      Group { kind: taxes, count: 2 },
+      Group { kind: pets, count: 20 },
+    ],
+  )
+  hall.favored = parking
+  round = hall.run_round()
+  expect count_by_kind(round) == [2, 8, 2, 5, 2, 8, 0, 3]
+  expect for_round(round)
+    == "Passports gave way to overdue callers. Weddings gave way to Parking. "
+      + "Spare time at Taxes passed to Pets."
+  expect round.shortages.map(for_shortage)
+    == ["8 callers, 5 clerks", "13 callers, 10 clerks", "29 callers, 15 clerks"]
 }
 
 test "neither the line nor a spark credits a link that nobody took" {

@@ -55,7 +55,7 @@ test "an open desk keeps a full queue from becoming overdue" {
   }
 }
 
-fn count_by_kind(round: Round) -> List<Int> {
+pub fn count_by_kind(round: Round) -> List<Int> {
   List.filled_by(8, kind => round.calls.count(call => call.kind == kind))
 }
 

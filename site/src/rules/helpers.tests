@@ -34,6 +34,9 @@ pub fn link(kind: office.Kind, desk: office.Desk) -> Link { Link { kind, desk } 
 pub const passports = 0
 pub const parking = 1
 pub const weddings = 2
+pub const gardens = 3
+pub const taxes = 4
+pub const pets = 5
 pub const housing = 6
 pub const complaints = 7
 

@@ -1,5 +1,5 @@
 import test_tabs { css, wait }
-import ../looking { deputy_switch, desk_at, drag, fitted, open_hall, skip }
+import ../looking { deputy_switch, desk_at, drag, fitted, is_in_round, open_hall, skip }
 
 with test_tabs
 
@@ -25,6 +25,20 @@ test "a token cuts its link, a pause stops the hall, and thinner crowds clear it
   tab.type("Crowds", "2")
   skip(tab, 28s)
   expect tab.texts(css(".door-sign b"))[5].size == 1
+}
+
+test "Slow, Play and Fast each call rounds at their own pace" {
+  set_time_limit(15m)
+  (pace, time, round) = each(("Slow", 10s, 12), ("Play", 10s, 16), ("Fast", 11s, 36))
+  tab = open_hall()
+  tab.click("Pause")
+  expect is_in_round(tab, 10)
+  tab.click(pace)
+
+  // Painting a large window is slow in a test.
+  tab.resize(100, 100)
+  wait(time)
+  expect is_in_round(tab, round)
 }
 
 test "the deputy draws a link in plain sight, and steps aside when the viewer draws one" {

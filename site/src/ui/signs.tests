@@ -4,7 +4,8 @@ import ../departments
 import ../layout { Layout, angle_of, counter_ring, street_ring, wall_ring }
 import ../looking {
   brightness, color_at, count_wearing, desk_at, distance_to, drag, drag_pixels, fitted,
-  hurry_to_round, is_inside, look, open_hall, overlaps, phone_sizes, point_at_pixel, skip,
+  hurry_to_round, is_inside, look, open_hall, overlaps, pause_after_round, phone_sizes,
+  point_at_pixel, skip,
 }
 import ../rules/helpers { link }
 import ../world { World }
@@ -61,6 +62,25 @@ test "a sign counts its overdue callers, and the panel says who gives way to the
   drag(tab, fitted.gate(7), desk_at(0))
   hurry_to_round([tab], 21)
   expect tab.texts(css(".story")) == ["Passports gave way to overdue callers."]
+}
+
+test "with every desk at lunch nobody is served, and each queue that waits has a halo to itself" {
+  set_time_limit(15m)
+  tab = open_hall()
+  tab.click("Pause")
+  for desk in 0..8 { drag(tab, desk_at(desk), desk_at(desk)) }
+  tab.click("Play")
+  pause_after_round([tab], 11, within: 2s)
+  expect tab.texts(css(".busy, .story"))
+    == ["0 of 40 clerks busy", "No desk had to cover for another."]
+  expect tab.texts(css(".tally b")) == ["346"]
+
+  // Nobody has come in since the round, so the doors' counts are those that it left.
+  waiting =
+    tab.texts(css(".door-sign b")).filter_map(count => count.to_int()).filter(count => count > 0)
+  expect waiting.size > 1
+    and tab.texts(css(".halo-sign"))
+      == waiting.map(count => "{count.with_noun("caller", "callers")}, 0 clerks")
 }
 
 test "all eight overdue counts can be read on a phone, whichever way up it is" {
@@ -177,6 +197,15 @@ test "the word Pets is the Pets queue, and the sun beside it is still a sun" {
   expect has_just(tab, 5, 4)
   drag_pixels(tab, on_ring(tab, 5, street_ring), on_ring(tab, 4, wall_ring))
   expect has_just(tab, 5, 4) and doors_with_a_sun(tab) == [0, 4]
+}
+
+test "a drag from one sign to another links them, and one from a desk to its own does nothing" {
+  set_time_limit(15m)
+  tab = paused_with_no_links(1080, 640)
+  drag_pixels(tab, plate_of(tab, 5).middle, plate_of(tab, 4).middle)
+  expect has_just(tab, 5, 4)
+  drag_pixels(tab, on_ring(tab, 2, counter_ring), plate_of(tab, 2).middle)
+  expect has_just(tab, 5, 4) and tab.count(css(".lunch, .toast")) == 0
 }
 
 fn hint_at(tab: BrowserTab, at: Vec2) -> Text {
