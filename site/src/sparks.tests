@@ -1,11 +1,10 @@
-import ./rules/helpers { link, office_with }
-import ./rules/roster
+import ./rules/helpers { fresh_hall, link }
 
 test "a spark runs without a jump from the idle clerk, through the chain, to the swamped gate" {
-  found = roster.plan(office_with([link(0, 1), link(1, 2)]), [9, 5, 4, 0, 0, 0, 0, 0]).chains
+  var hall = fresh_hall([link(0, 1), link(1, 2)], none, [9, 5, 4])
   layout = Layout(900, 900)
   var flying = List<Spark>(), trail = List<Vec2>()
-  launch(edit flying, found)
+  launch(edit flying, hall.run_round().chains)
   expect flying.map(spark => spark.legs) == [[link(1, 2), link(1, 1), link(0, 1)]]
   while flying.first() is some(spark) {
     if spark.at(0, layout) is some(point) { trail.push(point) }

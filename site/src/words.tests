@@ -1,15 +1,14 @@
 import ./departments
 import ./rules/hall { Hall, count_by_kind }
 import ./rules/helpers {
-  Day, Group, complaints, covered_by_passports, fresh_hall, gardens, housing, link, office_with,
-  parking, passports, pets, taxes, weddings,
+  Day, Group, complaints, covered_by_passports, fresh_hall, gardens, housing, link, parking,
+  passports, pets, taxes, weddings,
 }
-import ./rules/roster
 import ./sparks
 
 test "a chain is told from the idle desk to the swamped queue" {
-  [chain] = roster.plan(office_with([link(0, 1), link(1, 2)]), [9, 5, 4, 0, 0, 0, 0, 0]).chains[..]
-    else never
+  var hall = fresh_hall([link(0, 1), link(1, 2)], none, [9, 5, 4])
+  [chain] = hall.run_round().chains[..] else never
   expect for_chain(chain) == "Spare time at Weddings passed to Parking → Passports."
   expect for_chain([]) == "No desk had to cover for another."
 }
@@ -145,7 +144,7 @@ test "neither the line nor a spark credits a link that nobody took" {
 }
 
 // Parking's one free clerk is first given to Passports, and then taken back for Gardens.
-test "a round whose every chain was reworked still tells of the links that it ended up using" {
+test "a round whose steps moved a clerk twice still tells of the links that it ended up using" {
   links = [link(passports, parking), link(passports, weddings), link(3, parking)]
   var hall = fresh_hall(links, none, [6, 4, 4, 6])
   round = hall.run_round()

@@ -1,6 +1,6 @@
 // The whole hall: its queues, its desks, and the rounds in which one meets the other.
 import ./advice
-import ./chains { Chain }
+import ./tracing { Chain }
 import ./duties { Demand, Duties, Overdue, is_allowed, served, served_in_all }
 import ./line { Caller, Line }
 import ./office { Clerk, Kind, Office, clerk_count, desk_of, kind_count }
@@ -30,8 +30,8 @@ pub type Hall {
 // One caller is sent to one clerk.
 pub data Call { caller: Caller, kind: Kind, clerk: Clerk }
 
-// `demand` and `favored` are as they were when the round was called. `chains` has those that
-// carried spare time.
+// `demand` and `favored` are as they were when the round was called. `chains` has those along
+// which callers were sent to use a desk's spare time.
 pub data Round {
   demand: Demand = [0; kind_count],
   favored: Kind? = none,
@@ -216,7 +216,7 @@ pub fn Hall.run_round(edit self) -> Round {
   // Each clerk in a chain was sent a caller of the kind that the chain says, and after the first,
   // that's the kind whose desk the one before sits at. So a caller took every link in it.
   claim every chain in result.chains {
-    chains.goes_desk_to_desk(chain) and every shift in chain {
+    tracing.goes_desk_to_desk(chain) and every shift in chain {
       any call in result.calls { call.clerk == shift.clerk and call.kind == shift.kind }
     }
   }
@@ -266,7 +266,7 @@ pub fn Hall.run_round(edit self) -> Round {
     demand,
     favored: @favored,
     calls,
-    chains: plan.spare_time(@office, demand),
+    chains: plan.spare_time(demand),
     gave_way: plan.gave_way(usual, @office, demand),
     shortages: found,
   }

@@ -1,14 +1,23 @@
 // Sharing out the clerks for one round, so that as many callers as possible are served.
-import ./chains { Chain, Helpers }
+import ./shifting { Helpers, Step }
 import ./duties {
   Demand, Duties, KindSet, Overdue, is_allowed, is_best, is_saturated, nobody_overdue, served,
   served_in_all,
 }
 import ./office { Kind, Office, clerk_count, clerks_per_desk, desk_of, kind_count }
-import ./tracing
+import ./tracing { Chain }
 
-// `chains` says how the duties came about, and `stuck` has the kinds that no more help can reach.
-pub data Roster { duties: Duties, chains: List<Chain>, stuck: KindSet }
+// The clerks began with the duties in `start`, and `steps` brought them to `duties`. The steps are
+// only workings, from which `spare_time` traces the chains. `stuck` has the kinds that no more help
+// can reach.
+pub type Roster {
+  start: Duties,
+  steps: List<Step>,
+  pub readonly duties: Duties,
+  pub readonly stuck: KindSet,
+}
+  claim tracing.is_on_the_way(@start, @duties)
+  claim every kind in 0..kind_count { served(@start, kind) <= served(@duties, kind) }
 
 // The queues that got less than their own share. One may have given way to both.
 pub data GaveWay { to_overdue: List<Kind> = [], to_favored: List<Kind> = [] }
@@ -39,7 +48,7 @@ pub fn Roster.gave_way(self, usual: Duties, office: Office, demand: Demand) -> G
 
 // The chains that callers really take. A desk that leaves its own callers waiting has no time to
 // spare, so its chains are left out.
-pub fn Roster.spare_time(self, office: Office, demand: Demand) -> List<Chain> {
+pub fn Roster.spare_time(self, demand: Demand) -> List<Chain> {
   claim every chain in result {
     tracing.is_true_of(chain, @duties)
       and chain.last() is some(source)
@@ -48,8 +57,7 @@ pub fn Roster.spare_time(self, office: Office, demand: Demand) -> List<Chain> {
 
   claim terminates
 
-  start = serve_own_callers(office, duties.served_by_kind(@duties))
-  tracing.retrace(@chains, start, @duties).filter(
+  tracing.trace(@start, @steps, @duties).filter(
     chain => chain.last() is some(source)
       and served(@duties, desk_of(source.clerk)) == demand[desk_of(source.clerk)]
   )
@@ -108,6 +116,7 @@ fn share_out(
   favored: Kind?,
 ) -> Roster {
   proved require duties.are_at_the_front(overdue, demand) and is_allowed(start, office, demand)
+  proved require every clerk, duty in start { duty is none or duty == desk_of(clerk) }
   proved require duties.calls_in_order(start, office, demand, overdue, favored)
   proved require duties.spares_nobody_early(start, office, demand, overdue, favored)
   claim is_allowed(result.duties, office, demand) and is_best(result.duties, office, demand)
@@ -126,9 +135,10 @@ fn share_out(
 
   claim terminates
 
-  var assigned = start, found = List<Chain>()
+  var assigned = start, steps = List<Step>()
   loop {
     invariant is_allowed(assigned, office, demand)
+    invariant every kind in 0..kind_count { served(start, kind) <= served(assigned, kind) }
     invariant duties.spares_nobody_early(assigned, office, demand, overdue, favored)
     invariant if keeps_quiet_kinds_home(start, office, demand) {
       keeps_quiet_kinds_home(assigned, office, demand)
@@ -139,25 +149,25 @@ fn share_out(
     invariant duties.calls_in_order(assigned, office, demand, overdue, favored)
     decreases clerk_count - served_in_all(assigned)
 
-    helpers = chains.find_helpers(assigned, office)
+    helpers = shifting.find_helpers(assigned, office)
     proof duties.shares_are_in_reach(
-      chains.without_help(helpers),
+      shifting.without_help(helpers),
       assigned,
       serve_own_callers(office, demand),
       office,
       demand,
     )
     needy = neediest(assigned, office, demand, overdue, favored, helpers) else {
-      stuck = chains.without_help(helpers)
+      stuck = shifting.without_help(helpers)
       proof duties.saturated_is_best(assigned, office, demand, stuck)
-      return Roster { duties: assigned, chains: found, stuck }
+      return Roster { start, steps, duties: assigned, stuck }
     }
 
     spec before = assigned
-    found.push(chains.shift_toward(needy, helpers, edit assigned, proof_only(office)))
+    steps.push(shifting.shift_toward(needy, helpers, edit assigned, proof_only(office)))
     proof duties.order_is_kept(
       needy,
-      chains.without_help(helpers),
+      shifting.without_help(helpers),
       before,
       assigned,
       office,
@@ -175,6 +185,7 @@ fn serve_own_callers(office: Office, demand: Demand) -> Duties {
     served(result, kind) == duties.own_share(kind, office, demand)
   }
 
+  claim every clerk, duty in result { duty is none or duty == desk_of(clerk) }
   claim keeps_quiet_kinds_home(result, office, demand)
 
   var assigned: Duties = [none; clerk_count]

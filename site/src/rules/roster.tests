@@ -1,5 +1,6 @@
 import ./helpers { Setup, link, office_with }
 import ./shortages
+import ./tracing { Shift }
 
 fn served_by_kind(roster: Roster) -> List<Int> {
   List.filled_by(8, kind => served(roster.duties, kind))
@@ -8,15 +9,17 @@ fn served_by_kind(roster: Roster) -> List<Int> {
 test "with no links, each desk serves up to five of its own" {
   roster = plan(office_with([]), [9, 5, 2, 0, 0, 0, 0, 1])
   expect served_by_kind(roster) == [5, 5, 2, 0, 0, 0, 0, 1]
-  expect roster.chains.is_empty()
+  expect roster.steps.is_empty()
 }
 
 test "an idle desk frees a neighbor who frees another" {
-  roster = plan(office_with([link(0, 1), link(1, 2), link(2, 3)]), [9, 5, 5, 4, 0, 0, 0, 0])
+  demand: Demand = [9, 5, 5, 4, 0, 0, 0, 0]
+  roster = plan(office_with([link(0, 1), link(1, 2), link(2, 3)]), demand)
   expect served_by_kind(roster) == [6, 5, 5, 4, 0, 0, 0, 0]
-  expect roster.chains.size == 1
-  expect roster.chains[0].map(shift => link(shift.kind, desk_of(shift.clerk)))
-    == [link(0, 1), link(1, 2), link(2, 3)]
+  expect roster.steps.map(step => step.moved.map(clerk => Int(desk_of(clerk)))) == [[1, 2, 3]]
+  expect roster.spare_time(demand)
+      .map(chain => chain.map(shift => link(shift.kind, desk_of(shift.clerk))))
+    == [[link(0, 1), link(1, 2), link(2, 3)]]
 }
 
 test "a chain with a gap passes nothing along" {
@@ -78,7 +81,7 @@ test "it serves as many as a search of every set says it can" (setup: Setup) {
   expect served_in_all(roster.duties) == most_by_trying_every_set(setup.office(), setup.demand())
 }
 
-test "replaying the chains gives the duties, and each clerk covers for the one before" (
+test "replaying the steps gives the duties, and each clerk covers for the one before" (
   setup: Setup,
   drawn: DrawnWaits,
   favored: Kind?,
@@ -86,10 +89,15 @@ test "replaying the chains gives the duties, and each clerk covers for the one b
   for overdue in [nobody_overdue, as_overdue(drawn, setup.demand())] {
     roster = plan(setup.office(), setup.demand(), overdue, favored)
     var replayed = serve_own_callers(setup.office(), duties.served_by_kind(roster.duties))
-    for chain in roster.chains {
-      for at, shift in chain {
-        expect replace(edit replayed[shift.clerk], shift.kind) == chain.get(at + 1)?.kind
+    expect replayed == roster.start
+    for step in roster.steps {
+      var left: Kind? = step.needy
+      for clerk in step.moved {
+        expect left is not none
+        left = replace(edit replayed[clerk], left)
       }
+
+      expect left is none
     }
 
     expect replayed == roster.duties
@@ -193,40 +201,44 @@ test "favoring a queue costs it nothing, gains no other anything, and leaves the
   }
 }
 
-// This is how every round was planned before callers could be overdue.
-fn plan_without_waits(office: Office, demand: Demand) -> (Duties, List<Chain>) {
-  var assigned: Duties = [none; 40], found = List<Chain>()
+// This is how every round was planned before callers could be overdue. It also gives the shifts
+// that each of its steps made at the time.
+fn plan_without_waits(office: Office, demand: Demand) -> (Duties, List<List<Shift>>) {
+  var assigned: Duties = [none; 40], found = List<List<Shift>>()
   for clerk in 0..40 {
     if office.is_open[clerk % 8] and clerk / 8 < demand[clerk % 8] { assigned[clerk] = clerk % 8 }
   }
 
   loop {
-    helpers = chains.find_helpers(assigned, office)
+    helpers = shifting.find_helpers(assigned, office)
     needy = List
         .filled_by(8, kind => kind)
         .filter(kind => helpers[kind] is not none and served(assigned, kind) < demand[kind])
         .min_by(kind => (served(assigned, kind) - demand[kind], kind))
       else return (assigned, found)
-    found.push(chains.shift_toward(needy, helpers, edit assigned, proof_only(office)))
+    step = shifting.shift_toward(needy, helpers, edit assigned, proof_only(office))
+    found.push(step.moved.map(clerk => Shift { clerk, kind: assigned[clerk] else never }))
   }
 }
 
 test "while nobody is overdue, the same clerks serve the same queues as ever" (setup: Setup) {
   roster = plan(setup.office(), setup.demand())
   (assigned, made) = plan_without_waits(setup.office(), setup.demand())
-  expect (roster.duties, roster.chains) == (assigned, made)
+  expect roster.duties == assigned
+  expect roster.steps
+    == made.map(shifts => Step { needy: shifts[0].kind, moved: shifts.map(shift => shift.clerk) })
 
-  // The same spare time reaches the same queues, and by the same chains if none was reworked.
-  told = roster.spare_time(setup.office(), setup.demand())
+  // The same spare time reaches the same queues, and by the same shifts if nobody was moved twice.
+  told = roster.spare_time(setup.demand())
   expect ends_of(told) == ends_of(made)
-  moved = made.flat_map(chain => chain.map(shift => shift.clerk))
+  moved = roster.steps.flat_map(step => step.moved)
   expect told == made or Set.of(moved).size < moved.size
 }
 
-// The queues that some chains help, and the idle clerks whose time they pass on.
-fn ends_of(found: [Chain]) -> (List<Kind>, List<office.Clerk>) {
+// The queues that some runs of shifts help, and the idle clerks whose time they pass on.
+fn ends_of(found: [List<Shift>]) -> (List<Kind>, List<office.Clerk>) {
   (
-    found.map(chain => chain[0].kind).sorted(),
-    found.map(chain => chain[chain.size - 1].clerk).sorted(),
+    found.map(shifts => shifts[0].kind).sorted(),
+    found.map(shifts => shifts[shifts.size - 1].clerk).sorted(),
   )
 }

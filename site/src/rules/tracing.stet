@@ -1,12 +1,23 @@
-// Working out the chains that a round really used. While it's being planned, one chain may take
-// back a clerk whom another moved, so those chains can name a link that nobody ends up taking.
-import ./chains { Chain, Shift }
+// The chains that a round's spare time really runs along, traced from the clerks' final duties.
 import ./duties { Duties, served, served_in_all }
 import ./office { Clerk, Kind, clerk_count, desk_of, kind_count }
+import ./shifting { Step }
+
+// One clerk turns to another kind of caller, and is sent one.
+pub data Shift { clerk: Clerk, kind: Kind }
+
+// The first clerk turns to the queue that needs help. Each of the others covers for the one before,
+// and the last was idle.
+pub type Chain = List<Shift>
+
+// Each clerk after the first covers for the desk of the one before.
+pub spec fn goes_desk_to_desk(chain: [Shift]) -> Bool {
+  every at in 1..chain.size { chain[at].kind == desk_of(chain[at - 1].clerk) }
+}
 
 // The chain goes from desk to desk, and each of its clerks has the duty that it says.
 pub spec fn is_true_of(chain: [Shift], end: Duties) -> Bool {
-  chains.goes_desk_to_desk(chain) and every shift in chain { end[shift.clerk] == shift.kind }
+  goes_desk_to_desk(chain) and every shift in chain { end[shift.clerk] == shift.kind }
 }
 
 // Each clerk is idle, serves their own desk's kind, or has the duty that they end with.
@@ -14,9 +25,9 @@ pub spec fn is_on_the_way(now: Duties, end: Duties) -> Bool {
   every clerk, duty in now { duty is none or duty == desk_of(clerk) or duty == end[clerk] }
 }
 
-// Gives chains that move each clerk just once, straight to their duty in `end`. They follow the
-// order of those that were `made`, so they're the same chains if those moved nobody twice.
-pub fn retrace(made: [Chain], start: Duties, end: Duties) -> List<Chain> {
+// Gives chains that move each clerk just once, straight from `start` to their duty in `end`. The
+// steps only set the order, so there's a chain just like each of them if they moved nobody twice.
+pub fn trace(start: Duties, steps: [Step], end: Duties) -> List<Chain> {
   proved require is_on_the_way(start, end)
   proved require every kind in 0..kind_count { served(start, kind) <= served(end, kind) }
   claim every chain in result { is_true_of(chain, end) }
@@ -26,7 +37,7 @@ pub fn retrace(made: [Chain], start: Duties, end: Duties) -> List<Chain> {
 
   claim terminates
 
-  in_turn = in_order_moved(made)
+  in_turn = in_order_moved(steps)
   var now = start, traced = List<Chain>()
   while in_turn.first_where(clerk => can_begin(clerk, now, end)) is some(first) {
     invariant every kind in 0..kind_count {
@@ -48,11 +59,11 @@ proof fn nothing_is_owed(now: Duties, end: Duties) {
   claim every kind in 0..kind_count { served(now, kind) >= served(end, kind) }
 }
 
-fn in_order_moved(made: [Chain]) -> List<Clerk> {
+fn in_order_moved(steps: [Step]) -> List<Clerk> {
   claim every clerk in 0..clerk_count { result.has(clerk) }
 
   var turns = [0; clerk_count]
-  for at, shift in made.flat_map(chain => chain) { turns[shift.clerk] = at }
+  for at, clerk in steps.flat_map(step => step.moved) { turns[clerk] = at }
   List.filled_by(clerk_count, clerk => Clerk(clerk)).sorted_by(clerk => turns[clerk])
 }
 

@@ -1,25 +1,18 @@
-// Finding a chain of clerks that brings spare time to a queue, and shifting them along it.
+// Finding the clerks who could shift to bring spare time to a queue, and shifting them.
 import ./duties {
   Demand, Duties, KindSet, fills_own_desk_first, is_skilled, is_saturated, served, served_in_all,
 }
 import ./office { Clerk, Kind, Office, clerk_count, desk_of, kind_count }
 
-// One clerk turns to another kind of caller.
-pub data Shift { clerk: Clerk, kind: Kind }
-
-// The first clerk turns to the queue that needs help. Each of the others covers for the one before,
-// and the last was idle.
-pub type Chain = List<Shift>
-
-// Each clerk after the first covers for the desk of the one before.
-pub spec fn goes_desk_to_desk(chain: [Shift]) -> Bool {
-  every at in 1..chain.size { chain[at].kind == desk_of(chain[at - 1].clerk) }
-}
+// One step in sharing out the clerks. The first who `moved` turned to the needy queue, each of the
+// others to the queue that the one before left, and the last was idle. A later step may move them
+// again, so a step doesn't say which links callers take. Only a Chain does.
+pub data Step { needy: Kind, moved: List<Clerk> }
 
 // A clerk who could take one more caller of some kind, if `distance` other clerks shift to cover.
 pub data Helper { clerk: Clerk, distance: Size }
 
-// The nearest helper for each kind, or none for a kind that no chain reaches.
+// The nearest helper for each kind, or none for a kind that no help reaches.
 pub type Helpers = [Helper?; kind_count]
 
 // The clerk is idle, or their callers have a helper who's nearer than `distance`.
@@ -59,8 +52,8 @@ pub fn without_help(helpers: Helpers) -> KindSet {
   kinds
 }
 
-// Searches outward from the idle clerks, one shift at a time, so that every chain is a shortest
-// one.
+// Searches outward from the idle clerks, one shift at a time, so that a step moves as few as it
+// can.
 pub fn find_helpers(duties: Duties, office: Office) -> Helpers {
   claim every kind in 0..kind_count { leads_to_idle(result, kind, duties, office) }
   claim is_saturated(without_help(result), duties, office)
@@ -172,7 +165,7 @@ pub fn shift_toward(
   helpers: Helpers,
   edit duties: Duties,
   office: ProofOnly<Office>,
-) -> Chain {
+) -> Step {
   proved require helpers[needy] is not none and is_skilled(duties, office)
   proved require every kind in 0..kind_count { leads_to_idle(helpers, kind, duties, office) }
   proved require prefers_idle(helpers, duties, office)
@@ -192,13 +185,13 @@ pub fn shift_toward(
 
   spec is_settled =
     fills_own_desk_first(duties, office) and not has_idle_desk(needy, duties, office)
-  var chain: Chain = [], kind = needy
+  var moved = List<Clerk>(), kind = needy
   loop {
     invariant every other in 0..kind_count {
       served(duties, other) + Int(other == kind) == served(old duties, other) + Int(other == needy)
     }
 
-    // A chain never moves the callers of a desk that has an idle clerk, since it would end there.
+    // A step never moves the callers of a desk that has an idle clerk, since it would end there.
     invariant if is_settled { not has_idle_desk(kind, old duties, office) }
     invariant every clerk in 0..clerk_count {
       duties[clerk] == (old duties)[clerk]
@@ -207,7 +200,7 @@ pub fn shift_toward(
           and if is_settled { not has_idle_desk(now, old duties, office) })
     }
 
-    // The rest of the chain hasn't been disturbed.
+    // The rest of the way to an idle clerk hasn't been disturbed.
     invariant every other in 0..kind_count {
       if distance_of(helpers[other]) <= distance_of(helpers[kind]) {
         leads_to_idle(helpers, other, duties, office)
@@ -217,8 +210,8 @@ pub fn shift_toward(
     decreases distance_of(helpers[kind])
 
     helper = helpers[kind] else never
-    chain.push(Shift { clerk: helper.clerk, kind })
-    kind = replace(edit duties[helper.clerk], kind) else return chain
+    moved.push(helper.clerk)
+    kind = replace(edit duties[helper.clerk], kind) else return Step { needy, moved }
   }
 }
 
