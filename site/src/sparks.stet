@@ -3,7 +3,7 @@
 import shading { Vec2 }
 import ./layout { Layout, angle_of_clerk, counter_ring }
 import ./paths { Sweep }
-import ./rules/tracing { Chain }
+import ./rules/chains { Chain }
 import ./rules/office { Link, desk_of }
 
 // How many legs of its route a spark covers in a round.

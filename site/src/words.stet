@@ -3,7 +3,7 @@ import ./comparison { Comparison, Subject }
 import ./departments { title }
 import ./hand { Hand }
 import ./rules/advice
-import ./rules/tracing { Chain }
+import ./rules/chains { Chain }
 import ./rules/figures { Figures }
 import ./rules/hall { Round }
 import ./rules/office { Kind, Link, desk_of }

@@ -1,6 +1,6 @@
 // The whole hall: its queues, its desks, and the rounds in which one meets the other.
 import ./advice
-import ./tracing { Chain }
+import ./chains { Chain }
 import ./duties { Demand, Duties, Overdue, is_allowed, served, served_in_all }
 import ./line { Caller, Line }
 import ./office { Clerk, Kind, Office, clerk_count, desk_of, kind_count }
@@ -216,7 +216,7 @@ pub fn Hall.run_round(edit self) -> Round {
   // Each clerk in a chain was sent a caller of the kind that the chain says, and after the first,
   // that's the kind whose desk the one before sits at. So a caller took every link in it.
   claim every chain in result.chains {
-    tracing.goes_desk_to_desk(chain) and every shift in chain {
+    chains.goes_desk_to_desk(chain) and every shift in chain {
       any call in result.calls { call.clerk == shift.clerk and call.kind == shift.kind }
     }
   }

@@ -5,7 +5,7 @@ import ./duties {
   served_in_all,
 }
 import ./office { Kind, Office, clerk_count, clerks_per_desk, desk_of, kind_count }
-import ./tracing { Chain }
+import ./chains { Chain }
 
 // The clerks began with the duties in `start`, and `steps` brought them to `duties`. The steps are
 // only workings, from which `spare_time` traces the chains. `stuck` has the kinds that no more help
@@ -16,7 +16,7 @@ pub type Roster {
   pub readonly duties: Duties,
   pub readonly stuck: KindSet,
 }
-  claim tracing.is_on_the_way(@start, @duties)
+  claim chains.is_on_the_way(@start, @duties)
   claim every kind in 0..kind_count { served(@start, kind) <= served(@duties, kind) }
 
 // The queues that got less than their own share. One may have given way to both.
@@ -50,14 +50,14 @@ pub fn Roster.gave_way(self, usual: Duties, office: Office, demand: Demand) -> G
 // spare, so its chains are left out.
 pub fn Roster.spare_time(self, demand: Demand) -> List<Chain> {
   claim every chain in result {
-    tracing.is_true_of(chain, @duties)
+    chains.is_true_of(chain, @duties)
       and chain.last() is some(source)
       and served(@duties, desk_of(source.clerk)) == demand[desk_of(source.clerk)]
   }
 
   claim terminates
 
-  tracing.trace(@start, @steps, @duties).filter(
+  chains.trace(@start, @steps, @duties).filter(
     chain => chain.last() is some(source)
       and served(@duties, desk_of(source.clerk)) == demand[desk_of(source.clerk)]
   )

@@ -1,6 +1,6 @@
 import ./helpers { Setup, link, office_with }
 import ./shortages
-import ./tracing { Shift }
+import ./chains { Shift }
 
 fn served_by_kind(roster: Roster) -> List<Int> {
   List.filled_by(8, kind => served(roster.duties, kind))
