@@ -1,7 +1,7 @@
-// What a link would be worth, judged by planning a round with it and without it.
-import ./duties { Demand, Duties, is_allowed, is_best, served_in_all }
+// What a link would be worth, judged by sharing out the clerks with it and without it.
+import ./duties { Demand, Duties, Situation, is_allowed, is_best, served_in_all }
 import ./office { Link, Office, kind_count }
-import ./roster
+import ./roster { Roster }
 
 pub fn most_served(office: Office, demand: Demand) -> Size {
   claim any best: Duties {
@@ -10,14 +10,14 @@ pub fn most_served(office: Office, demand: Demand) -> Size {
       and result == served_in_all(best)
   }
 
-  served_in_all(roster.plan(office, demand).duties)
+  served_in_all(Roster(Situation { office, demand }).duties)
 }
 
 // How many more callers would be served with this link, whether or not the budget allows it.
 pub fn gain(link: Link, office: Office, demand: Demand) -> Int {
   claim result == most_served(office.supposing(link), demand) - most_served(office, demand)
 
-  // A link never hurts, since the old plan is still allowed and the new one is the best.
+  // A link never hurts, since the old duties are still allowed and the new ones are the best.
   claim result >= 0
 
   wider = office.supposing(link)

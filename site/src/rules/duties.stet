@@ -14,6 +14,16 @@ pub type Overdue = [List<Int>; kind_count]
 
 pub const nobody_overdue: Overdue = [[]; kind_count]
 
+// All that decides whom a round serves. `favored` is the queue that the manager has put first.
+pub data Situation {
+  office: Office,
+  demand: Demand,
+  overdue: Overdue = nobody_overdue,
+  favored: Kind? = none,
+}
+
+pub fn Situation.with_nobody_favored(self) -> Situation { Situation { ..self, favored: none } }
+
 // Whether each kind belongs.
 pub type KindSet = [Bool; kind_count]
 
@@ -75,13 +85,13 @@ pub spec fn serves_any_overdue(duties: Duties, overdue: Overdue) -> Bool {
   any kind in 0..kind_count { served(duties, kind) > 0 and overdue[kind].size > 0 }
 }
 
-pub spec fn favors_past_share(
-  duties: Duties,
-  office: Office,
-  demand: Demand,
-  favored: Kind?,
-) -> Bool {
-  favored is some(kind) and served(duties, kind) > own_share(kind, office, demand)
+// A queue misses its own share only if someone overdue is served, or the favored queue gets more
+// than its own.
+pub spec fn misses_shares_only_for_cause(duties: Duties, situation: Situation) -> Bool {
+  Situation { office, demand, overdue, favored } = situation
+  serves_own_first(duties, office, demand)
+    or serves_any_overdue(duties, overdue)
+    or (favored is some(kind) and served(duties, kind) > own_share(kind, office, demand))
 }
 
 // Nobody is sent along a link while their own desk is open and has an idle clerk.
@@ -96,30 +106,26 @@ pub spec fn fills_own_desk_first(duties: Duties, office: Office) -> Bool {
 }
 
 // The overdue are among those who are waiting, and none has waited longer than the one before.
-pub spec fn are_at_the_front(overdue: Overdue, demand: Demand) -> Bool {
+pub spec fn has_overdue_in_front(situation: Situation) -> Bool {
+  Situation { demand, overdue, .. } = situation
   every kind in 0..kind_count {
     overdue[kind].size <= demand[kind]
       and every place in 1..overdue[kind].size { overdue[kind][place] <= overdue[kind][place - 1] }
   }
 }
 
-// Overdue callers go first, then the favored queue, which is the one that the manager has put
-// first, then each desk's own share, and then the longest queue.
-pub spec fn calls_in_order(
-  duties: Duties,
-  office: Office,
-  demand: Demand,
-  overdue: Overdue,
-  favored: Kind?,
-) -> Bool {
-  calls_overdue_first(duties, office, overdue)
-    and calls_favored_next(duties, office, demand, overdue, favored)
-    and fills_shares_next(duties, office, demand, overdue, favored)
-    and helps_longest_first(duties, office, demand, overdue, favored)
+// Overdue callers go first, then the favored queue, then each desk's own share, and then the
+// longest queue.
+pub spec fn calls_in_order(duties: Duties, situation: Situation) -> Bool {
+  calls_overdue_first(duties, situation)
+    and calls_favored_next(duties, situation)
+    and fills_shares_next(duties, situation)
+    and helps_longest_first(duties, situation)
 }
 
 // No overdue caller is left waiting who could have been called in place of one who has waited less.
-pub spec fn calls_overdue_first(duties: Duties, office: Office, overdue: Overdue) -> Bool {
+pub spec fn calls_overdue_first(duties: Duties, situation: Situation) -> Bool {
+  Situation { office, overdue, .. } = situation
   every helped in 0..kind_count {
     every left in 0..kind_count {
       if served(duties, helped) > 0
@@ -134,13 +140,8 @@ pub spec fn calls_overdue_first(duties: Duties, office: Office, overdue: Overdue
 
 // Nobody in the favored queue is left waiting who could have been called in place of another
 // queue's caller, unless that one is overdue.
-pub spec fn calls_favored_next(
-  duties: Duties,
-  office: Office,
-  demand: Demand,
-  overdue: Overdue,
-  favored: Kind?,
-) -> Bool {
+pub spec fn calls_favored_next(duties: Duties, situation: Situation) -> Bool {
+  Situation { office, demand, overdue, favored } = situation
   every helped in 0..kind_count {
     every left in 0..kind_count {
       if favored == left
@@ -155,13 +156,8 @@ pub spec fn calls_favored_next(
 
 // A queue that's short of its own share can't make it up from another's callers, unless those are
 // overdue or favored, or are within the share of a queue that's about as long or longer.
-pub spec fn fills_shares_next(
-  duties: Duties,
-  office: Office,
-  demand: Demand,
-  overdue: Overdue,
-  favored: Kind?,
-) -> Bool {
+pub spec fn fills_shares_next(duties: Duties, situation: Situation) -> Bool {
+  Situation { office, demand, overdue, favored } = situation
   every helped in 0..kind_count {
     every short in 0..kind_count {
       if served(duties, short) < own_share(short, office, demand)
@@ -177,13 +173,8 @@ pub spec fn fills_shares_next(
 
 // No queue but the favored one has been given a spare clerk who could have gone to a longer one. A
 // difference of one doesn't count, since moving the clerk would only swap their lengths.
-pub spec fn helps_longest_first(
-  duties: Duties,
-  office: Office,
-  demand: Demand,
-  overdue: Overdue,
-  favored: Kind?,
-) -> Bool {
+pub spec fn helps_longest_first(duties: Duties, situation: Situation) -> Bool {
+  Situation { office, demand, overdue, favored } = situation
   every helped in 0..kind_count {
     every longer in 0..kind_count {
       if favored != helped

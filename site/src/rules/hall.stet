@@ -1,10 +1,10 @@
 // The whole hall: its queues, its desks, and the rounds in which one meets the other.
 import ./advice
 import ./chains { Chain }
-import ./duties { Demand, Duties, Overdue, is_allowed, served, served_in_all }
+import ./duties { Demand, Duties, Overdue, Situation, is_allowed, served, served_in_all }
 import ./line { Caller, Line }
 import ./office { Clerk, Kind, Office, clerk_count, desk_of, kind_count }
-import ./roster { GaveWay }
+import ./roster { GaveWay, Roster }
 import ./shortages { Shortage }
 
 part lemmas/hall
@@ -57,6 +57,11 @@ pub fn Hall.overdue(self) -> Overdue {
   var overdue = duties.nobody_overdue
   for kind in 0..kind_count { overdue[kind] = @lines[kind].overdue_waits(@rounds) }
   overdue
+}
+
+// What the next round would find.
+fn Hall.situation(self) -> Situation {
+  Situation { office: @office, demand: @demand(), overdue: @overdue(), favored: @favored }
 }
 
 pub data Ledger { arrived: Int = 0, served: Int = 0, waiting: Int = 0, turned_away: Int = 0 }
@@ -174,7 +179,7 @@ pub fn Hall.run_round(edit self) -> Round {
   // go to the longest queue that they can reach.
   claim any assigned: Duties {
     carries_out(result.calls, assigned)
-      and duties.calls_in_order(assigned, @office, old @demand(), old @overdue(), @favored)
+      and duties.calls_in_order(assigned, old @situation())
       and duties.fills_own_desk_first(assigned, @office)
       and passes_over_nobody_overdue(result.calls, assigned, self, old @rounds)
   }
@@ -197,7 +202,7 @@ pub fn Hall.run_round(edit self) -> Round {
 
   // It gave way to the favored queue if it would have had more with nobody favored, and to overdue
   // callers if it would have been short even then.
-  claim if roster.plan(@office, old @demand(), old @overdue()) returns usual {
+  claim if Roster((old @situation()).with_nobody_favored()) returns usual {
     every kind in 0..kind_count {
       if is_under_share(kind, result, @office) {
         without = served(usual.duties, kind)
@@ -251,23 +256,28 @@ pub fn Hall.run_round(edit self) -> Round {
   claim @office == old @office and @favored == old @favored and @rounds == old @rounds + 1
   claim terminates
 
-  demand = @demand()
-  overdue = @overdue()
-  plan = roster.plan(@office, demand, overdue, @favored)
-  usual = if @favored is none { plan.duties } else { roster.plan(@office, demand, overdue).duties }
-  found = shortages.find(plan, @office, demand)
+  situation = @situation()
+  demand = situation.demand
+  roster = Roster(situation)
+  usual = if @favored is none {
+    roster.duties
+  } else {
+    Roster(situation.with_nobody_favored()).duties
+  }
+
+  found = shortages.find(roster, @office, demand)
   spec before = self
   @rounds += 1
-  calls = call_forward(edit @lines, plan.duties)
-  proof waits_are_the_callers(overdue, calls, plan.duties, before, self)
-  proof favored_has_its_clerks(overdue, calls, plan.duties, demand, before)
-  proof duties.someone_overdue_is_served(plan.duties, usual, @office, demand, overdue)
+  calls = call_forward(edit @lines, roster.duties)
+  proof waits_are_the_callers(situation, calls, roster.duties, before, self)
+  proof favored_has_its_clerks(situation, calls, roster.duties, before)
+  proof duties.someone_overdue_is_served(roster.duties, usual, situation)
   Round {
     demand,
     favored: @favored,
     calls,
-    chains: plan.spare_time(demand),
-    gave_way: plan.gave_way(usual, @office, demand),
+    chains: roster.spare_time(demand),
+    gave_way: roster.gave_way(usual, @office, demand),
     shortages: found,
   }
 }

@@ -1,4 +1,4 @@
-import ./duties { Demand }
+import ./duties { Demand, Situation }
 import ./hall { Hall }
 import ./office { Link, Office, kind_count }
 import ./stretch { Played, Stretch }
@@ -19,6 +19,8 @@ pub fn Setup.demand(self) -> Demand {
   for kind, count in @waiting { demand[kind] = count }
   demand
 }
+
+pub fn Setup.situation(self) -> Situation { Situation { office: @office(), demand: @demand() } }
 
 pub fn office_with(links: [Link]) -> Office {
   var made = Office(budget: links.size)

@@ -1,11 +1,10 @@
 // Sharing out the clerks for one round, so that as many callers as possible are served.
-import ./shifting { Helpers, Step }
+import ./chains { Chain }
 import ./duties {
-  Demand, Duties, KindSet, Overdue, is_allowed, is_best, is_saturated, nobody_overdue, served,
-  served_in_all,
+  Demand, Duties, KindSet, Situation, is_allowed, is_best, is_saturated, served, served_in_all,
 }
 import ./office { Kind, Office, clerk_count, clerks_per_desk, desk_of, kind_count }
-import ./chains { Chain }
+import ./shifting { Helpers, Step }
 
 // The clerks began with the duties in `start`, and `steps` brought them to `duties`. The steps are
 // only workings, from which `spare_time` traces the chains. `stuck` has the kinds that no more help
@@ -63,118 +62,82 @@ pub fn Roster.spare_time(self, demand: Demand) -> List<Chain> {
   )
 }
 
-pub fn plan(
-  office: Office,
-  demand: Demand,
-  overdue: Overdue = nobody_overdue,
-  favored: Kind? = none,
-) -> Roster {
-  proved require duties.are_at_the_front(overdue, demand)
-  claim is_allowed(result.duties, office, demand)
-  claim is_best(result.duties, office, demand)
-  claim duties.calls_in_order(result.duties, office, demand, overdue, favored)
-  claim duties.serves_own_first(result.duties, office, demand)
-    or duties.serves_any_overdue(result.duties, overdue)
-    or duties.favors_past_share(result.duties, office, demand, favored)
-  claim duties.fills_own_desk_first(result.duties, office)
-  claim is_saturated(result.stuck, result.duties, office)
-  claim every kind in 0..kind_count {
-    result.stuck[kind] or served(result.duties, kind) == demand[kind]
-  }
-
-  claim duties.leaves_no_help_idle(result.duties, office, demand)
+pub fn Roster.new(situation: Situation) -> Roster {
+  proved require duties.has_overdue_in_front(situation)
+  claim result.is_right_for(situation)
+  claim duties.fills_own_desk_first(result.duties, situation.office)
+  claim duties.leaves_no_help_idle(result.duties, situation.office, situation.demand)
   claim terminates
 
-  if favored is none and overdue.all(waits => waits.is_empty()) {
-    return from_own_desks(office, demand)
+  office = situation.office
+  if situation.favored is none and situation.overdue.all(waits => waits.is_empty()) {
+    return share_out(serve_own_callers(office, situation.demand), situation)
   }
 
   // Overdue and favored callers take whichever clerks are nearest, so a trial only settles how many
   // of each kind are called. Sharing those out afresh keeps callers at their own desks where it
   // can, and has each chain start where the time to spare really is.
-  trial = share_out([none; clerk_count], office, demand, overdue, favored)
+  trial = share_out([none; clerk_count], situation)
   counts = duties.served_by_kind(trial.duties)
-  settled = from_own_desks(office, counts)
+  settled = share_out(serve_own_callers(office, counts), Situation { office, demand: counts })
   proof duties.best_serves_all(settled.duties, trial.duties, office, counts)
   proof duties.same_counts_stay_saturated(trial.stuck, trial.duties, settled.duties, office)
-  proof duties.same_counts_stay_in_order(
-    trial.duties, settled.duties, office, demand, overdue, favored,
-  )
+  proof duties.same_counts_stay_in_order(trial.duties, settled.duties, situation)
   Roster { ..settled, stuck: trial.stuck }
 }
 
-fn from_own_desks(office: Office, demand: Demand) -> Roster {
-  share_out(serve_own_callers(office, demand), office, demand, nobody_overdue, none)
+// It serves as many as can be served, and in the right order. Whoever is left waiting is stuck.
+pub spec fn Roster.is_right_for(self, situation: Situation) -> Bool {
+  Situation { office, demand, .. } = situation
+  is_allowed(@duties, office, demand)
+    and is_best(@duties, office, demand)
+    and duties.calls_in_order(@duties, situation)
+    and duties.misses_shares_only_for_cause(@duties, situation)
+    and is_saturated(@stuck, @duties, office)
+    and every kind in 0..kind_count { @stuck[kind] or served(@duties, kind) == demand[kind] }
 }
 
-// Calls one more caller at a time, always the most urgent whom a chain can reach.
-fn share_out(
-  start: Duties,
-  office: Office,
-  demand: Demand,
-  overdue: Overdue,
-  favored: Kind?,
-) -> Roster {
-  proved require duties.are_at_the_front(overdue, demand) and is_allowed(start, office, demand)
+// Calls one more caller at a time, always the most urgent whom help can reach.
+fn share_out(start: Duties, situation: Situation) -> Roster {
+  spec office = situation.office
+  spec demand = situation.demand
+  proved require duties.has_overdue_in_front(situation) and is_allowed(start, office, demand)
   proved require every clerk, duty in start { duty is none or duty == desk_of(clerk) }
-  proved require duties.calls_in_order(start, office, demand, overdue, favored)
-  proved require duties.spares_nobody_early(start, office, demand, overdue, favored)
-  claim is_allowed(result.duties, office, demand) and is_best(result.duties, office, demand)
-  claim duties.calls_in_order(result.duties, office, demand, overdue, favored)
-  claim duties.serves_own_first(result.duties, office, demand)
-    or duties.serves_any_overdue(result.duties, overdue)
-    or duties.favors_past_share(result.duties, office, demand, favored)
+  proved require duties.calls_in_order(start, situation)
+  proved require duties.spares_nobody_early(start, situation)
+  claim result.is_right_for(situation)
   claim if keeps_quiet_kinds_home(start, office, demand) {
     duties.fills_own_desk_first(result.duties, office)
   }
 
-  claim is_saturated(result.stuck, result.duties, office)
-  claim every kind in 0..kind_count {
-    result.stuck[kind] or served(result.duties, kind) == demand[kind]
-  }
-
   claim terminates
 
+  spec shares = serve_own_callers(office, demand)
   var assigned = start, steps = List<Step>()
   loop {
     invariant is_allowed(assigned, office, demand)
     invariant every kind in 0..kind_count { served(start, kind) <= served(assigned, kind) }
-    invariant duties.spares_nobody_early(assigned, office, demand, overdue, favored)
+    invariant duties.spares_nobody_early(assigned, situation)
     invariant if keeps_quiet_kinds_home(start, office, demand) {
       keeps_quiet_kinds_home(assigned, office, demand)
     }
 
     // A caller is called only when all who go before them are stuck, and helping others never frees
     // those.
-    invariant duties.calls_in_order(assigned, office, demand, overdue, favored)
+    invariant duties.calls_in_order(assigned, situation)
     decreases clerk_count - served_in_all(assigned)
 
-    helpers = shifting.find_helpers(assigned, office)
-    proof duties.shares_are_in_reach(
-      shifting.without_help(helpers),
-      assigned,
-      serve_own_callers(office, demand),
-      office,
-      demand,
-    )
-    needy = neediest(assigned, office, demand, overdue, favored, helpers) else {
-      stuck = shifting.without_help(helpers)
+    helpers = shifting.find_helpers(assigned, situation.office)
+    spec stuck = shifting.without_help(helpers)
+    proof duties.shares_are_in_reach(stuck, assigned, shares, office, demand)
+    needy = neediest(assigned, situation, helpers) else {
       proof duties.saturated_is_best(assigned, office, demand, stuck)
-      return Roster { start, steps, duties: assigned, stuck }
+      return Roster { start, steps, duties: assigned, stuck: shifting.without_help(helpers) }
     }
 
     spec before = assigned
     steps.push(shifting.shift_toward(needy, helpers, edit assigned, proof_only(office)))
-    proof duties.order_is_kept(
-      needy,
-      shifting.without_help(helpers),
-      before,
-      assigned,
-      office,
-      demand,
-      overdue,
-      favored,
-    )
+    proof duties.order_is_kept(needy, stuck, before, assigned, situation)
   }
 }
 
@@ -233,14 +196,8 @@ data Urgency { rank: Int, weight: Int }
 Urgency is Ordered
 
 // How urgent a caller is who has `ahead` others before them in the queue.
-fn urgency(
-  kind: Kind,
-  ahead: Size,
-  office: Office,
-  demand: Demand,
-  overdue: Overdue,
-  favored: Kind?,
-) -> Urgency {
+fn urgency(kind: Kind, ahead: Size, situation: Situation) -> Urgency {
+  Situation { office, demand, overdue, favored } = situation
   if overdue[kind].get(ahead) is some(wait) { return Urgency { rank: 3, weight: wait } }
   if favored == kind { return Urgency { rank: 2, weight: 0 } }
   is_in_share = office.is_open[kind] and ahead < clerks_per_desk
@@ -248,34 +205,26 @@ fn urgency(
 }
 
 // Of the kinds that help can reach, this is the one whose next caller is the most urgent.
-fn neediest(
-  assigned: Duties,
-  office: Office,
-  demand: Demand,
-  overdue: Overdue,
-  favored: Kind?,
-  helpers: Helpers,
-) -> Kind? {
+fn neediest(assigned: Duties, situation: Situation, helpers: Helpers) -> Kind? {
   claim if result is some(kind) {
-    helpers[kind] is not none and served(assigned, kind) < demand[kind]
+    helpers[kind] is not none and served(assigned, kind) < situation.demand[kind]
   } else {
     every kind in 0..kind_count {
-      helpers[kind] is none or served(assigned, kind) >= demand[kind]
+      helpers[kind] is none or served(assigned, kind) >= situation.demand[kind]
     }
   }
 
   claim if result is some(first) {
     every kind in 0..kind_count {
-      helpers[kind] is none
-        or not duties.goes_before(kind, first, assigned, office, demand, overdue, favored)
+      helpers[kind] is none or not duties.goes_before(kind, first, assigned, situation)
     }
   }
 
   var needy: Kind? = none, most = Urgency { rank: 0, weight: 0 }
   for kind in 0..kind_count {
     ahead = served(assigned, kind)
-    if helpers[kind] is none or ahead >= demand[kind] { continue }
-    next = urgency(kind, ahead, office, demand, overdue, favored)
+    if helpers[kind] is none or ahead >= situation.demand[kind] { continue }
+    next = urgency(kind, ahead, situation)
     if next > most { (needy, most) = (kind, next) }
   }
 

@@ -1,20 +1,26 @@
-import ./helpers { Setup, link, office_with }
-import ./shortages
 import ./chains { Shift }
+import ./duties { Overdue, nobody_overdue }
+import ./helpers { Setup, link, office_with }
+import ./office { Link }
+import ./shortages
+
+fn roster_for(links: [Link], demand: Demand) -> Roster {
+  Roster(Situation { office: office_with(links), demand })
+}
 
 fn served_by_kind(roster: Roster) -> List<Int> {
   List.filled_by(8, kind => served(roster.duties, kind))
 }
 
 test "with no links, each desk serves up to five of its own" {
-  roster = plan(office_with([]), [9, 5, 2, 0, 0, 0, 0, 1])
+  roster = roster_for([], [9, 5, 2, 0, 0, 0, 0, 1])
   expect served_by_kind(roster) == [5, 5, 2, 0, 0, 0, 0, 1]
   expect roster.steps.is_empty()
 }
 
 test "an idle desk frees a neighbor who frees another" {
   demand: Demand = [9, 5, 5, 4, 0, 0, 0, 0]
-  roster = plan(office_with([link(0, 1), link(1, 2), link(2, 3)]), demand)
+  roster = roster_for([link(0, 1), link(1, 2), link(2, 3)], demand)
   expect served_by_kind(roster) == [6, 5, 5, 4, 0, 0, 0, 0]
   expect roster.steps.map(step => step.moved.map(clerk => Int(desk_of(clerk)))) == [[1, 2, 3]]
   expect roster.spare_time(demand)
@@ -23,32 +29,32 @@ test "an idle desk frees a neighbor who frees another" {
 }
 
 test "a chain with a gap passes nothing along" {
-  roster = plan(office_with([link(0, 1), link(2, 3)]), [9, 5, 5, 0, 0, 0, 0, 0])
+  roster = roster_for([link(0, 1), link(2, 3)], [9, 5, 5, 0, 0, 0, 0, 0])
   expect served_by_kind(roster) == [5, 5, 5, 0, 0, 0, 0, 0]
 }
 
 test "a desk serves its own queue first, however long the other is" {
-  expect served_by_kind(plan(office_with([link(0, 1)]), [50, 4, 0, 0, 0, 0, 0, 0]))
+  expect served_by_kind(roster_for([link(0, 1)], [50, 4, 0, 0, 0, 0, 0, 0]))
     == [6, 4, 0, 0, 0, 0, 0, 0]
 }
 
 test "a desk turns from its own queue only as far as a chain covers for it" {
-  roster = plan(office_with([link(0, 1), link(1, 2)]), [20, 6, 2, 0, 0, 0, 0, 0])
+  roster = roster_for([link(0, 1), link(1, 2)], [20, 6, 2, 0, 0, 0, 0, 0])
   expect served_by_kind(roster) == [8, 5, 2, 0, 0, 0, 0, 0]
 }
 
 test "spare clerks go to the longer of two queues" {
-  roster = plan(office_with([link(0, 1), link(2, 1)]), [7, 2, 20, 0, 0, 0, 0, 0])
+  roster = roster_for([link(0, 1), link(2, 1)], [7, 2, 20, 0, 0, 0, 0, 0])
   expect served_by_kind(roster) == [5, 2, 8, 0, 0, 0, 0, 0]
 }
 
 test "spare clerks even out two long queues, though one is at the far end of a chain" {
-  office = office_with([link(0, 1), link(1, 2), link(3, 2)])
-  expect served_by_kind(plan(office, [13, 5, 0, 10, 0, 0, 0, 0])) == [9, 5, 0, 6, 0, 0, 0, 0]
+  links = [link(0, 1), link(1, 2), link(3, 2)]
+  expect served_by_kind(roster_for(links, [13, 5, 0, 10, 0, 0, 0, 0])) == [9, 5, 0, 6, 0, 0, 0, 0]
 }
 
 test "spare clerks pass over a longer queue that no chain reaches" {
-  expect served_by_kind(plan(office_with([link(2, 1)]), [50, 0, 7, 0, 0, 0, 0, 0]))
+  expect served_by_kind(roster_for([link(2, 1)], [50, 0, 7, 0, 0, 0, 0, 0]))
     == [5, 0, 7, 0, 0, 0, 0, 0]
 }
 
@@ -77,7 +83,7 @@ fn most_by_trying_every_set(office: Office, demand: Demand) -> Int {
 }
 
 test "it serves as many as a search of every set says it can" (setup: Setup) {
-  roster = plan(setup.office(), setup.demand())
+  roster = Roster(setup.situation())
   expect served_in_all(roster.duties) == most_by_trying_every_set(setup.office(), setup.demand())
 }
 
@@ -87,7 +93,7 @@ test "replaying the steps gives the duties, and each clerk covers for the one be
   favored: Kind?,
 ) {
   for overdue in [nobody_overdue, as_overdue(drawn, setup.demand())] {
-    roster = plan(setup.office(), setup.demand(), overdue, favored)
+    roster = Roster(Situation { ..setup.situation(), overdue, favored })
     var replayed = serve_own_callers(setup.office(), duties.served_by_kind(roster.duties))
     expect replayed == roster.start
     for step in roster.steps {
@@ -164,7 +170,7 @@ test "it calls just those whom the four steps would, taken one at a time" (
   (office, demand) = (setup.office(), setup.demand())
   overdue = as_overdue(drawn, demand)
   for favored in [none, some(chosen)] {
-    roster = plan(office, demand, overdue, favored)
+    roster = Roster(Situation { office, demand, overdue, favored })
     expect served_by_kind(roster) == served_step_by_step(office, demand, overdue, favored)[..]
   }
 }
@@ -174,7 +180,8 @@ test "overdue callers change neither how many are served nor the halos" (
   drawn: DrawnWaits,
 ) {
   (office, demand) = (setup.office(), setup.demand())
-  (usual, urgent) = (plan(office, demand), plan(office, demand, as_overdue(drawn, demand)))
+  usual = Roster(Situation { office, demand })
+  urgent = Roster(Situation { office, demand, overdue: as_overdue(drawn, demand) })
   expect served_in_all(urgent.duties) == served_in_all(usual.duties)
   (expected, found) =
     (shortages.find(usual, office, demand), shortages.find(urgent, office, demand))
@@ -188,7 +195,8 @@ test "favoring a queue costs it nothing, gains no other anything, and leaves the
 ) {
   (office, demand) = (setup.office(), setup.demand())
   for overdue in [nobody_overdue, as_overdue(drawn, demand)] {
-    (usual, partial) = (plan(office, demand, overdue), plan(office, demand, overdue, favored))
+    usual = Roster(Situation { office, demand, overdue })
+    partial = Roster(Situation { office, demand, overdue, favored })
     expect served_in_all(partial.duties) == served_in_all(usual.duties)
     for kind in 0..8 {
       gain = served(partial.duties, kind) - served(usual.duties, kind)
@@ -201,9 +209,9 @@ test "favoring a queue costs it nothing, gains no other anything, and leaves the
   }
 }
 
-// This is how every round was planned before callers could be overdue. It also gives the shifts
+// This is how the clerks are shared out if nobody is overdue or favored. It also gives the shifts
 // that each of its steps made at the time.
-fn plan_without_waits(office: Office, demand: Demand) -> (Duties, List<List<Shift>>) {
+fn roster_without_waits(office: Office, demand: Demand) -> (Duties, List<List<Shift>>) {
   var assigned: Duties = [none; 40], found = List<List<Shift>>()
   for clerk in 0..40 {
     if office.is_open[clerk % 8] and clerk / 8 < demand[clerk % 8] { assigned[clerk] = clerk % 8 }
@@ -221,9 +229,11 @@ fn plan_without_waits(office: Office, demand: Demand) -> (Duties, List<List<Shif
   }
 }
 
-test "while nobody is overdue, the same clerks serve the same queues as ever" (setup: Setup) {
-  roster = plan(setup.office(), setup.demand())
-  (assigned, made) = plan_without_waits(setup.office(), setup.demand())
+test "while nobody is overdue or favored, the clerks do as they would if waits didn't count" (
+  setup: Setup,
+) {
+  roster = Roster(setup.situation())
+  (assigned, made) = roster_without_waits(setup.office(), setup.demand())
   expect roster.duties == assigned
   expect roster.steps
     == made.map(shifts => Step { needy: shifts[0].kind, moved: shifts.map(shift => shift.clerk) })

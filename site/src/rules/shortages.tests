@@ -1,7 +1,7 @@
 import ./helpers { Setup, link, office_with }
 
 fn shortages_of(office: Office, demand: Demand) -> List<Shortage> {
-  find(roster.plan(office, demand), office, demand)
+  find(Roster(duties.Situation { office, demand }), office, demand)
 }
 
 fn summary(shortage: Shortage) -> (List<Int>, Int, Int) {
@@ -36,7 +36,7 @@ test "shortages don't overlap, and add up to the callers who are left" (setup: S
   (office, demand) = (setup.office(), setup.demand())
   found = shortages_of(office, demand)
   for kind in 0..8 { expect found.count(shortage => shortage.kinds[kind]) <= 1 }
-  left = demand.sum() - duties.served_in_all(roster.plan(office, demand).duties)
+  left = demand.sum() - duties.served_in_all(Roster(setup.situation()).duties)
   expect found.sum(shortage => shortage.callers - shortage.clerks) == left
 }
 

@@ -126,15 +126,8 @@ pub proof fn sum_grows(at: Kind, before: fn(Int) -> Int, after: fn(Int) -> Int) 
 }
 
 // The next caller of `kind` has a better right to a clerk than the next of `other`.
-pub spec fn goes_before(
-  kind: Kind,
-  other: Kind,
-  duties: Duties,
-  office: Office,
-  demand: Demand,
-  overdue: Overdue,
-  favored: Kind?,
-) -> Bool {
+pub spec fn goes_before(kind: Kind, other: Kind, duties: Duties, situation: Situation) -> Bool {
+  Situation { office, demand, overdue, favored } = situation
   (ahead, other_ahead) = (served(duties, kind), served(duties, other))
   is_in_share = ahead < own_share(kind, office, demand)
   if ahead >= demand[kind] {
@@ -159,41 +152,39 @@ pub proof fn order_is_kept(
   stuck: KindSet,
   before: Duties,
   after: Duties,
-  office: Office,
-  demand: Demand,
-  overdue: Overdue,
-  favored: Kind?,
+  situation: Situation,
 ) {
-  require calls_in_order(before, office, demand, overdue, favored)
-    and are_at_the_front(overdue, demand)
-  require is_saturated(stuck, before, office) and not stuck[needy]
-  require served(before, needy) < demand[needy] and every kind in 0..kind_count {
-    stuck[kind] or not goes_before(kind, needy, before, office, demand, overdue, favored)
+  require calls_in_order(before, situation) and has_overdue_in_front(situation)
+  require is_saturated(stuck, before, situation.office) and not stuck[needy]
+  require served(before, needy) < situation.demand[needy] and every kind in 0..kind_count {
+    stuck[kind] or not goes_before(kind, needy, before, situation)
   }
 
   require every kind in 0..kind_count {
     served(after, kind) == served(before, kind) + Int(kind == needy)
   }
 
-  claim calls_in_order(after, office, demand, overdue, favored)
+  claim calls_in_order(after, situation)
 
   prove every kind in 0..kind_count {
-    if stuck[kind] { cannot_pass_help(needy, kind, before, office) }
+    if stuck[kind] { cannot_pass_help(needy, kind, before, situation.office) }
   } by {
-    saturated_gains_nothing(stuck, needy, kind, before, office)
+    saturated_gains_nothing(stuck, needy, kind, before, situation.office)
   }
 
   prove every from in 0..kind_count {
     every to in 0..kind_count {
-      if cannot_pass_help(from, to, before, office) { cannot_pass_help(from, to, after, office) }
+      if cannot_pass_help(from, to, before, situation.office) {
+        cannot_pass_help(from, to, after, situation.office)
+      }
     }
   }
 
   // Each of the four steps follows from those two facts.
-  prove calls_overdue_first(after, office, overdue)
-  prove calls_favored_next(after, office, demand, overdue, favored)
-  prove fills_shares_next(after, office, demand, overdue, favored)
-  prove helps_longest_first(after, office, demand, overdue, favored)
+  prove calls_overdue_first(after, situation)
+  prove calls_favored_next(after, situation)
+  prove fills_shares_next(after, situation)
+  prove helps_longest_first(after, situation)
 }
 
 // If some duties serve all of a demand, then so do the best.
@@ -238,32 +229,17 @@ pub proof fn same_counts_stay_saturated(
 }
 
 // The order is about how many are served, and not by whom.
-pub proof fn same_counts_stay_in_order(
-  before: Duties,
-  after: Duties,
-  office: Office,
-  demand: Demand,
-  overdue: Overdue,
-  favored: Kind?,
-) {
-  require calls_in_order(before, office, demand, overdue, favored)
+pub proof fn same_counts_stay_in_order(before: Duties, after: Duties, situation: Situation) {
+  require calls_in_order(before, situation)
   require every kind in 0..kind_count { served(after, kind) == served(before, kind) }
-  claim calls_in_order(after, office, demand, overdue, favored)
+  claim calls_in_order(after, situation)
 }
 
 // Until an overdue caller is called, only the favored queue goes past its own share while another
 // is short of it.
-pub spec fn spares_nobody_early(
-  duties: Duties,
-  office: Office,
-  demand: Demand,
-  overdue: Overdue,
-  favored: Kind?,
-) -> Bool {
-  serves_any_overdue(duties, overdue)
-    or favors_past_share(duties, office, demand, favored)
-    or serves_own_first(duties, office, demand)
-    or is_within_shares(duties, office, demand)
+pub spec fn spares_nobody_early(duties: Duties, situation: Situation) -> Bool {
+  misses_shares_only_for_cause(duties, situation)
+    or is_within_shares(duties, situation.office, situation.demand)
 }
 
 pub spec fn is_within_shares(duties: Duties, office: Office, demand: Demand) -> Bool {
@@ -331,16 +307,14 @@ spec fn with_duty(clerk: Clerk, kind: Kind, duties: Duties) -> Duties {
 }
 
 // A clerk who could serve an overdue caller isn't idle, so is serving that one or another.
-pub proof fn someone_overdue_is_served(
-  duties: Duties,
-  other: Duties,
-  office: Office,
-  demand: Demand,
-  overdue: Overdue,
-) {
+pub proof fn someone_overdue_is_served(duties: Duties, other: Duties, situation: Situation) {
+  spec office = situation.office
+  spec overdue = situation.overdue
+
   require is_skilled(duties, office) and is_skilled(other, office)
-  require are_at_the_front(overdue, demand) and calls_overdue_first(duties, office, overdue)
-  require leaves_no_help_idle(duties, office, demand)
+  require has_overdue_in_front(situation) and calls_overdue_first(duties, situation)
+  require leaves_no_help_idle(duties, office, situation.demand)
+
   claim if serves_any_overdue(other, overdue) { serves_any_overdue(duties, overdue) }
 
   clerks_can_turn(duties, office)
