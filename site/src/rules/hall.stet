@@ -277,7 +277,7 @@ pub fn Hall.run_round(edit self) -> Round {
     favored: @favored,
     calls,
     chains: roster.spare_time(demand),
-    gave_way: roster.gave_way(usual, @office, demand),
+    gave_way: roster.gave_way(usual, situation),
     shortages: found,
   }
 }

@@ -22,7 +22,9 @@ pub type Roster {
 pub data GaveWay { to_overdue: List<Kind> = [], to_favored: List<Kind> = [] }
 
 // `usual` has the same round's duties with nobody favored, which shows what the choice has cost.
-pub fn Roster.gave_way(self, usual: Duties, office: Office, demand: Demand) -> GaveWay {
+pub fn Roster.gave_way(self, usual: Duties, situation: Situation) -> GaveWay {
+  spec office = situation.office
+  spec demand = situation.demand
   claim every kind in 0..kind_count {
     (now, without) = (served(@duties, kind), served(usual, kind))
     share = duties.own_share(kind, office, demand)
@@ -35,8 +37,8 @@ pub fn Roster.gave_way(self, usual: Duties, office: Office, demand: Demand) -> G
 
   var found = GaveWay {}
   for kind in 0..kind_count {
-    (now, share) = (served(@duties, kind), min(demand[kind], clerks_per_desk))
-    if not office.is_open[kind] or now >= share { continue }
+    (now, share) = (served(@duties, kind), share_of(kind, situation))
+    if now >= share { continue }
     without = served(usual, kind)
     if without < share { found.to_overdue.push(kind) }
     if without > now { found.to_favored.push(kind) }
@@ -190,18 +192,35 @@ spec fn keeps_quiet_kinds_home(assigned: Duties, office: Office, demand: Demand)
   }
 }
 
-// `rank` is 3 for an overdue caller, 2 for another in the favored queue, 1 for one within their
-// desk's own share, and 0 for the rest. `weight` decides within a rank.
-data Urgency { rank: Int, weight: Int }
-Urgency is Ordered
+// How many of a kind's callers its own desk could serve.
+fn share_of(kind: Kind, situation: Situation) -> Size {
+  claim result == duties.own_share(kind, situation.office, situation.demand)
+
+  if not situation.office.is_open[kind] { return 0 }
+  min(situation.demand[kind], clerks_per_desk)
+}
+
+// The four steps by which callers are chosen, from the last to the first.
+type Rank = spare | own_share | favored | overdue
+
+// `weight` decides within a rank. It's an overdue caller's wait, or else how many of the queue have
+// yet to be called.
+data Urgency { rank: Rank, weight: Int }
+
+fn Urgency.beats(self, other: Urgency) -> Bool {
+  if @rank == other.rank { @weight > other.weight } else { Int(@rank) > Int(other.rank) }
+}
 
 // How urgent a caller is who has `ahead` others before them in the queue.
 fn urgency(kind: Kind, ahead: Size, situation: Situation) -> Urgency {
-  Situation { office, demand, overdue, favored } = situation
-  if overdue[kind].get(ahead) is some(wait) { return Urgency { rank: 3, weight: wait } }
-  if favored == kind { return Urgency { rank: 2, weight: 0 } }
-  is_in_share = office.is_open[kind] and ahead < clerks_per_desk
-  Urgency { rank: Int(is_in_share), weight: demand[kind] - ahead }
+  if situation.overdue[kind].get(ahead) is some(wait) {
+    return Urgency { rank: :overdue, weight: wait }
+  }
+
+  weight = situation.demand[kind] - ahead
+  if situation.favored == kind { return Urgency { rank: :favored, weight } }
+  if ahead < share_of(kind, situation) { return Urgency { rank: :own_share, weight } }
+  Urgency { rank: :spare, weight }
 }
 
 // Of the kinds that help can reach, this is the one whose next caller is the most urgent.
@@ -220,12 +239,12 @@ fn neediest(assigned: Duties, situation: Situation, helpers: Helpers) -> Kind? {
     }
   }
 
-  var needy: Kind? = none, most = Urgency { rank: 0, weight: 0 }
+  var needy: Kind? = none, most = Urgency { rank: :spare, weight: 0 }
   for kind in 0..kind_count {
     ahead = served(assigned, kind)
     if helpers[kind] is none or ahead >= situation.demand[kind] { continue }
     next = urgency(kind, ahead, situation)
-    if next > most { (needy, most) = (kind, next) }
+    if next.beats(most) { (needy, most) = (kind, next) }
   }
 
   needy
