@@ -7,6 +7,7 @@ import ./office { Clerk, Kind, Office, clerk_count, desk_of, kind_count }
 import ./roster { GaveWay, Roster }
 import ./shortages { Shortage }
 
+part round_terms
 part lemmas/hall
 
 // The office may be changed freely between rounds, since it keeps its own rules. World keeps the
@@ -59,11 +60,6 @@ pub fn Hall.overdue(self) -> Overdue {
   overdue
 }
 
-// What the next round would find.
-fn Hall.situation(self) -> Situation {
-  Situation { office: @office, demand: @demand(), overdue: @overdue(), favored: @favored }
-}
-
 pub data Ledger { arrived: Int = 0, served: Int = 0, waiting: Int = 0, turned_away: Int = 0 }
 
 // The totals of all the queues.
@@ -100,163 +96,108 @@ pub fn Hall.arrive(edit self, kind: Kind) -> Caller? {
   @lines[kind].join(@rounds)
 }
 
-pub spec fn called(calls: [Call], kind: Kind) -> [Caller] {
-  calls.filter(call => call.kind == kind).map(call => call.caller)
-}
-
-// There's a call for each busy clerk, of the kind that's their duty.
-pub spec fn carries_out(calls: [Call], assigned: Duties) -> Bool {
-  (every call in calls { assigned[call.clerk] == call.kind })
-    and every kind in 0..kind_count { called(calls, kind).size == served(assigned, kind) }
-}
-
-// No shifting of clerks could have called an overdue caller who's still waiting in place of someone
-// who has waited less. `rounds` is how many had been called before this one.
-spec fn passes_over_nobody_overdue(
-  calls: [Call],
-  assigned: Duties,
-  after: Hall,
-  rounds: Int,
-) -> Bool {
-  every helped in 0..kind_count {
-    every left in 0..kind_count {
-      every gone in called(calls, helped) {
-        every caller in after.lines[left].waiting {
-          if rounds - caller.since >= 10 and gone.since > caller.since {
-            duties.cannot_pass_help(helped, left, assigned, after.office)
-          }
-        }
-      }
-    }
-  }
-}
-
-spec fn calls_anyone_overdue(calls: [Call], rounds: Int) -> Bool {
-  any kind in 0..kind_count {
-    called(calls, kind).first() is some(caller) and rounds - caller.since >= 10
-  }
-}
-
-// Every clerk who could serve this kind is busy, with it or with a queue that sent only overdue
-// callers.
-spec fn yields_only_to_overdue(kind: Kind, calls: [Call], office: Office, rounds: Int) -> Bool {
-  (every clerk in 0..clerk_count {
-    if office.can_serve(clerk, kind) {
-      any call in calls { call.clerk == clerk }
-    }
-  })
-    and every call in calls {
-      if call.kind != kind and office.can_serve(call.clerk, kind) {
-        every caller in called(calls, call.kind) { rounds - caller.since >= 10 }
-      }
-    }
-}
-
-spec fn is_under_share(kind: Kind, round: Round, office: Office) -> Bool {
-  called(round.calls, kind).size < duties.own_share(kind, office, round.demand)
-}
-
+// The rules are numbered as in README.md, and the first four are the brief's. round_terms.stet
+// defines the words that they use.
 pub fn Hall.run_round(edit self) -> Round {
-  // Nobody is sent to a clerk without the right skill, and no clerk is sent two callers.
+  spec given = Situation {
+    office: old @office,
+    demand: old @demand(),
+    overdue: old @overdue(),
+    favored: old @favored,
+  }
+
+  spec assigned = duties_in(result.calls)
+
+  // 1. Nobody is sent to a clerk without the right skill, and no clerk is sent two callers.
   claim every call in result.calls { @office.can_serve(call.clerk, call.kind) }
   claim every at in 1..result.calls.size { result.calls[at - 1].clerk < result.calls[at].clerk }
 
-  // The links allow no way to serve more.
+  // 2. Each round serves as many callers as the links allow.
   claim every other: Duties {
     if is_allowed(other, @office, old @demand()) { served_in_all(other) <= result.calls.size }
   }
 
-  // It serves as many as it would with nobody favored.
-  claim if advice.most_served(@office, old @demand()) returns most { result.calls.size == most }
+  claim terminates
 
-  // While any of the favored queue are left waiting, no clerk who could serve them is idle, or
-  // takes a caller from another queue who isn't overdue.
+  // 3. Callers of one kind go in arrival order.
+  claim every kind in 0..kind_count {
+    called(result.calls, kind) + @lines[kind].waiting == (old @lines)[kind].waiting
+  }
+
+  // 4. Every caller is counted exactly once. Each Line keeps that sum, so whoever was called is now
+  // counted as served. Only `arrive` lets a caller in or turns one away.
+  claim every kind in 0..kind_count {
+    @lines[kind].arrived == (old @lines)[kind].arrived
+      and @lines[kind].turned_away == (old @lines)[kind].turned_away
+  }
+
+  // 5. Overdue callers go first.
+  claim duties.calls_overdue_first(assigned, given)
+    and passes_over_nobody_overdue(result.calls, assigned, self, old @rounds)
+
+  // 6. The favored queue comes next.
+  claim duties.calls_favored_next(assigned, given)
   claim if @favored is some(kind) and not @lines[kind].waiting.is_empty() {
     yields_only_to_overdue(kind, result.calls, @office, old @rounds)
   }
 
-  // Overdue callers go first, then the favored queue, then each desk's own share, and spare clerks
-  // go to the longest queue that they can reach.
-  claim any assigned: Duties {
-    carries_out(result.calls, assigned)
-      and duties.calls_in_order(assigned, old @situation())
-      and duties.fills_own_desk_first(assigned, @office)
-      and passes_over_nobody_overdue(result.calls, assigned, self, old @rounds)
+  // 7. Favoring a queue never changes the total that a round serves.
+  claim if advice.most_served(@office, old @demand()) returns most { result.calls.size == most }
+
+  // 8. Each desk's own share comes after those two, and is missed only because of them.
+  claim duties.fills_shares_next(assigned, given)
+  claim if any kind in 0..kind_count { is_under_share(kind, result.calls, given) } {
+    calls_anyone_overdue(result.calls, old @rounds) or favors_past_share(result.calls, given)
   }
 
-  // No queue gets less than its own share unless an overdue caller is called, or the favored queue
-  // gets more than its own.
-  claim (every kind in 0..kind_count { not is_under_share(kind, result, @office) })
-    or calls_anyone_overdue(result.calls, old @rounds)
-    or (@favored is some(kind)
-      and called(result.calls, kind).size > duties.own_share(kind, @office, old @demand()))
+  // 9. Spare clerks come last, and go to the longest queue that they can reach.
+  claim duties.helps_longest_first(assigned, given)
 
-  // The round names each queue that got less than its own share, and blames nobody who's absent.
-  claim every kind in 0..kind_count {
-    (result.gave_way.to_overdue.has(kind) or result.gave_way.to_favored.has(kind))
-      == is_under_share(kind, result, @office)
-  }
+  // 10. A round names just the queues that gave way, and blames nobody who's absent.
+  claim names_who_gave_way(result, given)
+  claim (result.gave_way.to_overdue.is_empty() or calls_anyone_overdue(result.calls, old @rounds))
+    and (result.gave_way.to_favored.is_empty() or @favored is not none)
 
-  claim result.gave_way.to_overdue.is_empty() or calls_anyone_overdue(result.calls, old @rounds)
-  claim result.gave_way.to_favored.is_empty() or @favored is not none
+  // 11. Nobody is sent along a link while their own desk has an idle clerk.
+  claim duties.fills_own_desk_first(assigned, @office)
 
-  // It gave way to the favored queue if it would have had more with nobody favored, and to overdue
-  // callers if it would have been short even then.
-  claim if Roster((old @situation()).with_nobody_favored()) returns usual {
-    every kind in 0..kind_count {
-      if is_under_share(kind, result, @office) {
-        without = served(usual.duties, kind)
-        result.gave_way.to_favored.has(kind) == (without > called(result.calls, kind).size)
-          and result.gave_way.to_overdue.has(kind)
-            == (without < duties.own_share(kind, @office, old @demand()))
-      }
-    }
-  }
-
-  // No spare time is credited to a desk whose own callers were left waiting.
+  // 12. No spare time is credited to a desk whose own callers were left waiting.
   claim every chain in result.chains {
     chain.last() is some(source) and @lines[desk_of(source.clerk)].waiting.is_empty()
   }
 
-  // Each clerk in a chain was sent a caller of the kind that the chain says, and after the first,
-  // that's the kind whose desk the one before sits at. So a caller took every link in it.
-  claim every chain in result.chains {
-    chains.goes_desk_to_desk(chain) and every shift in chain {
-      any call in result.calls { call.clerk == shift.clerk and call.kind == shift.kind }
-    }
-  }
+  // 13. A caller took every link in each chain that a round reports.
+  claim every chain in result.chains { is_taken(chain, result.calls) }
 
-  // Each queue is called from its front and in order, and the rest keep their places.
-  claim every kind in 0..kind_count {
-    called(result.calls, kind) + @lines[kind].waiting == (old @lines)[kind].waiting
-      and @lines[kind].arrived == (old @lines)[kind].arrived
-      and @lines[kind].turned_away == (old @lines)[kind].turned_away
-  }
-
-  // Each shortage is real, and whoever is left waiting is in one.
+  // 14. Each short group really is short, and everyone who's left waiting is in one.
   claim every shortage in result.shortages { shortages.is_real(shortage, @office, old @demand()) }
   claim every kind in 0..kind_count {
     @lines[kind].waiting.is_empty() or any shortage in result.shortages { shortage.kinds[kind] }
   }
 
-  // The groups' shortfalls add up to the callers who are left.
+  // 15. No group is larger than it has to be.
+  claim every shortage in result.shortages {
+    shortages.is_tight(shortage.kinds, @office, old @demand())
+      and shortages.is_one_piece(shortage.kinds, @office)
+  }
+
+  // 16. No two groups share a queue or a clerk, and their shortfalls add up to those who are left.
+  claim shortages.are_apart(result.shortages, @office)
   claim result.shortages.sum(shortage => shortage.callers - shortage.clerks)
     == (old @demand()).sum() - result.calls.size
 
-  // No group takes in a queue that adds nothing to its shortfall.
-  claim every shortage in result.shortages {
-    shortages.is_tight(shortage.kinds, @office, old @demand())
-  }
-
-  // Two queues are in one group only if they share clerks, directly or through others in it.
-  claim shortages.are_apart(result.shortages, @office)
-  claim every shortage in result.shortages { shortages.is_one_piece(shortage.kinds, @office) }
-
+  // The calls match `assigned`, the round records what it found, and nothing else changes.
+  claim carries_out(result.calls, assigned)
   claim result.demand == old @demand() and result.favored == @favored
   claim @office == old @office and @favored == old @favored and @rounds == old @rounds + 1
-  claim terminates
 
-  situation = @situation()
+  situation = Situation {
+    office: @office,
+    demand: @demand(),
+    overdue: @overdue(),
+    favored: @favored,
+  }
+
   demand = situation.demand
   roster = Roster(situation)
   usual = if @favored is none {
@@ -269,6 +210,7 @@ pub fn Hall.run_round(edit self) -> Round {
   spec before = self
   @rounds += 1
   calls = call_forward(edit @lines, roster.duties)
+  proof calls_show_the_duties(calls, roster.duties)
   proof waits_are_the_callers(situation, calls, roster.duties, before, self)
   proof favored_has_its_clerks(situation, calls, roster.duties, before)
   proof duties.someone_overdue_is_served(roster.duties, usual, situation)

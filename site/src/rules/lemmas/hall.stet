@@ -1,6 +1,15 @@
 // Why what a roster promises about lists of waits is true of the callers themselves.
 part of hall
 
+proof fn calls_show_the_duties(calls: [Call], assigned: Duties) {
+  require every call in calls { assigned[call.clerk] == call.kind }
+  require every clerk, duty in assigned {
+    duty is none or any call in calls { call.clerk == clerk }
+  }
+
+  claim identical(duties_in(calls), assigned)
+}
+
 // Nobody who's called from a queue has waited less than the last of them, and nobody who's left in
 // one has waited longer than the first.
 proof fn waits_are_the_callers(
