@@ -78,7 +78,7 @@ pub spec fn holds_just(
   every kind in 0..kind_count {
     (goals[kind].queue == layer) == kinds[kind]
       and (goals[kind].gap == layer) == (kinds[kind] and kinds[(kind + 1) % kind_count])
-      and (goals[kind].desk == layer) == shortages.can_serve_any(office, kind, kinds)
+      and (goals[kind].desk == layer) == shortages.desk_can_serve_any(office, kind, kinds)
   }
 }
 
@@ -145,9 +145,7 @@ fn Goal.joining(self, layer: Layer, kind: Kind, kinds: KindSet, office: Office) 
   var goal = self
   if kinds[kind] { goal.queue = layer }
   if kinds[kind] and kinds[(kind + 1) % kind_count] { goal.gap = layer }
-
-  // Clerks are numbered round the desks, so the first of each has its desk's number.
-  if shortages.can_serve_any(office, kind, kinds) { goal.desk = layer }
+  if shortages.desk_can_serve_any(office, kind, kinds) { goal.desk = layer }
   goal
 }
 

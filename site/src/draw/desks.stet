@@ -6,7 +6,7 @@ import ../layout {
   Layout, angle_of, angle_of_clerk, clerk_ring, counter_ring, link_end_ring, seat_angle,
   turn_between,
 }
-import ../rules/office { Desk, clerks_per_desk, desk_of, kind_count }
+import ../rules/office { Desk, clerk_at, clerks_per_desk, desk_of, kind_count }
 import ./paint { cover, falloff, light, over, spare_time, stroke, to_rounded_box }
 import ./people { Person }
 
@@ -24,7 +24,7 @@ pub fn counters(activity: Activity) -> List<Counter> {
 
 fn staffing(activity: Activity, desk: Desk) -> F32 {
   var present: F32 = 0
-  for seat in 0..clerks_per_desk { present += activity.posts[seat * kind_count + desk].presence }
+  for seat in 0..clerks_per_desk { present += activity.posts[clerk_at(desk, seat)].presence }
   present / F32(clerks_per_desk)
 }
 

@@ -40,6 +40,12 @@ pub fn desk_of(clerk: Clerk) -> Desk {
 
 pub fn seat_of(clerk: Clerk) -> Seat { clerk / kind_count }
 
+pub fn clerk_at(desk: Desk, seat: Seat) -> Clerk {
+  claim desk_of(result) == desk and seat_of(result) == seat
+
+  seat * kind_count + desk
+}
+
 pub fn Office.has_skill(self, link: Link) -> Bool { link.kind == link.desk or @links.has(link) }
 
 pub fn Office.can_serve(self, clerk: Clerk, kind: Kind) -> Bool {

@@ -1,6 +1,6 @@
 // The groups of queues that have too few clerks between them.
 import ./duties { Demand, Duties, KindSet, is_allowed, is_saturated, served, serves_one_of }
-import ./office { Clerk, Kind, Office, clerk_count, kind_count }
+import ./office { Clerk, Desk, Kind, Link, Office, clerk_at, clerk_count, kind_count }
 import ./roster { Roster }
 
 part lemmas/shortages
@@ -99,6 +99,15 @@ pub fn can_serve_any(office: Office, clerk: Clerk, kinds: KindSet) -> Bool {
   }
 
   false
+}
+
+// A desk's clerks all have the same skills, so the one in its first seat can stand for them.
+pub fn desk_can_serve_any(office: Office, desk: Desk, kinds: KindSet) -> Bool {
+  claim result
+    == (office.is_open[desk]
+      and any kind in 0..kind_count { kinds[kind] and office.has_skill(Link { kind, desk }) })
+
+  can_serve_any(office, clerk_at(desk, seat: 0), kinds)
 }
 
 pub fn find(roster: Roster, office: Office, demand: Demand) -> List<Shortage> {
