@@ -1,10 +1,11 @@
 // How busy each link and clerk looks. These ease toward the truth, so that nothing blinks.
 import ./crowd { Crowd, Visitor, desk_time, walk_time }
-import ./rules/office { Clerk, Kind, Link, Office, clerk_count, desk_of, kind_count }
+import ./rules/office { Clerk, Kind, Link, Office, clerk_count, desk_of }
+import ./strands { Strand }
 
-// `drawn` runs from 0.0 to 1.0 as the link reaches its desk, and `traffic` is how many callers
-// take it in a round.
-pub data Lane { link: Link, drawn: F32 = 0, traffic: F32 = 0, is_cut: Bool = false }
+// A lane follows the hall's links as they are now. `traffic` is how many callers take it in a
+// round.
+pub data Lane { strand: Strand, traffic: F32 = 0, is_cut: Bool = false }
 
 // `serving` is the kind that the clerk has now, or had last.
 pub data Post { serving: Kind, presence: F32 = 1, busyness: F32 = 0 }
@@ -13,9 +14,7 @@ pub type Activity { pub readonly lanes: List<Lane>, pub readonly posts: List<Pos
 
 pub fn Activity.new() -> Activity {
   Activity {
-    lanes: List.filled_by(kind_count * kind_count, at => Lane {
-      link: Link { kind: at / kind_count, desk: at % kind_count },
-    }),
+    lanes: strands.undrawn.map(strand => Lane { strand }),
     posts: List.filled_by(clerk_count, clerk => Post { serving: desk_of(clerk) }),
   }
 }
@@ -33,7 +32,9 @@ pub fn Activity.step(edit self, rounds: F32, office: Office, crowd: Crowd) {
   @step_posts(rounds, office, crowd, expected)
 }
 
-fn lane_for(kind: Kind, clerk: Clerk) -> Int { kind * kind_count + desk_of(clerk) }
+fn lane_for(kind: Kind, clerk: Clerk) -> Int {
+  strands.index_of(Link { kind, desk: desk_of(clerk) })
+}
 
 fn Activity.step_lanes(
   edit self,
@@ -42,16 +43,15 @@ fn Activity.step_lanes(
   crowd: Crowd,
   expected: [(Kind, Clerk)],
 ) {
-  var walking = [0; kind_count * kind_count], is_needed = [false; kind_count * kind_count]
+  var walking = [0; strands.count], is_needed = [false; strands.count]
   for (kind, clerk) in expected { is_needed[lane_for(kind, clerk)] = true }
   for visitor in crowd.visitors {
     if visitor.time < walk_time { walking[lane_for(visitor.figure.kind, visitor.clerk)] += 1 }
   }
 
   for at, edit lane in @lanes {
-    growth: F32 = if office.has_skill(lane.link) or is_needed[at] { 3.5 } else { -3.5 }
-    lane.drawn = (lane.drawn + rounds * growth).clamp(0, 1)
-    lane.is_cut = not office.has_skill(lane.link)
+    lane.is_cut = not office.has_skill(lane.strand.link)
+    lane.strand.step(rounds, is_wanted: not lane.is_cut or is_needed[at])
     ease(edit lane.traffic, F32(walking[at]) / walk_time, 2.5, rounds)
   }
 }

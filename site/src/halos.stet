@@ -3,8 +3,9 @@
 import shading { Vec4, vec4 }
 import ./rules/duties { KindSet }
 import ./rules/hall { Hall }
-import ./rules/office { Kind, Link, Office, kind_count }
+import ./rules/office { Kind, Office, kind_count }
 import ./rules/shortages { Shortage }
+import ./strands { Strand }
 
 part lemmas/halos
 
@@ -25,19 +26,13 @@ Hold is vector
 
 pub type Sheet = [Hold; kind_count]
 
-// A skill ties a queue to a desk, if they're in one halo. `strength` runs from 0.0 to 1.0.
-pub data Tie { link: Link, strength: F32 = 0 }
-
-const no_ties = List.filled_by(kind_count * kind_count, at => Tie {
-  link: Link { kind: at / kind_count, desk: at % kind_count },
-})
-
-// `sheets` ease toward `goals`, and `ties` toward the skills of `office`, which is the one that the
-// latest round had. A queue remembers its last layer, so that its halo stays put.
+// `sheets` ease toward `goals`. A tie joins a queue to a desk, if they're in one halo. Unlike the
+// lanes on the floor, the ties follow the skills of `office`, which is the one that the latest
+// round had. A queue remembers its last layer, so that its halo stays put.
 pub type Halos {
   pub readonly sheets: [Sheet; sheet_count] = [[Hold {}; kind_count]; sheet_count],
   pub readonly goals: [Goal; kind_count] = [Goal {}; kind_count],
-  pub readonly ties: List<Tie> = no_ties,
+  pub readonly ties: List<Strand> = strands.undrawn,
   pub readonly office: Office = Office(0),
   layers: [Layer; kind_count] = [0, 1, 2, 3, 0, 1, 2, 3],
 }
@@ -156,10 +151,7 @@ pub fn Halos.step(edit self, rounds: F32) {
     }
   }
 
-  for edit tie in @ties {
-    growth: F32 = if @office.has_skill(tie.link) { 3.5 } else { -3.5 }
-    tie.strength = (tie.strength + rounds * growth).clamp(0, 1)
-  }
+  for edit tie in @ties { tie.step(rounds, is_wanted: @office.has_skill(tie.link)) }
 }
 
 fn Goal.on(self, sheet: Int) -> Hold {

@@ -15,12 +15,12 @@ pub data Ribbon { sweep: Sweep, color: Rgb, drawn: F32, traffic: F32, is_second_
 
 // A link that's been cut turns gray at once, though it stays for the callers who are on it.
 pub fn ribbons(activity: Activity) -> List<Ribbon> {
-  activity.lanes.filter(lane => lane.drawn > 0).map(lane => Ribbon {
-    sweep: Sweep.of(lane.link),
-    color: if lane.is_cut { gray(0.2) } else { departments.color(lane.link.kind) },
-    drawn: lane.drawn,
+  activity.lanes.filter(lane => lane.strand.drawn > 0).map(lane => Ribbon {
+    sweep: Sweep.of(lane.strand.link),
+    color: if lane.is_cut { gray(0.2) } else { departments.color(lane.strand.link.kind) },
+    drawn: lane.strand.drawn,
     traffic: lane.traffic,
-    is_second_skill: lane.link.kind != lane.link.desk,
+    is_second_skill: lane.strand.link.kind != lane.strand.link.desk,
   })
 }
 

@@ -40,8 +40,8 @@ pub fn blobs(holds: Sheet, world: World) -> List<Blob> {
   }
 
   for tie in world.halos.ties {
-    if tie.strength > 0 {
-      layers = holds[tie.link.kind].queue.min(holds[tie.link.desk].desk) * tie.strength
+    if tie.drawn > 0 {
+      layers = holds[tie.link.kind].queue.min(holds[tie.link.desk].desk) * tie.drawn
       add_link(edit all, tie.link, layers)
       fill_under_link(edit all, tie.link, layers, holds)
     }
