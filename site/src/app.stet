@@ -10,7 +10,7 @@ import ./layout { Layout }
 import ./planning
 import ./state
 import ./ui/panel { PaceButtons, Panel }
-import ./ui/signs { Signs, door_sign_under }
+import ./ui/signs { Signs }
 
 var screen: HTMLCanvasElement? = none
 var has_gpu: Bool? = none
@@ -55,8 +55,8 @@ view Page() {
   <main class="dark">
     <div
       class="stage {cursor_for(state.hand.target(state.world))}"
-      on.pointerdown={state.press(event, door_sign_under(event))}
-      on.pointermove={state.move(event, door_sign_under(event))}
+      on.pointerdown={state.press(event)}
+      on.pointermove={state.move(event)}
       on.pointerup={state.release(event)}
       on.pointercancel={state.cancel(event)}
       on.pointerleave={state.leave()}

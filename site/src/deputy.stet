@@ -1,7 +1,7 @@
 // A deputy who manages the hall while nobody else does. They use a hand just as a person would, so
 // watching them shows how to play.
 import shading { smoothstep }
-import ./hand { Hand }
+import ./hand { Hand, Spot }
 import ./layout { Polar, angle_of, counter_ring, gate_ring }
 import ./paths { Sweep }
 import ./rules/advice
@@ -56,17 +56,17 @@ fn think(world: World) -> List<Gesture> {
 }
 
 fn Deputy.perform(edit self, gesture: Gesture, edit world: World) {
-  (from, to) = (world.layout.point(gesture.from), world.layout.point(gesture.to))
+  layout = world.layout
+  (from, to) = (layout.point(gesture.from), layout.point(gesture.to))
   if @time < reach_time {
-    @hand.move_to(
-      world.layout.point(@start).mix(from, smoothstep(0, reach_time, @time)),
-      edit world,
-    )
+    reached = layout.point(@start).mix(from, smoothstep(0, reach_time, @time))
+    @hand.move_to(Spot.on_floor(reached, layout), edit world)
     return
   }
 
-  if @hand.grip is none { @hand.press(from, edit world) }
-  @hand.move_to(from.mix(to, smoothstep(0, gesture.hold * 0.7, @time - reach_time)), edit world)
+  if @hand.grip is none { @hand.press(Spot.on_floor(from, layout), edit world) }
+  dragged = from.mix(to, smoothstep(0, gesture.hold * 0.7, @time - reach_time))
+  @hand.move_to(Spot.on_floor(dragged, layout), edit world)
   if @time < reach_time + gesture.hold { return }
 
   // If the hall has changed meanwhile and refuses, the deputy just thinks again later.

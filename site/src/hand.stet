@@ -20,17 +20,25 @@ pub type Target = nothing | surge(Int) | queue(Kind) | desk(Desk) | link(Link)
 // Once a press has become a drag it stays one, so bringing it back calls it off.
 pub data Grip { target: Target, from: Polar, is_drag: Bool = false }
 
-// `place` is none while the pointer is out of the hall. `sign` is the queue whose door's sign it's
-// on, which hides whatever the floor has there.
-pub type Hand { place: Polar? = none, sign: Kind? = none, pub readonly grip: Grip? = none }
+// Where a pointer is. `sign` is the queue whose door's sign it's on, which hides whatever the floor
+// has at that place.
+pub data Spot { place: Polar, sign: Kind? }
+
+// This is for a hand that reaches under the signs, as the deputy's does.
+pub fn Spot.on_floor(point: Vec2, layout: Layout) -> Spot {
+  Spot { place: layout.polar(point), sign: none }
+}
+
+// `spot` is none while the pointer is out of the hall.
+pub type Hand { spot: Spot? = none, pub readonly grip: Grip? = none }
 
 pub fn Hand.new() -> Hand { Hand {} }
 
-pub fn Hand.at(self, layout: Layout) -> Vec2? { layout.point(try @place) }
+pub fn Hand.at(self, layout: Layout) -> Vec2? { layout.point((try @spot).place) }
 
-pub fn target_at(point: Vec2, world: World, sign: Kind? = none) -> Target {
-  if sign is some(kind) { return :queue(kind) }
-  place = world.layout.polar(point)
+pub fn target_at(spot: Spot, world: World) -> Target {
+  if spot.sign is some(kind) { return :queue(kind) }
+  (place, point) = (spot.place, world.layout.point(spot.place))
   (nearest, gap) = nearest_surge(point, world)
   if gap < surge_reach or wall_ring < place.ring < street_ring + surge_reach {
     return :surge(nearest)
@@ -83,14 +91,18 @@ fn Grip.is_near(self, place: Polar, layout: Layout) -> Bool {
 // What the hand holds, or else what it's over.
 pub fn Hand.target(self, world: World) -> Target {
   if @grip is some(grip) { return grip.target }
-  target_at(@at(world.layout) else return :nothing, world, sign: @sign)
+  spot = @spot else return :nothing
+
+  // This goes by where the hand is drawn, which differs from its place only by rounding. That
+  // matters just on the line between two departments.
+  target_at(Spot { ..spot, place: world.layout.polar(world.layout.point(spot.place)) }, world)
 }
 
 // The link that letting go now would draw. It can be dragged from either end.
 pub fn Hand.prospect(self, world: World) -> Link? {
-  (grip, place) = (try @grip, try @place)
-  if grip.is_near(place, world.layout) { return none }
-  other = @sign else try department_at(place)
+  (grip, spot) = (try @grip, try @spot)
+  if grip.is_near(spot.place, world.layout) { return none }
+  other = spot.sign else try department_at(spot.place)
   match grip.target {
     :queue(kind) if kind != other => Link { kind, desk: other }
     :desk(desk) if desk != other => Link { kind: other, desk }
@@ -98,23 +110,22 @@ pub fn Hand.prospect(self, world: World) -> Link? {
   }
 }
 
-pub fn Hand.move_to(edit self, point: Vec2, edit world: World, sign: Kind? = none) {
-  place = world.layout.polar(point)
-  (@place, @sign) = (place, sign)
-  if edit @grip is some(grip) and not grip.is_near(place, world.layout) { grip.is_drag = true }
+pub fn Hand.move_to(edit self, spot: Spot, edit world: World) {
+  @spot = spot
+  if edit @grip is some(grip) and not grip.is_near(spot.place, world.layout) { grip.is_drag = true }
   @carry(edit world)
 }
 
 // Brings a surge that's being held to the hand.
 pub fn Hand.carry(self, edit world: World) {
-  if @grip?.target is some(:surge(index)) and @place is some(place) {
-    world.move_surge(index, place.angle)
+  if @grip?.target is some(:surge(index)) and @spot is some(spot) {
+    world.move_surge(index, spot.place.angle)
   }
 }
 
-pub fn Hand.press(edit self, point: Vec2, edit world: World, sign: Kind? = none) {
-  @grip = Grip { target: target_at(point, world, sign: sign), from: world.layout.polar(point) }
-  @move_to(point, edit world, sign: sign)
+pub fn Hand.press(edit self, spot: Spot, edit world: World) {
+  @grip = Grip { target: target_at(spot, world), from: spot.place }
+  @move_to(spot, edit world)
 }
 
 pub fn Hand.release(edit self, world: World) -> Order? {

@@ -2,10 +2,12 @@ import shading { direction }
 import ./layout { counter_ring }
 import ./rules/helpers { link }
 
+fn on_floor(point: Vec2, world: World) -> Spot { Spot.on_floor(point, world.layout) }
+
 fn drag(edit world: World, from: Vec2, to: Vec2) -> Order? {
   var hand = Hand()
-  hand.press(from, edit world)
-  hand.move_to(to, edit world)
+  hand.press(on_floor(from, world), edit world)
+  hand.move_to(on_floor(to, world), edit world)
   hand.release(world)
 }
 
@@ -41,10 +43,10 @@ test "a surge follows the pointer round the street, even from inside the hall" {
 test "a drag that's brought back to its desk doesn't send the desk to lunch" {
   var world = World(1), hand = Hand()
   desk = world.layout.at(angle_of(4), counter_ring)
-  hand.press(desk, edit world)
-  hand.move_to(world.layout.gate(5), edit world)
+  hand.press(on_floor(desk, world), edit world)
+  hand.move_to(on_floor(world.layout.gate(5), world), edit world)
   expect hand.prospect(world) == link(5, 4)
-  hand.move_to(desk, edit world)
+  hand.move_to(on_floor(desk, world), edit world)
   expect hand.release(world) is none
 }
 
@@ -63,14 +65,14 @@ test "a press is a click just if the pointer never did more than wobble" (
     (Sweep.of(link(1, 2)).at(0.5, world.layout), :cut(link(1, 2)))
   }
 
-  hand.press(from, edit world)
+  hand.press(on_floor(from, world), edit world)
   for move in moves {
     offset = match move {
       :wobble(angle, far) => direction(F32(angle)) * (F32(far) / 64)
       :reach(angle, far) => direction(F32(angle)) * (6 + F32(far) / 2)
     }
 
-    hand.move_to(from + offset, edit world)
+    hand.move_to(on_floor(from + offset, world), edit world)
   }
 
   expect (hand.release(world) == click) == moves.all(move => move is :wobble(_, _))
@@ -88,6 +90,7 @@ test "wherever the surges stand, the hand finds the one that's drawn on top" (do
   for index, door in doors { world.move_surge(index, angle_of(door)) }
   for door in doors {
     on_top = doors.find_last_where(other => other == door) else never
-    expect target_at(world.layout.at(angle_of(door), street_ring), world) == :surge(on_top)
+    expect target_at(on_floor(world.layout.at(angle_of(door), street_ring), world), world)
+      == :surge(on_top)
   }
 }

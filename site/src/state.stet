@@ -1,9 +1,10 @@
 // What the page knows. None of it is on the GPU, so the hall carries on if that's lost.
+import browser
 import icons
-import shading { Vec2, vec2 }
+import shading { vec2 }
 import widgets/toasts
 import ./deputy { Deputy }
-import ./hand { Hand }
+import ./hand { Hand, Spot }
 import ./layout { Layout, angle_of }
 import ./rules/office { Kind, Refusal }
 import ./world { Order, World, link_budget, round_seconds }
@@ -50,24 +51,30 @@ pub fn set_trickle(rate: F32) { @world.set_trickle(rate) }
 
 pub fn move_surge(index: Int, door: Kind) { @world.move_surge(index, angle_of(door)) }
 
-fn point_of(event: PointerEvent) -> Vec2 {
+fn spot_of(event: PointerEvent) -> Spot {
   uv = vec2(F32(event.x / max(event.width, 1.0)), F32(event.y / max(event.height, 1.0)))
-  @world.layout.from_uv(uv)
+  Spot { place: @world.layout.polar(@world.layout.from_uv(uv)), sign: door_sign_under(event) }
 }
 
-// `sign` is the queue whose door's sign is under the pointer.
-pub fn press(event: PointerEvent, sign: Kind?) {
+// A sign's size depends on its words and the window, so the browser is asked. The event's own
+// target won't do, since that's the stage throughout a drag.
+fn door_sign_under(event: PointerEvent) -> Kind? {
+  sign = try document.element_from_point(event.client_x, event.client_y)?.closest(".door-sign")
+  Kind.of(try sign.get_attribute("data-kind")?.to_int())
+}
+
+pub fn press(event: PointerEvent) {
   if event.button != 0 or is_second_finger(event) { return }
   @pointer_id = event.id
-  @hand.press(point_of(event), edit @world, sign: sign)
+  @hand.press(spot_of(event), edit @world)
 }
 
 fn is_second_finger(event: PointerEvent) -> Bool {
   @hand.grip is not none and event.id != @pointer_id
 }
 
-pub fn move(event: PointerEvent, sign: Kind?) {
-  if not is_second_finger(event) { @hand.move_to(point_of(event), edit @world, sign: sign) }
+pub fn move(event: PointerEvent) {
+  if not is_second_finger(event) { @hand.move_to(spot_of(event), edit @world) }
 }
 
 pub fn release(event: PointerEvent) {

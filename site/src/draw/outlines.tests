@@ -81,14 +81,14 @@ test "a halo round the whole hall has no hole beside a desk at lunch, and leaves
 }
 
 // A point of a grid that covers the floor, two of the hall's units from the next.
-type Spot = (Int, Int)
+type Cell = (Int, Int)
 
-// For each layer, the spots that are inside its outline, or those that are outside it.
-fn spots(shown: Halos, world: World, is_inside: Bool) -> List<Set<Spot>> {
-  var layers = List<Set<Spot>>()
+// For each layer, the cells that are inside its outline, or those that are outside it.
+fn cells(shown: Halos, world: World, is_inside: Bool) -> List<Set<Cell>> {
+  var layers = List<Set<Cell>>()
   for sheet in shown.sheets {
     all = blobs(sheet, world)
-    var found = [Set<Spot>(); 4]
+    var found = [Set<Cell>(); 4]
     for x in -50..=50 {
       for y in -50..=50 {
         var field = transparent
@@ -108,9 +108,9 @@ fn spots(shown: Halos, world: World, is_inside: Bool) -> List<Set<Spot>> {
   layers
 }
 
-// Takes out the spots that are joined to this one, and returns them.
-fn take_piece(edit left: Set<Spot>, from: Spot) -> Set<Spot> {
-  var piece = Set<Spot>(), reached: List<Spot> = [from]
+// Takes out the cells that are joined to this one, and returns them.
+fn take_piece(edit left: Set<Cell>, from: Cell) -> Set<Cell> {
+  var piece = Set<Cell>(), reached: List<Cell> = [from]
   while reached.pop() is some((x, y)) {
     if not left.has((x, y)) { continue }
     _ = left.swap_remove((x, y))
@@ -124,7 +124,7 @@ fn take_piece(edit left: Set<Spot>, from: Spot) -> Set<Spot> {
 // How many points of the floor a halo cuts off from both the street and the middle of the hall.
 // Each such pocket is drawn as a stray loop.
 fn pocketed(shown: Halos, world: World) -> Int {
-  var count = 0, layers = spots(shown, world, false)
+  var count = 0, layers = cells(shown, world, false)
   for edit open in layers {
     for from in [(0, 0), (50, 50)] { _ = take_piece(edit open, from) }
     count += open.size
@@ -172,7 +172,7 @@ data Outline { queues: List<Int>, desks: List<Int> }
 
 // Every separate outline on the floor, even if it shares a layer with another.
 fn outlines_on(world: World) -> List<Outline> {
-  var found = List<Outline>(), layers = spots(world.halos, world, true)
+  var found = List<Outline>(), layers = cells(world.halos, world, true)
   for edit left in layers {
     for from in copy left {
       if not left.has(from) { continue }
@@ -185,7 +185,7 @@ fn outlines_on(world: World) -> List<Outline> {
 }
 
 // The departments whose place on this ring is in the piece.
-fn held(piece: Set<Spot>, ring: F32) -> List<Int> {
+fn held(piece: Set<Cell>, ring: F32) -> List<Int> {
   List.filled_by(kind_count, kind => kind).filter(kind => {
     at = unscaled.at(angle_of(kind), ring) / 2
     piece.has((at.x.round().to_int_clamped(), at.y.round().to_int_clamped()))

@@ -1,5 +1,4 @@
 // The words that stand over the picture, each pinned to a place in the hall.
-import browser
 import icons { Icon }
 import shading { Vec2 }
 import widgets/floating { Placement }
@@ -75,7 +74,8 @@ pub view Pinned(at: Vec2, children: view()) {
 
 // It lies along the wall beside its door, and is never upside down. The overdue count hangs on its
 // street side, where it hides nobody in the queue. The star is in the middle, since on a phone a
-// halo's sign may reach either end.
+// halo's sign may reach either end. state.stet finds it under the pointer by its class and
+// data-kind.
 view DoorSign(kind: Kind, waiting: Int, overdue: Int, is_favored: Bool) {
   angle = angle_of(kind) + 0.235
   along = state.layout.at(angle + 0.01, wall_ring) - state.layout.at(angle - 0.01, wall_ring)
@@ -99,13 +99,6 @@ view DoorSign(kind: Kind, waiting: Int, overdue: Int, is_favored: Bool) {
       }
     </span>
   </Pinned>
-}
-
-// A sign's size depends on its words and the window, so the browser is asked. The event's own
-// target won't do, since that's the stage throughout a drag.
-pub fn door_sign_under(event: PointerEvent) -> Kind? {
-  sign = try document.element_from_point(event.client_x, event.client_y)?.closest(".door-sign")
-  Kind.of(try sign.get_attribute("data-kind")?.to_int())
 }
 
 // It stands just clockwise of the first queue in its halo, so it only moves when the halo does.
