@@ -58,12 +58,3 @@ pub fn choose(at: Size) {
 }
 
 pub fn clear_choice() { @choice = none }
-
-// This takes the key from the whole page, so the table doesn't also close. A handler would miss it
-// while a tooltip shows.
-task clear_on_escape {
-  run while @choice is not none
-
-  await Window.wait_for_key("Escape")
-  clear_choice()
-}

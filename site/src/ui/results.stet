@@ -52,6 +52,15 @@ pub view Results(compared: Comparison) {
     Window.focus("compare")
   }
 
+  // Escape has two jobs. While a row is chosen, this task takes the key from the whole page, even
+  // from a tooltip, and no handler hears it. Otherwise the section's handler closes the table.
+  task clear_on_escape {
+    run while planning.choice is not none
+
+    await Window.wait_for_key("Escape")
+    planning.clear_choice()
+  }
+
   <section id="results" aria-label="Comparison" tabindex="-1" on.keydown.escape={close()}>
     <header>
       <h2>"On the same callers"</h2>
