@@ -1,7 +1,7 @@
 import test_tabs { BoundingBox, BrowserTab, css, open_tab, role, wait }
 import ./looking {
   along, count_wearing, count_white, deputy_switch, desk_at, drag, hurry_to_round, phone_sizes,
-  is_in_round, is_inside, look, open_hall, overlaps, shows_link,
+  point_at, is_in_round, is_inside, look, open_hall, overlaps, shows_link,
 }
 import ./patterns { Pattern }
 import ./plans { saved_plan, saved_plans }
@@ -225,6 +225,53 @@ test "the table covers the first ten rounds, and marks the chain" {
   tab.click("No links")
   expect queues(tab)[0].starts_with("Passports, 50, 0, 34, ")
     and tab.is_visible("No links, by queue")
+}
+
+// Follows the example in README.md from its third step.
+fn try_two_links_for_pets(tab: BrowserTab, hint: Str) {
+  for (desk, name) in [(4, "Via Taxes"), (3, "Via Gardens")] {
+    tab.hover(css(".name", text: "Pets"))
+    tab.pointer_down()
+    point_at(tab, desk_at(desk))
+    expect tab.has_text(css(".hint"), hint)
+    tab.pointer_up()
+    tab.type("Plan's name", name)
+    tab.click("Keep")
+    if desk == 4 { drag(tab, along(5, 4)[15], along(5, 4)[15]) }
+  }
+
+  tab.click("Pairs")
+  tab.click("Compare")
+}
+
+test "README.md's example gives its table" {
+  set_time_limit(15m)
+  tab = open_hall()
+  tab.click("Pause")
+  expect tab.texts(css(".halo-sign")) == ["29 callers, 10 clerks"]
+  try_two_links_for_pets(tab, hint: ": 2 more served this round")
+  expect totals(tab) == [
+    "As it happened, 346, 0, 19, 0.3, 3",
+    "Present links, 320, 0, 45, 0.6, 3",
+    "Via Taxes, 355, 0, 10, 0.2, 2",
+    "Via Gardens Best, 365, 0, 0, 0.0, 0",
+    "No links, 300, 0, 65, 0.9, 4",
+    "All 56 links, 365, 0, 0, 0.0, 0",
+  ]
+}
+
+test "README.md's example ranks the links the same way after five seconds" {
+  set_time_limit(15m)
+  tab = open_hall()
+  wait(4800ms)
+  tab.click("Pause")
+  expect is_in_round(tab, 13)
+  try_two_links_for_pets(tab, hint: "more served this round")
+  [happened, pairs, taxes, gardens, untrained, trained] = tab.texts(
+    css(".totals tbody td:nth-child(4)")
+  ).filter_map(waiting => waiting.to_int())[..] else panic("a row is missing")
+  expect trained == 0 and 0 == gardens < taxes < happened < pairs < untrained
+  expect totals(tab)[3].starts_with("Via Gardens Best, ") and tab.count(css(".best")) == 1
 }
 
 test "the table holds still until the next Compare, which clears the choice" {
