@@ -22,7 +22,12 @@ pub data Situation {
   favored: Kind? = none,
 }
 
-pub fn Situation.with_nobody_favored(self) -> Situation { Situation { ..self, favored: none } }
+pub fn Situation.with_nobody_favored(self) -> Situation {
+  claim result.office == @office and result.demand == @demand and result.overdue == @overdue
+  claim result.favored is none
+
+  Situation { ..self, favored: none }
+}
 
 // Whether each kind belongs.
 pub type KindSet = [Bool; kind_count]

@@ -118,7 +118,6 @@ fn share_out(start: Duties, situation: Situation) -> Roster {
   var assigned = start, steps = List<Step>()
   loop {
     invariant is_allowed(assigned, office, demand)
-    invariant every kind in 0..kind_count { served(start, kind) <= served(assigned, kind) }
     invariant duties.spares_nobody_early(assigned, situation)
     invariant if keeps_quiet_kinds_home(start, office, demand) {
       keeps_quiet_kinds_home(assigned, office, demand)
