@@ -25,7 +25,7 @@ The hall is written in Stet, and needs a browser that has WebGPU. This example t
 | No links | 300 | 0 | 65 | 0.9 | 4 |
 | All 56 links | 365 | 0 | 0 | 0.0 | 0 |
 
-Each row shows how the same 365 callers would have fared with one set of links, with waits counted in rounds. One link to the quiet Gardens desk leaves nobody waiting, just as all 56 would. The eight links of Pairs, in Present links, do worse than the four that the hall opened with.
+Each row shows how the same 365 callers would have fared with one set of links, with waits counted in rounds. One link to the quiet Gardens desk leaves nobody waiting, just as all 56 would. Present links has the eight links of Pairs, which do worse than the hall's opening four did in As it happened.
 
 These figures are for a pause in round 10, where every visit opens. Round 11 is called less than a second later, so you will probably see others. The halo's callers, the hint and the table's numbers all depend on the round in which you press Pause, and after round 10 a little on your screen's frame rate. Within those five seconds, the rows still rank the same way, and Via Gardens is still Best with nobody waiting. Once you've paused, it doesn't matter how long you take.
 

@@ -6,7 +6,8 @@ import ./office { Clerk, Kind, Office, clerk_count, desk_of, kind_count }
 
 // One step in sharing out the clerks. The first who `moved` turned to the needy queue, each of the
 // others to the queue that the one before left, and the last was idle. A later step may move them
-// again, so a step doesn't say which links callers take. Only a Chain does.
+// again, so a step doesn't say which links callers take. Only a Chain does. Tracing those
+// needs just `moved`, and `needy` lets a test replay the steps.
 pub data Step { needy: Kind, moved: List<Clerk> }
 
 // A clerk who could take one more caller of some kind, if `distance` other clerks shift to cover.
