@@ -49,21 +49,18 @@ pub fn is_in_round(tab: BrowserTab, round: Int) -> Bool {
   tab.texts(css("h2")).any(text => text.starts_with("Round {round} "))
 }
 
-// Lets these tabs' halls run in step, and pauses them all just after this round is called.
-pub fn pause_after_round(tabs: [BrowserTab], round: Int, within: Duration) {
+// Runs these tabs' halls in step at this pace, and pauses them all just after this round is called.
+pub fn run_to_round(tabs: [BrowserTab], round: Int, pace: Str, within: Duration) {
+  for tab in tabs { tab.click(pace) }
   expect becomes_true(within, () => is_in_round(tabs[0], round))
   for tab in tabs { tab.click("Pause") }
 }
 
-// Gets to that pause quickly, in a small window.
-pub fn hurry_to_round(tabs: [BrowserTab], round: Int, within: Duration = 20s) {
-  for tab in tabs {
-    tab.click("Fast")
-    tab.resize(100, 100)
-  }
-
-  pause_after_round(tabs, round, within)
-  for tab in tabs { tab.resize(1080, 640) }
+// Does that quickly, in a window that's small meanwhile.
+pub fn hurry_to_round(tab: BrowserTab, round: Int) {
+  tab.resize(100, 100)
+  run_to_round([tab], round, "Fast", within: 20s)
+  tab.resize(1080, 640)
   wait(200ms)
 }
 

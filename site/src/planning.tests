@@ -1,7 +1,7 @@
 import test_tabs { BoundingBox, BrowserTab, css, open_tab, role, wait }
 import ./looking {
-  along, count_wearing, count_white, deputy_switch, desk_at, drag, hurry_to_round, phone_sizes,
-  point_at, is_in_round, is_inside, look, open_hall, overlaps, shows_link,
+  along, count_wearing, count_white, deputy_switch, desk_at, drag, is_in_round, is_inside, look,
+  open_hall, overlaps, phone_sizes, point_at, run_to_round, shows_link,
 }
 import ./patterns { Pattern }
 import ./plans { saved_plan, saved_plans }
@@ -466,6 +466,7 @@ test "unchanged links replay as it happened, and comparing leaves the hall alone
   (tab, untouched) = (open_hall(), open_hall())
   both = [tab, untouched]
   for each_tab in both {
+    each_tab.resize(320, 200)
     each_tab.set_frame_rate(6)
     each_tab.visit("/")
     each_tab.click("Manage by keyboard")
@@ -474,14 +475,14 @@ test "unchanged links replay as it happened, and comparing leaves the hall alone
   keep_as(tab, "Morning")
   for each_tab in both { each_tab.click("One chain") }
   for (round, desk) in [(25, "Taxes"), (50, "Parking"), (60, "Taxes"), (110, "Parking")] {
-    hurry_to_round(both, round, within: 60s)
+    run_to_round(both, round, "Fast", within: 60s)
     for each_tab in both {
       send_to_lunch_or_back(each_tab, desk)
       if round == 50 { each_tab.click("Sun 1") }
     }
   }
 
-  hurry_to_round(both, 130, within: 60s)
+  run_to_round(both, 130, "Fast", within: 60s)
   tab.click("Compare")
   expect tab.has_text(css(".stretch"), "Rounds 31 to 130: ")
   tab.click("As it happened")
@@ -492,6 +493,6 @@ test "unchanged links replay as it happened, and comparing leaves the hall alone
   expect queues(tab) != happened
   tab.click("Forget Morning")
   before = tab.texts(css("#results"))
-  hurry_to_round(both, 140, within: 60s)
+  run_to_round(both, 140, "Fast", within: 60s)
   expect tab.texts(css("#results")) == before and hall_in_words(tab) == hall_in_words(untouched)
 }

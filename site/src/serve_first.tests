@@ -32,7 +32,7 @@ test "put first, Pets gets a star and Housing's clerks, until the page is reload
   expect tab.texts(css(".story")) == story and tab.texts(css(".spent")) == ["4 of 10"]
   tab.click(deputy_switch)
   for round in 11..=13 {
-    hurry_to_round([tab], round)
+    hurry_to_round(tab, round)
     expect tab.texts(css(".story"))[0].starts_with("Housing gave way to Pets.")
     expect served_from_pets_and_housing(tab) == [before[0] + 10 * (round - 10), before[1]]
   }

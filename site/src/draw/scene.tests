@@ -7,7 +7,7 @@ import ../layout {
 }
 import ../looking {
   along, arc, brightness, color_at, count_pale, count_wearing, count_white, deputy_switch, desk_at,
-  drag, fitted, is_in_halo, look, open_hall, pause_after_round, shows_link, skip, wears,
+  drag, fitted, is_in_halo, look, open_hall, run_to_round, shows_link, skip, wears,
 }
 
 with test_tabs
@@ -86,7 +86,7 @@ test "a pause just after a round shows that round's halos, and changes no count"
   set_time_limit(15m)
   tab = open_hall()
   tab.click("None")
-  pause_after_round([tab], 11, within: 2s)
+  run_to_round([tab], 11, "Play", within: 2s)
   counts = tab.texts(css(".door-sign b, .ledger dd"))
   wait(800ms)
   look(tab)

@@ -31,8 +31,8 @@ test "the chart's scale shows its callers and its rounds, and its lines are draw
 
   // No links has left 65 waiting, and the chart is 72 high.
   expect newest_point(tab, "untrained") == (280, 5.1)
-  hurry_to_round([tab], 50)
-  hurry_to_round([tab], 85)
+  hurry_to_round(tab, 50)
+  hurry_to_round(tab, 85)
   expect tab.texts(css("svg .round")) == ["Round 6", "85"]
 }
 

@@ -4,8 +4,8 @@ import ../departments
 import ../layout { Layout, angle_of, counter_ring, street_ring, wall_ring }
 import ../looking {
   brightness, color_at, count_wearing, desk_at, distance_to, drag, drag_pixels, fitted,
-  hurry_to_round, is_inside, look, open_hall, overlaps, pause_after_round, phone_sizes,
-  point_at_pixel, skip,
+  hurry_to_round, is_inside, look, open_hall, overlaps, phone_sizes, point_at_pixel, run_to_round,
+  skip,
 }
 import ../rules/helpers { link }
 import ../world { World }
@@ -49,18 +49,18 @@ test "a sign counts its overdue callers, and the panel says who gives way to the
   drag(tab, desk_at(7), desk_at(7))
 
   // Round 11 is the first to leave any of them waiting, so round 20 is the tenth.
-  hurry_to_round([tab], 11)
+  hurry_to_round(tab, 11)
   expect tab.texts(css(".halo-sign")).has("3 callers, 0 clerks")
-  hurry_to_round([tab], 19)
+  hurry_to_round(tab, 19)
   expect tab.count(css(".overdue")) == 0
-  hurry_to_round([tab], 20)
+  hurry_to_round(tab, 20)
   expect tab.texts(css(".overdue")) == ["3 overdue"]
   expect tab.texts(css(".door-sign"))[7] == "Complaints 38 3 overdue"
   expect tab.texts(css(".story")) == ["No desk had to cover for another."]
 
   // The sun keeps the Passports desk busy, so it has no time to spare.
   drag(tab, fitted.gate(7), desk_at(0))
-  hurry_to_round([tab], 21)
+  hurry_to_round(tab, 21)
   expect tab.texts(css(".story")) == ["Passports gave way to overdue callers."]
 }
 
@@ -69,8 +69,7 @@ test "with every desk at lunch nobody is served, and each queue that waits has a
   tab = open_hall()
   tab.click("Pause")
   for desk in 0..8 { drag(tab, desk_at(desk), desk_at(desk)) }
-  tab.click("Play")
-  pause_after_round([tab], 11, within: 2s)
+  run_to_round([tab], 11, "Play", within: 2s)
   expect tab.texts(css(".busy, .story"))
     == ["0 of 40 clerks busy", "No desk had to cover for another."]
   expect tab.texts(css(".tally b")) == ["346"]
@@ -87,7 +86,7 @@ test "all eight overdue counts can be read on a phone, whichever way up it is" {
   set_time_limit(15m)
   tab = open_hall()
   for desk in 0..8 { drag(tab, desk_at(desk), desk_at(desk)) }
-  hurry_to_round([tab], 35)
+  hurry_to_round(tab, 35)
   for (width, height) in phone_sizes {
     tab.resize(width, height)
     wait(200ms)
